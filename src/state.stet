@@ -1,0 +1,52 @@
+// The stored data, and the rules that every change to it follows.
+import server/saved_state { Tx }
+import server/store
+
+pub const max_tags = 5
+const max_posts = 10_000
+
+pub type Title = Text
+  where not it.is_blank() and it.size <= 300, "must be 1 to 300 bytes, and not blank"
+
+pub type Body = Text
+  where not it.is_blank() and it.size <= 30_000, "must be 1 to 30,000 bytes, and not blank"
+
+// A tag has one spelling, so that a topic can't be added again in other letters.
+pub type Tag = Text where is_tag(it), "must be 1 to 35 of a-z, 0-9 and + # . -"
+
+fn is_tag(text: Str) -> Bool {
+  1 <= text.size <= 35
+    and text.bytes.all(byte => byte is 'a'..='z' | '0'..='9' | '+' | '#' | '.' | '-')
+    and text.bytes.any(byte => byte != '.')  // A path couldn't name "." or "..".
+}
+
+pub data Question { author: Text, title: Title, body: Body, tags: List<Tag> }
+pub data QuestionIndexes { author: store.Index<Text> }
+
+pub QuestionIndexes is store.Indexes<Text, Question> {
+  fn add_keys(edit self, _id: Text, question: Question) { @author.add(question.author) }
+}
+
+pub type State {
+  pub questions: store.Table<Text, Question, store.InMemory, QuestionIndexes> = store.Table(),
+}
+
+pub State is store.Tables
+
+pub const database = saved_state.Database<State>.new()
+
+pub State is saved_state.Stored {
+  keeps_members = true
+
+  // This runs after every change. If a rule is broken, nothing is saved.
+  fn rules(_before: State, after: State, edit tx: Tx) {
+    // A new table won't compile until it's listed here.
+    State { questions } = after
+
+    tx.guard_rule(
+      "a member's questions are within the quota",
+      questions.count_by(it => it.author, tx.user_id) <= max_posts,
+      message: "You have too many questions.",
+    )
+  }
+}
