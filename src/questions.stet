@@ -1,12 +1,19 @@
 // Asking, reading and editing questions.
 import error
 import json { Json }
-import server/http { Created, Reply, Request, Response, SignedIn }
+import server/http { Anyone, Created, Reply, Request, Response, SignedIn }
 import server/saved_state { Tx }
 import server/verbs { Verbs }
+import ./access
+import ./paging { Page, Paging }
 import ./state { Body, database, max_tags, Question, State, Tag, Title }
 
-pub fn add_routes(edit router: http.Router<Text>) { router.write("POST /questions", post_question) }
+pub fn add_routes(edit router: http.Router<Text>) {
+  router.write("POST /questions", post_question)
+  router.read("GET /questions", list_questions)
+  router.read("GET /questions/:id", get_question)
+  router.write("PUT /questions/:id", put_question)
+}
 
 type Tags = List<Tag> where 1 <= it.size <= max_tags
 pub data NewQuestion is Json { title: Title, body: Body, tags: Tags }
@@ -26,6 +33,14 @@ pub fn ask(edit state: State, edit tx: Tx, new: NewQuestion) -> Text {
   id
 }
 
+pub data Revision is Json { title: Title, body: Body }
+
+pub fn revise(edit state: State, edit tx: Tx, id: Str, revision: Revision) {
+  question = error.found(state.questions.get(id))
+  access.check_author(tx.user_id, question.author)
+  state.questions.put(id, Question { ..question, title: revision.title, body: revision.body })
+}
+
 data QuestionView is Json { id: Text, author: Text, title: Text, body: Text, tags: List<Tag> }
 
 fn view(state: State, id: Str) -> QuestionView {
@@ -37,5 +52,27 @@ fn post_question(caller: SignedIn<Text>, request: Request, new: NewQuestion) -> 
   database.write(request, caller, (state, tx) => {
     id = ask(edit state, edit tx, new)
     Created(view(state, id)).respond()
+  })
+}
+
+fn get_question(_: Anyone, request: Request, id: Str) -> QuestionView {
+  database.read(request, state => view(state, id))
+}
+
+fn put_question(caller: SignedIn<Text>, request: Request, id: Str, revision: Revision) -> Response {
+  database.write(request, caller, (state, tx) => {
+    revise(edit state, edit tx, id, revision)
+    http.json_of(200, view(state, id))
+  })
+}
+
+data Summary is Json { id: Text, title: Text, tags: List<Tag> }
+
+fn list_questions(_: Anyone, request: Request, wanted: Paging) -> Page<Summary> {
+  database.read(request, state => {
+    newest_first = state.questions.all().reversed()
+    paging.reply(newest_first.page(wanted.from, wanted.limit, (id, question) => {
+      Summary { id, title: question.title, tags: question.tags }
+    }))
   })
 }

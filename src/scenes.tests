@@ -1,6 +1,6 @@
 // Helpers for the tests that run the real server on a simulated network, disk and clock.
 import json
-import server/scenarios { TestClient, anonymous, as_user }
+import server/scenarios { Reply, TestClient, anonymous, as_user }
 import ./main
 
 pub fn with_server(scene: fn()) { scenarios.run(main.main, scene) }
@@ -11,4 +11,13 @@ pub fn sign_up(name: Str) -> TestClient {
 
 pub fn question_json(title: Str, tags: List<Text>) -> Text {
   json.object().put("title", title).put("body", "It fails.").put("tags", tags).finish()
+}
+
+// Returns the new question's id.
+pub fn asks(author: TestClient, tag: Str = "go", title: Str = "Why?") -> Text {
+  author.post("/questions", question_json(title, [tag])).text_at("id")
+}
+
+pub fn edits(author: TestClient, question: Str, body: Str) -> Reply {
+  author.put("/questions/{question}", json.object().put("title", "Why?").put("body", body).finish())
 }
