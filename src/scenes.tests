@@ -21,3 +21,10 @@ pub fn asks(author: TestClient, tag: Str = "go", title: Str = "Why?") -> Text {
 pub fn edits(author: TestClient, question: Str, body: Str) -> Reply {
   author.put("/questions/{question}", json.object().put("title", "Why?").put("body", body).finish())
 }
+
+// Returns the new answer's path.
+pub fn answers_it(author: TestClient, question: Str) -> Text {
+  path = "/questions/{question}/answers"
+  id = author.post(path, `{"body":"Try this."}`).text_at("id")
+  "{path}/{id}"
+}

@@ -27,8 +27,18 @@ pub QuestionIndexes is store.Indexes<Text, Question> {
   fn add_keys(edit self, _id: Text, question: Question) { @author.add(question.author) }
 }
 
+pub data Answer { author: Text, body: Body }
+pub data AnswerIndexes { author: store.Index<Text> }
+
+pub AnswerIndexes is store.Indexes<(Text, Text), Answer> {
+  fn add_keys(edit self, _key: (Text, Text), answer: Answer) { @author.add(answer.author) }
+}
+
 pub type State {
   pub questions: store.Table<Text, Question, store.InMemory, QuestionIndexes> = store.Table(),
+
+  // By question and answer.
+  pub answers: store.Table<(Text, Text), Answer, store.InMemory, AnswerIndexes> = store.Table(),
 }
 
 pub State is store.Tables
@@ -41,12 +51,18 @@ pub State is saved_state.Stored {
   // This runs after every change. If a rule is broken, nothing is saved.
   fn rules(_before: State, after: State, edit tx: Tx) {
     // A new table won't compile until it's listed here.
-    State { questions } = after
+    State { questions, answers } = after
 
     tx.guard_rule(
       "a member's questions are within the quota",
       questions.count_by(it => it.author, tx.user_id) <= max_posts,
       message: "You have too many questions.",
+    )
+
+    tx.guard_rule(
+      "a member's answers are within the quota",
+      answers.count_by(it => it.author, tx.user_id) <= max_posts,
+      message: "You have too many answers.",
     )
   }
 }

@@ -1,0 +1,56 @@
+// Posting, listing and deleting answers.
+import error
+import json { Json }
+import server/http { Anyone, Created, Reply, Request, Response, SignedIn }
+import server/saved_state { Tx }
+import server/verbs { Verbs }
+import ./access
+import ./paging { Page, Paging }
+import ./state { Answer, Body, database, State }
+
+pub fn add_routes(edit router: http.Router<Text>) {
+  router.write("POST /questions/:id/answers", post_answer)
+  router.read("GET /questions/:id/answers", list_answers)
+  router.write("DELETE /questions/:id/answers/:answer_id", delete_answer)
+}
+
+// Returns the new answer's id.
+pub fn add(edit state: State, edit tx: Tx, question_id: Str, body: Body) -> Text {
+  if not state.questions.has(question_id) { fail error.not_found() }
+  id = tx.new_id()
+  state.answers.insert((question_id, id), Answer { author: tx.user_id, body })
+  id
+}
+
+pub fn remove(edit state: State, member: Str, question_id: Str, id: Str) {
+  answer = error.found(state.answers.get((question_id, id)))
+  access.check_author(member, answer.author)
+  state.answers.remove((question_id, id))
+}
+
+data NewAnswer is Json { body: Body }
+data AnswerView is Json { id: Text, author: Text, body: Text }
+
+fn post_answer(caller: SignedIn<Text>, request: Request, id: Str, new: NewAnswer) -> Response {
+  database.write(request, caller, (state, tx) => {
+    answer_id = add(edit state, edit tx, id, new.body)
+    Created(AnswerView { id: answer_id, author: tx.user_id, body: new.body }).respond()
+  })
+}
+
+fn list_answers(_: Anyone, request: Request, id: Str, wanted: Paging) -> Page<AnswerView> {
+  database.read(request, state => {
+    if not state.questions.has(id) { fail error.not_found() }
+    rows = state.answers.all().under(id)
+    paging.reply(rows.page(wanted.from, wanted.limit, ((_, answer_id), answer) => {
+      AnswerView { id: answer_id, author: answer.author, body: answer.body }
+    }))
+  })
+}
+
+fn delete_answer(caller: SignedIn<Text>, request: Request, id: Str, answer_id: Str) -> Response {
+  database.write(request, caller, (state, tx) => {
+    remove(edit state, tx.user_id, id, answer_id)
+    http.empty(204)
+  })
+}
