@@ -22,6 +22,7 @@ pub fn add(edit state: State, edit tx: Tx, question_id: Str, body: Body) -> Text
   id
 }
 
+// The points that the answer earned are kept, along with the upvotes that gave them.
 pub fn remove(edit state: State, member: Str, question_id: Str, id: Str) {
   answer = error.found(state.answers.get((question_id, id)))
   access.check_author(member, answer.author)
@@ -29,12 +30,12 @@ pub fn remove(edit state: State, member: Str, question_id: Str, id: Str) {
 }
 
 data NewAnswer is Json { body: Body }
-data AnswerView is Json { id: Text, author: Text, body: Text }
+data AnswerView is Json { id: Text, author: Text, body: Text, upvotes: Int }
 
 fn post_answer(caller: SignedIn<Text>, request: Request, id: Str, new: NewAnswer) -> Response {
   database.write(request, caller, (state, tx) => {
     answer_id = add(edit state, edit tx, id, new.body)
-    Created(AnswerView { id: answer_id, author: tx.user_id, body: new.body }).respond()
+    Created(AnswerView { id: answer_id, author: tx.user_id, body: new.body, upvotes: 0 }).respond()
   })
 }
 
@@ -43,7 +44,8 @@ fn list_answers(_: Anyone, request: Request, id: Str, wanted: Paging) -> Page<An
     if not state.questions.has(id) { fail error.not_found() }
     rows = state.answers.all().under(id)
     paging.reply(rows.page(wanted.from, wanted.limit, ((_, answer_id), answer) => {
-      AnswerView { id: answer_id, author: answer.author, body: answer.body }
+      upvotes = state.upvotes.count_under(answer_id)
+      AnswerView { id: answer_id, author: answer.author, body: answer.body, upvotes }
     }))
   })
 }

@@ -9,15 +9,18 @@ import server/config
 import server/http
 import server/members
 import server/saved_state
+import ./access
 import ./accounts
 import ./answers
 import ./questions
+import ./standing
 import ./state { database }
 
 fn add_routes(edit router: http.Router<Text>) {
   accounts.add_routes(edit router)
   questions.add_routes(edit router)
   answers.add_routes(edit router)
+  standing.add_routes(edit router)
   router.health("/healthz", () => true)
 }
 
@@ -32,13 +35,21 @@ pub fn main() {
   port = settings.port("PORT") else 8080
 
   http_config = http.Config {
-    max_body: 262_144,      // The longest post fits, even if JSON escapes every byte of it.
+    max_body: 262_144,  // The longest post fits, even if JSON escapes every byte of it.
+    staff_role: access.moderator_role,
     logged_params: ["id"],  // The log shows each write's :id, so it mustn't be a secret.
   }
 
   // Check the settings first, since opening the data may upgrade it, and that can't be undone.
   http_config.validate(host)
   with saved_state.Store = database.open() {
+    members.add_admin_from_env(
+      "MODERATOR_NAME",
+      "MODERATOR_PASSWORD",
+      database,
+      access.moderator_role,
+    )
+
     // Up to four cores serve requests. They share what's provided above, and each has its own
     // copy of anything that's created inside this call.
     cores.each(config.core_count(port), _ => {

@@ -3,10 +3,21 @@ import json
 import server/scenarios { Reply, TestClient, anonymous, as_user }
 import ./main
 
-pub fn with_server(scene: fn()) { scenarios.run(main.main, scene) }
+pub fn with_server(scene: fn()) {
+  scenarios.run(
+    main.main,
+    settings: ["MODERATOR_NAME=mod", "MODERATOR_PASSWORD=mod password"],
+    scene,
+  )
+}
 
 pub fn sign_up(name: Str) -> TestClient {
   as_user(name).with_login(anonymous().post("/join", "name={name}&password={name}+password", :form))
+}
+
+pub fn log_in(name: Str) -> TestClient {
+  as_user(name)
+    .with_login(anonymous().post("/login", "name={name}&password={name}+password", :form))
 }
 
 pub fn question_json(title: Str, tags: List<Text>) -> Text {
@@ -27,4 +38,18 @@ pub fn answers_it(author: TestClient, question: Str) -> Text {
   path = "/questions/{question}/answers"
   id = author.post(path, `{"body":"Try this."}`).text_at("id")
   "{path}/{id}"
+}
+
+pub fn upvotes(voter: TestClient, answer: Str) -> Int {
+  voter.post("{answer}/upvotes", "").status()
+}
+
+// Earns a member some points in a topic, and returns their id.
+pub fn earns(member: TestClient, moderator: TestClient, points: Int, tag: Str) -> Text {
+  question = asks(moderator, tag)
+  for _ in 0..points {
+    expect upvotes(moderator, answers_it(member, question)) == 204
+  }
+
+  member.get("/questions/{question}/answers").text_at("items.0.author")
 }

@@ -39,9 +39,19 @@ pub type State {
 
   // By question and answer.
   pub answers: store.Table<(Text, Text), Answer, store.InMemory, AnswerIndexes> = store.Table(),
+
+  pub upvotes: store.Table<(Text, Text), Moment> = store.Table(),    // By answer and voter.
+  pub reputations: store.Table<Text, Int> = store.Table(),           // By member.
+  pub topic_scores: store.Table<(Text, Text), Int> = store.Table(),  // By member and tag.
 }
 
 pub State is store.Tables
+
+pub fn State.reputation(self, member: Str) -> Int { @reputations.get(member) else 0 }
+
+pub fn State.topic_score(self, member: Str, tag: Str) -> Int {
+  @topic_scores.get((member, tag)) else 0
+}
 
 pub const database = saved_state.Database<State>.new()
 
@@ -51,7 +61,7 @@ pub State is saved_state.Stored {
   // This runs after every change. If a rule is broken, nothing is saved.
   fn rules(_before: State, after: State, edit tx: Tx) {
     // A new table won't compile until it's listed here.
-    State { questions, answers } = after
+    State { questions, answers, upvotes: _, reputations: _, topic_scores: _ } = after
 
     tx.guard_rule(
       "a member's questions are within the quota",

@@ -1,0 +1,65 @@
+// A member's record: the upvotes that their answers have earned, in all and in each topic.
+import error
+import json { Json }
+import server/http { Anyone, Request, Response, SignedIn }
+import server/saved_state { Tx }
+import server/verbs { Verbs }
+import ./access
+import ./paging { Page, Paging }
+import ./state { database, State }
+
+pub fn add_routes(edit router: http.Router<Text>) {
+  router.write("POST /questions/:id/answers/:answer_id/upvotes", post_upvote)
+  router.read("GET /members/:id", get_member)
+  router.read("GET /members/:id/topics", list_topics)
+}
+
+// Points go to the topics that the question has now, and stay there. So retagging a question can't
+// move an old answer's points into another topic.
+pub fn upvote(edit state: State, tx: Tx, question_id: Str, answer_id: Str) {
+  access.check_may_upvote(state, tx)
+  question = error.found(state.questions.get(question_id))
+  author = error.found(state.answers.get((question_id, answer_id))).author
+  access.check_not_author(tx.user_id, author)
+  if state.upvotes.has((answer_id, tx.user_id)) {
+    fail error.conflict("you've already upvoted that answer", code: "already_upvoted")
+  }
+
+  state.upvotes.insert((answer_id, tx.user_id), tx.now)
+  state.reputations.put(author, state.reputation(author) + 1)
+  for tag in question.tags {
+    state.topic_scores.put((author, tag), state.topic_score(author, tag) + 1)
+  }
+}
+
+fn post_upvote(caller: SignedIn<Text>, request: Request, id: Str, answer_id: Str) -> Response {
+  database.write(request, caller, (state, tx) => {
+    upvote(edit state, tx, id, answer_id)
+    http.empty(204)
+  })
+}
+
+data MemberView is Json { id: Text, name: Text, reputation: Int, is_experienced: Bool }
+
+fn get_member(_: Anyone, id: Str) -> MemberView {
+  member = error.found(database.members().get(id))
+  state = database.state()
+  MemberView {
+    id,
+    name: member.name,
+    reputation: state.reputation(id),
+    is_experienced: access.is_experienced(state, id),
+  }
+}
+
+data TopicView is Json { tag: Text, score: Int, has_authority: Bool }
+
+fn list_topics(_: Anyone, request: Request, id: Str, wanted: Paging) -> Page<TopicView> {
+  _ = error.found(database.members().get(id))
+  database.read(request, state => {
+    rows = state.topic_scores.all().under(id)
+    paging.reply(rows.page(wanted.from, wanted.limit, ((_, tag), score) => {
+      TopicView { tag, score, has_authority: access.has_authority(state, id, tag) }
+    }))
+  })
+}
