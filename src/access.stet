@@ -1,7 +1,7 @@
 // Who may do what. Every test of a caller's standing or identity is here.
 import error
 import server/saved_state { Tx }
-import ./state { State }
+import ./state { Question, State, Tag }
 
 pub const moderator_role = 1
 const experienced_reputation = 5
@@ -13,6 +13,30 @@ pub fn is_experienced(state: State, member: Str) -> Bool {
 
 pub fn has_authority(state: State, member: Str, tag: Str) -> Bool {
   state.topic_score(member, tag) >= authority_score
+}
+
+// The question's tags, without any that this member has ever added to it. Only these earn the
+// member points or give them weight, so nobody picks their own topics.
+pub fn topics_for(state: State, member: Str, id: Str, question: Question) -> List<Tag> {
+  question.tags.filter(tag => not state.added_tags.has((member, id, tag)))
+}
+
+// The weight of a member's vote on a question, or 0 if they have no vote on it.
+pub fn voting_power(state: State, member: Str, id: Str) -> Int {
+  question = state.questions.get(id) else return 0
+  if member == question.author or not is_experienced(state, member) { return 0 }
+  topics = topics_for(state, member, id, question)
+  if topics.any(tag => has_authority(state, member, tag)) { 2 } else { 1 }
+}
+
+pub fn check_may_retag(state: State, member: Str, question: Question) {
+  if member != question.author { check_experienced(state, member) }
+}
+
+fn check_experienced(state: State, member: Str) {
+  if not is_experienced(state, member) {
+    fail error.forbidden("you need more reputation", code: "not_experienced")
+  }
 }
 
 // Every record traces back to a moderator's upvote, so new accounts can't promote each other.

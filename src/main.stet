@@ -15,12 +15,14 @@ import ./answers
 import ./questions
 import ./standing
 import ./state { database }
+import ./tags
 
 fn add_routes(edit router: http.Router<Text>) {
   accounts.add_routes(edit router)
   questions.add_routes(edit router)
   answers.add_routes(edit router)
   standing.add_routes(edit router)
+  tags.add_routes(edit router)
   router.health("/healthz", () => true)
 }
 

@@ -23,6 +23,7 @@ pub fn ask(edit state: State, edit tx: Tx, new: NewQuestion) -> Text {
   id = tx.new_id()
   var tags = List<Tag>()
   for tag in new.tags { tags.push_unique(tag) }
+  for tag in tags { state.added_tags.put((tx.user_id, id, tag), tx.now) }
   state.questions.insert(id, Question {
     author: tx.user_id,
     title: new.title,

@@ -53,3 +53,10 @@ pub fn earns(member: TestClient, moderator: TestClient, points: Int, tag: Str) -
 
   member.get("/questions/{question}/answers").text_at("items.0.author")
 }
+
+// Signs up a member who has this many points in "go".
+pub fn reviewer(name: Str, points: Int = 5) -> TestClient {
+  member = sign_up(name)
+  _ = earns(member, log_in("mod"), points, "go")
+  member
+}

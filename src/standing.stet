@@ -27,7 +27,7 @@ pub fn upvote(edit state: State, tx: Tx, question_id: Str, answer_id: Str) {
 
   state.upvotes.insert((answer_id, tx.user_id), tx.now)
   state.reputations.put(author, state.reputation(author) + 1)
-  for tag in question.tags {
+  for tag in access.topics_for(state, author, question_id, question) {
     state.topic_scores.put((author, tag), state.topic_score(author, tag) + 1)
   }
 }

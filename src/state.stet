@@ -4,6 +4,7 @@ import server/store
 
 pub const max_tags = 5
 const max_posts = 10_000
+const max_added_tags = 100_000
 
 pub type Title = Text
   where not it.is_blank() and it.size <= 300, "must be 1 to 300 bytes, and not blank"
@@ -43,6 +44,9 @@ pub type State {
   pub upvotes: store.Table<(Text, Text), Moment> = store.Table(),    // By answer and voter.
   pub reputations: store.Table<Text, Int> = store.Table(),           // By member.
   pub topic_scores: store.Table<(Text, Text), Int> = store.Table(),  // By member and tag.
+
+  // Each tag that a member has ever put on a question, by member, question and tag.
+  pub added_tags: store.Table<(Text, Text, Text), Moment> = store.Table(),
 }
 
 pub State is store.Tables
@@ -59,9 +63,21 @@ pub State is saved_state.Stored {
   keeps_members = true
 
   // This runs after every change. If a rule is broken, nothing is saved.
-  fn rules(_before: State, after: State, edit tx: Tx) {
+  fn rules(before: State, after: State, edit tx: Tx) {
     // A new table won't compile until it's listed here.
-    State { questions, answers, upvotes: _, reputations: _, topic_scores: _ } = after
+    State { questions, answers, upvotes: _, reputations: _, topic_scores: _, added_tags } = after
+
+    tags_are_signed = questions.all_changes(before.questions, (id, earlier, later) => {
+      question = later else return true
+      question.tags.all(tag => {
+        (earlier is some(was) and was.tags.has(tag)) or added_tags.has((tx.user_id, id, tag))
+      })
+    })
+
+    tx.guard_rule("whoever adds a tag is recorded", tags_are_signed)
+
+    is_remembered = added_tags.all_changes(before.added_tags, (_, _, later) => later is not none)
+    tx.guard_rule("who added a tag is never forgotten", is_remembered)
 
     tx.guard_rule(
       "a member's questions are within the quota",
@@ -73,6 +89,12 @@ pub State is saved_state.Stored {
       "a member's answers are within the quota",
       answers.count_by(it => it.author, tx.user_id) <= max_posts,
       message: "You have too many answers.",
+    )
+
+    tx.guard_rule(
+      "a member's added tags are within the quota",
+      added_tags.count_under(tx.user_id) <= max_added_tags,
+      message: "You have added too many tags.",
     )
   }
 }

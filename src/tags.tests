@@ -1,0 +1,64 @@
+import server/scenarios { TestClient }
+import ./scenes { answers_it, asks, earns, log_in, reviewer, sign_up, upvotes, with_server }
+
+fn adds(editor: TestClient, id: Str, tag: Str) -> Int {
+  editor.post("/questions/{id}/tags", json.object().put("tag", tag).finish()).status()
+}
+
+fn removes(editor: TestClient, id: Str, tag: Str) -> Int {
+  editor.delete("/questions/{id}/tags/{tag}").status()
+}
+
+fn weight(member: TestClient, id: Str) -> Int {
+  member.get("/questions/{id}/voting-power").int_at("weight")
+}
+
+test "a vote's weight depends on the voter's record in the question's topics" with scenarios {
+  with_server(() => {
+    expert = reviewer("eve", 10)
+    id = asks(sign_up("ann"))
+    expect weight(reviewer("bo", 4), id) == 0
+    expect weight(reviewer("cy", 9), id) == 1
+    expect weight(expert, id) == 2
+    expect weight(expert, asks(expert)) == 0
+  })
+}
+
+test "a tag never counts for a member who has added it" with scenarios {
+  with_server(() => {
+    (ann, eve, flo) = (sign_up("ann"), reviewer("eve", 10), reviewer("flo", 10))
+    id = asks(ann, "rust")
+    expect adds(eve, id, "go") == 204
+    expect weight(eve, id) == 1 and weight(flo, id) == 2
+
+    // Asking for a tag that's already there isn't adding it.
+    expect adds(flo, id, "go") == 204 and weight(flo, id) == 2
+
+    // Nor does it help to have someone else add it again.
+    expect removes(eve, id, "go") == 204 and adds(ann, id, "go") == 204
+    expect weight(eve, id) == 1
+  })
+}
+
+test "an answer earns nothing in a topic that its own author added" with scenarios {
+  with_server(() => {
+    (eve, moderator) = (sign_up("eve"), log_in("mod"))
+    topics = "/members/{earns(eve, moderator, 5, "go")}/topics"
+    (retagged, own) = (asks(moderator), asks(eve, "zig"))
+    expect adds(eve, retagged, "rust") == 204
+    for id in [retagged, own] { expect upvotes(moderator, answers_it(eve, id)) == 204 }
+    expect eve.get(topics).json_at("items") == `[{"tag":"go","score":6,"has_authority":false}]`
+  })
+}
+
+test "its author or an experienced member keeps a question at one to five tags" with scenarios {
+  with_server(() => {
+    (ann, bo) = (sign_up("ann"), reviewer("bo", 4))
+    id = asks(ann)
+    expect adds(bo, id, "a") == 403 and removes(bo, id, "go") == 403
+    expect removes(ann, id, "go") == 409 and removes(ann, id, "a") == 404
+    for tag in ["a", "b", "c", "c#"] { expect adds(ann, id, tag) == 204 }
+    expect adds(ann, id, "e") == 409
+    expect removes(ann, id, "c%23") == 204
+  })
+}
