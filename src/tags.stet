@@ -31,7 +31,7 @@ pub fn add(edit state: State, tx: Tx, id: Str, tag: Tag) {
   state.added_tags.put((tx.user_id, id, tag), tx.now)
 }
 
-pub fn remove(edit state: State, member: Str, id: Str, tag: Str) {
+pub fn remove(edit state: State, member: Str, id: Str, tag: Tag) {
   var question = error.found(state.questions.get(id))
   access.check_may_retag(state, member, question)
   if not question.tags.has(tag) { fail error.not_found() }
@@ -52,7 +52,7 @@ fn post_tag(caller: SignedIn<Text>, request: Request, id: Str, new: NewTag) -> R
   })
 }
 
-fn delete_tag(caller: SignedIn<Text>, request: Request, id: Str, tag: Str) -> Response {
+fn delete_tag(caller: SignedIn<Text>, request: Request, id: Str, tag: Tag) -> Response {
   database.write(request, caller, (state, tx) => {
     remove(edit state, tx.user_id, id, tag)
     http.empty(204)

@@ -57,6 +57,7 @@ test "its author or an experienced member keeps a question at one to five tags" 
     id = asks(ann)
     expect adds(bo, id, "a") == 403 and removes(bo, id, "go") == 403
     expect removes(ann, id, "go") == 409 and removes(ann, id, "a") == 404
+    expect removes(ann, id, "NotATag") == 404
     for tag in ["a", "b", "c", "c#"] { expect adds(ann, id, tag) == 204 }
     expect adds(ann, id, "e") == 409
     expect removes(ann, id, "c%23") == 204
