@@ -26,6 +26,10 @@ pub fn add(edit state: State, edit tx: Tx, question_id: Str, body: Body) -> Text
 pub fn remove(edit state: State, member: Str, question_id: Str, id: Str) {
   answer = error.found(state.answers.get((question_id, id)))
   access.check_author(member, answer.author)
+  if state.has_duplicates(question_id) and state.answers.count_under(question_id) == 1 {
+    fail error.conflict("duplicates rely on that answer", code: "last_answer")
+  }
+
   state.answers.remove((question_id, id))
 }
 

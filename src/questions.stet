@@ -5,8 +5,10 @@ import server/http { Anyone, Created, Reply, Request, Response, SignedIn }
 import server/saved_state { Tx }
 import server/verbs { Verbs }
 import ./access
+import ./duplicates
 import ./paging { Page, Paging }
 import ./state { Body, database, max_tags, Question, State, Tag, Title }
+import ./tally { Verdict }
 
 pub fn add_routes(edit router: http.Router<Text>) {
   router.write("POST /questions", post_question)
@@ -42,11 +44,20 @@ pub fn revise(edit state: State, edit tx: Tx, id: Str, revision: Revision) {
   state.questions.put(id, Question { ..question, title: revision.title, body: revision.body })
 }
 
-data QuestionView is Json { id: Text, author: Text, title: Text, body: Text, tags: List<Tag> }
+data QuestionView is Json {
+  id: Text,
+  author: Text,
+  title: Text,
+  body: Text,
+  tags: List<Tag>,
+  status: Verdict,
+  original: Text?,  // Where a duplicate's chain of links ends.
+}
 
 fn view(state: State, id: Str) -> QuestionView {
-  Question { author, title, body, tags } = error.found(state.questions.get(id))
-  QuestionView { id, author, title, body, tags }
+  Question { author, title, body, tags, status } = error.found(state.questions.get(id))
+  original = status.link().map(next => duplicates.end_of_chain(state, next))
+  QuestionView { id, author, title, body, tags, status, original }
 }
 
 fn post_question(caller: SignedIn<Text>, request: Request, new: NewQuestion) -> Response {
@@ -67,13 +78,19 @@ fn put_question(caller: SignedIn<Text>, request: Request, id: Str, revision: Rev
   })
 }
 
-data Summary is Json { id: Text, title: Text, tags: List<Tag> }
+data Summary is Json { id: Text, title: Text, tags: List<Tag>, status: Verdict, answers: Int }
 
 fn list_questions(_: Anyone, request: Request, wanted: Paging) -> Page<Summary> {
   database.read(request, state => {
     newest_first = state.questions.all().reversed()
     paging.reply(newest_first.page(wanted.from, wanted.limit, (id, question) => {
-      Summary { id, title: question.title, tags: question.tags }
+      Summary {
+        id,
+        title: question.title,
+        tags: question.tags,
+        status: question.status,
+        answers: state.answers.count_under(id),
+      }
     }))
   })
 }

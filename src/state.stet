@@ -1,6 +1,7 @@
 // The stored data, and the rules that every change to it follows.
 import server/saved_state { Tx }
 import server/store
+import ./tally { Verdict }
 
 pub const max_tags = 5
 const max_posts = 10_000
@@ -21,11 +22,21 @@ fn is_tag(text: Str) -> Bool {
     and text.bytes.any(byte => byte != '.')  // A path couldn't name "." or "..".
 }
 
-pub data Question { author: Text, title: Title, body: Body, tags: List<Tag> }
-pub data QuestionIndexes { author: store.Index<Text> }
+pub data Question {
+  author: Text,
+  title: Title,
+  body: Body,
+  tags: List<Tag>,
+  status: Verdict = :open,
+}
+
+pub data QuestionIndexes { author: store.Index<Text>, original: store.Index<Text> }
 
 pub QuestionIndexes is store.Indexes<Text, Question> {
-  fn add_keys(edit self, _id: Text, question: Question) { @author.add(question.author) }
+  fn add_keys(edit self, _id: Text, question: Question) {
+    @author.add(question.author)
+    if question.status is :duplicate(link) { @original.add(link.of) }
+  }
 }
 
 pub data Answer { author: Text, body: Body }
@@ -57,6 +68,15 @@ pub fn State.topic_score(self, member: Str, tag: Str) -> Int {
   @topic_scores.get((member, tag)) else 0
 }
 
+pub fn State.is_answered(self, id: Str) -> Bool { @answers.count_under(id) > 0 }
+
+// The question that this one is closed as a duplicate of.
+pub fn State.link(self, id: Str) -> Text? { (try @questions.get(id)).status.link() }
+
+pub fn State.has_duplicates(self, id: Str) -> Bool {
+  @questions.count_by(it => it.original, id) > 0
+}
+
 pub const database = saved_state.Database<State>.new()
 
 pub State is saved_state.Stored {
@@ -66,6 +86,20 @@ pub State is saved_state.Stored {
   fn rules(before: State, after: State, edit tx: Tx) {
     // A new table won't compile until it's listed here.
     State { questions, answers, upvotes: _, reputations: _, topic_scores: _, added_tags } = after
+
+    links_are_sound = questions.all_changes(before.questions, (id, _, _) => {
+      original = after.link(id) else return true
+      before.link(id) == some(original)
+        or (after.link(original) is none and after.is_answered(original))
+    })
+
+    tx.guard_rule("a new link goes to an answered question that isn't a duplicate", links_are_sound)
+
+    stays_answered = answers.all_changes(before.answers, ((id, _), _, _) => {
+      after.is_answered(id) or not after.has_duplicates(id)
+    })
+
+    tx.guard_rule("an original keeps an answer", stays_answered)
 
     tags_are_signed = questions.all_changes(before.questions, (id, earlier, later) => {
       question = later else return true

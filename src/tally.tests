@@ -1,8 +1,8 @@
+import ./fixtures { copy_of }
+
 fn outcome(ballots: [(Weight, Verdict)]) -> Verdict? {
   decide(ballots.map(((weight, verdict)) => Vote { voter: "", weight, verdict }))
 }
-
-fn copy_of(id: Str) -> Verdict { :duplicate(Link { of: id }) }
 
 test "a side needs a weight of three" {
   expect outcome([]) is none
