@@ -3,6 +3,7 @@
 // A new link always goes to the end of a chain, so it can't close a loop. A chain grows when that
 // end is closed as a duplicate in its turn. Every question that's linked to keeps an answer, so
 // reopening one in the middle of a chain leaves a chain that ends well.
+import error
 import ./state { State }
 import ./tally { Link, Verdict }
 
@@ -20,4 +21,11 @@ pub fn resolve(state: State, id: Str, verdict: Verdict) -> Verdict? {
   original = end_of_chain(state, named)
   if named == id or original == id or not state.is_answered(original) { return none }
   :duplicate(Link { of: original })
+}
+
+pub fn bad_original() -> error.Error {
+  error.conflict(
+    "a duplicate has to lead to another question that has an answer",
+    code: "bad_original",
+  )
 }

@@ -12,6 +12,7 @@ import server/saved_state
 import ./access
 import ./accounts
 import ./answers
+import ./cases
 import ./questions
 import ./standing
 import ./state { database }
@@ -23,6 +24,7 @@ fn add_routes(edit router: http.Router<Text>) {
   answers.add_routes(edit router)
   standing.add_routes(edit router)
   tags.add_routes(edit router)
+  cases.add_routes(edit router)
   router.health("/healthz", () => true)
 }
 

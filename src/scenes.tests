@@ -2,6 +2,7 @@
 import json
 import server/scenarios { Reply, TestClient, anonymous, as_user }
 import ./main
+import ./tally { Verdict }
 
 pub fn with_server(scene: fn()) {
   scenarios.run(
@@ -60,3 +61,9 @@ pub fn reviewer(name: Str, points: Int = 5) -> TestClient {
   _ = earns(member, log_in("mod"), points, "go")
   member
 }
+
+pub fn flags(member: TestClient, question: Str, reason: Verdict) -> Int {
+  member.post("/questions/{question}/flags", json.encode(reason)).status()
+}
+
+pub fn cases_of(question: Str) -> Reply { anonymous().get("/questions/{question}/cases") }

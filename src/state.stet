@@ -46,6 +46,27 @@ pub AnswerIndexes is store.Indexes<(Text, Text), Answer> {
   fn add_keys(edit self, _key: (Text, Text), answer: Answer) { @author.add(answer.author) }
 }
 
+pub type Purpose = close | reopen
+pub type Outcome = pending | expired
+
+pub data Case {
+  question: Text,
+  author: Text,  // The question's author.
+  purpose: Purpose,
+  opened_at: Moment,
+  reasons: List<Verdict>,  // What the question was flagged or closed for.
+  outcome: Outcome = :pending,
+}
+
+pub data CaseIndexes { question: store.Index<Text>, pending_for: store.Index<Text> }
+
+pub CaseIndexes is store.Indexes<Text, Case> {
+  fn add_keys(edit self, _id: Text, case: Case) {
+    @question.add(case.question)
+    if case.outcome is :pending { @pending_for.add_unique(case.question) }
+  }
+}
+
 pub type State {
   pub questions: store.Table<Text, Question, store.InMemory, QuestionIndexes> = store.Table(),
 
@@ -58,6 +79,9 @@ pub type State {
 
   // Each tag that a member has ever put on a question, by member, question and tag.
   pub added_tags: store.Table<(Text, Text, Text), Moment> = store.Table(),
+
+  pub flags: store.Table<(Text, Text), Moment> = store.Table(),  // By member and question.
+  pub cases: store.Table<Text, Case, store.InMemory, CaseIndexes> = store.Table(),
 }
 
 pub State is store.Tables
@@ -85,7 +109,16 @@ pub State is saved_state.Stored {
   // This runs after every change. If a rule is broken, nothing is saved.
   fn rules(before: State, after: State, edit tx: Tx) {
     // A new table won't compile until it's listed here.
-    State { questions, answers, upvotes: _, reputations: _, topic_scores: _, added_tags } = after
+    State {
+      questions,
+      answers,
+      upvotes: _,
+      reputations: _,
+      topic_scores: _,
+      added_tags,
+      flags: _,
+      cases: _,
+    } = after
 
     links_are_sound = questions.all_changes(before.questions, (id, _, _) => {
       original = after.link(id) else return true

@@ -1,0 +1,100 @@
+// A case is one round of voting on a question. A question has at most one pending at a time.
+import error
+import json { Json }
+import server/http { Anyone, Request, Response, SignedIn }
+import server/saved_state { Tx }
+import server/verbs { Verbs }
+import ./access
+import ./duplicates
+import ./paging { Page, Paging }
+import ./state { Case, database, Purpose, State }
+import ./tally { Verdict }
+
+const flag_interval = 24h * 14
+const case_lifetime = 24h * 14
+const max_reasons = 20
+
+pub fn add_routes(edit router: http.Router<Text>) {
+  router.write("POST /questions/:id/flags", post_flag)
+  router.read("GET /questions/:id/cases", list_cases)
+}
+
+// Opens a case to close the question, or adds this reason to the one that's pending.
+pub fn flag(edit state: State, edit tx: Tx, id: Str, verdict: Verdict) {
+  error.check(verdict is not :open, "a flag needs a reason to close")
+  question = error.found(state.questions.get(id))
+  access.check_not_author(tx.user_id, question.author)
+  if question.status is not :open {
+    fail error.conflict("the question is already closed", code: "already_closed")
+  }
+
+  if state.flags.get((tx.user_id, id)) is some(flagged_at) and tx.now < flagged_at + flag_interval {
+    fail error.conflict("you flagged that question recently", code: "already_flagged")
+  }
+
+  reason = duplicates.resolve(state, id, verdict) else fail duplicates.bad_original()
+  state.flags.put((tx.user_id, id), tx.now)
+  bring_case(edit state, edit tx, id, question.author, :close, reason)
+}
+
+fn bring_case(
+  edit state: State,
+  edit tx: Tx,
+  question: Str,
+  author: Str,
+  purpose: Purpose,
+  reason: Verdict,
+) {
+  if state.cases.find(it => it.pending_for, question) is some((id, pending)) {
+    if tx.now < pending.opened_at + case_lifetime {
+      var reasons = pending.reasons
+      reasons.push_unique(reason)
+      if reasons.size > max_reasons {
+        fail error.conflict("the case has no room for another reason", code: "too_many_reasons")
+      }
+
+      return state.cases.put(id, Case { ..pending, reasons })
+    }
+
+    // A reviewer is dealt a case only once, so one that they've all skipped needs a fresh start.
+    state.cases.put(id, Case { ..pending, outcome: :expired })
+  }
+
+  case = Case { question, author, purpose, opened_at: tx.now, reasons: [reason] }
+  state.cases.insert(tx.new_id(), case)
+}
+
+fn post_flag(caller: SignedIn<Text>, request: Request, id: Str, verdict: Verdict) -> Response {
+  database.write(request, caller, (state, tx) => {
+    flag(edit state, edit tx, id, verdict)
+    http.empty(204)
+  })
+}
+
+type Stage = pending | expired
+
+data CaseView is Json {
+  id: Text,
+  purpose: Purpose,
+  opened_at: Moment,
+  reasons: List<Verdict>,
+  stage: Stage = :pending,
+}
+
+fn view(id: Str, case: Case) -> CaseView {
+  pending = CaseView { id, purpose: case.purpose, opened_at: case.opened_at, reasons: case.reasons }
+  match case.outcome {
+    :pending => pending
+    :expired => CaseView { ..pending, stage: :expired }
+  }
+}
+
+fn list_cases(_: Anyone, request: Request, id: Str, wanted: Paging) -> Page<CaseView> {
+  database.read(request, state => {
+    if not state.questions.has(id) { fail error.not_found() }
+    newest_first = state.cases.all_with_key(it => it.question, id).reversed()
+    paging.reply(
+      newest_first.page(wanted.from, wanted.limit, (case_id, case) => view(case_id, case))
+    )
+  })
+}
