@@ -7,8 +7,8 @@ import server/verbs { Verbs }
 import ./access
 import ./duplicates
 import ./paging { Page, Paging }
-import ./state { Case, database, Purpose, State }
-import ./tally { Verdict }
+import ./state { Case, database, Purpose, Question, State }
+import ./tally { Verdict, Vote, Weight }
 
 const flag_interval = 24h * 14
 const case_lifetime = 24h * 14
@@ -64,6 +64,37 @@ fn bring_case(
   state.cases.insert(tx.new_id(), case)
 }
 
+// Adds a vote to a case, and settles the case if that makes a quorum. A vote that comes after the
+// case has ended isn't counted.
+pub fn cast(edit state: State, id: Str, voter: Str, verdict: Verdict) {
+  var case = state.cases.get(id) else panic("cases are never removed")
+  if case.outcome is not :pending { return }
+
+  power = access.voting_power(state, voter, case.question)
+  weight = Weight.of(power) else panic("a case is only dealt to someone who may vote on it")
+  case.votes.push(Vote { voter, weight, verdict })
+  case.votes = standing_votes(state, case)
+  if tally.decide(case.votes) is some(decided) {
+    case.outcome = :settled(decided)
+    set_status(edit state, case.question, decided)
+  }
+
+  state.cases.put(id, case)
+}
+
+// Since a vote was cast, its original may have been closed as a duplicate, even of this question,
+// or lost its answers. The vote follows the new links if it can, and otherwise lapses.
+fn standing_votes(state: State, case: Case) -> List<Vote> {
+  case.votes.filter_map(vote => {
+    Vote { ..vote, verdict: try duplicates.resolve(state, case.question, vote.verdict) }
+  })
+}
+
+fn set_status(edit state: State, id: Str, status: Verdict) {
+  question = state.questions.get(id) else panic("questions are never removed")
+  state.questions.put(id, Question { ..question, status })
+}
+
 fn post_flag(caller: SignedIn<Text>, request: Request, id: Str, verdict: Verdict) -> Response {
   database.write(request, caller, (state, tx) => {
     flag(edit state, edit tx, id, verdict)
@@ -71,7 +102,7 @@ fn post_flag(caller: SignedIn<Text>, request: Request, id: Str, verdict: Verdict
   })
 }
 
-type Stage = pending | expired
+type Stage = pending | expired | settled
 
 data CaseView is Json {
   id: Text,
@@ -79,13 +110,17 @@ data CaseView is Json {
   opened_at: Moment,
   reasons: List<Verdict>,
   stage: Stage = :pending,
+  outcome: Verdict? = none,
+  votes: List<Vote>? = none,
 }
 
+// Votes are secret until the case is settled, so that each reviewer judges for themselves.
 fn view(id: Str, case: Case) -> CaseView {
   pending = CaseView { id, purpose: case.purpose, opened_at: case.opened_at, reasons: case.reasons }
   match case.outcome {
     :pending => pending
     :expired => CaseView { ..pending, stage: :expired }
+    :settled(outcome) => CaseView { ..pending, stage: :settled, outcome, votes: case.votes }
   }
 }
 

@@ -1,5 +1,5 @@
 import server/scenarios { day, wait }
-import ./fixtures { copy_of }
+import ./fixtures { copy_of, forum }
 import ./scenes { answers_it, asks, cases_of, flags, sign_up, with_server }
 
 test "flags on a question gather in one case" with scenarios {
@@ -38,4 +38,60 @@ test "after 14 days a member may flag again, and an undecided case starts afresh
     expect cases_of(id).text_at("items.0.stage") == "pending"
     expect cases_of(id).text_at("items.1.stage") == "expired"
   })
+}
+
+// Returns the new case's id.
+fn flagged(edit state: State, question: Str) -> Text {
+  // Fake changes that have the same time make the same ids.
+  var tx = saved_state.fake_tx("bo", Moment.from_seconds(state.cases.size()))
+  flag(edit state, edit tx, question, :unclear)
+  (id, _) = state.cases.find(it => it.pending_for, question) else panic("no case was opened")
+  id
+}
+
+fn status(state: State, question: Str) -> Verdict? { state.questions.get(question)?.status }
+
+test "an expert needs one other vote, and a late vote changes nothing" {
+  var state = forum()
+  id = flagged(edit state, "a")
+  cast(edit state, id, "expert", :off_topic)
+  expect status(state, "a") == :open
+  cast(edit state, id, "r1", :unclear)
+  expect status(state, "a") == :off_topic
+
+  settled = state.cases.get(id)
+  cast(edit state, id, "r2", :unclear)
+  expect state.cases.get(id) == settled and status(state, "a") == :off_topic
+}
+
+test "of two questions that are voted duplicates of each other, one stays open" {
+  var state = forum()
+  (on_a, on_b) = (flagged(edit state, "a"), flagged(edit state, "b"))
+  cast(edit state, on_a, "expert", copy_of("b"))
+  cast(edit state, on_b, "expert", copy_of("a"))
+  cast(edit state, on_a, "r1", copy_of("b"))
+  cast(edit state, on_b, "r1", :unclear)
+  expect status(state, "a") == copy_of("b") and status(state, "b") == :open
+}
+
+test "a vote lapses if its original loses its answer" {
+  var state = forum()
+  id = flagged(edit state, "a")
+  cast(edit state, id, "expert", copy_of("b"))
+  state.answers.remove(("b", "1"))
+  for voter in ["r1", "r2", "r3"] {
+    expect status(state, "a") == :open
+    cast(edit state, id, voter, :unclear)
+  }
+
+  expect status(state, "a") == :unclear
+}
+
+test "a vote follows its original to the end of a new chain" {
+  var state = forum()
+  (on_a, on_b) = (flagged(edit state, "a"), flagged(edit state, "b"))
+  cast(edit state, on_a, "expert", copy_of("b"))
+  for voter in ["expert", "r1"] { cast(edit state, on_b, voter, copy_of("c")) }
+  cast(edit state, on_a, "r1", :unclear)
+  expect status(state, "a") == copy_of("c")
 }

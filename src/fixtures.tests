@@ -5,6 +5,7 @@ import ./tally { Link, Verdict }
 pub fn copy_of(id: Str) -> Verdict { :duplicate(Link { of: id }) }
 
 // Ann has asked "a", "b", "c" and "bare", and Bo has given each but the last an answer, "1".
+// There are four experienced members, of whom "expert" has authority over these questions.
 pub fn forum() -> State {
   var state = State {}
   for id in ["a", "b", "c", "bare"] {
@@ -14,6 +15,8 @@ pub fn forum() -> State {
     }
   }
 
+  for member in ["r1", "r2", "r3", "expert"] { state.reputations.put(member, 10) }
+  state.topic_scores.put(("expert", "go"), 10)
   state
 }
 

@@ -1,7 +1,7 @@
 // The stored data, and the rules that every change to it follows.
 import server/saved_state { Tx }
 import server/store
-import ./tally { Verdict }
+import ./tally { Verdict, Vote }
 
 pub const max_tags = 5
 const max_posts = 10_000
@@ -47,7 +47,7 @@ pub AnswerIndexes is store.Indexes<(Text, Text), Answer> {
 }
 
 pub type Purpose = close | reopen
-pub type Outcome = pending | expired
+pub type Outcome = pending | expired | settled(Verdict)
 
 pub data Case {
   question: Text,
@@ -55,6 +55,7 @@ pub data Case {
   purpose: Purpose,
   opened_at: Moment,
   reasons: List<Verdict>,  // What the question was flagged or closed for.
+  votes: List<Vote> = [],
   outcome: Outcome = :pending,
 }
 
@@ -117,7 +118,7 @@ pub State is saved_state.Stored {
       topic_scores: _,
       added_tags,
       flags: _,
-      cases: _,
+      cases,
     } = after
 
     links_are_sound = questions.all_changes(before.questions, (id, _, _) => {
@@ -133,6 +134,24 @@ pub State is saved_state.Stored {
     })
 
     tx.guard_rule("an original keeps an answer", stays_answered)
+
+    is_voted_for = questions.all_changes(before.questions, (id, earlier, later) => {
+      status = later?.status else return false
+      if status == (earlier?.status else :open) { return true }
+      (case_id, _) = before.cases.find(it => it.pending_for, id) else return false
+      cases.get(case_id) is some(case) and tally.decide(case.votes) == some(status)
+    })
+
+    tx.guard_rule("only the votes on a case change a question's state", is_voted_for)
+
+    votes_are_fair = cases.all_changes(before.cases, (_, _, later) => {
+      case = later else return true
+      case.votes.all(vote => {
+        vote.voter != case.author and case.votes.count(other => other.voter == vote.voter) == 1
+      })
+    })
+
+    tx.guard_rule("nobody votes twice, or on their own question", votes_are_fair)
 
     tags_are_signed = questions.all_changes(before.questions, (id, earlier, later) => {
       question = later else return true

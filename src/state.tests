@@ -45,3 +45,31 @@ test "a member has at most 10,000 answers" {
   expect broken_by(state => add_answers(edit state, 10_000)) == ""
   expect broken_by(state => add_answers(edit state, 10_001)) == "You have too many answers."
 }
+
+test "a question can't be closed or reopened without votes" {
+  rule = "only the votes on a case change a question's state"
+  expect broken_by(state => force_status(edit state, "c", :unclear)) == rule
+  expect broken_by(state => force_status(edit state, "a", :open)) == rule
+  expect broken_by(state => state.questions.remove("b")) == rule
+}
+
+fn add_case(edit state: State, voters: [Str]) {
+  votes = voters.map(voter => Vote { voter, weight: 1, verdict: :unclear })
+  case = Case {
+    question: "c",
+    author: "ann",
+    purpose: :close,
+    opened_at: Moment.epoch(),
+    reasons: [],
+    votes,
+  }
+
+  state.cases.insert("1", case)
+}
+
+test "a case can't hold two votes by one member, or one by the author" {
+  rule = "nobody votes twice, or on their own question"
+  expect broken_by(state => add_case(edit state, ["r1", "r2"])) == ""
+  expect broken_by(state => add_case(edit state, ["r1", "r1"])) == rule
+  expect broken_by(state => add_case(edit state, ["ann"])) == rule
+}
