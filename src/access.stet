@@ -33,6 +33,8 @@ pub fn check_may_retag(state: State, member: Str, question: Question) {
   if member != question.author { check_experienced(state, member) }
 }
 
+pub fn check_may_review(state: State, tx: Tx) { check_experienced(state, tx.user_id) }
+
 fn check_experienced(state: State, member: Str) {
   if not is_experienced(state, member) {
     fail error.forbidden("you need more reputation", code: "not_experienced")

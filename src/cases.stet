@@ -67,7 +67,7 @@ fn bring_case(
 // Adds a vote to a case, and settles the case if that makes a quorum. A vote that comes after the
 // case has ended isn't counted.
 pub fn cast(edit state: State, id: Str, voter: Str, verdict: Verdict) {
-  var case = state.cases.get(id) else panic("cases are never removed")
+  var case = state.case(id)
   if case.outcome is not :pending { return }
 
   power = access.voting_power(state, voter, case.question)
@@ -91,8 +91,7 @@ fn standing_votes(state: State, case: Case) -> List<Vote> {
 }
 
 fn set_status(edit state: State, id: Str, status: Verdict) {
-  question = state.questions.get(id) else panic("questions are never removed")
-  state.questions.put(id, Question { ..question, status })
+  state.questions.put(id, Question { ..state.question(id), status })
 }
 
 fn post_flag(caller: SignedIn<Text>, request: Request, id: Str, verdict: Verdict) -> Response {

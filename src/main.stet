@@ -14,6 +14,7 @@ import ./accounts
 import ./answers
 import ./cases
 import ./questions
+import ./reviews
 import ./standing
 import ./state { database }
 import ./tags
@@ -25,6 +26,7 @@ fn add_routes(edit router: http.Router<Text>) {
   standing.add_routes(edit router)
   tags.add_routes(edit router)
   cases.add_routes(edit router)
+  reviews.add_routes(edit router)
   router.health("/healthz", () => true)
 }
 

@@ -67,3 +67,22 @@ pub fn flags(member: TestClient, question: Str, reason: Verdict) -> Int {
 }
 
 pub fn cases_of(question: Str) -> Reply { anonymous().get("/questions/{question}/cases") }
+
+pub fn status_of(question: Str) -> Verdict {
+  json.decode<Verdict>(anonymous().get("/questions/{question}").json_at("status"))
+}
+
+// Signs up reviewers whose votes each weigh 1.
+pub fn panel(size: Int) -> List<TestClient> { List.filled_by(size, i => reviewer("judge{i}")) }
+
+// Returns the path of the review that the member is dealt.
+pub fn dealt(member: TestClient) -> Text { "/reviews/{member.post("/reviews", "").text_at("id")}" }
+
+pub fn votes(member: TestClient, review: Str, verdict: Verdict) -> Int {
+  member.post("{review}/vote", json.encode(verdict)).status()
+}
+
+// Has each member vote this way on their next case.
+pub fn settles(judges: [TestClient], verdict: Verdict) {
+  for judge in judges { expect votes(judge, dealt(judge), verdict) == 204 }
+}

@@ -59,13 +59,28 @@ pub data Case {
   outcome: Outcome = :pending,
 }
 
-pub data CaseIndexes { question: store.Index<Text>, pending_for: store.Index<Text> }
+pub data CaseIndexes {
+  question: store.Index<Text>,
+  pending_for: store.Index<Text>,
+  queue: store.Index<Text>,
+}
 
 pub CaseIndexes is store.Indexes<Text, Case> {
-  fn add_keys(edit self, _id: Text, case: Case) {
+  fn add_keys(edit self, id: Text, case: Case) {
     @question.add(case.question)
-    if case.outcome is :pending { @pending_for.add_unique(case.question) }
+    if case.outcome is :pending {
+      @pending_for.add_unique(case.question)
+      @queue.add(id)  // Ids sort by age.
+    }
   }
+}
+
+// A case as it was dealt to one reviewer.
+pub data Review { id: Text, case: Text }
+
+pub data Reviewer {
+  held: Review? = none,
+  last_case: Text = "",  // How far they've come through the queue.
 }
 
 pub type State {
@@ -83,9 +98,19 @@ pub type State {
 
   pub flags: store.Table<(Text, Text), Moment> = store.Table(),  // By member and question.
   pub cases: store.Table<Text, Case, store.InMemory, CaseIndexes> = store.Table(),
+  pub reviewers: store.Table<Text, Reviewer> = store.Table(),  // By member.
 }
 
 pub State is store.Tables
+
+// These two take an id that was stored, and not one from a request.
+pub fn State.question(self, id: Str) -> Question {
+  @questions.get(id) else panic("questions are never removed")
+}
+
+pub fn State.case(self, id: Str) -> Case { @cases.get(id) else panic("cases are never removed") }
+
+pub fn State.reviewer(self, member: Str) -> Reviewer { @reviewers.get(member) else Reviewer {} }
 
 pub fn State.reputation(self, member: Str) -> Int { @reputations.get(member) else 0 }
 
@@ -119,6 +144,7 @@ pub State is saved_state.Stored {
       added_tags,
       flags: _,
       cases,
+      reviewers: _,
     } = after
 
     links_are_sound = questions.all_changes(before.questions, (id, _, _) => {

@@ -1,0 +1,99 @@
+// Dealing cases to reviewers, and taking their votes. A reviewer holds one review at a time, and
+// can only vote on that.
+import error
+import json { Json }
+import server/http { Request, Response, SignedIn }
+import server/saved_state { Tx }
+import server/verbs { Verbs }
+import ./access
+import ./cases
+import ./duplicates
+import ./state { database, Purpose, Review, Reviewer, State, Tag }
+import ./tally { Verdict }
+
+pub fn add_routes(edit router: http.Router<Text>) {
+  router.write("POST /reviews", post_review)
+  router.write("POST /reviews/:id/vote", post_vote)
+  router.write("DELETE /reviews/:id", delete_review)
+}
+
+// Returns the review that the member holds, or else a new one, or none if no case is left for them.
+pub fn deal(edit state: State, edit tx: Tx) -> Review? {
+  access.check_may_review(state, tx)
+  var reviewer = state.reviewer(tx.user_id)
+  if reviewer.held is some(held) { return held }
+
+  case = try next_case(state, tx.user_id, reviewer.last_case)
+  review = Review { id: tx.new_id(), case }
+  reviewer.last_case = case
+  reviewer.held = review
+  state.reviewers.put(tx.user_id, reviewer)
+  review
+}
+
+fn next_case(state: State, member: Str, last_case: Str) -> Text? {
+  for row in state.cases.all_by(it => it.queue).after(last_case) {
+    if row.value().author != member { return row.key() }
+  }
+
+  none
+}
+
+pub fn vote(edit state: State, tx: Tx, id: Str, verdict: Verdict) {
+  review = hand_in(edit state, tx.user_id, id)
+  case = state.case(review.case)
+  if duplicates.resolve(state, case.question, verdict) is none { fail duplicates.bad_original() }
+  cases.cast(edit state, review.case, tx.user_id, verdict)
+}
+
+// Takes a review out of its holder's hand. If no vote follows, they've skipped it.
+pub fn hand_in(edit state: State, member: Str, id: Str) -> Review {
+  reviewer = state.reviewer(member)
+  review = error.found(reviewer.held)
+  if review.id != id { fail error.not_found() }
+  state.reviewers.put(member, Reviewer { ..reviewer, held: none })
+  review
+}
+
+data ReviewView is Json {
+  id: Text,
+  purpose: Purpose,
+  reasons: List<Verdict>,
+  title: Text,
+  body: Text,
+  tags: List<Tag>,
+}
+
+fn view(state: State, review: Review) -> ReviewView {
+  case = state.case(review.case)
+  question = state.question(case.question)
+  ReviewView {
+    id: review.id,
+    purpose: case.purpose,
+    reasons: case.reasons,
+    title: question.title,
+    body: question.body,
+    tags: question.tags,
+  }
+}
+
+fn post_review(caller: SignedIn<Text>, request: Request) -> Response {
+  database.write(request, caller, (state, tx) => {
+    review = deal(edit state, edit tx) else return http.empty(204)
+    http.json_of(200, view(state, review))
+  })
+}
+
+fn post_vote(caller: SignedIn<Text>, request: Request, id: Str, verdict: Verdict) -> Response {
+  database.write(request, caller, (state, tx) => {
+    vote(edit state, tx, id, verdict)
+    http.empty(204)
+  })
+}
+
+fn delete_review(caller: SignedIn<Text>, request: Request, id: Str) -> Response {
+  database.write(request, caller, (state, tx) => {
+    _ = hand_in(edit state, tx.user_id, id)
+    http.empty(204)
+  })
+}

@@ -1,0 +1,84 @@
+import tasks
+import server/scenarios
+import ./fixtures { copy_of }
+import ./scenes {
+  answers_it, asks, cases_of, dealt, flags, panel, reviewer, settles, sign_up, status_of, votes,
+  with_server,
+}
+
+test "three reviewers close a question, and their votes are then shown" with scenarios {
+  with_server(() => {
+    id = asks(sign_up("ann"))
+    expect flags(sign_up("bo"), id, :unclear) == 204
+    for member in panel(3) {
+      expect status_of(id) == :open and not cases_of(id).contains("voter")
+      review = dealt(member)
+      expect votes(member, review, :unclear) == 204
+      expect votes(member, review, :unclear) == 404
+      expect member.post("/reviews", "").status() == 204
+    }
+
+    expect status_of(id) == :unclear and cases_of(id).int_at("items.0.votes.size") == 3
+    expect flags(sign_up("cy"), id, :unclear) == 409
+  })
+}
+
+test "cases are dealt oldest first, once each, and not to novices or authors" with scenarios {
+  with_server(() => {
+    (ann, bo, cy) = (reviewer("ann"), reviewer("bo", 4), reviewer("cy"))
+    for title in ["First", "Second"] { expect flags(bo, asks(ann, title: title), :unclear) == 204 }
+    expect ann.post("/reviews", "").status() == 204
+    expect bo.post("/reviews", "").status() == 403
+    for title in ["First", "Second"] {
+      review = dealt(cy)
+      expect dealt(cy) == review and cy.post("/reviews", "").text_at("title") == title
+      expect votes(ann, review, :open) == 404 and ann.delete(review).status() == 404
+      expect cy.delete(review).status() == 204
+    }
+
+    expect cy.post("/reviews", "").status() == 204
+  })
+}
+
+test "a chain of duplicates leads to its original, which can't be linked back" with scenarios {
+  with_server(() => {
+    (ann, bo, judges) = (sign_up("ann"), sign_up("bo"), panel(3))
+    (a, b, c) = (asks(ann), asks(ann), asks(ann))
+    for (id, original) in [(a, b), (b, c)] {
+      answer = answers_it(bo, original)
+      expect flags(bo, id, copy_of(original)) == 204
+      settles(judges, copy_of(original))
+      expect bo.delete(answer).status() == 409
+    }
+
+    expect status_of(a) == copy_of(b) and ann.get("/questions/{a}").text_at("original") == c
+
+    // A vote that's refused leaves the review in hand.
+    expect flags(bo, c, :unclear) == 204
+    review = dealt(judges[0])
+    expect votes(judges[0], review, copy_of(a)) == 409
+    expect votes(judges[0], review, :open) == 204
+  })
+}
+
+test "when the last votes on two opposed duplicates race, only one link is made" with scenarios {
+  set_time_limit(120s)
+  with_server(() => {
+    (ann, bo, judges) = (sign_up("ann"), reviewer("bo", 10), panel(2))
+    ids = [asks(ann), asks(ann)]
+    for id in ids { _ = answers_it(ann, id) }
+    for i in 0..2 {
+      expect flags(bo, ids[i], copy_of(ids[1 - i])) == 204
+      settles([bo], copy_of(ids[1 - i]))
+    }
+
+    expect judges[1].delete(dealt(judges[1])).status() == 204
+    held = judges.map(judge => dealt(judge))
+    statuses = simulate(only: [], () => {
+      tasks.map_index(2, i => votes(judges[i], held[i], copy_of(ids[1 - i])))
+    })
+
+    expect statuses.sorted() == [204, 409]
+    expect ids.count(id => status_of(id) is :open) == 1
+  })
+}
