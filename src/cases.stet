@@ -37,6 +37,14 @@ pub fn flag(edit state: State, edit tx: Tx, id: Str, verdict: Verdict) {
   bring_case(edit state, edit tx, id, question.author, :close, reason)
 }
 
+// Called when an author has changed their question's text. If it's closed, that starts a vote to
+// reopen it. A pending case keeps its votes, or an author could escape them by editing.
+pub fn follow_edit(edit state: State, edit tx: Tx, id: Str, question: Question) {
+  if question.status is not :open {
+    bring_case(edit state, edit tx, id, question.author, :reopen, question.status)
+  }
+}
+
 fn bring_case(
   edit state: State,
   edit tx: Tx,

@@ -5,6 +5,7 @@ import server/http { Anyone, Created, Reply, Request, Response, SignedIn }
 import server/saved_state { Tx }
 import server/verbs { Verbs }
 import ./access
+import ./cases
 import ./duplicates
 import ./paging { Page, Paging }
 import ./state { Body, database, max_tags, Question, State, Tag, Title }
@@ -41,7 +42,10 @@ pub data Revision is Json { title: Title, body: Body }
 pub fn revise(edit state: State, edit tx: Tx, id: Str, revision: Revision) {
   question = error.found(state.questions.get(id))
   access.check_author(tx.user_id, question.author)
-  state.questions.put(id, Question { ..question, title: revision.title, body: revision.body })
+  revised = Question { ..question, title: revision.title, body: revision.body }
+  if revised == question { return }
+  state.questions.put(id, revised)
+  cases.follow_edit(edit state, edit tx, id, revised)
 }
 
 data QuestionView is Json {

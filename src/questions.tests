@@ -1,5 +1,9 @@
 import server/scenarios { anonymous }
-import ./scenes { asks, edits, question_json, sign_up, with_server }
+import ./fixtures { copy_of }
+import ./scenes {
+  answers_it, asks, cases_of, edits, flags, panel, question_json, settles, sign_up, status_of,
+  with_server,
+}
 
 test "a member asks a question, and a guest can't" with scenarios {
   with_server(() => {
@@ -40,5 +44,40 @@ test "questions are listed in pages, newest first" with scenarios {
     second = anonymous().get("/questions?limit=1&from={first.text_at("next")}")
     expect first.text_at("items.0.id") == newer and second.text_at("items.0.id") == older
     expect second.json_at("next") == "null"
+  })
+}
+
+test "editing a closed question starts one vote, which decides its new state" with scenarios {
+  with_server(() => {
+    (ann, judges) = (sign_up("ann"), panel(3))
+    (id, other) = (asks(ann), asks(ann))
+    _ = answers_it(ann, other)
+    expect flags(judges[0], id, :unclear) == 204
+    settles(judges, :unclear)
+
+    // Sending the same text again isn't an edit.
+    expect edits(ann, id, "It fails.").status() == 200 and cases_of(id).int_at("items.size") == 1
+
+    for body in ["Clearer.", "Clearest."] { expect edits(ann, id, body).status() == 200 }
+    expect cases_of(id).int_at("items.size") == 2 and status_of(id) == :unclear
+    review = judges[0].post("/reviews", "")
+    expect review.text_at("purpose") == "reopen" and review.text_at("body") == "Clearest."
+
+    verdict = each(copy_of(other), :open, :unclear)
+    settles(judges, verdict)
+    expect status_of(id) == verdict
+  })
+}
+
+test "editing an open question starts no vote, and escapes none" with scenarios {
+  with_server(() => {
+    (ann, judges) = (sign_up("ann"), panel(3))
+    id = asks(ann)
+    expect edits(ann, id, "Clearer.").status() == 200 and cases_of(id).int_at("items.size") == 0
+    expect flags(judges[0], id, :off_topic) == 204
+    settles(judges[..2], :off_topic)
+    expect edits(ann, id, "Clearest.").status() == 200
+    settles(judges[2..], :off_topic)
+    expect status_of(id) == :off_topic
   })
 }
