@@ -33,7 +33,15 @@ pub fn check_may_retag(state: State, member: Str, question: Question) {
   if member != question.author { check_experienced(state, member) }
 }
 
-pub fn check_may_review(state: State, tx: Tx) { check_experienced(state, tx.user_id) }
+pub fn check_may_review(state: State, tx: Tx) {
+  check_experienced(state, tx.user_id)
+  if state.reviewer(tx.user_id).suspended_until is some(end) and tx.now < end {
+    fail error.forbidden(
+      "you missed too many checks, and may review again at {end}",
+      code: "suspended",
+    )
+  }
+}
 
 fn check_experienced(state: State, member: Str) {
   if not is_experienced(state, member) {

@@ -5,6 +5,7 @@ import server/http { Anyone, Request, Response, SignedIn }
 import server/saved_state { Tx }
 import server/verbs { Verbs }
 import ./access
+import ./checks
 import ./duplicates
 import ./paging { Page, Paging }
 import ./state { Case, database, Purpose, Question, State }
@@ -40,6 +41,11 @@ pub fn flag(edit state: State, edit tx: Tx, id: Str, verdict: Verdict) {
 // Called when an author has changed their question's text. If it's closed, that starts a vote to
 // reopen it. A pending case keeps its votes, or an author could escape them by editing.
 pub fn follow_edit(edit state: State, edit tx: Tx, id: Str, question: Question) {
+  checks.retire(edit state, id)
+  if state.cases.find(it => it.pending_for, id) is some((case_id, pending)) {
+    state.cases.put(case_id, Case { ..pending, was_edited: true })
+  }
+
   if question.status is not :open {
     bring_case(edit state, edit tx, id, question.author, :reopen, question.status)
   }
@@ -70,6 +76,7 @@ fn bring_case(
 
   case = Case { question, author, purpose, opened_at: tx.now, reasons: [reason] }
   state.cases.insert(tx.new_id(), case)
+  checks.retire(edit state, question)
 }
 
 // Adds a vote to a case, and settles the case if that makes a quorum. A vote that comes after the
@@ -85,6 +92,7 @@ pub fn cast(edit state: State, id: Str, voter: Str, verdict: Verdict) {
   if tally.decide(case.votes) is some(decided) {
     case.outcome = :settled(decided)
     set_status(edit state, case.question, decided)
+    checks.offer(edit state, id, case, decided)
   }
 
   state.cases.put(id, case)

@@ -13,6 +13,7 @@ import ./access
 import ./accounts
 import ./answers
 import ./cases
+import ./checks
 import ./questions
 import ./reviews
 import ./standing
@@ -27,6 +28,7 @@ fn add_routes(edit router: http.Router<Text>) {
   tags.add_routes(edit router)
   cases.add_routes(edit router)
   reviews.add_routes(edit router)
+  checks.add_routes(edit router)
   router.health("/healthz", () => true)
 }
 
@@ -39,6 +41,7 @@ pub fn main() {
   system.private_file_modes()  // so that this machine's other users can't read what it saves
   host = settings.host("HOST") else "127.0.0.1"
   port = settings.port("PORT") else 8080
+  check_rate = reviews.CheckRate { percent: settings.int("CHECK_PERCENT", 0, 100) else 20 }
 
   http_config = http.Config {
     max_body: 262_144,  // The longest post fits, even if JSON escapes every byte of it.
@@ -48,7 +51,7 @@ pub fn main() {
 
   // Check the settings first, since opening the data may upgrade it, and that can't be undone.
   http_config.validate(host)
-  with saved_state.Store = database.open() {
+  with saved_state.Store = database.open(), settings.Given = settings.give(check_rate) {
     members.add_admin_from_env(
       "MODERATOR_NAME",
       "MODERATOR_PASSWORD",

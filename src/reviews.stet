@@ -2,11 +2,13 @@
 // can only vote on that.
 import error
 import json { Json }
+import settings
 import server/http { Request, Response, SignedIn }
 import server/saved_state { Tx }
 import server/verbs { Verbs }
 import ./access
 import ./cases
+import ./checks
 import ./duplicates
 import ./state { database, Purpose, Review, Reviewer, State, Tag }
 import ./tally { Verdict }
@@ -17,17 +19,23 @@ pub fn add_routes(edit router: http.Router<Text>) {
   router.write("DELETE /reviews/:id", delete_review)
 }
 
+// How many deals in a hundred are checks, when there's one to deal.
+pub data CheckRate { percent: Int }
+
 // Returns the review that the member holds, or else a new one, or none if no case is left for them.
-pub fn deal(edit state: State, edit tx: Tx) -> Review? {
+pub fn deal(edit state: State, edit tx: Tx, rate: CheckRate) -> Review? {
   access.check_may_review(state, tx)
   var reviewer = state.reviewer(tx.user_id)
   if reviewer.held is some(held) { return held }
 
-  case = try next_case(state, tx.user_id, reviewer.last_case)
-  review = Review { id: tx.new_id(), case }
-  reviewer.last_case = case
+  // A check only comes while a real case is waiting, or an empty queue would give it away.
+  real_case = try next_case(state, tx.user_id, reviewer.last_case)
+  drawn = if Random.below(100) < rate.percent { checks.draw(state, tx.user_id) } else { none }
+  review = Review { id: tx.new_id(), case: drawn else real_case, is_check: drawn is not none }
+  if not review.is_check { reviewer.last_case = real_case }
   reviewer.held = review
   state.reviewers.put(tx.user_id, reviewer)
+  state.dealt.put((tx.user_id, review.case), tx.now)
   review
 }
 
@@ -43,7 +51,11 @@ pub fn vote(edit state: State, tx: Tx, id: Str, verdict: Verdict) {
   review = hand_in(edit state, tx.user_id, id)
   case = state.case(review.case)
   if duplicates.resolve(state, case.question, verdict) is none { fail duplicates.bad_original() }
-  cases.cast(edit state, review.case, tx.user_id, verdict)
+  if review.is_check {
+    checks.mark(edit state, tx.user_id, review.case, verdict, tx.now)
+  } else {
+    cases.cast(edit state, review.case, tx.user_id, verdict)
+  }
 }
 
 // Takes a review out of its holder's hand. If no vote follows, they've skipped it.
@@ -55,6 +67,7 @@ pub fn hand_in(edit state: State, member: Str, id: Str) -> Review {
   review
 }
 
+// This has neither the question's id nor the case's, by which a script could look up a check.
 data ReviewView is Json {
   id: Text,
   purpose: Purpose,
@@ -78,8 +91,9 @@ fn view(state: State, review: Review) -> ReviewView {
 }
 
 fn post_review(caller: SignedIn<Text>, request: Request) -> Response {
+  rate = settings.Given<CheckRate>.get()
   database.write(request, caller, (state, tx) => {
-    review = deal(edit state, edit tx) else return http.empty(204)
+    review = deal(edit state, edit tx, rate) else return http.empty(204)
     http.json_of(200, view(state, review))
   })
 }

@@ -4,10 +4,13 @@ import server/scenarios { Reply, TestClient, anonymous, as_user }
 import ./main
 import ./tally { Verdict }
 
-pub fn with_server(scene: fn()) {
+// This server deals no checks, so a test knows which case comes next.
+pub fn with_server(scene: fn()) { with_checks(0, scene) }
+
+pub fn with_checks(percent: Int, scene: fn()) {
   scenarios.run(
     main.main,
-    settings: ["MODERATOR_NAME=mod", "MODERATOR_PASSWORD=mod password"],
+    settings: ["MODERATOR_NAME=mod", "MODERATOR_PASSWORD=mod password", "CHECK_PERCENT={percent}"],
     scene,
   )
 }

@@ -56,6 +56,7 @@ pub data Case {
   opened_at: Moment,
   reasons: List<Verdict>,  // What the question was flagged or closed for.
   votes: List<Vote> = [],
+  was_edited: Bool = false,  // Whether the question's text changed during the vote.
   outcome: Outcome = :pending,
 }
 
@@ -75,12 +76,22 @@ pub CaseIndexes is store.Indexes<Text, Case> {
   }
 }
 
+// A settled case that can be dealt as a check. Its lot is its random place in the pool.
+pub data Check { case: Text, verdict: Verdict, lot: Int }
+pub data CheckIndexes { lot: store.Index<Int> }
+
+pub CheckIndexes is store.Indexes<Text, Check> {
+  fn add_keys(edit self, _question: Text, row: Check) { @lot.add(row.lot) }
+}
+
 // A case as it was dealt to one reviewer.
-pub data Review { id: Text, case: Text }
+pub data Review { id: Text, case: Text, is_check: Bool }
 
 pub data Reviewer {
   held: Review? = none,
-  last_case: Text = "",  // How far they've come through the queue.
+  last_case: Text = "",            // How far they've come through the queue.
+  recent_passes: List<Bool> = [],  // Whether they passed their latest checks, oldest first.
+  suspended_until: Moment? = none,
 }
 
 pub type State {
@@ -98,7 +109,11 @@ pub type State {
 
   pub flags: store.Table<(Text, Text), Moment> = store.Table(),  // By member and question.
   pub cases: store.Table<Text, Case, store.InMemory, CaseIndexes> = store.Table(),
-  pub reviewers: store.Table<Text, Reviewer> = store.Table(),  // By member.
+  pub reviewers: store.Table<Text, Reviewer> = store.Table(),    // By member.
+  pub dealt: store.Table<(Text, Text), Moment> = store.Table(),  // By member and case.
+
+  // By question.
+  pub checks: store.Table<Text, Check, store.InMemory, CheckIndexes> = store.Table(),
 }
 
 pub State is store.Tables
@@ -144,7 +159,9 @@ pub State is saved_state.Stored {
       added_tags,
       flags: _,
       cases,
-      reviewers: _,
+      reviewers,
+      dealt: _,
+      checks: _,
     } = after
 
     links_are_sound = questions.all_changes(before.questions, (id, _, _) => {
@@ -178,6 +195,15 @@ pub State is saved_state.Stored {
     })
 
     tx.guard_rule("nobody votes twice, or on their own question", votes_are_fair)
+
+    handles_no_check = reviewers.all_changes(before.reviewers, (_, earlier, later) => {
+      earlier?.held?.is_check != true and later?.held?.is_check != true
+    })
+
+    changes_nothing_real = questions.all_changes(before.questions, (_, _, _) => false)
+      and cases.all_changes(before.cases, (_, _, _) => false)
+
+    tx.guard_rule("a check changes no question or case", handles_no_check or changes_nothing_real)
 
     tags_are_signed = questions.all_changes(before.questions, (id, earlier, later) => {
       question = later else return true

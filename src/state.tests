@@ -73,3 +73,13 @@ test "a case can't hold two votes by one member, or one by the author" {
   expect broken_by(state => add_case(edit state, ["r1", "r1"])) == rule
   expect broken_by(state => add_case(edit state, ["ann"])) == rule
 }
+
+test "a change that handles a check can't touch a case" {
+  is_check = each(true, false)
+  broken = broken_by(state => {
+    state.reviewers.put("r1", Reviewer { held: Review { id: "1", case: "1", is_check } })
+    add_case(edit state, ["r1"])
+  })
+
+  expect broken == if is_check { "a check changes no question or case" } else { "" }
+}

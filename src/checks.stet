@@ -1,0 +1,72 @@
+// Hidden checks: settled cases that are dealt again, to see whether a reviewer is paying attention.
+import error
+import json { Json }
+import server/http { Staff }
+import server/verbs { Verbs }
+import ./state { Case, Check, database, Reviewer, State }
+import ./tally { Verdict }
+
+const lot_count = 1 << 48
+const max_tries = 200  // This keeps a deal quick for a reviewer who has seen most of the pool.
+const remembered_checks = 5
+const misses_to_suspend = 2
+const suspension = 24h * 7
+
+pub fn add_routes(edit router: http.Router<Text>) {
+  router.read("GET /members/:id/checks", get_record)
+}
+
+// Puts a case that has just been settled in the pool, if it's a fair test: every reviewer gave the
+// same verdict on the same text.
+pub fn offer(edit state: State, id: Str, case: Case, verdict: Verdict) {
+  if not case.was_edited and case.votes.all(vote => vote.verdict == verdict) {
+    state.checks.put(case.question, Check { case: id, verdict, lot: Random.below(lot_count) })
+  }
+}
+
+// An edit or a new flag casts doubt on a question's last verdict.
+pub fn retire(edit state: State, question: Str) { state.checks.remove(question) }
+
+// Draws a case that's new to this member from the pool.
+pub fn draw(state: State, member: Str) -> Text? {
+  start = Random.below(lot_count)
+  var candidates = state.checks.all_by(it => it.lot).from(start).limit(max_tries).values()
+  candidates += state.checks
+    .all_by(it => it.lot)
+    .before(start)
+    .limit(max_tries - candidates.size)
+    .values()
+  candidates.first_where(candidate => is_new_to(state, member, candidate.case))?.case
+}
+
+fn is_new_to(state: State, member: Str, case: Str) -> Bool {
+  not state.dealt.has((member, case)) and state.case(case).author != member
+}
+
+// Only the side is marked, since careful reviewers can differ on the reason. A check that was
+// retired while it was held isn't marked.
+pub fn mark(edit state: State, member: Str, case: Str, verdict: Verdict, now: Moment) {
+  expected = state.checks.get(state.case(case).question) else return
+  if expected.case != case { return }
+  passed = (verdict is :open) == (expected.verdict is :open)
+  state.reviewers.put(member, after_check(state.reviewer(member), passed, now))
+}
+
+fn after_check(reviewer: Reviewer, passed: Bool, now: Moment) -> Reviewer {
+  var recent = copy reviewer.recent_passes.last_items(remembered_checks - 1)
+  recent.push(passed)
+  if recent.count(was_passed => not was_passed) >= misses_to_suspend {
+    Reviewer { ..reviewer, recent_passes: [], suspended_until: now + suspension }
+  } else {
+    Reviewer { ..reviewer, recent_passes: recent }
+  }
+}
+
+data RecordView is Json { recent_passes: List<Bool>, suspended_until: Moment? }
+
+// Members can't see their own record, which would tell them which reviews were checks.
+fn get_record(_: Staff<Text>, id: Str) -> RecordView {
+  _ = error.found(database.members().get(id))
+  reviewer = database.state().reviewer(id)
+  RecordView { recent_passes: reviewer.recent_passes, suspended_until: reviewer.suspended_until }
+}
