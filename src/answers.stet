@@ -5,6 +5,7 @@ import server/http { Anyone, Created, Reply, Request, Response, SignedIn }
 import server/saved_state { Tx }
 import server/verbs { Verbs }
 import ./access
+import ./duplicates
 import ./paging { Page, Paging }
 import ./state { Answer, Body, database, State }
 
@@ -16,6 +17,8 @@ pub fn add_routes(edit router: http.Router<Text>) {
 
 // Returns the new answer's id.
 pub fn add(edit state: State, edit tx: Tx, question_id: Str, body: Body) -> Text {
+  claim if duplicates.are_sound(old state) { duplicates.are_sound(state) }
+
   if not state.questions.has(question_id) { fail error.not_found() }
   id = tx.new_id()
   state.answers.insert((question_id, id), Answer { author: tx.user_id, body })
@@ -24,6 +27,8 @@ pub fn add(edit state: State, edit tx: Tx, question_id: Str, body: Body) -> Text
 
 // The points that the answer earned are kept, along with the upvotes that gave them.
 pub fn remove(edit state: State, member: Str, question_id: Str, id: Str) {
+  claim if duplicates.are_sound(old state) { duplicates.are_sound(state) }
+
   answer = error.found(state.answers.get((question_id, id)))
   access.check_author(member, answer.author)
   if state.has_duplicates(question_id) and state.answers.count_under(question_id) == 1 {

@@ -82,6 +82,8 @@ fn bring_case(
 // Adds a vote to a case, and settles the case if that makes a quorum. A vote that comes after the
 // case has ended isn't counted.
 pub fn cast(edit state: State, id: Str, voter: Str, verdict: Verdict) {
+  claim if duplicates.are_sound(old state) { duplicates.are_sound(state) }
+
   var case = state.case(id)
   if case.outcome is not :pending { return }
 
@@ -101,13 +103,19 @@ pub fn cast(edit state: State, id: Str, voter: Str, verdict: Verdict) {
 // Since a vote was cast, its original may have been closed as a duplicate, even of this question,
 // or lost its answers. The vote follows the new links if it can, and otherwise lapses.
 fn standing_votes(state: State, case: Case) -> List<Vote> {
+  claim every vote in result { duplicates.is_safe(state, case.question, vote.verdict) }
+
   case.votes.filter_map(vote => {
     Vote { ..vote, verdict: try duplicates.resolve(state, case.question, vote.verdict) }
   })
 }
 
 fn set_status(edit state: State, id: Str, status: Verdict) {
-  state.questions.put(id, Question { ..state.question(id), status })
+  proved require duplicates.is_safe(state, id, status)
+  claim if duplicates.are_sound(old state) { duplicates.are_sound(state) }
+
+  state.decisions += 1
+  state.questions.put(id, Question { ..state.question(id), status, decision: state.decisions })
 }
 
 fn post_flag(caller: SignedIn<Text>, request: Request, id: Str, verdict: Verdict) -> Response {

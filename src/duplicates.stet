@@ -9,6 +9,9 @@ import ./tally { Link, Verdict }
 
 // Follows links from a stored question to one that isn't a duplicate, which may be itself.
 pub fn end_of_chain(state: State, id: Str) -> Text {
+  claim state.link(result) is none
+  claim if are_sound(state) and state.link(id) is not none { has_answer(state, result) }
+
   var current: Text = id
   while state.link(current) is some(next) { current = next }
   current
@@ -17,8 +20,11 @@ pub fn end_of_chain(state: State, id: Str) -> Text {
 // Returns the verdict as it could be applied to this question now, with any link moved to the end
 // of its chain. Returns none if that end has no answer, or is this question.
 pub fn resolve(state: State, id: Str, verdict: Verdict) -> Verdict? {
+  claim if result is some(resolved) { is_safe(state, id, resolved) }
+
   named = verdict.link() else return verdict
   original = end_of_chain(state, named)
+  if not state.questions.has(original) { return none }
   if named == id or original == id or not state.is_answered(original) { return none }
   :duplicate(Link { of: original })
 }
@@ -28,4 +34,68 @@ pub fn bad_original() -> error.Error {
     "a duplicate has to lead to another question that has an answer",
     code: "bad_original",
   )
+}
+
+// Each link goes to an answered question, and if that's a duplicate too, it became one later.
+// `State.rules` has every change prove that it keeps this true.
+pub spec fn are_sound(state: State) -> Bool {
+  every id: Text {
+    if state.questions.row(id) is some(question) and question.status is :duplicate(link) {
+      question.decision <= state.decisions
+        and has_answer(state, link.of)
+        and state.questions.row(link.of) is some(original)
+        and (original.status is not :duplicate(_) or original.decision > question.decision)
+    }
+  }
+}
+
+// Each question here is closed as a duplicate of the next.
+pub spec fn is_chain(state: State, ids: [Text]) -> Bool {
+  every i in 1..ids.size {
+    state.questions.row(ids[i - 1])?.status is some(:duplicate(link)) and link.of == ids[i]
+  }
+}
+
+spec fn has_answer(state: State, id: Str) -> Bool { state.answers.count_in(:under(id)) > 0 }
+
+// Whether this verdict can be given to the question without spoiling any chain.
+pub spec fn is_safe(state: State, id: Str, verdict: Verdict) -> Bool {
+  if verdict is :duplicate(link) {
+    link.of != id
+      and has_answer(state, link.of)
+      and state.questions.row(link.of) is some(original)
+      and original.status is not :duplicate(_)
+  } else {
+    true
+  }
+}
+
+pub proof fn new_forum_is_sound() { claim are_sound(State {}) }
+
+// However far you follow links, you aren't back where you began, and you're at an answered
+// question.
+pub proof fn chains_never_loop(state: State, chain: [Text]) {
+  require are_sound(state), chain.size >= 2
+  require is_chain(state, chain)
+  claim chain[chain.size - 1] != chain[0]
+  claim state.questions.has(chain[chain.size - 1]) and has_answer(state, chain[chain.size - 1])
+
+  // And the links run out.
+  claim chain.size - 1 <= height(state, chain[0])
+
+  decisions_rise(state, chain, chain.size - 1)
+}
+
+proof fn decisions_rise(state: State, chain: [Text], at: Int) {
+  require are_sound(state), 1 <= at < chain.size
+  require is_chain(state, chain)
+  claim height(state, chain[at]) + at <= height(state, chain[0])
+
+  if at > 1 { decisions_rise(state, chain, at - 1) }
+}
+
+// A bound on the links between a question and the end of its chain.
+spec fn height(state: State, id: Str) -> Int {
+  question = state.questions.row(id) else return 0
+  if question.status is :duplicate(_) { state.decisions - question.decision + 1 } else { 0 }
 }

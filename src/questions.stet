@@ -59,7 +59,7 @@ data QuestionView is Json {
 }
 
 fn view(state: State, id: Str) -> QuestionView {
-  Question { author, title, body, tags, status } = error.found(state.questions.get(id))
+  Question { author, title, body, tags, status, .. } = error.found(state.questions.get(id))
   original = status.link().map(next => duplicates.end_of_chain(state, next))
   QuestionView { id, author, title, body, tags, status, original }
 }

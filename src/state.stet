@@ -1,6 +1,7 @@
 // The stored data, and the rules that every change to it follows.
 import server/saved_state { Tx }
 import server/store
+import ./duplicates
 import ./tally { Verdict, Vote }
 
 pub const max_tags = 5
@@ -28,6 +29,7 @@ pub data Question {
   body: Body,
   tags: List<Tag>,
   status: Verdict = :open,
+  decision: Int = 0,  // The number of the decision that gave it this status.
 }
 
 pub data QuestionIndexes { author: store.Index<Text>, original: store.Index<Text> }
@@ -114,6 +116,7 @@ pub type State {
 
   // By question.
   pub checks: store.Table<Text, Check, store.InMemory, CheckIndexes> = store.Table(),
+  pub decisions: Int = 0,  // How many cases have been settled.
 }
 
 pub State is store.Tables
@@ -162,6 +165,7 @@ pub State is saved_state.Stored {
       reviewers,
       dealt: _,
       checks: _,
+      decisions: _,
     } = after
 
     links_are_sound = questions.all_changes(before.questions, (id, _, _) => {
@@ -234,5 +238,10 @@ pub State is saved_state.Stored {
       added_tags.count_under(tx.user_id) <= max_added_tags,
       message: "You have added too many tags.",
     )
+
+    // Only the tests that break a rule on purpose skip this.
+    if not tx.skips_proof {
+      proved require if duplicates.are_sound(before) { duplicates.are_sound(after) }
+    }
   }
 }
