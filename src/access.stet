@@ -23,6 +23,14 @@ pub fn topics_for(state: State, member: Str, id: Str, question: Question) -> Lis
 
 // The weight of a member's vote on a question, or 0 if they have no vote on it.
 pub fn voting_power(state: State, member: Str, id: Str) -> Int {
+  // Extra weight always comes from a record in a topic that someone else gave the question.
+  claim if result > 1 {
+    state.questions.row(id) is some(stored) and any tag in stored.tags {
+      state.added_tags.row((member, id, tag)) is none
+        and (state.topic_scores.row((member, tag)) else 0) >= 10
+    }
+  }
+
   question = state.questions.get(id) else return 0
   if member == question.author or not is_experienced(state, member) { return 0 }
   topics = topics_for(state, member, id, question)

@@ -84,6 +84,9 @@ fn bring_case(
 pub fn cast(edit state: State, id: Str, voter: Str, verdict: Verdict) {
   claim if duplicates.are_sound(old state) { duplicates.are_sound(state) }
 
+  // So even a check that was mistaken for a real review would change nothing.
+  claim if (old state).cases.row(id)?.outcome is some(:settled(_)) { identical(state, old state) }
+
   var case = state.case(id)
   if case.outcome is not :pending { return }
 

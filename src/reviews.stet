@@ -24,6 +24,8 @@ pub data CheckRate { percent: Int }
 
 // Returns the review that the member holds, or else a new one, or none if no case is left for them.
 pub fn deal(edit state: State, edit tx: Tx, rate: CheckRate) -> Review? {
+  claim identical(state, State { ..old state, reviewers: state.reviewers, dealt: state.dealt })
+
   access.check_may_review(state, tx)
   var reviewer = state.reviewer(tx.user_id)
   if reviewer.held is some(held) { return held }
@@ -48,6 +50,11 @@ fn next_case(state: State, member: Str, last_case: Str) -> Text? {
 }
 
 pub fn vote(edit state: State, tx: Tx, id: Str, verdict: Verdict) {
+  // A vote on a check changes nothing but the reviewers' own records.
+  claim if (old state).reviewers.row(tx.user_id)?.held is some(held) and held.is_check {
+    identical(state, State { ..old state, reviewers: state.reviewers })
+  }
+
   review = hand_in(edit state, tx.user_id, id)
   case = state.case(review.case)
   if duplicates.resolve(state, case.question, verdict) is none { fail duplicates.bad_original() }
@@ -60,6 +67,8 @@ pub fn vote(edit state: State, tx: Tx, id: Str, verdict: Verdict) {
 
 // Takes a review out of its holder's hand. If no vote follows, they've skipped it.
 pub fn hand_in(edit state: State, member: Str, id: Str) -> Review {
+  claim identical(state, State { ..old state, reviewers: state.reviewers })
+
   reviewer = state.reviewer(member)
   review = error.found(reviewer.held)
   if review.id != id { fail error.not_found() }
