@@ -95,3 +95,28 @@ test "a vote follows its original to the end of a new chain" {
   cast(edit state, on_a, "r1", :unclear)
   expect status(state, "a") == copy_of("c")
 }
+
+test "reopening the middle of a chain makes it the original" {
+  var state = forum(), tx = saved_state.fake_tx("ann", Moment.from_seconds(9))
+  for (question, original) in [("a", "b"), ("b", "c")] {
+    id = flagged(edit state, question)
+    for voter in ["expert", "r1"] { cast(edit state, id, voter, copy_of(original)) }
+  }
+
+  follow_edit(edit state, edit tx, "b", state.question("b"))
+  (reopening, _) = state.cases.find(it => it.pending_for, "b") else panic("no case was opened")
+  for voter in ["expert", "r1"] { cast(edit state, reopening, voter, :open) }
+  expect duplicates.end_of_chain(state, "a") == "b" and not state.has_duplicates("c")
+}
+
+test "a case holds 20 different reasons" {
+  var state = forum(), tx = saved_state.fake_tx("bo", Moment.epoch())
+  for i in 0..=20 {
+    bring_case(edit state, edit tx, "a", "ann", :close, copy_of("{i % 20}"))
+  }
+
+  expect bring_case(edit state, edit tx, "a", "ann", :close, :unclear) fails error.Error {
+    status: 409,
+    ..,
+  }
+}
