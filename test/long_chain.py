@@ -1,0 +1,84 @@
+#!/usr/bin/env python3
+"""Builds a long chain of the largest questions on the built server, kills it, and reads it back."""
+import http.client
+import json
+import os
+import subprocess
+import time
+
+LINKS = int(os.environ.get("LINKS", 300))
+
+
+def start():
+    global server, connection
+    settings = {**os.environ, "MODERATOR_NAME": "mod", "MODERATOR_PASSWORD": "a long password"}
+    server = subprocess.Popen([os.environ["PROGRAM"]], env=settings, stdout=subprocess.PIPE)
+    assert server.stdout.readline(), "the server didn't start"
+    connection = http.client.HTTPConnection("127.0.0.1", int(os.environ["PORT"]), timeout=60)
+
+
+def call(token, method, path, body=None, status=200):
+    headers = {"content-type": "application/json"}
+    if token:
+        headers["authorization"] = f"Bearer {token}"
+    began = time.monotonic()
+    connection.request(method, path, body and json.dumps(body), headers)
+    response = connection.getresponse()
+    reply = response.read()
+    route = method + " " + " ".join(path.split("/")[1::2])
+    slowest[route] = max(slowest.get(route, 0), time.monotonic() - began)
+    assert response.status == status, (method, path, response.status, reply[:200])
+    return json.loads(reply) if reply else None
+
+
+def enter(path, name):
+    return call(None, "POST", path, {"name": name, "password": "a long password"})["token"]
+
+
+def ask(body):
+    question = {"title": "t" * 300, "body": body, "tags": [letter * 35 for letter in "abcde"]}
+    return call(ann, "POST", "/questions", question, 201)["id"]
+
+
+def answer(token, question, body="Try this."):
+    path = f"/questions/{question}/answers"
+    return path + "/" + call(token, "POST", path, {"body": body}, 201)["id"]
+
+
+slowest = {}
+try:
+    start()
+    moderator = enter("/login", "mod")
+    ann, *experts = [enter("/join", name) for name in ["ann", "bo", "cy"]]
+
+    # JSON spends six bytes on each of these.
+    first = last = ask("\x01" * 30_000)
+    for expert in experts * 100:
+        call(moderator, "POST", answer(expert, first, "\x01" * 30_000) + "/upvotes", status=204)
+
+    for _ in range(LINKS):
+        original = ask("b" * 30_000)
+        last_answer = answer(ann, original)
+        verdict = {"verdict": "duplicate", "of": original}
+        call(moderator, "POST", f"/questions/{last}/flags", verdict, 204)
+        for expert in experts:
+            review = call(expert, "POST", "/reviews")
+            call(expert, "POST", f"/reviews/{review['id']}/vote", verdict, 204)
+        last = original
+
+    server.kill()
+    server.wait()
+    start()
+    assert call(None, "GET", f"/questions/{first}")["original"] == last
+    assert len(call(None, "GET", "/questions?limit=200")["items"]) == 200
+    assert call(None, "GET", f"/questions/{first}/answers?limit=200")["items"]
+    call(ann, "DELETE", last_answer, status=409)
+    call(moderator, "POST", f"/questions/{last}/flags", {"verdict": "duplicate", "of": first}, 409)
+
+    server.terminate()
+    assert server.wait(60) == 0
+finally:
+    server.kill()
+
+for route, seconds in slowest.items():
+    print(f"{seconds * 1000:6.0f} ms  {route}")
