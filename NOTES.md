@@ -14,3 +14,21 @@
 5. Nobody closes or reopens a question alone, votes twice on a case, or votes on their own question.
 6. My question is only closed for a reason that a reviewer gave, and no other reason had more weight.
 7. The replies to a review don't tell me whether it's a check.
+
+## Other rules
+- A member can't flag their own question or a closed one, and may flag the same question once in 14 days. They may review a case that they flagged.
+- A question has one pending case at most, which holds up to 20 different reasons. If it's undecided after 14 days, the next flag, or edit of a closed question, replaces it with a fresh case that has no votes.
+- A reviewer is dealt each case once, even if they skip it. They keep a review until they vote or skip, and that doesn't keep the case from others.
+- A vote that arrives after its case has ended gets the usual 204, and isn't counted.
+- A vote's weight is fixed when it's cast. Removing a tag can lower the weight of later votes.
+- A vote for a duplicate follows its original's later links. If it then leads back to the question, or to one with no answer, it's dropped when the next vote is counted.
+- An edit during a vote keeps the votes so far. Sending the same text again, or changing tags, doesn't start a vote to reopen.
+- A vote to reopen that fails leaves the question closed for the reason that its reviewers chose, which may be a new one.
+- An answered question that's closed as unclear or off topic can be an original. If a question in the middle of a chain is reopened, the chain ends there.
+- A tag that a member has ever added to a question never counts for them there, even if someone else adds it again. That includes the tags that an author starts with.
+- Upvotes are final. Their points stay when the answer is deleted or the question is retagged.
+- A check is only dealt while a real case is waiting, and never to its question's author or to someone who has been dealt its case. A reviewer who has seen nearly all of a large pool gets fewer.
+- A case isn't used as a check if its question was edited during or after the vote, or has a newer case. If that happens while the check is held, it isn't marked. Nor is one that's skipped.
+- A suspension clears the reviewer's record of checks, and leaves their earlier votes standing. Moderators earn the right to review as anyone else does.
+- A title has up to 300 bytes, a body 30,000, and a tag 35 of `a-z 0-9 + # . -`, not all dots. A member may have 10,000 questions and 10,000 answers, and add 100,000 tags.
+- Questions and accounts can't be deleted.

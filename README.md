@@ -1,3 +1,84 @@
 # Question Closing Review
 
 An HTTP service where a programming forum's members vote to close or reopen questions.
+
+- **Standing.** Each upvote on a member's answer earns them a point of reputation, and a point in each of the question's tags. With 5 reputation they may review and retag. With 10 points in one of a question's tags, their vote on it weighs 2 instead of 1. A tag that they added themselves gives them neither points nor weight there.
+- **Cases.** A flag opens a case to close a question, and the author's edit of a closed one opens a case to reopen it. Reviewers are dealt cases oldest first, and the first side to reach a weight of 3 wins.
+- **Split votes.** All votes to close are one side, and its heaviest reason is used. A tie goes to duplicate, then unclear, then off topic. Among originals, the heaviest wins, and then the oldest.
+- **Duplicates.** A new link goes to the end of the named question's chain, which has to be another question with an answer. An original's last answer can't be deleted.
+- **Hidden checks.** About one deal in five is a case that was already settled unanimously. Taking the wrong side on two of their last five checks suspends a reviewer for a week.
+
+## Running it
+
+    stet build
+    MODERATOR_NAME=mod MODERATOR_PASSWORD='a long password' tmp/main
+
+The moderator gives the first upvotes, so a forum needs one. The other settings are `HOST` (127.0.0.1), `PORT` (8080), `HOSTS` (the names that it answers to), `DATA` (its folder, data/) and `CHECK_PERCENT` (20).
+
+While it runs, this has three members earn their standing and close a question on a split vote:
+
+```sh
+post() { curl -s "127.0.0.1:8080$2" -H "Authorization: Bearer $1" --json "$3"; }
+field() { grep -o "\"$1\":\"[^\"]*" | cut -d'"' -f4; }
+enter() { curl -s "127.0.0.1:8080$1" -d "name=$2&password=a+long+password" | field token; }
+
+mod=$(enter /login mod)
+ann=$(enter /join ann)
+q=$(post $ann /questions '{"title":"Help","body":"It fails.","tags":["go"]}' | field id)
+post $mod /questions/$q/flags '{"verdict":"unclear"}'
+
+for vote in bo:unclear cy:off_topic di:unclear; do
+  member=$(enter /join ${vote%:*})
+  for _ in 1 2 3 4 5; do
+    a=$(post $member /questions/$q/answers '{"body":"Try this."}' | field id)
+    post $mod /questions/$q/answers/$a/upvotes
+  done
+  review=$(post $member /reviews | field id)
+  post $member /reviews/$review/vote "{\"verdict\":\"${vote#*:}\"}"
+done
+
+curl -s 127.0.0.1:8080/questions/$q    # … "status":{"verdict":"unclear"}}
+```
+
+## Routes
+
+Flags, votes and a question's `status` are all *verdicts*: `{"verdict":"open"}`, `{"verdict":"unclear"}`, `{"verdict":"off_topic"}` or `{"verdict":"duplicate","of":"QUESTION_ID"}`. A list takes `?limit=` (up to 200) and `?from=`, and returns `items` and the `next` value for `from`.
+
+| Route | Who | What it does |
+|-|-|-|
+| `POST /join`, `POST /login` | anyone | Takes `name` and `password`, and returns an `id` and a bearer `token` |
+| `POST /logout` | member | Ends the session |
+| `GET /questions` | anyone | Lists questions, newest first |
+| `POST /questions` | member | Takes `title`, `body` and one to five `tags` |
+| `GET /questions/:id` | anyone | Shows a question, and for a duplicate the `original` at the end of its chain |
+| `PUT /questions/:id` | author | Takes `title` and `body`, and may start a vote to reopen |
+| `POST /questions/:id/tags`, `DELETE /questions/:id/tags/:tag` | author or reviewer | Adds a `tag`, or removes one |
+| `GET /questions/:id/answers` | anyone | Lists its answers |
+| `POST /questions/:id/answers` | member | Takes `body` |
+| `DELETE /questions/:id/answers/:answer_id` | its author | Deletes an answer |
+| `POST /questions/:id/answers/:answer_id/upvotes` | moderator, or member with a point | Upvotes someone else's answer, once |
+| `POST /questions/:id/flags` | member | Takes a verdict other than open |
+| `GET /questions/:id/cases` | anyone | Lists its cases, with the votes of those that are settled |
+| `GET /questions/:id/voting-power` | member | Gives the `weight` of the caller's vote |
+| `POST /reviews` | reviewer | Deals a review, or returns the one in hand. 204 means that none is left |
+| `POST /reviews/:id/vote`, `DELETE /reviews/:id` | its holder | Takes a verdict, or skips the review |
+| `GET /members/:id`, `GET /members/:id/topics` | anyone | Shows a member's reputation, or their points by tag |
+| `GET /members/:id/checks` | moderator | Shows a reviewer's latest checks and suspension |
+| `GET /healthz` | anyone | Says that the server is up |
+
+## What's proved, and what's tested
+
+These are proved, taking the store library on trust:
+- Starting from an empty forum, no sequence of requests makes duplicate links loop, or lead to a question without an answer.
+- Adding a tag never raises the editor's voting power over that question or any other. A weight of 2 always comes from 10 points in a tag that the voter isn't recorded as having added.
+- Dealing or skipping a review, or voting on a hidden check, changes only the records of reviewing, and no question or case. No vote changes a settled case.
+- The count of a case's votes gives a verdict exactly when a side has a weight of 3, which takes at least two votes. The verdict is one that was voted for, and no other reason to close had more weight.
+
+These are checked on every change, which isn't saved if one fails:
+- A question's status only changes to what its case's votes decide.
+- No case holds two votes by one member, or one by the question's author.
+- Whoever adds a tag is recorded, and that record is never removed.
+
+The rest is only tested. That includes who may call each route, how points are earned, that a vote is stored with its voter's weight, ties and the choice among originals, which cases are dealt, that a check looks like a real case, suspensions, reopening, and what survives a crash.
+
+NOTES.md has the open questions and the smaller rules.
