@@ -22,6 +22,10 @@ pub table Kind | rank: Int {
 }
 
 pub fn Verdict.kind(self) -> Kind {
+  // The claims on the count use this too, so they wouldn't notice two reasons being confused.
+  claim (result is :open) == (self is :open) and (result is :unclear) == (self is :unclear)
+  claim (result is :off_topic) == (self is :off_topic)
+
   match self {
     :open => :open
     :unclear => :unclear
@@ -49,6 +53,22 @@ pub fn decide(votes: [Vote]) -> Verdict? {
     }
   }
 
+  // A tie goes to duplicate, and then to unclear.
+  claim if result is some(:unclear) { support(votes, :duplicate) < support(votes, :unclear) }
+  claim if result is some(:off_topic) {
+    max(support(votes, :duplicate), support(votes, :unclear)) < support(votes, :off_topic)
+  }
+
+  // Any other original that was named has less weight, or as much and a later id.
+  claim if result is some(:duplicate(chosen)) {
+    every vote in votes {
+      if vote.verdict is :duplicate(other) and other.of != chosen.of {
+        lead = backing(votes, :duplicate(chosen)) - backing(votes, vote.verdict)
+        lead > 0 or (lead == 0 and chosen.of < other.of)
+      }
+    }
+  }
+
   // Nobody decides alone.
   claim if result is not none { votes.size >= 2 }
 
@@ -65,6 +85,12 @@ pub fn decide(votes: [Vote]) -> Verdict? {
     original = vote.verdict.link() else ""
     (-weight_of_kind(votes, kind), kind.rank, -weight_of(votes, vote.verdict), original)
   })
+
+  proof support_needs_a_vote(votes, :duplicate)
+  proof support_needs_a_vote(votes, :unclear)
+  prove if leader is some(first) {
+    every vote in reasons { comes_first(votes, first.verdict, vote.verdict) }
+  }
 
   leader?.verdict
 }
@@ -83,4 +109,23 @@ spec fn support(votes: [Vote], kind: Kind) -> Int {
 
 spec fn opposition(votes: [Vote]) -> Int {
   votes.sum(vote => if vote.verdict is :open { 0 } else { vote.weight })
+}
+
+spec fn backing(votes: [Vote], verdict: Verdict) -> Int {
+  votes.sum(vote => if vote.verdict == verdict { vote.weight } else { 0 })
+}
+
+// The order in which `decide` puts reasons to close.
+spec fn comes_first(votes: [Vote], first: Verdict, other: Verdict) -> Bool {
+  if first is :duplicate(one) and other is :duplicate(another) {
+    lead = backing(votes, first) - backing(votes, other)
+    lead > 0 or (lead == 0 and one.of <= another.of)
+  } else {
+    lead = support(votes, first.kind()) - support(votes, other.kind())
+    lead > 0 or (lead == 0 and first.kind().rank <= other.kind().rank)
+  }
+}
+
+proof fn support_needs_a_vote(votes: [Vote], kind: Kind) {
+  claim (support(votes, kind) > 0) == any vote in votes { vote.verdict.kind() == kind }
 }
