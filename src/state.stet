@@ -1,6 +1,7 @@
 // The stored data, and the rules that every change to it follows.
 import server/saved_state { Tx }
 import server/store
+import ./audit
 import ./duplicates
 import ./tally { Verdict, Vote }
 
@@ -208,6 +209,18 @@ pub State is saved_state.Stored {
       and cases.all_changes(before.cases, (_, _, _) => false)
 
     tx.guard_rule("a check changes no question or case", handles_no_check or changes_nothing_real)
+
+    votes_are_genuine = cases.all_changes(before.cases, (id, _, later) => {
+      audit.are_genuine(before, tx.user_id, id, later else return true)
+    })
+
+    tx.guard_rule("a vote is cast by its reviewer, at their weight", votes_are_genuine)
+
+    record_is_kept = cases.all_changes(before.cases, (_, earlier, later) => {
+      audit.keeps_record(earlier else return true, later else return false)
+    })
+
+    tx.guard_rule("a case keeps its votes, and is final once it ends", record_is_kept)
 
     tags_are_signed = questions.all_changes(before.questions, (id, earlier, later) => {
       question = later else return true

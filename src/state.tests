@@ -7,7 +7,11 @@ import ./fixtures { copy_of, force_status, forum }
 fn broken_by(make_edit: fn(edit State)) -> Text {
   var before = forum()
   force_status(edit before, "a", copy_of("b"))
-  var after = copy before, tx = saved_state.fake_tx("ann", Moment.epoch())
+  broken_from(before, "ann", make_edit)
+}
+
+fn broken_from(before: State, member: Str, make_edit: fn(edit State)) -> Text {
+  var after = copy before, tx = saved_state.fake_tx(member, Moment.epoch())
   make_edit(edit after)
   saved_state.run_rules(before, after, edit tx)
   tx.broken_rule?.text() else ""
@@ -53,8 +57,12 @@ test "a question can't be closed or reopened without votes" {
   expect broken_by(state => state.questions.remove("b")) == rule
 }
 
-fn add_case(edit state: State, voters: [Str]) {
-  votes = voters.map(voter => Vote { voter, weight: 1, verdict: :unclear })
+fn vote(voter: Str, weight: tally.Weight = 1, verdict: Verdict = :unclear) -> Vote {
+  Vote { voter, weight, verdict }
+}
+
+// Adds case "1", on question "c".
+fn add_case(edit state: State, votes: List<Vote>) {
   case = Case {
     question: "c",
     author: "ann",
@@ -67,18 +75,91 @@ fn add_case(edit state: State, voters: [Str]) {
   state.cases.insert("1", case)
 }
 
+// A forum in which case "1" has these votes, and this member holds a review of it.
+fn reviewing(member: Str, votes: List<Vote> = []) -> State {
+  var state = forum()
+  add_case(edit state, votes)
+  state.reviewers.put(member, Reviewer { held: Review { id: "1", case: "1", is_check: false } })
+  state
+}
+
+fn edit_case(edit state: State, make_edit: fn(edit Case)) {
+  expect state.cases.update("1", make_edit)
+}
+
+fn broken_by_vote(before: State, member: Str, new: Vote) -> Text {
+  broken_from(before, member, state => edit_case(edit state, case => case.votes.push(new)))
+}
+
 test "a case can't hold two votes by one member, or one by the author" {
   rule = "nobody votes twice, or on their own question"
-  expect broken_by(state => add_case(edit state, ["r1", "r2"])) == ""
-  expect broken_by(state => add_case(edit state, ["r1", "r1"])) == rule
-  expect broken_by(state => add_case(edit state, ["ann"])) == rule
+  expect broken_by_vote(reviewing("r2", [vote("r1")]), "r2", vote("r2")) == ""
+  expect broken_by_vote(reviewing("r1", [vote("r1")]), "r1", vote("r1")) == rule
+  expect broken_by_vote(reviewing("ann"), "ann", vote("ann")) == rule
+}
+
+const genuine = "a vote is cast by its reviewer, at their weight"
+
+test "a vote can't be stored with more or less weight than its voter has" {
+  (member, due) = each(("novice", 0), ("r1", 1), ("expert", 2), ("tagger", 1))
+  var before = reviewing(member)
+  before.reputations.put("novice", 4)
+  before.topic_scores.put(("r1", "go"), 9)
+  before.reputations.put("tagger", 10)
+  before.topic_scores.put(("tagger", "go"), 10)
+  before.added_tags.put(("tagger", "c", "go"), Moment.epoch())
+
+  weight: tally.Weight = each(1, 2)
+  expect broken_by_vote(before, member, vote(member, weight))
+    == if weight == due { "" } else { genuine }
+}
+
+test "a vote can't be cast for someone else, or without a real review of its case" {
+  expect broken_by_vote(reviewing("r1"), "r1", vote("r2")) == genuine
+  expect broken_by_vote(reviewing("r1"), "r2", vote("r1")) == genuine
+  expect broken_by_vote(reviewing("r1"), "r2", vote("r2")) == genuine
+  expect broken_from(forum(), "r1", state => add_case(edit state, [vote("r1")])) == genuine
+  for (case, is_check) in [("2", false), ("1", true)] {
+    var before = reviewing("r1")
+    before.reviewers.put("r1", Reviewer { held: Review { id: "1", case, is_check } })
+    expect broken_by_vote(before, "r1", vote("r1")) == genuine
+  }
+}
+
+fn broken_by_recount(earlier: Vote, later: List<Vote>) -> Text {
+  broken_from(reviewing("r2", [earlier]), "r2", state => {
+    edit_case(edit state, case => { case.votes = later })
+  })
+}
+
+const kept = "a case keeps its votes, and is final once it ends"
+
+test "a vote can't be changed or dropped, unless it's to follow a duplicate" {
+  expect broken_by_recount(vote("r1"), [vote("r1", 2)]) == genuine
+  expect broken_by_recount(vote("r1"), [vote("r1", 1, :open)]) == genuine
+  expect broken_by_recount(vote("r1"), []) == kept
+
+  for_a = vote("r1", 1, copy_of("a"))
+  expect broken_by_recount(for_a, [vote("r1")]) == genuine
+  expect broken_by_recount(for_a, [vote("r1", 1, copy_of("b"))]) == ""
+  expect broken_by_recount(for_a, []) == ""
+}
+
+test "a case can't be removed, moved or taken up again" {
+  var before = reviewing("r1")
+  expect broken_from(before, "r1", state => state.cases.remove("1")) == kept
+  expect broken_from(before, "r1", state => edit_case(edit state, case => { case.question = "a" }))
+    == kept
+
+  edit_case(edit before, case => { case.outcome = each(Outcome.expired, :settled(:open)) })
+  expect broken_by_vote(before, "r1", vote("r1")) == kept
 }
 
 test "a change that handles a check can't touch a case" {
   is_check = each(true, false)
   broken = broken_by(state => {
     state.reviewers.put("r1", Reviewer { held: Review { id: "1", case: "1", is_check } })
-    add_case(edit state, ["r1"])
+    add_case(edit state, [])
   })
 
   expect broken == if is_check { "a check changes no question or case" } else { "" }

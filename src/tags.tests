@@ -1,5 +1,8 @@
 import server/scenarios { TestClient }
-import ./scenes { answers_it, asks, earns, log_in, reviewer, sign_up, upvotes, with_server }
+import ./scenes {
+  answers_it, asks, cases_of, dealt, earns, flags, log_in, reviewer, settles, sign_up, status_of,
+  upvotes, votes, with_server,
+}
 
 fn adds(editor: TestClient, id: Str, tag: Str) -> Int {
   editor.post("/questions/{id}/tags", json.object().put("tag", tag).finish()).status()
@@ -37,6 +40,25 @@ test "a tag never counts for a member who has added it" with scenarios {
     // Nor does it help to have someone else add it again.
     expect removes(eve, id, "go") == 204 and adds(ann, id, "go") == 204
     expect weight(eve, id) == 1
+  })
+}
+
+test "a member who adds their own topic and then votes has a weight of 1" with scenarios {
+  with_server(() => {
+    (bo, eve, flo) = (reviewer("bo"), reviewer("eve", 10), reviewer("flo", 10))
+    id = asks(sign_up("ann"), "rust")
+    expect flags(bo, id, :unclear) == 204
+    if each(true, false) { _ = dealt(eve) }  // She may already hold the review.
+    expect adds(eve, id, "go") == 204
+
+    // With a weight of 2, she and Bo would have closed it.
+    settles([eve, bo], :unclear)
+    expect status_of(id) == :open
+    settles([flo], :unclear)
+    expect status_of(id) == :unclear
+    for i, due in [1, 1, 2] {
+      expect cases_of(id).int_at("items.0.votes.{i}.weight") == due
+    }
   })
 }
 
