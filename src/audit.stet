@@ -1,7 +1,7 @@
 // What `State.rules` asks of the votes on a case. This is written from README.md, and calls none of
 // the code that weighs or counts them, so that one slip can't change both.
 import ./state { Case, State }
-import ./tally { Vote }
+import ./tally { Link, Verdict, Vote }
 
 // The weight that a member's vote on a question should have, or 0 if they should have no vote.
 pub fn weight_due(state: State, member: Str, id: Str) -> Int {
@@ -41,4 +41,44 @@ pub fn keeps_record(earlier: Case, later: Case) -> Bool {
   earlier.outcome is :pending
     and later.question == earlier.question
     and earlier.votes.all(vote => vote.verdict is :duplicate(_) or later.votes.has(vote))
+}
+
+// Whether a case is settled just when its votes decide it, and its question then has that status.
+pub fn is_counted(after: State, case: Case) -> Bool {
+  :settled(verdict) = case.outcome else return not have_quorum(case.votes)
+  carry(case.votes, verdict) and after.questions.get(case.question)?.status == some(verdict)
+}
+
+fn have_quorum(votes: [Vote]) -> Bool {
+  weight_for(votes, verdict => verdict is :open) >= 3
+    or weight_for(votes, verdict => verdict is not :open) >= 3
+}
+
+// Whether this is the verdict that the votes decide.
+fn carry(votes: [Vote], chosen: Verdict) -> Bool {
+  open = weight_for(votes, verdict => verdict is :open)
+  unclear = weight_for(votes, verdict => verdict is :unclear)
+  off_topic = weight_for(votes, verdict => verdict is :off_topic)
+  duplicate = weight_for(votes, verdict => verdict is :duplicate(_))
+  closes = open < 3 and have_quorum(votes)
+  match chosen {
+    :open => open >= 3
+    :duplicate(link) => closes and duplicate >= max(unclear, off_topic) and leads(votes, link)
+    :unclear => closes and unclear > duplicate and unclear >= off_topic
+    :off_topic => closes and off_topic > max(duplicate, unclear)
+  }
+}
+
+// Whether this is the heaviest original that was named, and the oldest of those.
+fn leads(votes: [Vote], link: Link) -> Bool {
+  weight = weight_for(votes, verdict => verdict == :duplicate(link))
+  votes.all(vote => {
+    :duplicate(rival) = vote.verdict else return true
+    rival_weight = weight_for(votes, verdict => verdict == vote.verdict)
+    rival_weight < weight or (rival_weight == weight and link.of <= rival.of)
+  })
+}
+
+fn weight_for(votes: [Vote], is_wanted: fn(Verdict) -> Bool) -> Int {
+  votes.sum(vote => if is_wanted(vote.verdict) { vote.weight } else { 0 })
 }

@@ -187,7 +187,7 @@ pub State is saved_state.Stored {
       status = later?.status else return false
       if status == (earlier?.status else :open) { return true }
       (case_id, _) = before.cases.find(it => it.pending_for, id) else return false
-      cases.get(case_id) is some(case) and tally.decide(case.votes) == some(status)
+      cases.get(case_id)?.outcome == some(:settled(status))
     })
 
     tx.guard_rule("only the votes on a case change a question's state", is_voted_for)
@@ -221,6 +221,14 @@ pub State is saved_state.Stored {
     })
 
     tx.guard_rule("a case keeps its votes, and is final once it ends", record_is_kept)
+
+    are_counted = cases.all_changes(before.cases, (_, earlier, later) => {
+      case = later else return true
+      is_as_before = case.outcome is not :settled(_) and earlier?.votes == some(case.votes)
+      is_as_before or audit.is_counted(after, case)
+    })
+
+    tx.guard_rule("a case is settled as its votes decide", are_counted)
 
     tags_are_signed = questions.all_changes(before.questions, (id, earlier, later) => {
       question = later else return true
