@@ -21,6 +21,7 @@
 - A reviewer is dealt each case once, even if they skip it. They keep a review until they vote or skip, and that doesn't keep the case from others.
 - A vote that arrives after its case has ended gets the usual 204, and isn't counted.
 - A vote's weight is fixed when it's cast. Removing a tag can lower the weight of later votes.
+- A question can't be voted a duplicate of one whose links lead to it, even if they go on from there to another.
 - A vote for a duplicate follows its original's later links. If it then leads back to the question, or to one with no answer, it's dropped when the next vote is counted.
 - An edit during a vote keeps the votes so far. Sending the same text again, or changing tags, doesn't start a vote to reopen.
 - A vote to reopen that fails leaves the question closed for the reason that its reviewers chose, which may be a new one.

@@ -1,6 +1,8 @@
-import server/scenarios { TestClient, day, stored_rows, wait }
+import server/scenarios { Reply, TestClient, day, stored_rows, wait }
+import ./fixtures { copy_of }
 import ./scenes {
-  asks, dealt, earns, edits, flags, log_in, panel, reviewer, settles, sign_up, votes, with_checks,
+  answers_it, asks, dealt, earns, edits, flags, log_in, panel, reviewer, settles, sign_up, votes,
+  with_checks,
 }
 
 // Has a panel settle a question with these votes, and returns its id.
@@ -39,6 +41,86 @@ test "a check looks like a real case, and no vote on it changes a question or a 
       == hidden.body.replace("Settled", "Pending").replace(hidden.text_at("id"), real.text_at("id"))
     settles([eve], :unclear)
     expect stored_rows("cases") != rows.1
+  })
+}
+
+// An answered question, and another that's closed as its duplicate.
+data Subject { id: Text, follower: Text }
+
+// Leaves a new subject with a pending case. The judges are two experts.
+fn bring(
+  ann: TestClient,
+  judges: [TestClient],
+  purpose: state.Purpose,
+  reason: Verdict,
+) -> Subject {
+  (id, follower) = (asks(ann), asks(ann))
+  _ = answers_it(ann, id)
+  expect flags(judges[0], follower, :unclear) == 204
+  settles(judges[..1], copy_of(id))
+  settles(judges[1..], :unclear)  // The split keeps this case out of the pool.
+
+  expect flags(judges[0], id, reason) == 204
+  if purpose is :reopen {
+    settles(judges, reason)
+    expect edits(ann, id, "Clearer.").status() == 200
+  }
+
+  Subject { id, follower }
+}
+
+// Has the member take a review, send each kind of vote that's refused, and then vote or skip twice.
+// Returns all that they're sent, apart from the review's own id and the time.
+fn transcript(member: TestClient, subject: Subject, unanswered: Str, last: Verdict?) -> List<Text> {
+  var replies: List<Reply> = [member.post("/reviews", "")]
+  id = replies[0].text_at("id")
+  for original in ["missing", unanswered, subject.id, subject.follower] {
+    replies.push(member.post("/reviews/{id}/vote", json.encode(copy_of(original))))
+  }
+
+  replies.push(member.post("/reviews/{id}/vote", `{"verdict":"spam"}`))
+  replies.push(member.post("/reviews/other/vote", `{"verdict":"open"}`))
+  replies.push(member.delete("/reviews/other"))
+  replies.push(member.post("/reviews", ""))
+  for _ in 0..2 {
+    replies.push(match last {
+      some(verdict) => member.post("/reviews/{id}/vote", json.encode(verdict))
+      none => member.delete("/reviews/{id}")
+    })
+  }
+
+  expect replies.map(reply => reply.status())
+    == [200, 409, 409, 409, 409, 400, 404, 404, 200, 204, 404]
+  replies.map(reply => {
+    "{reply.header_text}{reply.body}".replace(id, "ID").replace(reply.header("date"), "DATE")
+  })
+}
+
+fn holds_check(member: TestClient) -> Bool {
+  _ = dealt(member)
+  stored_rows("reviewers").any(row => row.value.contains(`"is_check":true`))
+}
+
+test "every reply to a check is the same as to a real case like it" with scenarios {
+  set_time_limit(120s)
+  with_checks(100, () => {
+    (ann, judges) = (sign_up("ann"), [reviewer("bo", 10), reviewer("cy", 10)])
+    (original, unanswered) = (asks(ann), asks(ann))
+    _ = answers_it(ann, original)
+    purpose: state.Purpose = each(:close, :reopen)
+    reason = each(copy_of(original), :unclear)
+    hidden = bring(ann, judges, purpose, reason)
+    settles(judges, each(copy_of(original), :open, :unclear))
+    real = bring(ann, judges, purpose, reason)
+
+    // The first of these is a skip, and the last settles the real case.
+    endings: List<Verdict?> = [none, :open, :unclear, :off_topic, copy_of(original)]
+    for i, member in panel(endings.size) {
+      expect holds_check(member)
+      on_check = transcript(member, hidden, unanswered, endings[i])
+      expect not holds_check(member)
+      expect transcript(member, real, unanswered, endings[i]) == on_check
+    }
   })
 }
 

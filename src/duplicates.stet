@@ -18,15 +18,25 @@ pub fn end_of_chain(state: State, id: Str) -> Text {
 }
 
 // Returns the verdict as it could be applied to this question now, with any link moved to the end
-// of its chain. Returns none if that end has no answer, or is this question.
+// of its chain. Returns none if that end has no answer, or the chain reaches this question.
 pub fn resolve(state: State, id: Str, verdict: Verdict) -> Verdict? {
   claim if result is some(resolved) { is_safe(state, id, resolved) }
 
   named = verdict.link() else return verdict
-  original = end_of_chain(state, named)
+  original = follow(state, named, id)
   if not state.questions.has(original) { return none }
-  if named == id or original == id or not state.is_answered(original) { return none }
+  if original == id or not state.is_answered(original) { return none }
   :duplicate(Link { of: original })
+}
+
+// Follows links until they end, or reach the question under review. Its own link mustn't be read:
+// a check's question has the status that its case settled, so a refusal could give the check away.
+fn follow(state: State, start: Str, reviewed: Str) -> Text {
+  claim result == reviewed or state.link(result) is none
+
+  var current: Text = start
+  while current != reviewed and state.link(current) is some(next) { current = next }
+  current
 }
 
 pub fn bad_original() -> error.Error {

@@ -16,6 +16,7 @@ test "a new link goes to the end of the chain" {
 test "a link can't lead back to its own question" {
   expect resolve(chain(), "c", copy_of(each("a", "b", "c"))) is none
   expect resolve(chain(), "a", copy_of("a")) is none
+  expect resolve(chain(), "b", copy_of("a")) is none
 }
 
 test "a link needs an answered question" {
