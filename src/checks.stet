@@ -3,6 +3,7 @@ import error
 import json { Json }
 import server/http { Staff }
 import server/verbs { Verbs }
+import ./duplicates
 import ./state { Case, Check, database, Reviewer, State }
 import ./tally { Verdict }
 
@@ -36,7 +37,15 @@ pub fn draw(state: State, member: Str) -> Text? {
     .before(start)
     .limit(max_tries - candidates.size)
     .values()
-  candidates.first_where(candidate => is_new_to(state, member, candidate.case))?.case
+  drawn = try candidates.first_where(candidate => is_new_to(state, member, candidate.case))
+  if could_be_pending(state, state.case(drawn.case)) { drawn.case } else { none }
+}
+
+// While a duplicate waits to be reopened, a vote for its original is always accepted. So a refusal
+// would give a check away. This may follow a long chain, which is why a draw only asks it once.
+fn could_be_pending(state: State, case: Case) -> Bool {
+  case.purpose is :close
+    or case.reasons.all(reason => duplicates.resolve(state, case.question, reason) is not none)
 }
 
 fn is_new_to(state: State, member: Str, case: Str) -> Bool {

@@ -124,6 +124,29 @@ test "every reply to a check is the same as to a real case like it" with scenari
   })
 }
 
+test "a reopening isn't dealt as a check once a vote for its reason would be refused"
+    with scenarios {
+  with_checks(100, () => {
+    (ann, judges) = (sign_up("ann"), [reviewer("bo", 10), reviewer("cy", 10)])
+    original = asks(ann)
+    answer = answers_it(ann, original)
+    reopened = bring(ann, judges, :reopen, copy_of(original)).id
+    settles(judges, :open)
+
+    // Neither of these can happen while a real case waits to reopen the question.
+    if each(true, false) {
+      expect ann.delete(answer).status() == 204
+    } else {
+      expect flags(judges[0], original, :unclear) == 204
+      settles(judges[..1], copy_of(reopened))
+      settles(judges[1..], :unclear)
+    }
+
+    add_real_case()
+    expect title_dealt(reviewer("eve")) == "Pending"
+  })
+}
+
 test "two missed checks suspend a reviewer for a week" with scenarios {
   with_checks(100, () => {
     (ann, eve, moderator, judges) = (sign_up("ann"), sign_up("eve"), log_in("mod"), panel(3))
