@@ -2,7 +2,7 @@ import server/scenarios { Reply, TestClient, day, stored_rows, wait }
 import ./fixtures { copy_of }
 import ./scenes {
   answers_it, asks, dealt, earns, edits, flags, log_in, panel, reviewer, settles, sign_up, votes,
-  with_checks,
+  with_checks, with_settings,
 }
 
 // Has a panel settle a question with these votes, and returns its id.
@@ -209,4 +209,70 @@ test "a miss is forgotten once it isn't among the last five checks" {
   var record = after_check(Reviewer {}, false, Moment.epoch())
   for _ in 0..passes { record = after_check(record, true, Moment.epoch()) }
   expect (after_check(record, false, Moment.epoch()).suspended_until is none) == (passes >= 4)
+}
+
+test "by default, about one deal in five is a check" with scenarios {
+  set_time_limit(120s)
+  with_settings([], () => {
+    (ann, judges) = (sign_up("ann"), [reviewer("bo", 10), reviewer("cy", 10)])
+    for _ in 0..40 { _ = settled(ann, judges, [:unclear, :unclear]) }
+    for _ in 0..100 {
+      expect flags(judges[0], asks(ann, title: "Pending"), :unclear) == 204
+    }
+
+    var checks = 0
+    for member in panel(10) {
+      for _ in 0..100 {
+        review = member.post("/reviews", "")
+        if review.text_at("title") == "Settled" { checks += 1 }
+        expect member.delete("/reviews/{review.text_at("id")}").status() == 204
+      }
+    }
+
+    expect 150 <= checks <= 250  // That's four standard deviations either way.
+  })
+}
+
+// A pool of this many settled cases, named from "0" up.
+fn pool(size: Int) -> State {
+  var state = State {}
+  for i in 0..size {
+    case = Case {
+      question: "{i}",
+      author: "ann",
+      purpose: :close,
+      opened_at: Moment.epoch(),
+      reasons: [:unclear],
+      outcome: :settled(:unclear),
+    }
+
+    state.cases.insert("{i}", case)
+    offer(edit state, "{i}", case, :unclear)
+  }
+
+  state
+}
+
+test "a draw looks at 200 checks from a random place, and goes on from the last to the first" {
+  var state = pool(500)
+  for i in 0..500 {
+    expect state.checks.update("{i}", row => { row.lot = i })
+    if i != 50 { state.dealt.put(("eve", "{i}"), Moment.epoch()) }
+  }
+
+  for start in [0, 50, 51, 300, 301, 350, 351, 499, 500] {
+    Random.below.answer_next(start)
+    expect draw(state, "eve") == if start <= 50 or start > 350 { "50" } else { none }
+  }
+}
+
+test "draws are spread over the whole of a large pool" {
+  state = pool(1000)
+  var drawn = Set<Int>()
+  for _ in 0..300 {
+    drawn.add(draw(state, "eve")?.to_int() else panic("Eve has seen none of the pool"))
+  }
+
+  expect drawn.size > 180
+  for tenth in 0..10 { expect drawn.any(case => case / 100 == tenth) }
 }

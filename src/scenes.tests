@@ -7,12 +7,11 @@ import ./tally { Verdict }
 // This server deals no checks, so a test knows which case comes next.
 pub fn with_server(scene: fn()) { with_checks(0, scene) }
 
-pub fn with_checks(percent: Int, scene: fn()) {
-  scenarios.run(
-    main.main,
-    settings: ["MODERATOR_NAME=mod", "MODERATOR_PASSWORD=mod password", "CHECK_PERCENT={percent}"],
-    scene,
-  )
+pub fn with_checks(percent: Int, scene: fn()) { with_settings(["CHECK_PERCENT={percent}"], scene) }
+
+pub fn with_settings(settings: List<Text>, scene: fn()) {
+  moderator: List<Text> = ["MODERATOR_NAME=mod", "MODERATOR_PASSWORD=mod password"]
+  scenarios.run(main.main, settings: moderator + settings, scene)
 }
 
 pub fn sign_up(name: Str) -> TestClient {
