@@ -1,5 +1,7 @@
 #!/usr/bin/env python3
-"""Builds a long chain of the largest questions on the built server, kills it, and reads it back."""
+"""Builds a long chain of the largest questions on the built server, kills it, and reads it back.
+
+Then its author uses up their quota of questions."""
 import http.client
 import json
 import os
@@ -35,9 +37,9 @@ def enter(path, name):
     return call(None, "POST", path, {"name": name, "password": "a long password"})["token"]
 
 
-def ask(body):
+def ask(body, token=None, status=201):
     question = {"title": "t" * 300, "body": body, "tags": [letter * 35 for letter in "abcde"]}
-    return call(ann, "POST", "/questions", question, 201)["id"]
+    return call(token or ann, "POST", "/questions", question, status).get("id")
 
 
 def answer(token, question, body="Try this."):
@@ -74,6 +76,12 @@ try:
     assert call(None, "GET", f"/questions/{first}/answers?limit=200")["items"]
     call(ann, "DELETE", last_answer, status=409)
     call(moderator, "POST", f"/questions/{last}/flags", {"verdict": "duplicate", "of": first}, 409)
+
+    for _ in range(10_000 - (LINKS + 1)):
+        ask("b")
+    ask("b", status=409)
+    ask("b", token=moderator)
+    answer(ann, last)
 
     server.terminate()
     assert server.wait(60) == 0
