@@ -1,0 +1,234 @@
+// Takes generated histories through both the service's functions and the model, and compares them.
+import error
+import server/saved_state { Tx }
+import ./access
+import ./answers
+import ./cases
+import ./fixtures { copy_of }
+import ./model { Forum, Hand, Person, Post }
+import ./questions
+import ./reviews
+import ./standing
+import ./state { Answer, Question, Reviewer, State }
+import ./tags
+import ./tally { Verdict }
+
+type Id = a | b | c | d
+type Member = r1 | r2 | r3 | r4 | expert | ann
+type Topic = go | rust
+type Opinion = unclear | open | off_topic | same_as(Id)
+
+type Step =
+  | flag(Member, Id, Opinion)
+  | flag_all(Member)
+  | revise(Id)
+  | answer(Member, Id)
+  | delete_answer(Id)
+  | upvote(Member, Id)
+  | add_tag(Member, Id, Topic)
+  | remove_tag(Member, Id, Topic)
+  | deal(Member, wants_check: Bool)
+  | skip(Member)
+  | vote(Member, Opinion)
+  | review(Member, Opinion, wants_check: Bool)
+  | three_review([Member; 3], Opinion)
+  | wait_a_week
+
+fn Opinion.verdict(self) -> Verdict {
+  match self {
+    :open => :open
+    :unclear => :unclear
+    :off_topic => :off_topic
+    :same_as(id) => copy_of(id.name)
+  }
+}
+
+data Pair { saved: State, model: Forum }
+
+// Some members are one upvote short of reviewing or of authority, and each has missed a check.
+fn new_pair() -> Pair {
+  var saved = State {}, model = Forum { posts: Map(), people: Map() }
+  members = [
+    ("r1", 9, 0),
+    ("r2", 0, 9),
+    ("r3", 5, 0),
+    ("r4", 4, 0),
+    ("expert", 10, 10),
+    ("ann", 0, 0),
+  ]
+  for (name, go, rust) in members {
+    points = Map<Text, Int>.of_pairs([("go", go), ("rust", rust)])
+    model.people[name] = Person { reputation: go + rust, points, passes: [false] }
+    saved.reviewers.put(name, Reviewer { recent_passes: [false] })
+    saved.reputations.put(name, go + rust)
+    for tag, score in points { saved.topic_scores.put((name, tag), score) }
+  }
+
+  posts = [
+    ("a", "ann", "go", "r1"),
+    ("b", "ann", "rust", "r2"),
+    ("c", "r3", "go", "r4"),
+    ("d", "ann", "go", ""),
+  ]
+  for (id, author, tag, answerer) in posts {
+    model.posts[id] = Post { author, tags: [tag], additions: [(author, tag)] }
+    saved.questions.insert(id, Question { author, title: "Why?", body: "Hm.", tags: [tag] })
+    saved.added_tags.put((author, id, tag), Moment.epoch())
+    if answerer != "" {
+      _ = model.answer(answerer, id)
+      answer_id = "-{id}"  // Like a real id, it's unique, and sorts before later ones.
+      saved.answers.insert((id, answer_id), Answer { author: answerer, body: "So." })
+    }
+  }
+
+  Pair { saved, model }
+}
+
+// Makes a change as the store would, and returns its status.
+fn Pair.change(edit self, member: Str, make: fn(edit State, edit Tx) fails error.Error) -> Int {
+  @model.now += 1s  // Fake changes that have the same time make the same ids.
+  var draft = copy @saved, tx = saved_state.fake_tx(member, @model.now)
+  make(edit draft, edit tx) catch refusal { return refusal.status }
+  saved_state.run_rules(@saved, draft, edit tx)
+  expect tx.broken_rule is none
+  @saved = draft
+  204
+}
+
+fn Pair.newest_answer(self, id: Id) -> (Text, Text) {
+  (_, answer_id) = @saved.answers.all().under(id.name).keys().last() else return ("missing", "ann")
+  (answer_id, @saved.answers.get((id.name, answer_id))?.author else "")
+}
+
+fn Pair.review_id(self, member: Member) -> Text {
+  @saved.reviewer(member.name).held?.id else "none"
+}
+
+fn Pair.hand(self, member: Member) -> Hand? {
+  held = try @saved.reviewer(member.name).held
+  Hand { round: try @saved.cases.all().keys().find(held.case), is_check: held.is_check }
+}
+
+fn Pair.deal(edit self, member: Member, wants_check: Bool) {
+  was_free = @hand(member) is none
+  status = @change(member.name, (draft, tx) => {
+    _ = reviews.deal(edit draft, edit tx, reviews.CheckRate {
+      percent: if wants_check { 100 } else { 0 },
+    })
+  })
+
+  var drawn: Int? = none
+  if was_free and wants_check and @hand(member) is some(hand) {
+    if hand.is_check { drawn = hand.round }
+    expect @model.draws(member.name).has(drawn)
+  }
+
+  expect status == @model.deal(member.name, drawn)
+}
+
+fn Pair.perform(edit self, step: Step) {
+  match step {
+    :flag(member, id, opinion) => {
+      status = @change(
+        member.name,
+        (draft, tx) => cases.flag(edit draft, edit tx, id.name, opinion.verdict()),
+      )
+      expect status == @model.flag(member.name, id.name, opinion.verdict())
+    }
+    :flag_all(member) => for id in Id.all { @perform(:flag(member, id, :unclear)) }
+    :revise(id) => {
+      question = @saved.question(id.name)
+      revision = questions.Revision { title: "Why?", body: "Edited at {@model.now}." }
+      status = @change(
+        question.author,
+        (draft, tx) => questions.revise(edit draft, edit tx, id.name, revision),
+      )
+      expect status == @model.revise(id.name)
+    }
+    :answer(member, id) => {
+      status = @change(member.name, (draft, tx) => {
+        _ = answers.add(edit draft, edit tx, id.name, "So.")
+      })
+
+      expect status == @model.answer(member.name, id.name)
+    }
+    :delete_answer(id) => {
+      (answer, author) = @newest_answer(id)
+      status = @change(author, (draft, _) => answers.remove(edit draft, author, id.name, answer))
+      expect status == @model.delete_answer(id.name)
+    }
+    :upvote(member, id) => {
+      (answer, _) = @newest_answer(id)
+      status = @change(member.name, (draft, tx) => standing.upvote(edit draft, tx, id.name, answer))
+      expect status == @model.upvote(member.name, id.name)
+    }
+    :add_tag(member, id, topic) => {
+      status = @change(member.name, (draft, tx) => tags.add(edit draft, tx, id.name, topic.name))
+      expect status == @model.add_tag(member.name, id.name, topic.name)
+    }
+    :remove_tag(member, id, topic) => {
+      status = @change(
+        member.name,
+        (draft, _) => tags.remove(edit draft, member.name, id.name, topic.name),
+      )
+      expect status == @model.remove_tag(member.name, id.name, topic.name)
+    }
+    :deal(member, wants_check) => @deal(member, wants_check)
+    :skip(member) => {
+      review = @review_id(member)
+      status =
+        @change(member.name, (draft, _) => { _ = reviews.hand_in(edit draft, member.name, review) })
+      expect status == @model.skip(member.name)
+    }
+    :vote(member, opinion) => {
+      review = @review_id(member)
+      status =
+        @change(member.name, (draft, tx) => reviews.vote(edit draft, tx, review, opinion.verdict()))
+      expect status == @model.vote(member.name, opinion.verdict())
+    }
+    :review(member, opinion, wants_check) => {
+      @deal(member, wants_check)
+      @perform(:vote(member, opinion))
+    }
+    :three_review(members, opinion) => for member in members {
+      @perform(:review(member, opinion, false))
+    }
+    :wait_a_week => @model.now += 24h * 7
+  }
+}
+
+fn Pair.expect_agreement(self) {
+  expect @saved.cases.all()
+      .values()
+      .map(it => (it.question, it.purpose, it.reasons, it.votes, it.outcome))
+    == @model.rounds.map(it => (it.post, it.purpose, it.reasons, it.votes, it.outcome))
+
+  for id, post in @model.posts {
+    question = @saved.question(id)
+    expect question.status == post.status and question.tags.join(" ") == post.tags.join(" ")
+    expect @saved.answers.count_under(id) == post.replies.size
+  }
+
+  for member in Member.all {
+    person = @model.people.get(member.name) else panic("every member is in the model")
+    reviewer = @saved.reviewer(member.name)
+    expect @hand(member) == person.hand
+    expect reviewer.recent_passes == person.passes
+      and reviewer.suspended_until == person.suspended_until
+    expect @saved.reputation(member.name) == person.reputation
+    for tag, score in person.points { expect @saved.topic_score(member.name, tag) == score }
+    for id in Id.all {
+      expect access.voting_power(@saved, member.name, id.name)
+        == @model.weight(member.name, id.name)
+    }
+  }
+}
+
+test "after any history, the service agrees with a plain model" (steps: [Step; 120]) {
+  set_time_limit(120s)
+  var pair = new_pair()
+  for step in steps {
+    pair.perform(step)
+    pair.expect_agreement()
+  }
+}

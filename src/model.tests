@@ -1,0 +1,245 @@
+// A plain model of the forum, written from README.md and NOTES.md. It shares only types with the
+// service. Each action returns the status that its route should, with 204 for any success.
+import ./fixtures { copy_of }
+import ./state { Outcome, Purpose }
+import ./tally { Verdict, Vote }
+
+pub data Reply { author: Text, upvoters: List<Text> = [] }
+
+pub data Post {
+  author: Text,
+  tags: List<Text>,
+  additions: List<(Text, Text)>,  // Who has added which tag.
+  replies: List<Reply> = [],
+  status: Verdict = :open,
+  flagged_at: Map<Text, Moment> = Map(),
+}
+
+pub data Round {
+  post: Text,
+  purpose: Purpose,
+  opened_at: Moment,
+  reasons: List<Verdict>,
+  votes: List<Vote> = [],
+  outcome: Outcome = :pending,
+  dealt_to: List<Text> = [],
+  is_in_doubt: Bool = false,  // Its post has been edited, or has a newer round.
+}
+
+pub data Hand { round: Int, is_check: Bool }
+
+pub data Person {
+  reputation: Int = 0,
+  points: Map<Text, Int> = Map(),
+  hand: Hand? = none,
+  passes: List<Bool> = [],
+  suspended_until: Moment? = none,
+}
+
+pub data Forum {
+  posts: Map<Text, Post>,
+  people: Map<Text, Person>,
+  rounds: List<Round> = [],
+  now: Moment = Moment.epoch(),
+}
+
+fn Forum.post(self, id: Str) -> edit Post { @posts.get(id) else panic("no such post") }
+
+fn Forum.person(self, name: Str) -> edit Person { @people.get(name) else panic("no such person") }
+
+fn Forum.topics(self, name: Str, id: Str) -> List<Text> {
+  @post(id).tags.filter(tag => not @post(id).additions.has((name, tag)))
+}
+
+pub fn Forum.weight(self, name: Str, id: Str) -> Int {
+  person = @person(name)
+  if person.reputation < 5 or @post(id).author == name { return 0 }
+  if @topics(name, id).any(tag => (person.points.get(tag) else 0) >= 10) { 2 } else { 1 }
+}
+
+pub fn Forum.answer(edit self, name: Str, id: Str) -> Int {
+  @post(id).replies.push(Reply { author: name })
+  204
+}
+
+// This and `upvote` act on a post's newest answer.
+pub fn Forum.delete_answer(edit self, id: Str) -> Int {
+  is_original = @posts.any((_, post) => post.status == copy_of(id))
+  if is_original and @post(id).replies.size == 1 { return 409 }
+  if @post(id).replies.pop() is none { 404 } else { 204 }
+}
+
+pub fn Forum.upvote(edit self, name: Str, id: Str) -> Int {
+  if @person(name).reputation == 0 { return 403 }
+  reply = @post(id).replies.last() else return 404
+  if reply.author == name { return 403 }
+  if reply.upvoters.has(name) { return 409 }
+  newest = @post(id).replies.size - 1
+  @post(id).replies[newest].upvoters.push(name)
+  @person(reply.author).reputation += 1
+  for tag in @topics(reply.author, id) { @person(reply.author).points.increment(tag) }
+  204
+}
+
+fn Forum.may_retag(self, name: Str, id: Str) -> Bool {
+  @post(id).author == name or @person(name).reputation >= 5
+}
+
+pub fn Forum.add_tag(edit self, name: Str, id: Str, tag: Str) -> Int {
+  if not @may_retag(name, id) { return 403 }
+  if not @post(id).tags.has(tag) {
+    @post(id).tags.push(tag)
+    @post(id).additions.push((name, tag))
+  }
+
+  204
+}
+
+pub fn Forum.remove_tag(edit self, name: Str, id: Str, tag: Str) -> Int {
+  if not @may_retag(name, id) { return 403 }
+  if not @post(id).tags.has(tag) { return 404 }
+  if @post(id).tags.size == 1 { return 409 }
+  @post(id).tags.retain(kept => kept != tag)
+  204
+}
+
+// What a verdict on this post stands for now, or none if it can't be given.
+fn Forum.meaning(self, id: Str, verdict: Verdict) -> Verdict? {
+  :duplicate(link) = verdict else return verdict
+  original = @post(link.of)
+  if link.of == id { return none }
+  if original.status is :duplicate(_) { return @meaning(id, original.status) }
+  if original.replies.is_empty() { none } else { verdict }
+}
+
+pub fn Forum.flag(edit self, name: Str, id: Str, verdict: Verdict) -> Int {
+  if verdict is :open { return 400 }
+  if @post(id).author == name { return 403 }
+  if @post(id).status is not :open { return 409 }
+  if @post(id).flagged_at.get(name) is some(at) and @now - at < 24h * 14 { return 409 }
+  reason = @meaning(id, verdict) else return 409
+  @post(id).flagged_at[name] = @now
+  @bring(id, :close, reason)
+  204
+}
+
+pub fn Forum.revise(edit self, id: Str) -> Int {
+  @doubt(id)
+  status = @post(id).status
+  if status is not :open { @bring(id, :reopen, status) }
+  204
+}
+
+fn Forum.doubt(edit self, id: Str) {
+  for edit round in @rounds {
+    if round.post == id { round.is_in_doubt = true }
+  }
+}
+
+fn Forum.bring(edit self, id: Str, purpose: Purpose, reason: Verdict) {
+  if @rounds.find_where(round => round.post == id and round.outcome is :pending) is some(at) {
+    if @now - @rounds[at].opened_at < 24h * 14 {
+      @rounds[at].reasons.push_unique(reason)
+      return
+    }
+
+    @rounds[at].outcome = :expired
+  }
+
+  @doubt(id)
+  @rounds.push(Round { post: id, purpose, opened_at: @now, reasons: [reason] })
+}
+
+fn Forum.is_new_to(self, name: Str, round: Round) -> Bool {
+  @post(round.post).author != name and not round.dealt_to.has(name)
+}
+
+fn Round.is_fair_check(self) -> Bool {
+  :settled(verdict) = @outcome else return false
+  not @is_in_doubt and @votes.all(vote => vote.verdict == verdict)
+}
+
+// What a draw from the pool may give this person. None stands for the real case.
+pub fn Forum.draws(self, name: Str) -> List<Int?> {
+  var draws = List<Int?>()
+  for at, round in @rounds {
+    if round.is_fair_check() and @is_new_to(name, round) {
+      is_obvious = round.purpose is :reopen and @meaning(round.post, round.reasons[0]) is none
+      draws.push(if is_obvious { none } else { at })
+    }
+  }
+
+  if draws.is_empty() { [none] } else { draws }
+}
+
+// Chance decides whether it's a check, and which, so the caller says.
+pub fn Forum.deal(edit self, name: Str, drawn: Int?) -> Int {
+  person = @person(name)
+  if person.reputation < 5 or (person.suspended_until is some(end) and @now < end) { return 403 }
+  if person.hand is not none { return 204 }
+  oldest = @rounds.find_where(round => round.outcome is :pending and @is_new_to(name, round))
+  real = oldest else return 204
+  hand = Hand { round: drawn else real, is_check: drawn is not none }
+  @rounds[hand.round].dealt_to.push(name)
+  @person(name).hand = hand
+  204
+}
+
+pub fn Forum.skip(edit self, name: Str) -> Int {
+  if @person(name).hand.take() is none { 404 } else { 204 }
+}
+
+pub fn Forum.vote(edit self, name: Str, verdict: Verdict) -> Int {
+  hand = @person(name).hand else return 404
+  round = @rounds[hand.round]
+  if @meaning(round.post, verdict) is none { return 409 }
+  @person(name).hand = none
+  if hand.is_check and round.is_fair_check() {
+    @mark(name, (verdict is :open) == (round.outcome is :settled(:open)))
+  } else if round.outcome is :pending {
+    weight = tally.Weight.of(@weight(name, round.post)) else panic("dealt to the wrong person")
+    @count(hand.round, round.votes + [Vote { voter: name, weight, verdict }])
+  }
+
+  204
+}
+
+fn Forum.mark(edit self, name: Str, passed: Bool) {
+  now = @now
+  edit person = @person(name)
+  person.passes.push(passed)
+  if person.passes.size > 5 { person.passes.remove(0) }
+  if person.passes.count(it => not it) == 2 {
+    person.passes = []
+    person.suspended_until = now + 24h * 7
+  }
+}
+
+fn Forum.count(edit self, at: Int, cast: [Vote]) {
+  id = @rounds[at].post
+  votes = cast.filter_map(vote => Vote { ..vote, verdict: try @meaning(id, vote.verdict) })
+  @rounds[at].votes = votes
+  verdict = winner(votes) else return
+  @rounds[at].outcome = :settled(verdict)
+  @post(id).status = verdict
+}
+
+// Each vote goes in the box once for each unit of its weight.
+fn winner(votes: [Vote]) -> Verdict? {
+  box = votes.flat_map(vote => List.filled(vote.weight, vote.verdict))
+  if box.count(it => it is :open) >= 3 { return :open }
+  if box.count(it => it is not :open) < 3 { return none }
+  originals = box.filter_map(it => if it is :duplicate(link) { link.of } else { none }).sorted()
+  (unclear, off_topic) = (box.count(it => it is :unclear), box.count(it => it is :off_topic))
+  most = max(originals.size, max(unclear, off_topic))
+  if originals.size < most {
+    return if unclear == most { :unclear } else { :off_topic }
+  }
+
+  var best = originals[0]
+  for id in originals {
+    if originals.count(it => it == id) > originals.count(it => it == best) { best = id }
+  }
+
+  copy_of(best)
+}
