@@ -1,6 +1,7 @@
 // Who may do what. Every test of a caller's standing or identity is here.
 import error
 import server/saved_state { Tx }
+import ./audit
 import ./state { Question, State, Tag }
 
 pub const moderator_role = 1
@@ -30,6 +31,9 @@ pub fn voting_power(state: State, member: Str, id: Str) -> Int {
         and (state.topic_scores.row((member, tag)) else 0) >= 10
     }
   }
+
+  // It's the weight that `State.rules` holds each stored vote to.
+  claim result == audit.weight_due(state, member, id)
 
   question = state.questions.get(id) else return 0
   if member == question.author or not is_experienced(state, member) { return 0 }

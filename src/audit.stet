@@ -29,7 +29,7 @@ pub fn are_genuine(before: State, caller: Str, id: Str, case: Case) -> Bool {
 }
 
 // A vote for a duplicate may have followed its original to another.
-fn is_same_vote(was: Vote, now: Vote) -> Bool {
+pub fn is_same_vote(was: Vote, now: Vote) -> Bool {
   was.voter == now.voter
     and was.weight == now.weight
     and (was.verdict == now.verdict
@@ -71,6 +71,13 @@ fn carry(votes: [Vote], chosen: Verdict) -> Bool {
 
 // Whether this is the heaviest original that was named, and the oldest of those.
 fn leads(votes: [Vote], link: Link) -> Bool {
+  claim result == every vote in votes {
+    if vote.verdict is :duplicate(rival) {
+      lead = tally.backing(votes, :duplicate(link)) - tally.backing(votes, vote.verdict)
+      lead > 0 or (lead == 0 and link.of <= rival.of)
+    }
+  }
+
   weight = weight_for(votes, verdict => verdict == :duplicate(link))
   votes.all(vote => {
     :duplicate(rival) = vote.verdict else return true
@@ -81,4 +88,27 @@ fn leads(votes: [Vote], link: Link) -> Bool {
 
 fn weight_for(votes: [Vote], is_wanted: fn(Verdict) -> Bool) -> Int {
   votes.sum(vote => if is_wanted(vote.verdict) { vote.weight } else { 0 })
+}
+
+// The tally and this second count agree on any votes.
+pub proof fn counts_agree(votes: [Vote]) {
+  claim (tally.decide(votes) is not none) == have_quorum(votes)
+  claim if tally.decide(votes) is some(verdict) { carry(votes, verdict) }
+
+  prove weight_for(votes, verdict => verdict is :open) == tally.support(votes, :open)
+  prove weight_for(votes, verdict => verdict is :unclear) == tally.support(votes, :unclear)
+  prove weight_for(votes, verdict => verdict is :off_topic) == tally.support(votes, :off_topic)
+  prove weight_for(votes, verdict => verdict is :duplicate(_)) == tally.support(votes, :duplicate)
+
+  tally.support_needs_a_vote(votes, :unclear)
+  tally.support_needs_a_vote(votes, :off_topic)
+  tally.support_needs_a_vote(votes, :duplicate)
+  if tally.decide(votes) is some(chosen) and chosen is not :open {
+    prove have_quorum(votes)
+    prove tally.support(votes, :open) < 3
+    prove tally.support(votes, :unclear) <= tally.support(votes, chosen.kind())
+    prove tally.support(votes, :off_topic) <= tally.support(votes, chosen.kind())
+    prove tally.support(votes, :duplicate) <= tally.support(votes, chosen.kind())
+    if chosen is :duplicate(link) { prove leads(votes, link) }
+  }
 }

@@ -5,6 +5,7 @@ import server/http { Anyone, Request, Response, SignedIn }
 import server/saved_state { Tx }
 import server/verbs { Verbs }
 import ./access
+import ./audit
 import ./checks
 import ./duplicates
 import ./paging { Page, Paging }
@@ -94,6 +95,7 @@ pub fn cast(edit state: State, id: Str, voter: Str, verdict: Verdict) {
   weight = Weight.of(power) else panic("a case is only dealt to someone who may vote on it")
   case.votes.push(Vote { voter, weight, verdict })
   case.votes = standing_votes(state, case)
+  proof audit.counts_agree(case.votes)
   if tally.decide(case.votes) is some(decided) {
     case.outcome = :settled(decided)
     set_status(edit state, case.question, decided)
@@ -107,6 +109,8 @@ pub fn cast(edit state: State, id: Str, voter: Str, verdict: Verdict) {
 // or lost its answers. The vote follows the new links if it can, and otherwise lapses.
 fn standing_votes(state: State, case: Case) -> List<Vote> {
   claim every vote in result { duplicates.is_safe(state, case.question, vote.verdict) }
+  claim every vote in result { case.votes.any(was => audit.is_same_vote(was, vote)) }
+  claim every was in case.votes { was.verdict is :duplicate(_) or result.has(was) }
 
   case.votes.filter_map(vote => {
     Vote { ..vote, verdict: try duplicates.resolve(state, case.question, vote.verdict) }

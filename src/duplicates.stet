@@ -21,6 +21,11 @@ pub fn end_of_chain(state: State, id: Str) -> Text {
 // of its chain. Returns none if that end has no answer, or the chain reaches this question.
 pub fn resolve(state: State, id: Str, verdict: Verdict) -> Verdict? {
   claim if result is some(resolved) { is_safe(state, id, resolved) }
+  claim if verdict is :duplicate(_) {
+    result is none | some(:duplicate(_))
+  } else {
+    result == some(verdict)
+  }
 
   named = verdict.link() else return verdict
   original = follow(state, named, id)

@@ -190,7 +190,9 @@ pub State is saved_state.Stored {
       cases.get(case_id)?.outcome == some(:settled(status))
     })
 
-    tx.guard_rule("only the votes on a case change a question's state", is_voted_for)
+    kept_is_voted_for =
+      tx.keeps_rule("only the votes on a case change a question's state", is_voted_for)
+    proved require kept_is_voted_for
 
     votes_are_fair = cases.all_changes(before.cases, (_, _, later) => {
       case = later else return true
@@ -208,19 +210,25 @@ pub State is saved_state.Stored {
     changes_nothing_real = questions.all_changes(before.questions, (_, _, _) => false)
       and cases.all_changes(before.cases, (_, _, _) => false)
 
-    tx.guard_rule("a check changes no question or case", handles_no_check or changes_nothing_real)
+    is_harmless = handles_no_check or changes_nothing_real
+    kept_is_harmless = tx.keeps_rule("a check changes no question or case", is_harmless)
+    proved require kept_is_harmless
 
     votes_are_genuine = cases.all_changes(before.cases, (id, _, later) => {
       audit.are_genuine(before, tx.user_id, id, later else return true)
     })
 
-    tx.guard_rule("a vote is cast by its reviewer, at their weight", votes_are_genuine)
+    kept_votes_are_genuine =
+      tx.keeps_rule("a vote is cast by its reviewer, at their weight", votes_are_genuine)
+    proved require kept_votes_are_genuine
 
     record_is_kept = cases.all_changes(before.cases, (_, earlier, later) => {
       audit.keeps_record(earlier else return true, later else return false)
     })
 
-    tx.guard_rule("a case keeps its votes, and is final once it ends", record_is_kept)
+    kept_record_is_kept =
+      tx.keeps_rule("a case keeps its votes, and is final once it ends", record_is_kept)
+    proved require kept_record_is_kept
 
     are_counted = cases.all_changes(before.cases, (_, earlier, later) => {
       case = later else return true
@@ -228,7 +236,8 @@ pub State is saved_state.Stored {
       is_as_before or audit.is_counted(after, case)
     })
 
-    tx.guard_rule("a case is settled as its votes decide", are_counted)
+    kept_are_counted = tx.keeps_rule("a case is settled as its votes decide", are_counted)
+    proved require kept_are_counted
 
     tags_are_signed = questions.all_changes(before.questions, (id, earlier, later) => {
       question = later else return true
@@ -237,10 +246,12 @@ pub State is saved_state.Stored {
       })
     })
 
-    tx.guard_rule("whoever adds a tag is recorded", tags_are_signed)
+    kept_tags_are_signed = tx.keeps_rule("whoever adds a tag is recorded", tags_are_signed)
+    proved require kept_tags_are_signed
 
     is_remembered = added_tags.all_changes(before.added_tags, (_, _, later) => later is not none)
-    tx.guard_rule("who added a tag is never forgotten", is_remembered)
+    kept_is_remembered = tx.keeps_rule("who added a tag is never forgotten", is_remembered)
+    proved require kept_is_remembered
 
     tx.guard_rule(
       "a member's questions are within the quota",

@@ -103,7 +103,7 @@ fn weight_of(votes: [Vote], verdict: Verdict) -> Int {
   votes.sum(vote => if vote.verdict == verdict { vote.weight } else { 0 })
 }
 
-spec fn support(votes: [Vote], kind: Kind) -> Int {
+pub spec fn support(votes: [Vote], kind: Kind) -> Int {
   votes.sum(vote => if vote.verdict.kind() == kind { vote.weight } else { 0 })
 }
 
@@ -111,7 +111,7 @@ spec fn opposition(votes: [Vote]) -> Int {
   votes.sum(vote => if vote.verdict is :open { 0 } else { vote.weight })
 }
 
-spec fn backing(votes: [Vote], verdict: Verdict) -> Int {
+pub spec fn backing(votes: [Vote], verdict: Verdict) -> Int {
   votes.sum(vote => if vote.verdict == verdict { vote.weight } else { 0 })
 }
 
@@ -126,6 +126,6 @@ spec fn comes_first(votes: [Vote], first: Verdict, other: Verdict) -> Bool {
   }
 }
 
-proof fn support_needs_a_vote(votes: [Vote], kind: Kind) {
+pub proof fn support_needs_a_vote(votes: [Vote], kind: Kind) {
   claim (support(votes, kind) > 0) == any vote in votes { vote.verdict.kind() == kind }
 }
