@@ -154,6 +154,11 @@ fn view(id: Str, case: Case) -> CaseView {
   }
 }
 
+pub proof fn view_hides_votes(id: Str, case: Case, other: Case) {
+  require case.outcome is not :settled(_), identical(other, Case { ..case, votes: other.votes })
+  claim identical(view(id, case), view(id, other))
+}
+
 fn list_cases(_: Anyone, request: Request, id: Str, wanted: Paging) -> Page<CaseView> {
   database.read(request, state => {
     if not state.questions.has(id) { fail error.not_found() }

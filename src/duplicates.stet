@@ -3,6 +3,8 @@
 // A new link always goes to the end of a chain, so it can't close a loop. A chain grows when that
 // end is closed as a duplicate in its turn. Every question that's linked to keeps an answer, so
 // reopening one in the middle of a chain leaves a chain that ends well.
+part proofs/walks
+
 import error
 import ./state { State }
 import ./tally { Link, Verdict }
@@ -38,9 +40,19 @@ pub fn resolve(state: State, id: Str, verdict: Verdict) -> Verdict? {
 // a check's question has the status that its case settled, so a refusal could give the check away.
 fn follow(state: State, start: Str, reviewed: Str) -> Text {
   claim result == reviewed or state.link(result) is none
+  claim any steps: Steps {
+    steps.count >= 0 and result == walk(state, start, reviewed, steps.count)
+  }
 
   var current: Text = start
-  while current != reviewed and state.link(current) is some(next) { current = next }
+  spec var taken = Steps { count: 0 }
+  while current != reviewed and state.link(current) is some(next) {
+    invariant taken.count >= 0 and current == walk(state, start, reviewed, taken.count)
+
+    current = next
+    spec taken = Steps { count: taken.count + 1 }
+  }
+
   current
 }
 
@@ -113,4 +125,17 @@ proof fn decisions_rise(state: State, chain: [Text], at: Int) {
 spec fn height(state: State, id: Str) -> Int {
   question = state.questions.row(id) else return 0
   if question.status is :duplicate(_) { state.decisions - question.decision + 1 } else { 0 }
+}
+
+// Whether the two have the same answers, and the same questions apart from this one.
+pub spec fn agree_beyond(one: State, other: State, reviewed: Str) -> Bool {
+  identical(one.answers, other.answers) and one.questions.differs_only_at(other.questions, reviewed)
+}
+
+// Whether a verdict is accepted doesn't depend on the status of the question that it's about.
+pub proof fn own_status_is_ignored(one: State, other: State, id: Str, verdict: Verdict) {
+  require agree_beyond(one, other, id)
+  claim (resolve(one, id, verdict) is none) == (resolve(other, id, verdict) is none)
+
+  if verdict is :duplicate(link) { ends_agree(one, other, link.of, id) }
 }

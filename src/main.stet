@@ -16,6 +16,7 @@ import ./cases
 import ./checks
 import ./questions
 import ./reviews
+import ./secrecy
 import ./standing
 import ./state { database }
 import ./tags

@@ -99,24 +99,32 @@ fn view(state: State, review: Review) -> ReviewView {
   }
 }
 
+// secrecy.stet proves that these three replies don't give a check away. So the handlers only pass
+// their inputs on.
+pub fn reply_to_deal(edit state: State, edit tx: Tx, rate: CheckRate) -> Response {
+  review = deal(edit state, edit tx, rate) else return http.empty(204)
+  http.json_of(200, view(state, review))
+}
+
+pub fn reply_to_vote(edit state: State, tx: Tx, id: Str, verdict: Verdict) -> Response {
+  vote(edit state, tx, id, verdict)
+  http.empty(204)
+}
+
+pub fn reply_to_skip(edit state: State, tx: Tx, id: Str) -> Response {
+  _ = hand_in(edit state, tx.user_id, id)
+  http.empty(204)
+}
+
 fn post_review(caller: SignedIn<Text>, request: Request) -> Response {
   rate = settings.Given<CheckRate>.get()
-  database.write(request, caller, (state, tx) => {
-    review = deal(edit state, edit tx, rate) else return http.empty(204)
-    http.json_of(200, view(state, review))
-  })
+  database.write(request, caller, (state, tx) => reply_to_deal(edit state, edit tx, rate))
 }
 
 fn post_vote(caller: SignedIn<Text>, request: Request, id: Str, verdict: Verdict) -> Response {
-  database.write(request, caller, (state, tx) => {
-    vote(edit state, tx, id, verdict)
-    http.empty(204)
-  })
+  database.write(request, caller, (state, tx) => reply_to_vote(edit state, tx, id, verdict))
 }
 
 fn delete_review(caller: SignedIn<Text>, request: Request, id: Str) -> Response {
-  database.write(request, caller, (state, tx) => {
-    _ = hand_in(edit state, tx.user_id, id)
-    http.empty(204)
-  })
+  database.write(request, caller, (state, tx) => reply_to_skip(edit state, tx, id))
 }
