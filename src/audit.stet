@@ -43,6 +43,34 @@ pub fn keeps_record(earlier: Case, later: Case) -> Bool {
     and earlier.votes.all(vote => vote.verdict is :duplicate(_) or later.votes.has(vote))
 }
 
+// Nobody has two votes on a case, or one on a case that they hold or may yet be dealt.
+// `State.rules` has every change prove that it keeps this true.
+pub spec fn votes_are_single(state: State) -> Bool {
+  (every member: Text {
+    if state.reviewers.row(member) is some(reviewer) and reviewer.held is some(held) {
+      held.is_check or held.case <= reviewer.last_case
+    }
+  })
+    and every id: Text, member: Text {
+      if state.cases.row(id) is some(case) {
+        votes_by(case.votes, member) <= if has_handed_in(state, member, id) { 1 } else { 0 }
+      }
+    }
+}
+
+pub spec fn votes_by(votes: [Vote], member: Str) -> Int {
+  votes.count(vote => vote.voter == member)
+}
+
+// Whether the member has come past this case in the queue, and no longer holds it.
+spec fn has_handed_in(state: State, member: Str, id: Str) -> Bool {
+  reviewer = state.reviewers.row(member) else return false
+  id <= reviewer.last_case
+    and not (reviewer.held is some(held) and held.case == id and not held.is_check)
+}
+
+pub proof fn new_forum_has_single_votes() { claim votes_are_single(State {}) }
+
 // Whether a case is settled just when its votes decide it, and its question then has that status.
 pub fn is_counted(after: State, case: Case) -> Bool {
   :settled(verdict) = case.outcome else return not have_quorum(case.votes)

@@ -111,6 +111,9 @@ fn standing_votes(state: State, case: Case) -> List<Vote> {
   claim every vote in result { duplicates.is_safe(state, case.question, vote.verdict) }
   claim every vote in result { case.votes.any(was => audit.is_same_vote(was, vote)) }
   claim every was in case.votes { was.verdict is :duplicate(_) or result.has(was) }
+  claim every member: Text {
+    audit.votes_by(result, member) <= audit.votes_by(case.votes, member)
+  }
 
   case.votes.filter_map(vote => {
     Vote { ..vote, verdict: try duplicates.resolve(state, case.question, vote.verdict) }

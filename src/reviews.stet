@@ -42,6 +42,8 @@ pub fn deal(edit state: State, edit tx: Tx, rate: CheckRate) -> Review? {
 }
 
 fn next_case(state: State, member: Str, last_case: Str) -> Text? {
+  claim if result is some(id) { id > last_case }
+
   for row in state.cases.all_by(it => it.queue).after(last_case) {
     if row.value().author != member { return row.key() }
   }

@@ -274,6 +274,7 @@ pub State is saved_state.Stored {
     // Only the tests that break a rule on purpose skip this.
     if not tx.skips_proof {
       proved require if duplicates.are_sound(before) { duplicates.are_sound(after) }
+      proved require if audit.votes_are_single(before) { audit.votes_are_single(after) }
 
       // Nothing that a member does, with tags or otherwise, gives them more say over any question.
       proved require every id: Text {
