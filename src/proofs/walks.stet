@@ -33,6 +33,7 @@ proof fn ends_agree(one: State, other: State, start: Str, reviewed: Str) {
       walk(one, start, reviewed, first.count) == walk(other, start, reviewed, second.count)
     }
   } by {
+    // The two walks are in step, and each stays where it stops. So compare them after both have.
     walks_agree(one, other, start, reviewed, first.count + second.count)
     walk_stays(one, start, reviewed, first.count, second.count)
     walk_stays(other, start, reviewed, second.count, first.count)
