@@ -57,6 +57,18 @@ pub fn vote(edit state: State, tx: Tx, id: Str, verdict: Verdict) {
     identical(state, State { ..old state, reviewers: state.reviewers })
   }
 
+  // A vote on a real, pending case is accepted and stored as it was sent, unless it names an
+  // original, which may be refused or followed.
+  claim if (old state).reviewers.row(tx.user_id)?.held is some(held)
+      and held.id == id
+      and not held.is_check
+      and verdict is not :duplicate(_)
+      and (old state).cases.row(held.case)?.outcome is some(:pending) {
+    succeeds
+      and state.cases.row(held.case) is some(stored)
+      and stored.votes.any(cast => cast.voter == tx.user_id and cast.verdict == verdict)
+  }
+
   review = hand_in(edit state, tx.user_id, id)
   case = state.case(review.case)
   if duplicates.resolve(state, case.question, verdict) is none { fail duplicates.bad_original() }
