@@ -3,7 +3,7 @@
 ## Open questions
 - **What are the numbers?** SPEC.md gives none for experience, authority, the votes that decide a case or the checks that a reviewer may miss. Those in README.md suit a small forum.
 - **Where does a member's record come from?** Here it's upvotes on their answers. So that new accounts can't promote each other, only a moderator or someone who has had an upvote may give one. A member in good standing who runs several accounts isn't detected.
-- **How hidden is a check?** Its replies look like a real case's, and name no question. But questions are public, so a reviewer who looks for the text can see that its case is settled. That's taken as paying attention.
+- **How hidden is a check?** Its replies look like a real case's, and name no question. But questions are public, so a reviewer who looks for the text can see that its case is settled. That's taken as paying attention. They can also work it out afterward: a settled case lists its voters, and a check is only dealt while a real case is waiting.
 - **What if a friend adds the tag?** It counts. The rule is read as being about the editor's own power.
 
 ## Rules that must always hold
@@ -14,6 +14,8 @@
 5. Nobody closes or reopens a question alone, votes twice on a case, or votes on their own question.
 6. My question is only closed for a reason that a reviewer gave, and no other reason had more weight.
 7. The replies to a review don't tell me whether it's a check.
+8. Nobody is shown how I voted on a case, or whether I did, until it's settled.
+9. My vote is cast only by me, and counts with the weight that I had when I cast it.
 
 ## Other rules
 - A member can't flag their own question or a closed one, and may flag the same question once in 14 days. They may review a case that they flagged.

@@ -68,17 +68,21 @@ Flags, votes and a question's `status` are all *verdicts*: `{"verdict":"open"}`,
 
 ## What's proved, and what's tested
 
-These are proved, taking the store library on trust:
-- Starting from an empty forum, no sequence of requests makes duplicate links loop, or lead to a question without an answer.
-- Adding a tag never raises the editor's voting power over that question or any other. A weight of 2 always comes from 10 points in a tag that the voter isn't recorded as having added.
-- Dealing or skipping a review, or voting on a hidden check, changes only the records of reviewing, and no question or case. No vote changes a settled case.
-- The count of a case's votes gives a verdict exactly when a side has a weight of 3, which takes at least two votes. The verdict is one that was voted for, and no other reason to close had more weight.
+The proofs take the store library on trust, and say nothing of a request that panics. These are proved for every route, including any that's added later:
+- **Chains.** Starting from an empty forum, duplicate links never loop, or lead to a question without an answer.
+- **Tags.** Nothing that a member does, such as adding a tag, raises their own voting power over any question. Whoever adds a tag is recorded for good, and a weight of 2 needs 10 points in a tag that the voter didn't add to that question. How points are earned is only tested.
+- **Votes.** A new vote is the caller's own, on the case of the real review that they hold, and is stored with their weight at that moment. So nobody votes on their own question, or with less than 5 reputation. Starting from an empty forum, nobody has two votes on a case.
+- **The record.** A stored vote is never changed or dropped, unless it's for a duplicate. Which original such a vote follows, and when it lapses, is only tested. A case that has ended never changes.
+- **The count.** A case is settled just when a side has a weight of 3, which takes at least two votes. Its verdict is the one that "Split votes" gives, including ties and the choice among originals, where "oldest" means the lowest id. Its question gets that status, and nothing else changes a status. The rules judge this by a count of their own, in src/audit.stet.
+- **Checks.** Dealing a check, skipping it or voting on it changes no question or case.
 
-These are checked on every change, which isn't saved if one fails:
-- A question's status only changes to what its case's votes decide.
-- No case holds two votes by one member, or one by the question's author.
-- Whoever adds a tag is recorded, and that record is never removed.
+These are proved of the functions behind today's routes, whose handlers are only tested:
+- A reviewer's vote on a real, pending case is accepted and stored as it was sent. For a vote that names an original, that's only tested.
+- When a reviewer is dealt a review, asks for it again, votes or skips, the reply or refusal doesn't depend on whether it's a check, on its case's votes or outcome, or on its question's status (src/secrecy.stet). This says nothing of timing, or of what can be guessed from which cases are dealt.
+- What's shown of a pending or expired case doesn't depend on its votes. That no other reply shows them, or shows a member how they did on a check, is only tested, by comparing two forums that differ in those votes.
 
-The rest is only tested. That includes who may call each route, how points are earned, that a vote is stored with its voter's weight, ties and the choice among originals, which cases are dealt, that a check looks like a real case, suspensions, reopening, and what survives a crash.
+The quotas on questions, answers and added tags are checked on every change, which isn't saved if it's over one. So are the rules on chains, votes, the count, checks and the record of tags, apart from their proofs.
+
+The rest is only tested. That includes who may call each route, flags, which cases are dealt and which serve as checks, the share of checks, suspensions, that an edit starts a vote to reopen, and what survives a crash. Generated histories of flags, edits, answers, upvotes, tags, deals, skips and votes are compared with a plain model of the forum, in src/model.tests.
 
 NOTES.md has the open questions and the smaller rules.
