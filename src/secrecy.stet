@@ -8,21 +8,10 @@ import ./reviews { CheckRate }
 import ./state { Case, Question, Review, State }
 import ./tally { Verdict }
 
-// Every request that's about a review. Add a case for each new one.
-pub type Ask = deal(CheckRate) | vote(id: Text, verdict: Verdict) | skip(id: Text)
-
 type Outcome = replied(Response) | refused(error.Error)
 
-fn reply_to(edit state: State, edit tx: Tx, ask: Ask) -> Response {
-  match ask {
-    :deal(rate) => reviews.reply_to_deal(edit state, edit tx, rate)
-    :vote(id, verdict) => reviews.reply_to_vote(edit state, tx, id, verdict)
-    :skip(id) => reviews.reply_to_skip(edit state, tx, id)
-  }
-}
-
-fn outcome_of(edit state: State, edit tx: Tx, ask: Ask) -> Outcome {
-  :replied(reply_to(edit state, edit tx, ask) catch refusal { return :refused(refusal) })
+fn outcome_of(reply: fn() -> Response fails error.Error) -> Outcome {
+  :replied(reply() catch refusal { return :refused(refusal) })
 }
 
 // Whether the member holds a review of the same question in both, for the same reasons. The review
@@ -49,19 +38,19 @@ spec fn look_alike(one: State, other: State, member: Str) -> Bool {
     and duplicates.agree_beyond(one, other, case.question)
 }
 
-// `fails nothing` makes sure that refusals are caught and compared too.
-pub fn check_changes_no_reply(
+// There's a proof for each request about a review, so add one for any new route. `fails nothing`
+// makes sure that refusals are caught and compared too.
+pub fn deals_are_alike(
   edit one: State,
   edit other: State,
   edit tx: Tx,
-  ask: Ask,
+  rate: CheckRate,
 ) -> ProofOnly<Bool> fails nothing {
   claim result
 
   spec are_alike = look_alike(one, other, tx.user_id)
-  proof same_verdicts_are_accepted(one, other, tx.user_id, ask)
-  first = outcome_of(edit one, edit tx, ask)
-  second = outcome_of(edit other, edit tx, ask)
+  first = outcome_of(() => reviews.reply_to_deal(edit one, edit tx, rate))
+  second = outcome_of(() => reviews.reply_to_deal(edit other, edit tx, rate))
   proof_only(not are_alike or identical(first, second))
 }
 
@@ -73,22 +62,43 @@ pub fn first_deal_is_like_a_repeat(
 ) -> ProofOnly<Bool> fails nothing {
   claim result
 
-  first = outcome_of(edit state, edit tx, :deal(rate))
+  first = outcome_of(() => reviews.reply_to_deal(edit state, edit tx, rate))
   is_held = state.reviewer(tx.user_id).held is not none
-  repeat = outcome_of(edit state, edit tx, :deal(rate))
+  repeat = outcome_of(() => reviews.reply_to_deal(edit state, edit tx, rate))
   proof_only(not is_held or identical(first, repeat))
 }
 
-proof fn same_verdicts_are_accepted(one: State, other: State, member: Str, ask: Ask) {
-  claim if look_alike(one, other, member) and ask is :vote(_, verdict) {
-    id = question_held(one, member)
-    (duplicates.resolve(one, id, verdict) is none)
-      == (duplicates.resolve(other, id, verdict) is none)
+pub fn skips_are_alike(edit one: State, edit other: State, tx: Tx, id: Str) -> ProofOnly<Bool>
+    fails nothing {
+  claim result
+
+  spec are_alike = look_alike(one, other, tx.user_id)
+  first = outcome_of(() => reviews.reply_to_skip(edit one, tx, id))
+  second = outcome_of(() => reviews.reply_to_skip(edit other, tx, id))
+  proof_only(not are_alike or identical(first, second))
+}
+
+pub fn votes_are_alike(
+  edit one: State,
+  edit other: State,
+  tx: Tx,
+  id: Str,
+  verdict: Verdict,
+) -> ProofOnly<Bool> fails nothing {
+  claim result
+
+  spec are_alike = look_alike(one, other, tx.user_id)
+  spec question = question_held(one, tx.user_id)
+  prove if are_alike {
+    (duplicates.resolve(one, question, verdict) is none)
+      == (duplicates.resolve(other, question, verdict) is none)
+  } by {
+    duplicates.own_status_is_ignored(one, other, question, verdict)
   }
 
-  if look_alike(one, other, member) and ask is :vote(_, verdict) {
-    duplicates.own_status_is_ignored(one, other, question_held(one, member), verdict)
-  }
+  first = outcome_of(() => reviews.reply_to_vote(edit one, tx, id, verdict))
+  second = outcome_of(() => reviews.reply_to_vote(edit other, tx, id, verdict))
+  proof_only(not are_alike or identical(first, second))
 }
 
 spec fn question_held(state: State, member: Str) -> Text {
