@@ -189,6 +189,25 @@ test "a split vote isn't used as a check, and nor is one on text that changed" w
   })
 }
 
+test "a split vote isn't used as a check after the dissenting vote has lapsed" with scenarios {
+  with_checks(100, () => {
+    (ann, bo, judges) = (sign_up("ann"), reviewer("bo", 10), panel(3))
+    (id, original) = (asks(ann, title: "Settled"), asks(ann))
+    answer = answers_it(ann, original)
+    expect flags(bo, id, copy_of(original)) == 204
+    settles([bo], copy_of(original))
+
+    // The original has no answer for just long enough to lose Bo's vote.
+    expect ann.delete(answer).status() == 204
+    settles(judges[..1], :open)
+    _ = answers_it(ann, original)
+    settles(judges[1..], :open)
+
+    add_real_case()
+    expect title_dealt(reviewer("eve")) == "Pending"
+  })
+}
+
 test "a held check neither counts nor is marked once its question has a new case" with scenarios {
   with_checks(100, () => {
     (eve, moderator) = (sign_up("eve"), log_in("mod"))
