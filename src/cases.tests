@@ -1,6 +1,6 @@
 import server/scenarios { Reply, TestClient, anonymous, day, wait }
 import server/two_worlds
-import ./fixtures { copy_of, forum }
+import ./fixtures { copy_of, force_status, forum }
 import ./scenes {
   answers_it, asks, cases_of, dealt, flags, log_in, reviewer, settles, sign_up, with_checks,
   with_server,
@@ -165,4 +165,41 @@ test "a case holds 20 different reasons" {
     status: 409,
     ..,
   }
+}
+
+// What can happen during a vote on "a", to it or to "b", which some reviewers name as its original.
+type Event = open | unclear | same_as_b | b_loses_answer | b_gains_answer | b_links(to_a: Bool)
+
+test "a case only becomes a check if everyone who voted on it agreed" (events: [Event; 10]) {
+  var state = forum(), sent = List<Verdict>()
+  id = flagged(edit state, "a")
+  for i, event in events {
+    if state.case(id).outcome is not :pending { break }
+    verdict: Verdict = match event {
+      :open => :open
+      :unclear => :unclear
+      :same_as_b => copy_of("b")
+      :b_loses_answer => {
+        state.answers.remove(("b", "1"))
+        continue
+      }
+      :b_gains_answer => {
+        state.answers.put(("b", "1"), state.Answer { author: "bo", body: "So." })
+        continue
+      }
+      :b_links(to_a) => {
+        force_status(edit state, "b", copy_of(if to_a { "a" } else { "c" }))
+        continue
+      }
+    }
+
+    if duplicates.resolve(state, "a", verdict) is none { continue }  // Its route would refuse it.
+    state.reputations.put("voter {i}", 5)
+    cast(edit state, id, "voter {i}", verdict)
+    sent.push(verdict)
+  }
+
+  // Each vote weighs 1, so three that agree settle it, unless one lapses.
+  is_unanimous = sent.size == 3 and sent.all(verdict => verdict == sent[0])
+  expect state.checks.has("a") == (is_unanimous and state.case(id).outcome is :settled(_))
 }

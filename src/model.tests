@@ -23,7 +23,7 @@ pub data Round {
   votes: List<Vote> = [],
   outcome: Outcome = :pending,
   dealt_to: List<Text> = [],
-  is_in_doubt: Bool = false,  // Its post has been edited, or has a newer round.
+  is_in_doubt: Bool = false,  // It has lost a vote, or its post has an edit or a newer round.
 }
 
 pub data Hand { round: Int, is_check: Bool }
@@ -218,6 +218,7 @@ fn Forum.mark(edit self, name: Str, passed: Bool) {
 fn Forum.count(edit self, at: Int, cast: [Vote]) {
   id = @rounds[at].post
   votes = cast.filter_map(vote => Vote { ..vote, verdict: try @meaning(id, vote.verdict) })
+  if votes.size < cast.size { @rounds[at].is_in_doubt = true }
   @rounds[at].votes = votes
   verdict = winner(votes) else return
   @rounds[at].outcome = :settled(verdict)
