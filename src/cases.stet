@@ -94,7 +94,9 @@ pub fn cast(edit state: State, id: Str, voter: Str, verdict: Verdict) {
   power = access.voting_power(state, voter, case.question)
   weight = Weight.of(power) else panic("a case is only dealt to someone who may vote on it")
   case.votes.push(Vote { voter, weight, verdict })
-  case.votes = standing_votes(state, case)
+  standing = standing_votes(state, case)
+  if standing.size < case.votes.size { case.has_lapsed_vote = true }
+  case.votes = standing
   proof audit.counts_agree(case.votes)
   if tally.decide(case.votes) is some(decided) {
     case.outcome = :settled(decided)

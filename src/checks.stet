@@ -20,7 +20,8 @@ pub fn add_routes(edit router: http.Router<Text>) {
 // Puts a case that has just been settled in the pool, if it's a fair test: every reviewer gave the
 // same verdict on the same text.
 pub fn offer(edit state: State, id: Str, case: Case, verdict: Verdict) {
-  if not case.was_edited and case.votes.all(vote => vote.verdict == verdict) {
+  is_unanimous = not case.has_lapsed_vote and case.votes.all(vote => vote.verdict == verdict)
+  if is_unanimous and not case.was_edited {
     state.checks.put(case.question, Check { case: id, verdict, lot: Random.below(lot_count) })
   }
 }

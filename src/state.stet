@@ -59,7 +59,8 @@ pub data Case {
   opened_at: Moment,
   reasons: List<Verdict>,  // What the question was flagged or closed for.
   votes: List<Vote> = [],
-  was_edited: Bool = false,  // Whether the question's text changed during the vote.
+  was_edited: Bool = false,       // Whether the question's text changed during the vote.
+  has_lapsed_vote: Bool = false,  // Whether a vote was cast that's no longer in `votes`.
   outcome: Outcome = :pending,
 }
 
