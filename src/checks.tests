@@ -147,6 +147,18 @@ test "a reopening isn't dealt as a check once a vote for its reason would be ref
   })
 }
 
+test "a member can't label a check by tagging its question" with scenarios {
+  with_checks(100, () => {
+    judges = panel(3)
+    id = settled(sign_up("ann"), judges, [:unclear, :unclear, :unclear])
+    expect judges[0].post("/questions/{id}/tags", `{"tag":"a-check.vote-to-close"}`).status() == 204
+    add_real_case()
+
+    hidden = reviewer("eve").post("/reviews", "")
+    expect hidden.text_at("title") == "Settled" and hidden.json_at("tags") == `["go"]`
+  })
+}
+
 test "two missed checks suspend a reviewer for a week" with scenarios {
   with_checks(100, () => {
     (ann, eve, moderator, judges) = (sign_up("ann"), sign_up("eve"), log_in("mod"), panel(3))
