@@ -232,3 +232,38 @@ test "after any history, the service agrees with a plain model" (steps: [Step; 1
     pair.expect_agreement()
   }
 }
+
+// The review that the member holds, as it's sent to them, apart from its id.
+fn Pair.shown(self, member: Member) -> Text {
+  var state = copy @saved, tx = saved_state.fake_tx(member.name, @model.now)
+  reply = reviews.reply_to_deal(edit state, edit tx, reviews.CheckRate { percent: 0 })
+  body = reply.bytes() else panic("a review has a body")
+  body.utf8_lossy().replace(@review_id(member), "")
+}
+
+test "whatever happens later, a check that counts shows what its last voter saw" (
+  before: [Step; 5],
+  after: [Step; 20],
+  verdict: Opinion,
+) {
+  set_time_limit(120s)
+  var pair = new_pair()
+  pair.perform(:flag_all(:r1))
+  pair.perform(:review(:expert, verdict, false))
+  pair.perform(:deal(:r1, false))
+  for step in before { pair.perform(step) }
+  if pair.hand(:r1) is not some(Hand { round: 0, .. }) { return }
+  if pair.model.rounds[0].outcome is not :pending { return }
+  judged = pair.shown(:r1)
+  pair.perform(:vote(:r1, verdict))
+  if pair.model.rounds[0].outcome is :pending { return }
+
+  pair.perform(:deal(:r2, true))
+  for step in after {
+    pair.perform(step)
+    if pair.hand(:r2) == Hand { round: 0, is_check: true }
+        and pair.model.rounds[0].is_fair_check() {
+      expect pair.shown(:r2) == judged
+    }
+  }
+}

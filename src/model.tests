@@ -154,7 +154,7 @@ fn Forum.is_new_to(self, name: Str, round: Round) -> Bool {
   @post(round.post).author != name and not round.dealt_to.has(name)
 }
 
-fn Round.is_fair_check(self) -> Bool {
+pub fn Round.is_fair_check(self) -> Bool {
   :settled(verdict) = @outcome else return false
   not @is_in_doubt and @votes.all(vote => vote.verdict == verdict)
 }
