@@ -32,6 +32,7 @@
 - Upvotes are final. Their points stay when the answer is deleted or the question is retagged.
 - A check is only dealt while a real case is waiting, and never to its question's author or to someone who has been dealt its case. A reviewer who has seen nearly all of a large pool gets fewer.
 - A case isn't used as a check if one of its votes lapsed, or if its question's text was edited during or after the vote, or it has a newer case. If that happens while the check is held, it isn't marked. Nor is one that's skipped.
+- A check shows the tags that its question had when the case was settled. Changing them doesn't take it out of the pool.
 - A case that reopened a duplicate isn't dealt as a check while a vote for its old original would be refused. The real case is dealt instead.
 - A suspension clears the reviewer's record of checks, and leaves their earlier votes standing. Moderators earn the right to review as anyone else does.
 - A title has up to 300 bytes, a body 30,000, and a tag 35 of `a-z 0-9 + # . -`, not all dots. A member may have 10,000 questions and 10,000 answers, and add 100,000 tags.

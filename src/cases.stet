@@ -100,6 +100,7 @@ pub fn cast(edit state: State, id: Str, voter: Str, verdict: Verdict) {
   proof audit.counts_agree(case.votes)
   if tally.decide(case.votes) is some(decided) {
     case.outcome = :settled(decided)
+    case.settled_tags = state.question(case.question).tags
     set_status(edit state, case.question, decided)
     checks.offer(edit state, id, case, decided)
   }

@@ -109,7 +109,7 @@ fn view(state: State, review: Review) -> ReviewView {
     reasons: case.reasons,
     title: question.title,
     body: question.body,
-    tags: question.tags,
+    tags: case.settled_tags else question.tags,  // Or a later tag could give a check away.
   }
 }
 

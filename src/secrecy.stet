@@ -14,9 +14,10 @@ fn outcome_of(reply: fn() -> Response fails error.Error) -> Outcome {
   :replied(reply() catch refusal { return :refused(refusal) })
 }
 
-// Whether the member holds a review of the same question in both, for the same reasons. The review
-// may be a check in either. Its case's votes and outcome, its question's status, the pool of checks
-// and the member's record of them may all differ.
+// Whether the member holds a review of the same question in both, judged with the same tags and for
+// the same reasons. The review may be a check in either. Its case's votes and outcome, its
+// question's status and later tags, the pool of checks and the member's record of them may all
+// differ.
 spec fn look_alike(one: State, other: State, member: Str) -> Bool {
   reviewer = one.reviewers.row(member) else return false
   other_reviewer = other.reviewers.row(member) else return false
@@ -34,7 +35,10 @@ spec fn look_alike(one: State, other: State, member: Str) -> Bool {
     and identical(case.reasons, other_case.reasons)
     and question.title == other_question.title
     and question.body == other_question.body
-    and identical(question.tags, other_question.tags)
+    and identical(
+      case.settled_tags else question.tags,
+      other_case.settled_tags else other_question.tags,
+    )
     and duplicates.agree_beyond(one, other, case.question)
 }
 

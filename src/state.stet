@@ -62,6 +62,7 @@ pub data Case {
   was_edited: Bool = false,       // Whether the question's text changed during the vote.
   has_lapsed_vote: Bool = false,  // Whether a vote was cast that's no longer in `votes`.
   outcome: Outcome = :pending,
+  settled_tags: List<Tag>? = none,  // The question's tags when the case was settled.
 }
 
 pub data CaseIndexes {
