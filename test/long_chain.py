@@ -8,7 +8,7 @@ import os
 import subprocess
 import time
 
-LINKS = int(os.environ.get("LINKS", 300))
+LINKS = int(os.environ.get("LINKS", 600))
 
 
 def start():
@@ -47,26 +47,40 @@ def answer(token, question, body="Try this."):
     return path + "/" + call(token, "POST", path, {"body": body}, 201)["id"]
 
 
-slowest = {}
-try:
-    start()
-    moderator = enter("/login", "mod")
-    ann, *experts = [enter("/join", name) for name in ["ann", "bo", "cy"]]
-
-    # JSON spends six bytes on each of these.
-    first = last = ask("\x01" * 30_000)
-    for expert in experts * 100:
-        call(moderator, "POST", answer(expert, first, "\x01" * 30_000) + "/upvotes", status=204)
-
+def extend_chain(last, author, body):
+    """Returns the question at the chain's new end, and the path of its answer."""
     for _ in range(LINKS):
-        original = ask("b" * 30_000)
-        last_answer = answer(ann, original)
+        original = ask(body, author)
+        last_answer = answer(author, original)
         verdict = {"verdict": "duplicate", "of": original}
         call(moderator, "POST", f"/questions/{last}/flags", verdict, 204)
         for expert in experts:
             review = call(expert, "POST", "/reviews")
             call(expert, "POST", f"/reviews/{review['id']}/vote", verdict, 204)
         last = original
+    return last, last_answer
+
+
+def time_to_refuse_loop(first, last):
+    began = time.monotonic()
+    call(moderator, "POST", f"/questions/{last}/flags", {"verdict": "duplicate", "of": first}, 409)
+    return time.monotonic() - began
+
+
+slowest = {}
+try:
+    start()
+    moderator = enter("/login", "mod")
+    ann, di, *experts = [enter("/join", name) for name in ["ann", "di", "bo", "cy"]]
+
+    # JSON spends six bytes on each of these.
+    first = ask("\x01" * 30_000)
+    for expert in experts * 100:
+        call(moderator, "POST", answer(expert, first, "\x01" * 30_000) + "/upvotes", status=204)
+
+    last, last_answer = extend_chain(first, ann, "b" * 30_000)
+    short_first = ask("b", di)
+    short_last, _ = extend_chain(short_first, di, "b")
 
     server.kill()
     server.wait()
@@ -75,7 +89,15 @@ try:
     assert len(call(None, "GET", "/questions?limit=200")["items"]) == 200
     assert call(None, "GET", f"/questions/{first}/answers?limit=200")["items"]
     call(ann, "DELETE", last_answer, status=409)
-    call(moderator, "POST", f"/questions/{last}/flags", {"verdict": "duplicate", "of": first}, 409)
+
+    # Other writers wait while a chain is followed, so its questions' text mustn't slow that down.
+    # The two take turns, and the best time of each counts, so a busy machine slows both alike.
+    times = [
+        (time_to_refuse_loop(first, last), time_to_refuse_loop(short_first, short_last))
+        for _ in range(300)
+    ]
+    with_long_text, with_short_text = map(min, zip(*times))
+    assert with_long_text < 2 * with_short_text, (with_long_text, with_short_text)
 
     for _ in range(10_000 - (LINKS + 1)):
         ask("b")
