@@ -142,7 +142,10 @@ pub fn State.topic_score(self, member: Str, tag: Str) -> Int {
 pub fn State.is_answered(self, id: Str) -> Bool { @answers.count_under(id) > 0 }
 
 // The question that this one is closed as a duplicate of.
-pub fn State.link(self, id: Str) -> Text? { (try @questions.get(id)).status.link() }
+// It's called at each step along a chain, so it mustn't copy the question's text.
+pub fn State.link(self, id: Str) -> Text? {
+  (try @questions.read(id, question => question.status)).link()
+}
 
 pub fn State.has_duplicates(self, id: Str) -> Bool {
   @questions.count_by(it => it.original, id) > 0
