@@ -43,6 +43,12 @@ pub fn keeps_record(earlier: Case, later: Case) -> Bool {
     and earlier.votes.all(vote => vote.verdict is :duplicate(_) or later.votes.has(vote))
 }
 
+// Expiring sets a case's votes aside, so it's only for one that has had its 14 days.
+pub fn has_its_time(earlier: Case?, later: Case, now: Moment) -> Bool {
+  later.opened_at == (earlier?.opened_at else now)
+    and (later.outcome is not :expired or now - later.opened_at >= 24h * 14)
+}
+
 // Nobody has two votes on a case, or one on a case that they hold or may yet be dealt.
 // `State.rules` has every change prove that it keeps this true.
 pub spec fn votes_are_single(state: State) -> Bool {

@@ -235,6 +235,13 @@ pub State is saved_state.Stored {
       tx.keeps_rule("a case keeps its votes, and is final once it ends", record_is_kept)
     proved require kept_record_is_kept
 
+    have_their_time = cases.all_changes(before.cases, (_, earlier, later) => {
+      audit.has_its_time(earlier, later else return true, tx.now)
+    })
+
+    kept_have_their_time = tx.keeps_rule("a case only expires after 14 days", have_their_time)
+    proved require kept_have_their_time
+
     are_counted = cases.all_changes(before.cases, (_, earlier, later) => {
       case = later else return true
       is_as_before = case.outcome is not :settled(_) and earlier?.votes == some(case.votes)

@@ -193,6 +193,25 @@ test "a case can't be removed, moved or taken up again" {
   expect broken_by_vote(before, "r1", vote("r1")) == kept
 }
 
+test "a case can't expire before it's 14 days old, or be backdated" {
+  rule = "a case only expires after 14 days"
+  age = each(0s, 24h * 14 - 1ms, 24h * 14)
+  opened_at = Moment.epoch() - age
+  var before = reviewing("r1", [vote("r2")])
+  edit_case(edit before, case => { case.opened_at = opened_at })
+  expect broken_from(before, "ann", state => edit_case(edit state, case => {
+    case.outcome = :expired
+  })) == if age == 24h * 14 { "" } else { rule }
+
+  for start in [forum(), reviewing("r1")] {
+    broken = broken_from(start, "ann", state => {
+      state.cases.put("1", Case { ..before.case("1"), votes: [] })
+    })
+
+    expect broken == if age == 0s { "" } else { rule }
+  }
+}
+
 // Has r3 add the last of these votes, and gives the case and its question this outcome and status.
 fn broken_by_count(votes: List<Vote>, outcome: Outcome, status: Verdict) -> Text {
   broken_from(reviewing("r3", votes.filter(cast => cast.voter != "r3")), "r3", state => {
