@@ -72,12 +72,12 @@ The proofs take the store library on trust, and say nothing of a request that pa
 - **Chains.** Starting from an empty forum, duplicate links never loop, or lead to a question without an answer.
 - **Tags.** Nothing that a member does, such as adding a tag, raises their own voting power over any question. Whoever adds a tag is recorded for good, and a weight of 2 needs 10 points in a tag that the voter didn't add to that question. How points are earned is only tested.
 - **Votes.** A new vote is the caller's own, on the case of the real review that they hold, and is stored with their weight at that moment. So nobody votes on their own question, or with less than 5 reputation. Starting from an empty forum, nobody has two votes on a case.
-- **The record.** A stored vote is never changed or dropped, unless it's for a duplicate. Which original such a vote follows, and when it lapses, is only tested. A case only expires once it's 14 days old, and one that has ended never changes.
+- **The record.** A stored vote is never changed or dropped, unless it's for an original that has since become a duplicate or lost its answers. What becomes of such a vote is only tested. A case only expires once it's 14 days old, and one that has ended never changes.
 - **The count.** A case is settled just when a side has a weight of 3, which takes at least two votes. Its verdict is the one that "Split votes" gives, including ties and the choice among originals, where "oldest" means the lowest id. Its question gets that status, and nothing else changes a status. The rules judge this by a count of their own, in src/audit.stet.
 - **Checks.** Dealing a check, skipping it or voting on it changes no question or case.
 
 These are proved of the functions behind today's routes, whose handlers are only tested:
-- A reviewer's vote on a real, pending case is accepted and stored as it was sent. For a vote that names an original, that's only tested.
+- A reviewer's vote on a real, pending case is accepted and stored as it was sent. What happens if it names an original that's missing, unanswered, a duplicate or the question itself is only tested.
 - When a reviewer is dealt a review, asks for it again, votes or skips, the reply or refusal doesn't depend on whether it's a check, on its case's votes or outcome, or on its question's status (src/secrecy.stet). This says nothing of timing, or of what can be guessed from which cases are dealt.
 - What's shown of a pending or expired case doesn't depend on its votes. That no other reply shows them, or shows a member how they did on a check, is only tested, by comparing two forums that differ in those votes.
 

@@ -36,11 +36,18 @@ pub fn is_same_vote(was: Vote, now: Vote) -> Bool {
       or (was.verdict is :duplicate(_) and now.verdict is :duplicate(_)))
 }
 
-// Only a pending case changes. It stays on its question, and only a vote for a duplicate can lapse.
-pub fn keeps_record(earlier: Case, later: Case) -> Bool {
-  earlier.outcome is :pending
-    and later.question == earlier.question
-    and earlier.votes.all(vote => vote.verdict is :duplicate(_) or later.votes.has(vote))
+// Only a pending case changes. It stays on its question, and keeps each vote that still stands.
+pub fn keeps_record(before: State, earlier: Case, later: Case) -> Bool {
+  earlier.outcome is :pending and later.question == earlier.question and earlier.votes.all(vote => {
+    later.votes.has(vote) or not still_stands(before, earlier.question, vote.verdict)
+  })
+}
+
+// A vote for a duplicate stands while it names another answered question that isn't a duplicate.
+fn still_stands(state: State, id: Str, verdict: Verdict) -> Bool {
+  :duplicate(link) = verdict else return true
+  original = state.questions.get(link.of) else return false
+  link.of != id and original.status is not :duplicate(_) and state.answers.count_under(link.of) > 0
 }
 
 // Expiring sets a case's votes aside, so it's only for one that has had its 14 days.

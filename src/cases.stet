@@ -113,7 +113,10 @@ pub fn cast(edit state: State, id: Str, voter: Str, verdict: Verdict) {
 fn standing_votes(state: State, case: Case) -> List<Vote> {
   claim every vote in result { duplicates.is_safe(state, case.question, vote.verdict) }
   claim every vote in result { case.votes.any(was => audit.is_same_vote(was, vote)) }
-  claim every was in case.votes { was.verdict is :duplicate(_) or result.has(was) }
+  claim every was in case.votes {
+    if duplicates.is_safe(state, case.question, was.verdict) { result.has(was) }
+  }
+
   claim every member: Text {
     audit.votes_by(result, member) <= audit.votes_by(case.votes, member)
   }

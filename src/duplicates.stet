@@ -23,10 +23,10 @@ pub fn end_of_chain(state: State, id: Str) -> Text {
 // of its chain. Returns none if that end has no answer, or the chain reaches this question.
 pub fn resolve(state: State, id: Str, verdict: Verdict) -> Verdict? {
   claim if result is some(resolved) { is_safe(state, id, resolved) }
-  claim if verdict is :duplicate(_) {
-    result is none | some(:duplicate(_))
-  } else {
+  claim if is_safe(state, id, verdict) {
     result == some(verdict)
+  } else {
+    result is none | some(:duplicate(_))
   }
 
   named = verdict.link() else return verdict
@@ -40,6 +40,7 @@ pub fn resolve(state: State, id: Str, verdict: Verdict) -> Verdict? {
 // a check's question has the status that its case settled, so a refusal could give the check away.
 fn follow(state: State, start: Str, reviewed: Str) -> Text {
   claim result == reviewed or state.link(result) is none
+  claim if state.link(start) is none { result == start }
   claim any steps: Steps {
     steps.count >= 0 and result == walk(state, start, reviewed, steps.count)
   }
@@ -48,6 +49,7 @@ fn follow(state: State, start: Str, reviewed: Str) -> Text {
   spec var taken = Steps { count: 0 }
   while current != reviewed and state.link(current) is some(next) {
     invariant taken.count >= 0 and current == walk(state, start, reviewed, taken.count)
+    invariant if state.link(start) is none { current == start }
 
     current = next
     spec taken = Steps { count: taken.count + 1 }

@@ -58,12 +58,13 @@ pub fn vote(edit state: State, tx: Tx, id: Str, verdict: Verdict) {
   }
 
   // A vote on a real, pending case is accepted and stored as it was sent, unless it names an
-  // original, which may be refused or followed.
+  // original that can't be linked to, which is refused or followed.
   claim if (old state).reviewers.row(tx.user_id)?.held is some(held)
       and held.id == id
       and not held.is_check
-      and verdict is not :duplicate(_)
-      and (old state).cases.row(held.case)?.outcome is some(:pending) {
+      and (old state).cases.row(held.case) is some(reviewed)
+      and reviewed.outcome is :pending
+      and duplicates.is_safe(old state, reviewed.question, verdict) {
     succeeds
       and state.cases.row(held.case) is some(stored)
       and stored.votes.any(cast => cast.voter == tx.user_id and cast.verdict == verdict)

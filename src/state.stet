@@ -228,7 +228,7 @@ pub State is saved_state.Stored {
     proved require kept_votes_are_genuine
 
     record_is_kept = cases.all_changes(before.cases, (_, earlier, later) => {
-      audit.keeps_record(earlier else return true, later else return false)
+      audit.keeps_record(before, earlier else return true, later else return false)
     })
 
     kept_record_is_kept =

@@ -164,15 +164,16 @@ test "a vote can't be cast for someone else, or without a real review of its cas
   }
 }
 
+// Here "a" has been closed as a duplicate of "b" since the earlier vote was cast.
 fn broken_by_recount(earlier: Vote, later: List<Vote>) -> Text {
-  broken_from(reviewing("r2", [earlier]), "r2", state => {
-    edit_case(edit state, case => { case.votes = later })
-  })
+  var before = reviewing("r2", [earlier])
+  force_status(edit before, "a", copy_of("b"))
+  broken_from(before, "r2", state => edit_case(edit state, case => { case.votes = later }))
 }
 
 const kept = "a case keeps its votes, and is final once it ends"
 
-test "a vote can't be changed or dropped, unless it's to follow a duplicate" {
+test "a vote can't be changed or dropped, unless its original is a duplicate or unanswered" {
   expect broken_by_recount(vote("r1"), [vote("r1", 2)]) == genuine
   expect broken_by_recount(vote("r1"), [vote("r1", 1, :open)]) == genuine
   expect broken_by_recount(vote("r1"), []) == kept
@@ -181,6 +182,11 @@ test "a vote can't be changed or dropped, unless it's to follow a duplicate" {
   expect broken_by_recount(for_a, [vote("r1")]) == genuine
   expect broken_by_recount(for_a, [vote("r1", 1, copy_of("b"))]) == ""
   expect broken_by_recount(for_a, []) == ""
+  expect broken_by_recount(vote("r1", 1, copy_of("bare")), []) == ""
+
+  for_b = vote("r1", 1, copy_of("b"))
+  expect broken_by_recount(for_b, [for_a]) == kept
+  expect broken_by_recount(for_b, []) == kept
 }
 
 test "a case can't be removed, moved or taken up again" {
