@@ -220,6 +220,23 @@ test "a split vote isn't used as a check after the dissenting vote has lapsed" w
   })
 }
 
+test "a duplicate isn't used or marked as a check once its original is rewritten" with scenarios {
+  with_checks(100, () => {
+    (ann, eve, moderator) = (sign_up("ann"), sign_up("eve"), log_in("mod"))
+    record = "/members/{earns(eve, moderator, 5, "go")}/checks"
+    original = asks(ann)
+    _ = answers_it(ann, original)
+    _ = settled(ann, panel(3), List.filled(3, copy_of(original)))
+    add_real_case()
+    expect title_dealt(eve) == "Settled"
+
+    expect edits(ann, original, "Something else entirely.").status() == 200
+    settles([eve], :open)
+    expect moderator.get(record).json_at("recent_passes") == "[]"
+    expect title_dealt(reviewer("flo")) == "Pending"
+  })
+}
+
 test "a held check neither counts nor is marked once its question has a new case" with scenarios {
   with_checks(100, () => {
     (eve, moderator) = (sign_up("eve"), log_in("mod"))
