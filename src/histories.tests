@@ -241,29 +241,46 @@ fn Pair.shown(self, member: Member) -> Text {
   body.utf8_lossy().replace(@review_id(member), "")
 }
 
-test "whatever happens later, a check that counts shows what its last voter saw" (
+// What the member has to go by: their review, and the originals that these verdicts name.
+fn Pair.evidence(self, member: Member, verdicts: [Verdict]) -> List<Text> {
+  originals = verdicts.filter_map(verdict => verdict.link())
+  originals.map(id => @saved.question(id).body) + [@shown(member)]
+}
+
+fn Pair.would_be_marked(self, member: Member) -> Bool {
+  var state = copy @saved
+  tx = saved_state.fake_tx(member.name, @model.now)
+  reviews.vote(edit state, tx, @review_id(member), :open)
+  state.reviewer(member.name).recent_passes != @saved.reviewer(member.name).recent_passes
+}
+
+test "whatever happens later, a check that counts has the evidence that its last voter had" (
+  reason: Opinion,
+  verdict: Opinion,
   before: [Step; 5],
   after: [Step; 20],
-  verdict: Opinion,
 ) {
   set_time_limit(120s)
   var pair = new_pair()
-  pair.perform(:flag_all(:r1))
+  pair.perform(:flag(:r1, :a, reason))
+  pair.perform(:flag_all(:r2))
   pair.perform(:review(:expert, verdict, false))
   pair.perform(:deal(:r1, false))
   for step in before { pair.perform(step) }
   if pair.hand(:r1) is not some(Hand { round: 0, .. }) { return }
   if pair.model.rounds[0].outcome is not :pending { return }
-  judged = pair.shown(:r1)
+  undecided = copy pair
   pair.perform(:vote(:r1, verdict))
-  if pair.model.rounds[0].outcome is :pending { return }
+  round = copy pair.model.rounds[0]
+  :settled(outcome) = round.outcome else return
+  named = round.reasons + [outcome]
+  judged = undecided.evidence(:r1, named)
 
   pair.perform(:deal(:r2, true))
   for step in after {
     pair.perform(step)
-    if pair.hand(:r2) == Hand { round: 0, is_check: true }
-        and pair.model.rounds[0].is_fair_check() {
-      expect pair.shown(:r2) == judged
+    if pair.hand(:r2) == Hand { round: 0, is_check: true } and pair.would_be_marked(:r2) {
+      expect pair.evidence(:r2, named) == judged
     }
   }
 }

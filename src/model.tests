@@ -13,6 +13,7 @@ pub data Post {
   replies: List<Reply> = [],
   status: Verdict = :open,
   flagged_at: Map<Text, Moment> = Map(),
+  edited_at: Moment? = none,
 }
 
 pub data Round {
@@ -124,6 +125,8 @@ pub fn Forum.flag(edit self, name: Str, id: Str, verdict: Verdict) -> Int {
 }
 
 pub fn Forum.revise(edit self, id: Str) -> Int {
+  now = @now
+  @post(id).edited_at = now
   @doubt(id)
   status = @post(id).status
   if status is not :open { @bring(id, :reopen, status) }
@@ -154,16 +157,24 @@ fn Forum.is_new_to(self, name: Str, round: Round) -> Bool {
   @post(round.post).author != name and not round.dealt_to.has(name)
 }
 
-pub fn Round.is_fair_check(self) -> Bool {
-  :settled(verdict) = @outcome else return false
-  not @is_in_doubt and @votes.all(vote => vote.verdict == verdict)
+fn Forum.is_fair_check(self, round: Round) -> Bool {
+  :settled(verdict) = round.outcome else return false
+  for named in round.reasons + [verdict] {
+    if named is :duplicate(link)
+        and @post(link.of).edited_at is some(at)
+        and at >= round.opened_at {
+      return false
+    }
+  }
+
+  not round.is_in_doubt and round.votes.all(vote => vote.verdict == verdict)
 }
 
 // What a draw from the pool may give this person. None stands for the real case.
 pub fn Forum.draws(self, name: Str) -> List<Int?> {
   var draws = List<Int?>()
   for at, round in @rounds {
-    if round.is_fair_check() and @is_new_to(name, round) {
+    if @is_fair_check(round) and @is_new_to(name, round) {
       is_obvious = round.purpose is :reopen and @meaning(round.post, round.reasons[0]) is none
       draws.push(if is_obvious { none } else { at })
     }
@@ -194,7 +205,7 @@ pub fn Forum.vote(edit self, name: Str, verdict: Verdict) -> Int {
   round = @rounds[hand.round]
   if @meaning(round.post, verdict) is none { return 409 }
   @person(name).hand = none
-  if hand.is_check and round.is_fair_check() {
+  if hand.is_check and @is_fair_check(round) {
     @mark(name, (verdict is :open) == (round.outcome is :settled(:open)))
   } else if round.outcome is :pending {
     weight = tally.Weight.of(@weight(name, round.post)) else panic("dealt to the wrong person")
