@@ -31,7 +31,7 @@
 - A tag that a member has ever added to a question never counts for them there, even if someone else adds it again. That includes the tags that an author starts with.
 - Upvotes are final. Their points stay when the answer is deleted or the question is retagged.
 - A check is only dealt while a real case is waiting, and never to its question's author or to someone who has been dealt its case. A reviewer who has seen nearly all of a large pool gets fewer.
-- A case isn't used as a check if one of its votes lapsed, or if its question's text was edited during or after the vote, or it has a newer case. If that happens while the check is held, it isn't marked. Nor is one that's skipped.
+- A case isn't used as a check if one of its votes lapsed, if its question has a newer case, or if the text of its question or of an original that it names was edited during or after the vote. If that happens while the check is held, it isn't marked. Nor is one that's skipped.
 - A check shows the tags that its question had when the case was settled. Changing them doesn't take it out of the pool.
 - A case that reopened a duplicate isn't dealt as a check while a vote for its old original would be refused. The real case is dealt instead.
 - A suspension clears the reviewer's record of checks, and leaves their earlier votes standing. Moderators earn the right to review as anyone else does.

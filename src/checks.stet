@@ -38,7 +38,10 @@ pub fn draw(state: State, member: Str) -> Text? {
     .before(start)
     .limit(max_tries - candidates.size)
     .values()
-  drawn = try candidates.first_where(candidate => is_new_to(state, member, candidate.case))
+  drawn = try candidates.first_where(candidate => {
+    is_new_to(state, member, candidate.case) and not has_edited_original(state, candidate)
+  })
+
   if could_be_pending(state, state.case(drawn.case)) { drawn.case } else { none }
 }
 
@@ -53,11 +56,21 @@ fn is_new_to(state: State, member: Str, case: Str) -> Bool {
   not state.dealt.has((member, case)) and state.case(case).author != member
 }
 
-// Only the side is marked, since careful reviewers can differ on the reason. A check that was
-// retired while it was held isn't marked.
+// A reviewer reads an original as it is now, which may not be what the case was settled on.
+fn has_edited_original(state: State, pooled: Check) -> Bool {
+  case = state.case(pooled.case)
+  (case.reasons + [pooled.verdict]).any(verdict => {
+    original = verdict.link() else return false
+    edited_at = state.questions.read(original, question => question.edited_at)
+    edited_at is some(some(at)) and at >= case.opened_at
+  })
+}
+
+// Only the side is marked, since careful reviewers can differ on the reason. A check that has
+// stopped being fair while it was held isn't marked.
 pub fn mark(edit state: State, member: Str, case: Str, verdict: Verdict, now: Moment) {
   expected = state.checks.get(state.case(case).question) else return
-  if expected.case != case { return }
+  if expected.case != case or has_edited_original(state, expected) { return }
   passed = (verdict is :open) == (expected.verdict is :open)
   state.reviewers.put(member, after_check(state.reviewer(member), passed, now))
 }

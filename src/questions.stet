@@ -44,7 +44,7 @@ pub fn revise(edit state: State, edit tx: Tx, id: Str, revision: Revision) {
   access.check_author(tx.user_id, question.author)
   revised = Question { ..question, title: revision.title, body: revision.body }
   if revised == question { return }
-  state.questions.put(id, revised)
+  state.questions.put(id, Question { ..revised, edited_at: tx.now })
   cases.follow_edit(edit state, edit tx, id, revised)
 }
 

@@ -30,7 +30,8 @@ pub data Question {
   body: Body,
   tags: List<Tag>,
   status: Verdict = :open,
-  decision: Int = 0,  // The number of the decision that gave it this status.
+  decision: Int = 0,          // The number of the decision that gave it this status.
+  edited_at: Moment? = none,  // When its text last changed.
 }
 
 pub data QuestionIndexes { author: store.Index<Text>, original: store.Index<Text> }
