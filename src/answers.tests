@@ -8,6 +8,7 @@ test "an answer is listed until its author deletes it" with scenarios {
     answer = answers_it(bo, id)
     expect ann.delete(answer).status() == 403
     expect anonymous().get("/questions/{id}/answers").text_at("items.0.body") == "Try this."
+    expect anonymous().get("/questions").int_at("items.0.answers") == 1
     expect bo.delete(answer).status() == 204
     expect bo.delete(answer).status() == 404
     expect anonymous().get("/questions/{id}/answers").int_at("items.size") == 0

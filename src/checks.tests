@@ -1,8 +1,8 @@
 import server/scenarios { Reply, TestClient, day, stored_rows, wait }
 import ./fixtures { copy_of }
 import ./scenes {
-  answers_it, asks, dealt, earns, edits, flags, log_in, panel, reviewer, settles, sign_up, votes,
-  with_checks, with_settings,
+  answers_it, asks, dealt, earns, edits, flags, log_in, panel, reviewer, settles, sign_up,
+  status_of, votes, with_checks, with_settings,
 }
 
 // Has a panel settle a question with these votes, and returns its id.
@@ -249,6 +249,22 @@ test "a held check neither counts nor is marked once its question has a new case
     rows = stored_rows("cases")
     settles([eve], :unclear)
     expect stored_rows("cases") == rows and moderator.get(record).json_at("recent_passes") == "[]"
+  })
+}
+
+test "a held check isn't marked against a later verdict on its question" with scenarios {
+  with_checks(100, () => {
+    (eve, moderator, judges) = (sign_up("eve"), log_in("mod"), panel(3))
+    record = "/members/{earns(eve, moderator, 5, "go")}/checks"
+    id = settled(sign_up("ann"), judges, [:open, :open, :open])
+    add_real_case()
+    expect title_dealt(eve) == "Settled"
+    expect flags(moderator, id, :unclear) == 204
+    for _ in 0..2 { settles(judges, :unclear) }
+    expect status_of(id) == :unclear
+
+    settles([eve], :open)
+    expect moderator.get(record).json_at("recent_passes") == "[]"
   })
 }
 

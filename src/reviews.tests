@@ -23,6 +23,19 @@ test "three reviewers close a question, and their votes are then shown" with sce
   })
 }
 
+test "a review shows each reason, and the question as it is now" with scenarios {
+  with_server(() => {
+    (ann, bo) = (sign_up("ann"), reviewer("bo"))
+    id = asks(ann)
+    expect flags(bo, id, :unclear) == 204 and flags(sign_up("cy"), id, :off_topic) == 204
+    expect ann.post("/questions/{id}/tags", `{"tag":"c"}`).status() == 204
+
+    review = bo.post("/reviews", "")
+    expect review.json_at("reasons") == `[{"verdict":"unclear"},{"verdict":"off_topic"}]`
+    expect review.text_at("purpose") == "close" and review.json_at("tags") == `["go","c"]`
+  })
+}
+
 test "cases are dealt oldest first, once each, and not to novices or authors" with scenarios {
   with_server(() => {
     (ann, bo, cy) = (reviewer("ann"), reviewer("bo", 4), reviewer("cy"))
