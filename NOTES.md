@@ -1,10 +1,14 @@
 # Notes
 
 ## Open questions
+- **Who may flag?** Any account may, without a limit, and only votes clear a case. Two accounts can put 10,000 cases ahead of every real flag in half a minute. A quota would do little while one address may sign up 600 accounts an hour. The alternative is to require reputation to flag, or to let a moderator dismiss cases.
+- **How much may a new account store?** Its quotas allow 600 MB of posts, which are kept in memory, and questions can't be deleted. So one account can fill a server that has 512 MB, and then nobody can review. The alternative is a small allowance until a member has an upvote, and a way for a moderator to remove posts.
+- **Where does a member's record come from?** Here it's upvotes on their answers, which only a moderator or someone who has had an upvote may give. But one upvote is enough for a member and their second account to make each other experts, and the two can then close any question. The alternative is to cap the points that one member can give another.
+- **How hidden is a check?** Its replies look like a real case's, and name no question. But questions are public, so a script can look up the title, see that its case is settled and copy the verdict. Checks therefore catch careless people, and not cheats. Skipping is free, a deal takes a little longer if it's a check, and a member who keeps tagging the pending questions makes the others stand out. Afterward, a settled case's voters or a suspension can show which reviews were checks. Hiding them fully would take test questions that aren't public.
+- **May retagging change other people's weight?** It does, since the rule is read as being about the editor's own power. A friend's tag counts for an expert. An author or a reviewer can also swap a question's tags during a vote, so that its experts weigh 1. The alternative is to weigh votes by the tags that it had when the case was opened.
+- **Should an old case lose its place?** Any flag on a case that's 14 days old sets its votes aside and sends it to the back of the queue. If reviewers are more than 14 days behind, a question that keeps being flagged is never reached. The alternative is to restart only a case that has been dealt.
+- **What is an answered question?** One with any answer, even its own author's with no upvote. Whoever wrote the only answer can delete it during a vote, which makes the votes for that original lapse. The alternative is to require an upvote, and to keep the answer while a vote names it.
 - **What are the numbers?** SPEC.md gives none for experience, authority, the votes that decide a case or the checks that a reviewer may miss. Those in README.md suit a small forum.
-- **Where does a member's record come from?** Here it's upvotes on their answers. So that new accounts can't promote each other, only a moderator or someone who has had an upvote may give one. A member in good standing who runs several accounts isn't detected.
-- **How hidden is a check?** Its replies look like a real case's, and name no question. But questions are public, so a reviewer who looks for the text can see that its case is settled. That's taken as paying attention. They can also work it out afterward: a settled case lists its voters, and a check is only dealt while a real case is waiting.
-- **What if a friend adds the tag?** It counts. The rule is read as being about the editor's own power.
 
 ## Rules that must always hold
 1. Following duplicate links never takes me round in a loop.
@@ -34,6 +38,6 @@
 - A case isn't used as a check if one of its votes lapsed, if its question has a newer case, or if the text of its question or of an original that it names was edited during or after the vote. If that happens while the check is held, it isn't marked. Nor is one that's skipped.
 - A check shows the tags that its question had when the case was settled. Changing them doesn't take it out of the pool.
 - A case that reopened a duplicate isn't dealt as a check while a vote for its old original would be refused. The real case is dealt instead.
-- A suspension clears the reviewer's record of checks, and leaves their earlier votes standing. Moderators earn the right to review as anyone else does.
+- A suspension clears the reviewer's record of checks, and leaves their earlier votes standing. Moderators earn the right to review as anyone else does, and can see their own record.
 - A title has up to 300 bytes, a body 30,000, and a tag 35 of `a-z 0-9 + # . -`, not all dots. A member may have 10,000 questions and 10,000 answers, and add 100,000 tags.
 - Questions and accounts can't be deleted.

@@ -13,7 +13,7 @@ An HTTP service where a programming forum's members vote to close or reopen ques
     stet build
     MODERATOR_NAME=mod MODERATOR_PASSWORD='a long password' tmp/main
 
-The moderator gives the first upvotes, so a forum needs one. The other settings are `HOST` (127.0.0.1), `PORT` (8080), `HOSTS` (the names that it answers to), `DATA` (its folder, data/) and `CHECK_PERCENT` (20).
+The moderator gives the first upvotes, so a forum needs one. The other settings are `HOST` (127.0.0.1), `PORT` (8080), `HOSTS` (the names that it answers to), `DATA` (its folder, data/) and `CHECK_PERCENT` (20). All the data is kept in memory, and writes get 507 once three quarters of `STET_MEMORY` (the machine's memory) is in use.
 
 While it runs, this has three members earn their standing and close a question on a split vote:
 
@@ -74,12 +74,12 @@ The proofs take the store library on trust, and say nothing of a request that pa
 - **Votes.** A new vote is the caller's own, on the case of the real review that they hold, and is stored with their weight at that moment. So nobody votes on their own question, or with less than 5 reputation. Starting from an empty forum, nobody has two votes on a case.
 - **The record.** A stored vote is never changed or dropped, unless it's for an original that has since become a duplicate or lost its answers. What becomes of such a vote is only tested. A case only expires once it's 14 days old, and one that has ended never changes.
 - **The count.** A case is settled just when a side has a weight of 3, which takes at least two votes. Its verdict is the one that "Split votes" gives, including ties and the choice among originals, where "oldest" means the lowest id. Its question gets that status, and nothing else changes a status. The rules judge this by a count of their own, in src/audit.stet.
-- **Checks.** Dealing a check, skipping it or voting on it changes no question or case.
+- **Checks.** A change that puts a check in a reviewer's hand or takes it out touches no question or case. That's how one is dealt, skipped or voted on today. A route that left the check in hand still couldn't store a vote for it.
 
 These are proved of the functions behind today's routes, whose handlers are only tested:
 - A reviewer's vote on a real, pending case is accepted and stored as it was sent. What happens if it names an original that's missing, unanswered, a duplicate or the question itself is only tested.
-- When a reviewer is dealt a review, asks for it again, votes or skips, the reply or refusal doesn't depend on whether it's a check, on its case's votes or outcome, or on its question's status (src/secrecy.stet). This says nothing of timing, or of what can be guessed from which cases are dealt.
-- What's shown of a pending or expired case doesn't depend on its votes. That no other reply shows them, or shows a member how they did on a check, is only tested, by comparing two forums that differ in those votes.
+- When a reviewer is dealt a review, asks for it again, votes or skips, the reply or refusal doesn't depend on whether it's a check, on its case's votes or outcome, or on its question's status (src/secrecy.stet). This compares reviews that have the same text, tags and reasons. That a check shows the ones that it was settled with is only tested. It says nothing of timing, or of what can be guessed from which cases are dealt.
+- What's shown of a pending or expired case doesn't depend on its votes. That no other reply shows them is only tested, by comparing two forums that differ in those votes. So is that a member isn't shown how they did on a check, unless they're suspended or a moderator.
 
 The quotas on questions, answers and added tags are checked on every change, which isn't saved if it's over one. So are the rules on chains, votes, the count, checks and the record of tags, apart from their proofs.
 
