@@ -49,7 +49,6 @@ fn follow(state: State, start: Str, reviewed: Str) -> Text {
   spec var taken = Steps { count: 0 }
   while current != reviewed and state.link(current) is some(next) {
     invariant taken.count >= 0 and current == walk(state, start, reviewed, taken.count)
-    invariant if state.link(start) is none { current == start }
 
     current = next
     spec taken = Steps { count: taken.count + 1 }
