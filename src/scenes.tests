@@ -1,6 +1,6 @@
 // Helpers for the tests that run the real server on a simulated network, disk and clock.
 import json
-import server/scenarios { Reply, TestClient, anonymous, as_user }
+import server/scenarios { Reply, TestClient, anonymous, as_user, kill, start }
 import ./main
 import ./tally { Verdict }
 
@@ -13,6 +13,14 @@ pub fn with_settings(settings: List<Text>, scene: fn()) {
   moderator: List<Text> = ["MODERATOR_NAME=mod", "MODERATOR_PASSWORD=mod password"]
   scenarios.run(main.main, settings: moderator + settings, scene)
 }
+
+pub fn restart() {
+  kill()
+  start([])
+}
+
+// A refusal's status and code, as in "409 last_tag".
+pub fn refusal(reply: Reply) -> Text { "{reply.status()} {reply.text_at("error")}" }
 
 pub fn sign_up(name: Str) -> TestClient {
   as_user(name).with_login(anonymous().post("/join", "name={name}&password={name}+password", :form))

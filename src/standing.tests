@@ -1,5 +1,7 @@
 import server/scenarios { anonymous }
-import ./scenes { answers_it, asks, earns, log_in, sign_up, upvotes, with_server }
+import ./scenes {
+  answers_it, asks, earns, log_in, refusal, restart, reviewer, sign_up, upvotes, with_server,
+}
 
 test "five upvotes make a member experienced, and ten in a topic give authority" with scenarios {
   with_server(() => {
@@ -29,5 +31,55 @@ test "an upvote is given once, by someone else who has a record" with scenarios 
     expect upvotes(bo, anns) == 204
     expect upvotes(bo, anns) == 409
     expect anonymous().get("/questions/{question}/answers").int_at("items.0.upvotes") == 1
+  })
+}
+
+// A member's reputation, and then their points in each topic, as in "2 go=2 rust=1".
+fn record(id: Str) -> Text {
+  var text = anonymous().get("/members/{id}").json_at("reputation")
+  topics = anonymous().get("/members/{id}/topics")
+  for i in 0..topics.int_at("items.size") {
+    text.add(" {topics.text_at("items.{i}.tag")}={topics.int_at("items.{i}.score")}")
+  }
+
+  text
+}
+
+test "an upvote from someone who isn't yet a reviewer shows, and never earns anything"
+    with scenarios {
+  with_server(() => {
+    (mal, pup, moderator) = (reviewer("mal", 1), sign_up("pup"), log_in("mod"))
+    question = asks(moderator)
+    for _ in 0..10 { expect upvotes(mal, answers_it(pup, question)) == 204 }
+    listed = anonymous().get("/questions/{question}/answers")
+    for i in 0..10 { expect listed.int_at("items.{i}.upvotes") == 1 }
+    pups_id = listed.text_at("items.0.author")
+    expect record(pups_id) == "0"
+    expect refusal(pup.post("{answers_it(mal, question)}/upvotes", "")) == "403 no_reputation"
+
+    expect record(earns(mal, moderator, 4, "go")) == "5 go=5"
+    expect record(pups_id) == "0"
+  })
+}
+
+test "one reviewer's upvotes earn a member 2 reputation at most, and 2 points in each tag"
+    with scenarios {
+  with_server(() => {
+    (bo, cy, di) = (reviewer("bo"), reviewer("cy"), reviewer("di"))
+    (ann, moderator) = (sign_up("ann"), log_in("mod"))
+    (go, rust) = (asks(moderator), asks(moderator, "rust"))
+    anns = [go, go, go, rust].map(question => answers_it(ann, question))
+    id = anonymous().get("/questions/{go}/answers").text_at("items.0.author")
+    for answer in anns { expect upvotes(bo, answer) == 204 }
+    expect record(id) == "2 go=2 rust=1"
+    for answer in anns { expect upvotes(cy, answer) == 204 }
+    expect record(id) == "4 go=4 rust=2" and ann.post("/reviews", "").status() == 403
+
+    restart()
+    expect upvotes(bo, answers_it(ann, go)) == 204 and record(id) == "4 go=4 rust=2"
+    expect upvotes(di, anns[0]) == 204
+    expect record(id) == "5 go=5 rust=2" and ann.post("/reviews", "").status() == 204
+    for answer in anns[..3] { expect upvotes(moderator, answer) == 204 }
+    expect record(id) == "8 go=8 rust=2"
   })
 }
