@@ -5,7 +5,7 @@ import ./access
 import ./answers
 import ./cases
 import ./fixtures { copy_of }
-import ./model { Forum, Hand, Person, Post }
+import ./model { Forum, Hand, moderator, Person, Post }
 import ./questions
 import ./reviews
 import ./standing
@@ -14,7 +14,7 @@ import ./tags
 import ./tally { Verdict }
 
 type Id = a | b | c | d
-type Member = r1 | r2 | r3 | r4 | expert | ann
+type Member = r1 | r2 | r3 | r4 | expert | ann | mod
 type Topic = go | rust
 type Opinion = unclear | open | off_topic | same_as(Id)
 
@@ -25,6 +25,7 @@ type Step =
   | answer(Member, Id)
   | delete_answer(Id)
   | upvote(Member, Id)
+  | promote(giver: Member, receiver: Member, [Id; 3])
   | add_tag(Member, Id, Topic)
   | remove_tag(Member, Id, Topic)
   | deal(Member, wants_check: Bool)
@@ -55,6 +56,7 @@ fn new_pair() -> Pair {
     ("r4", 4, 0),
     ("expert", 10, 10),
     ("ann", 0, 0),
+    (moderator, 0, 0),
   ]
   for (name, go, rust) in members {
     points = Map<Text, Int>.of_pairs([("go", go), ("rust", rust)])
@@ -87,7 +89,8 @@ fn new_pair() -> Pair {
 // Makes a change as the store would, and returns its status.
 fn Pair.change(edit self, member: Str, make: fn(edit State, edit Tx) fails error.Error) -> Int {
   @model.now += 1s  // Fake changes that have the same time make the same ids.
-  var draft = copy @saved, tx = saved_state.fake_tx(member, @model.now)
+  role = if member == moderator { access.moderator_role } else { 0 }
+  var draft = copy @saved, tx = saved_state.fake_tx(member, @model.now, role)
   make(edit draft, edit tx) catch refusal { return refusal.status }
   saved_state.run_rules(@saved, draft, edit tx)
   expect tx.broken_rule is none
@@ -161,6 +164,10 @@ fn Pair.perform(edit self, step: Step) {
       (answer, _) = @newest_answer(id)
       status = @change(member.name, (draft, tx) => standing.upvote(edit draft, tx, id.name, answer))
       expect status == @model.upvote(member.name, id.name)
+    }
+    :promote(giver, receiver, ids) => for id in ids {
+      @perform(:answer(receiver, id))
+      @perform(:upvote(giver, id))
     }
     :add_tag(member, id, topic) => {
       status = @change(member.name, (draft, tx) => tags.add(edit draft, tx, id.name, topic.name))

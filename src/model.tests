@@ -4,6 +4,8 @@ import ./fixtures { copy_of }
 import ./state { Outcome, Purpose }
 import ./tally { Verdict, Vote }
 
+pub const moderator = "mod"
+
 pub data Reply { author: Text, upvoters: List<Text> = [] }
 
 pub data Post {
@@ -37,9 +39,13 @@ pub data Person {
   suspended_until: Moment? = none,
 }
 
+// A point that one member has given another, in a tag or else in reputation.
+pub data Gift { giver: Text, receiver: Text, tag: Text? }
+
 pub data Forum {
   posts: Map<Text, Post>,
   people: Map<Text, Person>,
+  gifts: List<Gift> = [],
   rounds: List<Round> = [],
   now: Moment = Moment.epoch(),
 }
@@ -71,15 +77,25 @@ pub fn Forum.delete_answer(edit self, id: Str) -> Int {
 }
 
 pub fn Forum.upvote(edit self, name: Str, id: Str) -> Int {
-  if @person(name).reputation == 0 { return 403 }
+  if name != moderator and @person(name).reputation == 0 { return 403 }
   reply = @post(id).replies.last() else return 404
   if reply.author == name { return 403 }
   if reply.upvoters.has(name) { return 409 }
   newest = @post(id).replies.size - 1
   @post(id).replies[newest].upvoters.push(name)
-  @person(reply.author).reputation += 1
-  for tag in @topics(reply.author, id) { @person(reply.author).points.increment(tag) }
+  if name != moderator and @person(name).reputation < 5 { return 204 }
+  @give(Gift { giver: name, receiver: reply.author, tag: none })
+  for tag in @topics(reply.author, id) { @give(Gift { giver: name, receiver: reply.author, tag }) }
   204
+}
+
+fn Forum.give(edit self, gift: Gift) {
+  if gift.giver != moderator and @gifts.count(it => it == gift) == 2 { return }
+  @gifts.push(gift)
+  match gift.tag {
+    some(tag) => @person(gift.receiver).points.increment(tag)
+    none => @person(gift.receiver).reputation += 1
+  }
 }
 
 fn Forum.may_retag(self, name: Str, id: Str) -> Bool {

@@ -1,4 +1,5 @@
 import server/scenarios { anonymous }
+import ./fixtures { forum }
 import ./scenes {
   answers_it, asks, earns, log_in, refusal, restart, reviewer, sign_up, upvotes, with_server,
 }
@@ -82,4 +83,32 @@ test "one reviewer's upvotes earn a member 2 reputation at most, and 2 points in
     for answer in anns[..3] { expect upvotes(moderator, answer) == 204 }
     expect record(id) == "8 go=8 rust=2"
   })
+}
+
+type Giver = r1 | r2 | r3 | r4 | suspended | novice
+type Topics = go | rust | both
+
+test "without a moderator, it takes three reviewers to make one, and five to give authority" (
+  gifts: [(Giver, Topics); 40],
+) {
+  var state = forum(), backers = Set<Giver>()
+  for (member, reputation) in [("r4", 5), ("suspended", 5), ("novice", 4)] {
+    state.reputations.put(member, reputation)
+  }
+
+  state.reviewers.put("suspended", state.Reviewer { suspended_until: Moment.epoch() + 24h })
+  for topics in Topics.all {
+    tags: List<state.Tag> = if topics is :both { ["go", "rust"] } else { [topics.name] }
+    state.questions.insert(topics.name, state.Question { ..state.question("a"), tags })
+  }
+
+  for i, (giver, topics) in gifts {
+    state.answers.insert((topics.name, "{i}"), state.Answer { author: "pup", body: "So." })
+    upvote(edit state, saved_state.fake_tx(giver.name, Moment.epoch()), topics.name, "{i}")
+    if giver is not :novice { backers.add(giver) }
+    expect backers.size >= 3 or not access.is_experienced(state, "pup")
+    expect backers.size >= 5
+      or not ["go", "rust"].any(tag => access.has_authority(state, "pup", tag))
+    expect state.reputation("pup") >= backers.size
+  }
 }
