@@ -3,7 +3,6 @@
 ## Open questions
 - **Who may flag?** Any account may, without a limit, and only votes clear a case. Two accounts can put 10,000 cases ahead of every real flag in half a minute. A quota would do little while one address may sign up 600 accounts an hour. The alternative is to require reputation to flag, or to let a moderator dismiss cases.
 - **How much may a new account store?** Its quotas allow 600 MB of posts, which are kept in memory, and questions can't be deleted. So one account can fill a server that has 512 MB, and then nobody can review. The alternative is a small allowance until a member has an upvote, and a way for a moderator to remove posts.
-- **Where does a member's record come from?** Here it's upvotes on their answers, which only a moderator or someone who has had an upvote may give. But one upvote is enough for a member and their second account to make each other experts, and the two can then close any question. The alternative is to cap the points that one member can give another.
 - **How hidden is a check?** Its replies look like a real case's, and name no question. But questions are public, so a script can look up the title, see that its case is settled and copy the verdict. Checks therefore catch careless people, and not cheats. Skipping is free, a deal takes a little longer if it's a check, and a member who keeps tagging the pending questions makes the others stand out. Afterward, a settled case's voters or a suspension can show which reviews were checks. Hiding them fully would take test questions that aren't public.
 - **May retagging change other people's weight?** It does, since the rule is read as being about the editor's own power. A friend's tag counts for an expert. An author or a reviewer can also swap a question's tags during a vote, so that its experts weigh 1. The alternative is to weigh votes by the tags that it had when the case was opened.
 - **Should an old case lose its place?** Any flag on a case that's 14 days old sets its votes aside and sends it to the back of the queue. If reviewers are more than 14 days behind, a question that keeps being flagged is never reached. The alternative is to restart only a case that has been dealt.
@@ -20,6 +19,7 @@
 7. The replies to a review don't tell me whether it's a check.
 8. Nobody is shown how I voted on a case, or whether I did, until it's settled.
 9. My vote is cast only by me, and counts with the weight that I had when I cast it.
+10. Without a moderator's upvotes, a new member needs upvotes from three different reviewers to review, and from five to have authority in a topic.
 
 ## Other rules
 - A member can't flag their own question or a closed one, and may flag the same question once in 14 days. They may review a case that they flagged.
@@ -33,7 +33,8 @@
 - A vote to reopen that fails leaves the question closed for the reason that its reviewers chose, which may be a new one.
 - An answered question that's closed as unclear or off topic can be an original. If a question in the middle of a chain is reopened, the chain ends there.
 - A tag that a member has ever added to a question never counts for them there, even if someone else adds it again. That includes the tags that an author starts with.
-- Upvotes are final. Their points stay when the answer is deleted or the question is retagged.
+- A member's record comes from upvotes on their answers, and nothing else. Upvotes are final. Their points stay when the answer is deleted or the question is retagged.
+- An upvote that earned nothing when it was given never does. Points that were earned before there were caps stay, and don't count toward them.
 - A check is only dealt while a real case is waiting, and never to its question's author or to someone who has been dealt its case. A reviewer who has seen nearly all of a large pool gets fewer.
 - A case isn't used as a check if one of its votes lapsed, if its question has a newer case, or if the text of its question or of an original that it names was edited during or after the vote. If that happens while the check is held, it isn't marked. Nor is one that's skipped.
 - A check shows the tags that its question had when the case was settled. Changing them doesn't take it out of the pool.

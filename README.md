@@ -2,7 +2,7 @@
 
 An HTTP service where a programming forum's members vote to close or reopen questions.
 
-- **Standing.** Each upvote on a member's answer earns them a point of reputation, and a point in each of the question's tags. With 5 reputation they may review and retag. With 10 points in one of a question's tags, their vote on it weighs 2 instead of 1. A tag that they added themselves gives them neither points nor weight there.
+- **Standing.** An upvote on a member's answer, from a moderator or a reviewer, earns them a point of reputation and a point in each of the question's tags. One reviewer can only ever give them 2 reputation, and separately 2 points in each tag. Every upvote shows on its answer, whatever it earns. With 5 reputation a member is a *reviewer*, who may review and retag. A suspension only stops them from reviewing. With 10 points in one of a question's tags, their vote on it weighs 2 instead of 1. A tag that they added themselves gives them neither points nor weight there.
 - **Cases.** A flag opens a case to close a question, and the author's edit of a closed one opens a case to reopen it. Reviewers are dealt cases oldest first, and the first side to reach a weight of 3 wins.
 - **Split votes.** All votes to close are one side, and its heaviest reason is used. A tie goes to duplicate, then unclear, then off topic. Among originals, the heaviest wins, and then the oldest.
 - **Duplicates.** A new link goes to the end of the named question's chain, which has to be another question with an answer. An original's last answer can't be deleted.

@@ -12,6 +12,13 @@ pub fn is_experienced(state: State, member: Str) -> Bool {
   state.reputation(member) >= experienced_reputation
 }
 
+pub fn is_moderator(tx: Tx) -> Bool { tx.role >= moderator_role }
+
+// Whether the caller is a moderator or a reviewer, even a suspended one.
+pub fn is_trusted(state: State, tx: Tx) -> Bool {
+  is_moderator(tx) or is_experienced(state, tx.user_id)
+}
+
 pub fn has_authority(state: State, member: Str, tag: Str) -> Bool {
   state.topic_score(member, tag) >= authority_score
 }
@@ -63,7 +70,7 @@ fn check_experienced(state: State, member: Str) {
 
 // Every record traces back to a moderator's upvote, so new accounts can't promote each other.
 pub fn check_may_upvote(state: State, tx: Tx) {
-  if tx.role < moderator_role and state.reputation(tx.user_id) == 0 {
+  if not is_moderator(tx) and state.reputation(tx.user_id) == 0 {
     fail error.forbidden("you need an upvote of your own first", code: "no_reputation")
   }
 }

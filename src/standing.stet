@@ -8,6 +8,9 @@ import ./access
 import ./paging { Page, Paging }
 import ./state { database, State }
 
+// The most reputation that one reviewer can ever give one member, and the most points in each tag.
+const max_given = 2
+
 pub fn add_routes(edit router: http.Router<Text>) {
   router.write("POST /questions/:id/answers/:answer_id/upvotes", post_upvote)
   router.read("GET /members/:id", get_member)
@@ -26,10 +29,31 @@ pub fn upvote(edit state: State, tx: Tx, question_id: Str, answer_id: Str) {
   }
 
   state.upvotes.insert((answer_id, tx.user_id), tx.now)
-  state.reputations.put(author, state.reputation(author) + 1)
+  if not access.is_trusted(state, tx) { return }
+  give_reputation(edit state, tx, author)
   for tag in access.topics_for(state, author, question_id, question) {
-    state.topic_scores.put((author, tag), state.topic_score(author, tag) + 1)
+    give_point(edit state, tx, author, tag)
   }
+}
+
+fn give_reputation(edit state: State, tx: Tx, member: Str) {
+  if not access.is_moderator(tx) {
+    given = state.reputation_given.get((tx.user_id, member)) else 0
+    if given >= max_given { return }
+    state.reputation_given.put((tx.user_id, member), given + 1)
+  }
+
+  state.reputations.put(member, state.reputation(member) + 1)
+}
+
+fn give_point(edit state: State, tx: Tx, member: Str, tag: Str) {
+  if not access.is_moderator(tx) {
+    given = state.points_given.get((tx.user_id, member, tag)) else 0
+    if given >= max_given { return }
+    state.points_given.put((tx.user_id, member, tag), given + 1)
+  }
+
+  state.topic_scores.put((member, tag), state.topic_score(member, tag) + 1)
 }
 
 fn post_upvote(caller: SignedIn<Text>, request: Request, id: Str, answer_id: Str) -> Response {

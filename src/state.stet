@@ -110,6 +110,10 @@ pub type State {
   pub reputations: store.Table<Text, Int> = store.Table(),           // By member.
   pub topic_scores: store.Table<(Text, Text), Int> = store.Table(),  // By member and tag.
 
+  // What each reviewer's upvotes have earned each member. A moderator's aren't counted here.
+  pub reputation_given: store.Table<(Text, Text), Int> = store.Table(),    // By giver and member.
+  pub points_given: store.Table<(Text, Text, Text), Int> = store.Table(),  // And by tag.
+
   // Each tag that a member has ever put on a question, by member, question and tag.
   pub added_tags: store.Table<(Text, Text, Text), Moment> = store.Table(),
 
@@ -166,6 +170,8 @@ pub State is saved_state.Stored {
       upvotes: _,
       reputations: _,
       topic_scores: _,
+      reputation_given: _,
+      points_given: _,
       added_tags,
       flags: _,
       cases,
