@@ -2,8 +2,8 @@ import server/scenarios { Reply, TestClient, anonymous, day, wait }
 import server/two_worlds
 import ./fixtures { copy_of, force_status, forum }
 import ./scenes {
-  answers_it, asks, cases_of, dealt, flags, log_in, reviewer, settles, sign_up, with_checks,
-  with_server,
+  answers_it, asks, cases_of, dealt, flags, log_in, refusal, restart, reviewer, settles, sign_up,
+  with_checks, with_server,
 }
 
 test "flags on a question gather in one case" with scenarios {
@@ -41,6 +41,36 @@ test "after 14 days a member may flag again, and an undecided case starts afresh
     expect flags(bo, id, :off_topic) == 204
     expect cases_of(id).text_at("items.0.stage") == "pending"
     expect cases_of(id).text_at("items.1.stage") == "expired"
+  })
+}
+
+fn refusal_of_flag(member: TestClient, id: Str) -> Text {
+  refusal(member.post("/questions/{id}/flags", `{"verdict":"unclear"}`))
+}
+
+test "flagging takes a point of reputation" with scenarios {
+  with_server(() => {
+    id = asks(log_in("mod"))
+    refused = sign_up("bo").post("/questions/{id}/flags", `{"verdict":"unclear"}`)
+    expect cases_of(id).int_at("items.size") == 0 and refusal(refused) == "403 no_reputation"
+  })
+}
+
+test "flagging stops at 20 in 24 hours, except for a moderator" with scenarios {
+  with_server(() => {
+    (ann, bo, moderator) = (reviewer("ann"), reviewer("bo", 1), log_in("mod"))
+    ids = List.filled_by(21, _ => asks(moderator))
+    for id in ids[..20] { expect flags(bo, id, :unclear) == 204 }
+    expect flags(bo, ids[20], :unclear) == 409
+    restart()
+    wait(23h)
+    expect refusal_of_flag(bo, ids[20]) == "409 too_many_flags"
+    expect cases_of(ids[20]).int_at("items.size") == 0
+    expect refusal_of_flag(bo, ids[0]) == "409 already_flagged"
+    wait(1h)
+    expect flags(bo, ids[20], :unclear) == 204
+
+    for _ in 0..21 { expect flags(moderator, asks(ann), :unclear) == 204 }
   })
 }
 
