@@ -1,6 +1,6 @@
 import server/scenarios { Reply, TestClient, anonymous, day, wait }
 import server/two_worlds
-import ./fixtures { copy_of, force_status, forum }
+import ./fixtures { attempt, Burst, copy_of, force_status, forum }
 import ./scenes {
   answers_it, asks, cases_of, dealt, flags, log_in, refusal, restart, reviewer, settles, sign_up,
   with_checks, with_server,
@@ -194,6 +194,35 @@ test "a case holds 20 different reasons" {
   expect bring_case(edit state, edit tx, "a", "ann", :close, :unclear) fails error.Error {
     status: 409,
     ..,
+  }
+}
+
+test "any run of flags is accepted just while its sender has reputation and room" (
+  reputation: u8,
+  is_moderator: Bool,
+  bursts: [Burst; 12],
+) {
+  var state = forum(), now = Moment.epoch(), accepted = List<Moment>()
+  state.reputations.put("mal", reputation)
+  for burst in bursts {
+    now += burst.pause.length
+    var tx = saved_state.fake_tx("mal", now, if is_moderator { access.moderator_role } else { 0 })
+    for _ in 0..burst.size {
+      id = "q{accepted.size}"
+      state.questions.put(id, state.question("a"))
+      code = attempt(edit state, edit tx, (draft, change) => {
+        flag(edit draft, edit change, id, :unclear)
+      })
+
+      has_room = accepted.count(at => now - at < 24h) < 20
+      expect code == match (is_moderator, reputation > 0, has_room) {
+        (false, false, _) => "no_reputation"
+        (false, true, false) => "too_many_flags"
+        else => ""
+      }
+
+      if code == "" { accepted.push(now) }
+    }
   }
 }
 

@@ -1,4 +1,6 @@
 // Helpers for the tests that work on a plain State.
+import error
+import server/saved_state { Tx }
 import ./state { Answer, Question, State }
 import ./tally { Link, Verdict }
 
@@ -24,3 +26,31 @@ pub fn forum() -> State {
 pub fn force_status(edit state: State, id: Str, status: Verdict) {
   expect state.questions.update(id, question => { question.status = status })
 }
+
+// Makes a change as the store would. Returns the code that it's refused with, the rule that it
+// breaks, or "" if it's saved.
+pub fn attempt(
+  edit state: State,
+  edit tx: Tx,
+  make: fn(edit State, edit Tx) fails error.Error,
+) -> Text {
+  var draft = copy state
+  make(edit draft, edit tx) catch refusal { return refusal.client_code() }
+  saved_state.run_rules(state, draft, edit tx)
+  if tx.broken_rule is some(rule) { return rule.text() }
+  state = draft
+  ""
+}
+
+// These add up to exactly 24 hours, and to just either side of it.
+pub table Pause | length: Duration {
+  instant       | 1ms
+  half_a_day    | 12h
+  nearly_a_day  | 24h - 1ms
+  day           | 24h
+}
+
+pub type BurstSize = Int where 1 <= it <= 40
+
+// Some requests that are all sent at the same time.
+pub data Burst { pause: Pause, size: BurstSize }

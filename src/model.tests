@@ -135,6 +135,7 @@ pub fn Forum.flag(edit self, name: Str, id: Str, verdict: Verdict) -> Int {
   if @post(id).status is not :open { return 409 }
   if @post(id).flagged_at.get(name) is some(at) and @now - at < 24h * 14 { return 409 }
   reason = @meaning(id, verdict) else return 409
+  if name != moderator and @person(name).reputation == 0 { return 403 }
   @post(id).flagged_at[name] = @now
   @bring(id, :close, reason)
   204
