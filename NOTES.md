@@ -1,7 +1,6 @@
 # Notes
 
 ## Open questions
-- **Who may flag?** Any account may, without a limit, and only votes clear a case. Two accounts can put 10,000 cases ahead of every real flag in half a minute. A quota would do little while one address may sign up 600 accounts an hour. The alternative is to require reputation to flag, or to let a moderator dismiss cases.
 - **How much may a new account store?** Its quotas allow 600 MB of posts, which are kept in memory, and questions can't be deleted. So one account can fill a server that has 512 MB, and then nobody can review. The alternative is a small allowance until a member has an upvote, and a way for a moderator to remove posts.
 - **How hidden is a check?** Its replies look like a real case's, and name no question. But questions are public, so a script can look up the title, see that its case is settled and copy the verdict. Checks therefore catch careless people, and not cheats. Skipping is free, a deal takes a little longer if it's a check, and a member who keeps tagging the pending questions makes the others stand out. Afterward, a settled case's voters or a suspension can show which reviews were checks. Hiding them fully would take test questions that aren't public.
 - **May retagging change other people's weight?** It does, since the rule is read as being about the editor's own power. A friend's tag counts for an expert. An author or a reviewer can also swap a question's tags during a vote, so that its experts weigh 1. The alternative is to weigh votes by the tags that it had when the case was opened.
@@ -20,6 +19,7 @@
 8. Nobody is shown how I voted on a case, or whether I did, until it's settled.
 9. My vote is cast only by me, and counts with the weight that I had when I cast it.
 10. Without a moderator's upvotes, a new member needs upvotes from three different reviewers to review, and from five to have authority in a topic.
+11. Apart from moderators, nobody flags without reputation, or more than 20 times in 24 hours.
 
 ## Other rules
 - A member can't flag their own question or a closed one, and may flag the same question once in 14 days. They may review a case that they flagged.
@@ -41,4 +41,5 @@
 - A case that reopened a duplicate isn't dealt as a check while a vote for its old original would be refused. The real case is dealt instead.
 - A suspension clears the reviewer's record of checks, and leaves their earlier votes standing. Moderators earn the right to review as anyone else does, and can see their own record.
 - A title has up to 300 bytes, a body 30,000, and a tag 35 of `a-z 0-9 + # . -`, not all dots. A member may have 10,000 questions and 10,000 answers, and add 100,000 tags.
+- Something done exactly 24 hours ago no longer counts toward a daily limit, and a refused request never does. Any other refusal wins over a daily limit's, and over a flag's `no_reputation`.
 - Questions and accounts can't be deleted.

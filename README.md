@@ -7,6 +7,7 @@ An HTTP service where a programming forum's members vote to close or reopen ques
 - **Split votes.** All votes to close are one side, and its heaviest reason is used. A tie goes to duplicate, then unclear, then off topic. Among originals, the heaviest wins, and then the oldest.
 - **Duplicates.** A new link goes to the end of the named question's chain, which has to be another question with an answer. An original's last answer can't be deleted.
 - **Hidden checks.** About one deal in five is a case that was already settled unanimously. Taking the wrong side on two of their last five checks suspends a reviewer for a week.
+- **Daily limits.** In any 24 hours, anyone but a moderator may raise 20 flags, including those that join a pending case. The next gets 409 `too_many_flags`.
 
 ## Running it
 
@@ -57,7 +58,7 @@ Flags, votes and a question's `status` are all *verdicts*: `{"verdict":"open"}`,
 | `POST /questions/:id/answers` | member | Takes `body` |
 | `DELETE /questions/:id/answers/:answer_id` | its author | Deletes an answer |
 | `POST /questions/:id/answers/:answer_id/upvotes` | moderator, or member with a point | Upvotes someone else's answer, once |
-| `POST /questions/:id/flags` | member | Takes a verdict other than open |
+| `POST /questions/:id/flags` | moderator, or member with a point | Takes a verdict other than open |
 | `GET /questions/:id/cases` | anyone | Lists its cases, with the votes of those that are settled |
 | `GET /questions/:id/voting-power` | member | Gives the `weight` of the caller's vote |
 | `POST /reviews` | reviewer | Deals a review, or returns the one in hand. 204 means that none is left |

@@ -68,10 +68,11 @@ fn check_experienced(state: State, member: Str) {
   }
 }
 
-// Every record traces back to a moderator's upvote, so new accounts can't promote each other.
-pub fn check_may_upvote(state: State, tx: Tx) {
-  if not is_moderator(tx) and state.reputation(tx.user_id) == 0 {
-    fail error.forbidden("you need an upvote of your own first", code: "no_reputation")
+// Upvoting and flagging need this. Every record traces back to a moderator's upvote, so new
+// accounts can't promote each other, or fill the queue.
+pub fn check_has_reputation(state: State, tx: Tx) {
+  if not is_moderator(tx) and state.reputation(tx.user_id) < 1 {
+    fail error.forbidden("you need a point of reputation first", code: "no_reputation")
   }
 }
 

@@ -7,6 +7,7 @@ import server/verbs { Verbs }
 import ./access
 import ./audit
 import ./checks
+import ./daily
 import ./duplicates
 import ./paging { Page, Paging }
 import ./state { Case, database, Purpose, Question, State }
@@ -37,6 +38,10 @@ pub fn flag(edit state: State, edit tx: Tx, id: Str, verdict: Verdict) {
   reason = duplicates.resolve(state, id, verdict) else fail duplicates.bad_original()
   state.flags.put((tx.user_id, id), tx.now)
   bring_case(edit state, edit tx, id, question.author, :close, reason)
+
+  // These come last, because every other refusal wins over them.
+  access.check_has_reputation(state, tx)
+  daily.check_flags(state, tx)
 }
 
 // Called when an author has changed their question's text. If it's closed, that starts a vote to

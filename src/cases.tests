@@ -9,9 +9,9 @@ import ./scenes {
 test "flags on a question gather in one case" with scenarios {
   with_server(() => {
     id = asks(sign_up("ann"))
-    expect flags(sign_up("bo"), id, :unclear) == 204
-    expect flags(sign_up("cy"), id, :off_topic) == 204
-    expect flags(sign_up("di"), id, :unclear) == 204
+    expect flags(reviewer("bo", 1), id, :unclear) == 204
+    expect flags(reviewer("cy", 1), id, :off_topic) == 204
+    expect flags(reviewer("di", 1), id, :unclear) == 204
     expect cases_of(id).int_at("items.size") == 1
     expect cases_of(id).json_at("items.0.reasons")
       == `[{"verdict":"unclear"},{"verdict":"off_topic"}]`
@@ -20,7 +20,7 @@ test "flags on a question gather in one case" with scenarios {
 
 test "a flag needs someone else's question, and a reason that could close it" with scenarios {
   with_server(() => {
-    (ann, bo) = (sign_up("ann"), sign_up("bo"))
+    (ann, bo) = (sign_up("ann"), reviewer("bo", 1))
     (id, other) = (asks(ann), asks(ann))
     expect flags(ann, id, :unclear) == 403
     expect flags(bo, "missing", :unclear) == 404
@@ -33,7 +33,7 @@ test "a flag needs someone else's question, and a reason that could close it" wi
 
 test "after 14 days a member may flag again, and an undecided case starts afresh" with scenarios {
   with_server(() => {
-    (id, bo) = (asks(sign_up("ann")), sign_up("bo"))
+    (id, bo) = (asks(sign_up("ann")), reviewer("bo", 1))
     expect flags(bo, id, :unclear) == 204
     wait(day * 13)
     expect flags(bo, id, :off_topic) == 409
@@ -119,7 +119,7 @@ test "no reply shows how a reviewer voted on a check, or on a case that's pendin
 // Returns the new case's id.
 fn flagged(edit state: State, question: Str) -> Text {
   // Fake changes that have the same time make the same ids.
-  var tx = saved_state.fake_tx("bo", Moment.from_seconds(state.cases.size()))
+  var tx = saved_state.fake_tx("r3", Moment.from_seconds(state.cases.size()))
   flag(edit state, edit tx, question, :unclear)
   (id, _) = state.cases.find(it => it.pending_for, question) else panic("no case was opened")
   id
@@ -194,6 +194,33 @@ test "a case holds 20 different reasons" {
   expect bring_case(edit state, edit tx, "a", "ann", :close, :unclear) fails error.Error {
     status: 409,
     ..,
+  }
+}
+
+test "any other refusal of a flag wins over those for reputation and for too many flags" {
+  var state = forum(), tx = saved_state.fake_tx("mal", Moment.epoch())
+  state.reputations.put("mal", each(0, 1))
+  for i in 0..20 {
+    state.flags.put(("mal", "{i}"), Moment.epoch())
+    bring_case(edit state, edit tx, "a", "ann", :close, copy_of("{i}"))
+  }
+
+  state.flags.put(("mal", "bare"), Moment.epoch())
+  state.questions.insert("own", Question { ..state.question("a"), author: "mal" })
+  force_status(edit state, "b", :unclear)
+  refusals: List<(Text, Verdict, Text)> = [
+    ("missing", :unclear, "404"),
+    ("own", :unclear, "own_post"),
+    ("b", :unclear, "already_closed"),
+    ("bare", :unclear, "already_flagged"),
+    ("c", copy_of("bare"), "bad_original"),
+    ("a", :unclear, "too_many_reasons"),
+  ]
+
+  for (id, reason, code) in refusals {
+    expect code == attempt(edit state, edit tx, (draft, change) => {
+      flag(edit draft, edit change, id, reason)
+    })
   }
 }
 

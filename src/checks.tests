@@ -279,9 +279,14 @@ test "by default, about one deal in five is a check" with scenarios {
   set_time_limit(120s)
   with_settings([], () => {
     (ann, judges) = (sign_up("ann"), [reviewer("bo", 10), reviewer("cy", 10)])
-    for _ in 0..40 { _ = settled(ann, judges, [:unclear, :unclear]) }
+    moderator = log_in("mod")
+    for _ in 0..40 {
+      expect flags(moderator, asks(ann, title: "Settled"), :unclear) == 204
+      settles(judges, :unclear)
+    }
+
     for _ in 0..100 {
-      expect flags(judges[0], asks(ann, title: "Pending"), :unclear) == 204
+      expect flags(moderator, asks(ann, title: "Pending"), :unclear) == 204
     }
 
     var checks = 0

@@ -27,7 +27,7 @@ pub fn force_status(edit state: State, id: Str, status: Verdict) {
   expect state.questions.update(id, question => { question.status = status })
 }
 
-// Makes a change as the store would. Returns the code that it's refused with, the rule that it
+// Makes a change as the store would. Returns its refusal's code or else status, the rule that it
 // breaks, or "" if it's saved.
 pub fn attempt(
   edit state: State,
@@ -35,7 +35,10 @@ pub fn attempt(
   make: fn(edit State, edit Tx) fails error.Error,
 ) -> Text {
   var draft = copy state
-  make(edit draft, edit tx) catch refusal { return refusal.client_code() }
+  make(edit draft, edit tx) catch refusal {
+    return if refusal.client_code() == "" { "{refusal.status}" } else { refusal.client_code() }
+  }
+
   saved_state.run_rules(state, draft, edit tx)
   if tx.broken_rule is some(rule) { return rule.text() }
   state = draft

@@ -103,9 +103,13 @@ fn change(
 
 fn perform(edit saved: state.State, step: Step, now: Moment) {
   match step {
-    :flag(post) => change(edit saved, "new at {now}", now, (draft, tx) => {
-      cases.flag(edit draft, edit tx, post.name, :unclear)
-    })
+    :flag(post) => {
+      member = "new at {now}"
+      saved.reputations.put(member, 1)
+      change(edit saved, member, now, (draft, tx) => {
+        cases.flag(edit draft, edit tx, post.name, :unclear)
+      })
+    }
     :revise(post) => change(edit saved, "ann", now, (draft, tx) => {
       revision = questions.Revision { title: "Why?", body: "Edited at {now}." }
       questions.revise(edit draft, edit tx, post.name, revision)

@@ -9,7 +9,7 @@ import ./scenes {
 test "three reviewers close a question, and their votes are then shown" with scenarios {
   with_server(() => {
     id = asks(sign_up("ann"))
-    expect flags(sign_up("bo"), id, :unclear) == 204
+    expect flags(reviewer("bo", 1), id, :unclear) == 204
     for member in panel(3) {
       expect status_of(id) == :open and not cases_of(id).contains("voter")
       review = dealt(member)
@@ -27,7 +27,7 @@ test "a review shows each reason, and the question as it is now" with scenarios 
   with_server(() => {
     (ann, bo) = (sign_up("ann"), reviewer("bo"))
     id = asks(ann)
-    expect flags(bo, id, :unclear) == 204 and flags(sign_up("cy"), id, :off_topic) == 204
+    expect flags(bo, id, :unclear) == 204 and flags(reviewer("cy", 1), id, :off_topic) == 204
     expect ann.post("/questions/{id}/tags", `{"tag":"c"}`).status() == 204
 
     review = bo.post("/reviews", "")
@@ -55,7 +55,7 @@ test "cases are dealt oldest first, once each, and not to novices or authors" wi
 
 test "a chain of duplicates leads to its original, which can't be linked back" with scenarios {
   with_server(() => {
-    (ann, bo, judges) = (sign_up("ann"), sign_up("bo"), panel(3))
+    (ann, bo, judges) = (sign_up("ann"), reviewer("bo", 1), panel(3))
     (a, b, c) = (asks(ann), asks(ann), asks(ann))
     for (id, original) in [(a, b), (b, c)] {
       answer = answers_it(bo, original)

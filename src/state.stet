@@ -50,6 +50,12 @@ pub AnswerIndexes is store.Indexes<(Text, Text), Answer> {
   fn add_keys(edit self, _key: (Text, Text), answer: Answer) { @author.add(answer.author) }
 }
 
+pub data FlagIndexes { member_and_time: store.Index<(Text, Moment)> }
+
+pub FlagIndexes is store.Indexes<(Text, Text), Moment> {
+  fn add_keys(edit self, key: (Text, Text), at: Moment) { @member_and_time.add((key.0, at)) }
+}
+
 pub type Purpose = close | reopen
 pub type Outcome = pending | expired | settled(Verdict)
 
@@ -117,7 +123,9 @@ pub type State {
   // Each tag that a member has ever put on a question, by member, question and tag.
   pub added_tags: store.Table<(Text, Text, Text), Moment> = store.Table(),
 
-  pub flags: store.Table<(Text, Text), Moment> = store.Table(),  // By member and question.
+  // By member and question.
+  pub flags: store.Table<(Text, Text), Moment, store.InMemory, FlagIndexes> = store.Table(),
+
   pub cases: store.Table<Text, Case, store.InMemory, CaseIndexes> = store.Table(),
   pub reviewers: store.Table<Text, Reviewer> = store.Table(),    // By member.
   pub dealt: store.Table<(Text, Text), Moment> = store.Table(),  // By member and case.
