@@ -44,6 +44,14 @@ pub fn edits(author: TestClient, question: Str, body: Str) -> Reply {
   author.put("/questions/{question}", json.object().put("title", "Why?").put("body", body).finish())
 }
 
+pub fn adds(editor: TestClient, id: Str, tag: Str) -> Int {
+  editor.post("/questions/{id}/tags", json.object().put("tag", tag).finish()).status()
+}
+
+pub fn removes(editor: TestClient, id: Str, tag: Str) -> Int {
+  editor.delete("/questions/{id}/tags/{tag}").status()
+}
+
 // Returns the new answer's path.
 pub fn answers_it(author: TestClient, question: Str) -> Text {
   path = "/questions/{question}/answers"

@@ -1,15 +1,7 @@
 import server/scenarios { TestClient }
 import ./scenes {
-  answers_it, asks, cases_of, dealt, earns, flags, log_in, reviewer, settles, sign_up, status_of,
-  upvotes, votes, with_server,
-}
-
-fn adds(editor: TestClient, id: Str, tag: Str) -> Int {
-  editor.post("/questions/{id}/tags", json.object().put("tag", tag).finish()).status()
-}
-
-fn removes(editor: TestClient, id: Str, tag: Str) -> Int {
-  editor.delete("/questions/{id}/tags/{tag}").status()
+  adds, answers_it, asks, cases_of, dealt, earns, flags, log_in, removes, reviewer, settles,
+  sign_up, status_of, upvotes, votes, with_server,
 }
 
 fn weight(member: TestClient, id: Str) -> Int {
