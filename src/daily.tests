@@ -1,8 +1,12 @@
 import server/scenarios { wait }
+import ./answers
+import ./fixtures { attempt, Burst, forum }
+import ./questions
 import ./scenes {
   adds, answers_it, asks, edits, log_in, question_json, refusal, removes, restart, reviewer,
   sign_up, with_server,
 }
+import ./tags
 
 test "a newcomer makes 10 posts in 24 hours, deleted or not, and may still edit" with scenarios {
   with_server(() => {
@@ -43,4 +47,67 @@ test "a newcomer adds 100 tags in 24 hours, with those that their questions star
       == "409 too_many_added_tags"
     expect adds(ann, id, "go") == 204 and ann.get("/questions/{id}").json_at("tags") == `["go"]`
   })
+}
+
+type TagCount = Int where 1 <= it <= 5
+
+// `ask` always sends five tags, of which this many differ. `retag` adds one tag again and again.
+type Action = answer | ask(TagCount) | retag
+
+fn Action.perform(self, edit state: State, edit tx: Tx) {
+  match self {
+    :answer => { _ = answers.add(edit state, edit tx, "a", "So.") }
+    :ask(different) => {
+      var sent = List<state.Tag>()
+      for i in 0..5 { sent.push("t{i % different}") }
+      new = questions.NewQuestion { title: "Why?", body: "Hm.", tags: sent }
+      _ = questions.ask(edit state, edit tx, new)
+    }
+    :retag => {
+      tags.add(edit state, tx, "a", "c")
+      tags.remove(edit state, tx.user_id, "a", "c")
+    }
+  }
+}
+
+fn Action.outcome(self, edit state: State, edit tx: Tx) -> Text {
+  attempt(edit state, edit tx, (draft, change) => @perform(edit draft, edit change))
+}
+
+type Standing = novice | suspended_reviewer | moderator
+
+test "any run of posts and tags is accepted just while its sender has room" (
+  standing: Standing,
+  bursts: [(Burst, Action); 12],
+) {
+  set_time_limit(120s)
+  var state = forum(), now = Moment.epoch(), posted = List<Moment>(), tagged = List<Moment>()
+  state.reputations.put("ann", if standing is :suspended_reviewer { 5 } else { 4 })
+  state.reviewers.put("ann", state.Reviewer { suspended_until: now + 24h * 7 })
+  role = if standing is :moderator { access.moderator_role } else { 0 }
+  for (burst, action) in bursts {
+    now += burst.pause.length
+    var tx = saved_state.fake_tx("ann", now, role)
+    posted.retain(at => now - at < 24h)
+    tagged.retain(at => now - at < 24h)
+    (new_posts, new_tags, requests) = match action {
+      :answer => (1, 0, Int(burst.size))
+      :ask(different) => (1, Int(different), Int(burst.size))
+      :retag => (0, 1, burst.size * 3)
+    }
+
+    for _ in 0..requests {
+      code = action.outcome(edit state, edit tx)
+      expect code == match (standing, posted.size + new_posts > 10, tagged.size + new_tags > 100) {
+        (:novice, true, _) => "too_many_posts"
+        (:novice, false, true) => "too_many_added_tags"
+        else => ""
+      }
+
+      if code == "" {
+        posted.grow_by(new_posts, now)
+        tagged.grow_by(new_tags, now)
+      }
+    }
+  }
 }
