@@ -1,7 +1,6 @@
 # Notes
 
 ## Open questions
-- **How much may a new account store?** Its quotas allow 600 MB of posts, which are kept in memory, and questions can't be deleted. So one account can fill a server that has 512 MB, and then nobody can review. The alternative is a small allowance until a member has an upvote, and a way for a moderator to remove posts.
 - **How hidden is a check?** Its replies look like a real case's, and name no question. But questions are public, so a script can look up the title, see that its case is settled and copy the verdict. Checks therefore catch careless people, and not cheats. Skipping is free, a deal takes a little longer if it's a check, and a member who keeps tagging the pending questions makes the others stand out. Afterward, a settled case's voters or a suspension can show which reviews were checks. Hiding them fully would take test questions that aren't public.
 - **May retagging change other people's weight?** It does, since the rule is read as being about the editor's own power. A friend's tag counts for an expert. An author or a reviewer can also swap a question's tags during a vote, so that its experts weigh 1. The alternative is to weigh votes by the tags that it had when the case was opened.
 - **Should an old case lose its place?** Any flag on a case that's 14 days old sets its votes aside and sends it to the back of the queue. If reviewers are more than 14 days behind, a question that keeps being flagged is never reached. The alternative is to restart only a case that has been dealt.
@@ -42,4 +41,6 @@
 - A suspension clears the reviewer's record of checks, and leaves their earlier votes standing. Moderators earn the right to review as anyone else does, and can see their own record.
 - A title has up to 300 bytes, a body 30,000, and a tag 35 of `a-z 0-9 + # . -`, not all dots. A member may have 10,000 questions and 10,000 answers, and add 100,000 tags.
 - Something done exactly 24 hours ago no longer counts toward a daily limit, and a refused request never does. Any other refusal wins over a daily limit's, and over a flag's `no_reputation`.
+- A tag counts toward the daily limit each time that it's put on a question, even if it was there before. One that the question already has doesn't. A question that's over both limits gets `too_many_posts`.
+- Flags from before there were daily limits count toward them. Posts and tags from then don't.
 - Questions and accounts can't be deleted.

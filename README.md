@@ -7,14 +7,14 @@ An HTTP service where a programming forum's members vote to close or reopen ques
 - **Split votes.** All votes to close are one side, and its heaviest reason is used. A tie goes to duplicate, then unclear, then off topic. Among originals, the heaviest wins, and then the oldest.
 - **Duplicates.** A new link goes to the end of the named question's chain, which has to be another question with an answer. An original's last answer can't be deleted.
 - **Hidden checks.** About one deal in five is a case that was already settled unanimously. Taking the wrong side on two of their last five checks suspends a reviewer for a week.
-- **Daily limits.** In any 24 hours, anyone but a moderator may raise 20 flags, including those that join a pending case. The next gets 409 `too_many_flags`.
+- **Daily limits.** In any 24 hours, anyone but a moderator may raise 20 flags, including those that join a pending case. The next gets 409 `too_many_flags`. A member who is neither a reviewer nor a moderator may make 10 posts, counting questions and answers, deleted or not (409 `too_many_posts`). They may add 100 tags, including those that their questions start with (409 `too_many_added_tags`). Edits aren't posts.
 
 ## Running it
 
     stet build
     MODERATOR_NAME=mod MODERATOR_PASSWORD='a long password' tmp/main
 
-The moderator gives the first upvotes, so a forum needs one. The other settings are `HOST` (127.0.0.1), `PORT` (8080), `HOSTS` (the names that it answers to), `DATA` (its folder, data/) and `CHECK_PERCENT` (20). All the data is kept in memory, and writes get 507 once three quarters of `STET_MEMORY` (the machine's memory) is in use.
+The moderator gives the first upvotes, so a forum needs one. The other settings are `HOST` (127.0.0.1), `PORT` (8080), `HOSTS` (the names that it answers to), `DATA` (its folder, data/) and `CHECK_PERCENT` (20). All the data is kept in memory, and writes get 507 once three quarters of `STET_MEMORY` (the machine's memory) is in use. The daily limits only hold back one new account: many accounts together, or a reviewer, can still fill a server.
 
 While it runs, this has three members earn their standing and close a question on a split vote:
 

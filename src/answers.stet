@@ -5,6 +5,7 @@ import server/http { Anyone, Created, Reply, Request, Response, SignedIn }
 import server/saved_state { Tx }
 import server/verbs { Verbs }
 import ./access
+import ./daily
 import ./duplicates
 import ./paging { Page, Paging }
 import ./state { Answer, Body, database, State }
@@ -22,6 +23,7 @@ pub fn add(edit state: State, edit tx: Tx, question_id: Str, body: Body) -> Text
   if not state.questions.has(question_id) { fail error.not_found() }
   id = tx.new_id()
   state.answers.insert((question_id, id), Answer { author: tx.user_id, body })
+  daily.count(edit state, tx, posts: 1)
   id
 }
 

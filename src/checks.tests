@@ -278,7 +278,7 @@ test "a miss is forgotten once it isn't among the last five checks" {
 test "by default, about one deal in five is a check" with scenarios {
   set_time_limit(120s)
   with_settings([], () => {
-    (ann, judges) = (sign_up("ann"), [reviewer("bo", 10), reviewer("cy", 10)])
+    (ann, judges) = (reviewer("ann"), [reviewer("bo", 10), reviewer("cy", 10)])
     moderator = log_in("mod")
     for _ in 0..40 {
       expect flags(moderator, asks(ann, title: "Settled"), :unclear) == 204

@@ -3,10 +3,12 @@
 import error
 import server/saved_state { Tx }
 import ./access
-import ./state { State }
+import ./state { Activity, State }
 
 const period = 24h
 const max_flags = 20
+const max_posts = 10
+const max_added_tags = 100
 
 // A flag's row is only replaced after 14 days, so each recent one is still there.
 pub fn check_flags(state: State, tx: Tx) {
@@ -15,4 +17,31 @@ pub fn check_flags(state: State, tx: Tx) {
   if own.after((tx.user_id, tx.now - period)).count() > max_flags {
     fail error.conflict("you've raised too many flags in 24 hours", code: "too_many_flags")
   }
+}
+
+// Counts the posts that the caller has just made, and the tags that they've just added.
+pub fn count(edit state: State, tx: Tx, posts: Size = 0, tags: Size = 0) {
+  // A change that's over a quota is about to get that refusal.
+  if access.is_trusted(state, tx) or state.is_over_quota(tx.user_id) { return }
+
+  earlier = state.activity.get(tx.user_id) else Activity {}
+  recent = Activity {
+    posts: recent_with(earlier.posts, posts, tx.now),
+    tags: recent_with(earlier.tags, tags, tx.now),
+  }
+
+  if recent.posts.size > max_posts {
+    fail error.conflict("you've made too many posts in 24 hours", code: "too_many_posts")
+  }
+
+  if recent.tags.size > max_added_tags {
+    fail error.conflict("you've added too many tags in 24 hours", code: "too_many_added_tags")
+  }
+
+  state.activity.put(tx.user_id, recent)
+}
+
+// The times that still count, followed by this many more at `now`.
+fn recent_with(times: [Moment], more: Size, now: Moment) -> List<Moment> {
+  times.filter(at => now - at < period) + List.filled(more, now)
 }

@@ -1,9 +1,10 @@
+import tasks
 import server/scenarios { wait }
 import ./answers
 import ./fixtures { attempt, Burst, forum }
 import ./questions
 import ./scenes {
-  adds, answers_it, asks, edits, log_in, question_json, refusal, removes, restart, reviewer,
+  adds, answers_it, asks, edits, flags, log_in, question_json, refusal, removes, restart, reviewer,
   sign_up, with_server,
 }
 import ./tags
@@ -110,4 +111,45 @@ test "any run of posts and tags is accepted just while its sender has room" (
       }
     }
   }
+}
+
+test "a quota's refusal wins over a daily limit's" {
+  set_time_limit(120s)
+  now = Moment.epoch()
+  var state = forum(), tx = saved_state.fake_tx("ann", now)
+  state.activity.put("ann", Activity { posts: List.filled(10, now), tags: List.filled(100, now) })
+  action: Action = each(:answer, :ask(1), :retag)
+  message = match action {
+    :answer => {
+      answer = state.Answer { author: "ann", body: "So." }
+      for i in 0..10_000 { state.answers.insert(("b", "x{i}"), answer) }
+      "You have too many answers."
+    }
+    :ask(_) => {
+      for i in state.questions.size()..10_000 { state.questions.insert("{i}", state.question("a")) }
+      "You have too many questions."
+    }
+    :retag => {
+      for i in 0..100_000 { state.added_tags.put(("ann", "b", "t{i}"), now) }
+      "You have added too many tags."
+    }
+  }
+
+  expect action.outcome(edit state, edit tx) == message
+}
+
+test "of requests that race for the day's last post or flag, one is accepted" with scenarios {
+  set_time_limit(120s)
+  with_server(() => {
+    (bo, moderator) = (reviewer("bo", 1), log_in("mod"))
+    ids = List.filled_by(21, _ => asks(moderator))
+    for id in ids[2..] { expect flags(bo, id, :unclear) == 204 }
+    for _ in 0..8 { _ = asks(bo) }
+    statuses = simulate(only: [], () => tasks.map_index(4, i => {
+      if i < 2 { return flags(bo, ids[i], :unclear) }
+      bo.post("/questions/{ids[i]}/answers", `{"body":"a"}`).status()
+    }))
+
+    expect statuses.sorted() == [201, 204, 409, 409]
+  })
 }

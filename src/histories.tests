@@ -5,7 +5,7 @@ import ./access
 import ./answers
 import ./cases
 import ./fixtures { copy_of }
-import ./model { Forum, Hand, moderator, Person, Post }
+import ./model { Forum, Hand, moderator, Person, Post, Reply }
 import ./questions
 import ./reviews
 import ./standing
@@ -77,7 +77,8 @@ fn new_pair() -> Pair {
     saved.questions.insert(id, Question { author, title: "Why?", body: "Hm.", tags: [tag] })
     saved.added_tags.put((author, id, tag), Moment.epoch())
     if answerer != "" {
-      _ = model.answer(answerer, id)
+      edit post = model.posts.get(id) else panic("it was just added")
+      post.replies.push(Reply { author: answerer })
       answer_id = "-{id}"  // Like a real id, it's unique, and sorts before later ones.
       saved.answers.insert((id, answer_id), Answer { author: answerer, body: "So." })
     }

@@ -1,5 +1,6 @@
 // A plain model of the forum, written from README.md and NOTES.md. It shares only types with the
 // service. Each action returns the status that its route should, with 204 for any success.
+// Its histories are too small for the daily limits on flags and tags, which have their own tests.
 import ./fixtures { copy_of }
 import ./state { Outcome, Purpose }
 import ./tally { Verdict, Vote }
@@ -34,6 +35,7 @@ pub data Hand { round: Int, is_check: Bool }
 pub data Person {
   reputation: Int = 0,
   points: Map<Text, Int> = Map(),
+  posted_at: List<Moment> = [],
   hand: Hand? = none,
   passes: List<Bool> = [],
   suspended_until: Moment? = none,
@@ -65,6 +67,10 @@ pub fn Forum.weight(self, name: Str, id: Str) -> Int {
 }
 
 pub fn Forum.answer(edit self, name: Str, id: Str) -> Int {
+  now = @now
+  is_limited = name != moderator and @person(name).reputation < 5
+  if is_limited and @person(name).posted_at.count(at => now - at < 24h) == 10 { return 409 }
+  @person(name).posted_at.push(now)
   @post(id).replies.push(Reply { author: name })
   204
 }

@@ -6,6 +6,7 @@ import server/saved_state { Tx }
 import server/verbs { Verbs }
 import ./access
 import ./cases
+import ./daily
 import ./duplicates
 import ./paging { Page, Paging }
 import ./state { Body, database, max_tags, Question, State, Tag, Title }
@@ -34,6 +35,7 @@ pub fn ask(edit state: State, edit tx: Tx, new: NewQuestion) -> Text {
     tags,
   })
 
+  daily.count(edit state, tx, posts: 1, tags: tags.size)
   id
 }
 

@@ -106,6 +106,9 @@ pub data Reviewer {
   suspended_until: Moment? = none,
 }
 
+// When a member made each of their latest posts, and added each of their latest tags.
+pub data Activity { posts: List<Moment> = [], tags: List<Moment> = [] }
+
 pub type State {
   pub questions: store.Table<Text, Question, store.InMemory, QuestionIndexes> = store.Table(),
 
@@ -122,6 +125,9 @@ pub type State {
 
   // Each tag that a member has ever put on a question, by member, question and tag.
   pub added_tags: store.Table<(Text, Text, Text), Moment> = store.Table(),
+
+  // By member. It's only written while they're neither a reviewer nor a moderator.
+  pub activity: store.Table<Text, Activity> = store.Table(),
 
   // By member and question.
   pub flags: store.Table<(Text, Text), Moment, store.InMemory, FlagIndexes> = store.Table(),
@@ -164,6 +170,13 @@ pub fn State.has_duplicates(self, id: Str) -> Bool {
   @questions.count_by(it => it.original, id) > 0
 }
 
+// Whether `State.rules` would refuse this for one of the member's quotas.
+pub fn State.is_over_quota(self, member: Str) -> Bool {
+  @questions.count_by(it => it.author, member) > max_posts
+    or @answers.count_by(it => it.author, member) > max_posts
+    or @added_tags.count_under(member) > max_added_tags
+}
+
 pub const database = saved_state.Database<State>.new()
 
 pub State is saved_state.Stored {
@@ -181,6 +194,7 @@ pub State is saved_state.Stored {
       reputation_given: _,
       points_given: _,
       added_tags,
+      activity: _,
       flags: _,
       cases,
       reviewers,

@@ -5,6 +5,7 @@ import server/http { Request, Response, SignedIn }
 import server/saved_state { Tx }
 import server/verbs { Verbs }
 import ./access { voting_power }
+import ./daily
 import ./state { database, max_tags, State, Tag }
 
 pub fn add_routes(edit router: http.Router<Text>) {
@@ -29,6 +30,7 @@ pub fn add(edit state: State, tx: Tx, id: Str, tag: Tag) {
   question.tags.push(tag)
   state.questions.put(id, question)
   state.added_tags.put((tx.user_id, id, tag), tx.now)
+  daily.count(edit state, tx, tags: 1)
 }
 
 pub fn remove(edit state: State, member: Str, id: Str, tag: Tag) {

@@ -75,8 +75,10 @@ try:
 
     # JSON spends six bytes on each of these.
     first = ask("\x01" * 30_000)
-    for expert in experts * 100:
-        call(moderator, "POST", answer(expert, first, "\x01" * 30_000) + "/upvotes", status=204)
+
+    # The two authors become reviewers too, so that they have no daily limit.
+    for member in experts * 100 + [ann, di] * 5:
+        call(moderator, "POST", answer(member, first, "\x01" * 30_000) + "/upvotes", status=204)
 
     last, last_answer = extend_chain(first, ann, "b" * 30_000)
     short_first = ask("b", di)
