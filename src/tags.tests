@@ -1,7 +1,7 @@
 import server/scenarios { TestClient }
 import ./scenes {
-  adds, answers_it, asks, cases_of, dealt, earns, flags, log_in, removes, reviewer, settles,
-  sign_up, status_of, upvotes, votes, with_server,
+  adds, answers_it, asks, cases_of, dealt, earns, edits, flags, log_in, refusal, removes, reviewer,
+  settles, sign_up, status_of, upvotes, votes, with_server,
 }
 
 fn weight(member: TestClient, id: Str) -> Int {
@@ -75,5 +75,29 @@ test "its author or an experienced member keeps a question at one to five tags" 
     for tag in ["a", "b", "c", "c#"] { expect adds(ann, id, tag) == 204 }
     expect adds(ann, id, "e") == 409
     expect removes(ann, id, "c%23") == 204
+  })
+}
+
+test "no tag is removed during a vote, to close or to reopen" with scenarios {
+  with_server(() => {
+    (ann, bo, cy) = (sign_up("ann"), reviewer("bo", 10), reviewer("cy"))
+    id = asks(ann)
+    expect flags(log_in("mod"), id, :unclear) == 204
+    if each(false, true) {
+      settles([bo, cy], :unclear)
+      expect edits(ann, id, "Clearer.").status() == 200
+    }
+
+    go = "/questions/{id}/tags/go"
+    expect refusal(ann.delete(go)) == "409 last_tag"
+    expect adds(ann, id, "rust") == 204
+    for editor in [ann, cy] {
+      reply = editor.delete(go)
+      expect weight(bo, id) == 2 and refusal(reply) == "409 under_review"
+    }
+
+    expect removes(sign_up("di"), id, "go") == 403 and removes(ann, id, "zig") == 404
+    settles([bo, cy], :open)
+    expect removes(ann, id, "go") == 204 and weight(bo, id) == 1
   })
 }
