@@ -241,6 +241,24 @@ test "after any history, the service agrees with a plain model" (steps: [Step; 1
   }
 }
 
+test "in any history, nobody's weight on a question falls while its case is pending" (
+  steps: [Step; 60],
+) {
+  set_time_limit(120s)
+  var pair = new_pair()
+  pair.perform(:flag_all(:mod))
+  for step in steps {
+    before = copy pair.saved
+    pair.perform(step)
+    for case in before.cases.all().values().filter(it => it.outcome is :pending) {
+      for member in Member.all {
+        expect access.voting_power(pair.saved, member.name, case.question)
+          >= access.voting_power(before, member.name, case.question)
+      }
+    }
+  }
+}
+
 // The review that the member holds, as it's sent to them, apart from its id.
 fn Pair.shown(self, member: Member) -> Text {
   var state = copy @saved, tx = saved_state.fake_tx(member.name, @model.now)

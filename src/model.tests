@@ -122,6 +122,7 @@ pub fn Forum.remove_tag(edit self, name: Str, id: Str, tag: Str) -> Int {
   if not @may_retag(name, id) { return 403 }
   if not @post(id).tags.has(tag) { return 404 }
   if @post(id).tags.size == 1 { return 409 }
+  if @rounds.any(round => round.post == id and round.outcome is :pending) { return 409 }
   @post(id).tags.retain(kept => kept != tag)
   204
 }
