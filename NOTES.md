@@ -2,7 +2,6 @@
 
 ## Open questions
 - **How hidden is a check?** Its replies look like a real case's, and name no question. But questions are public, so a script can look up the title, see that its case is settled and copy the verdict. Checks therefore catch careless people, and not cheats. Skipping is free, a deal takes a little longer if it's a check, and a member who keeps tagging the pending questions makes the others stand out. Afterward, a settled case's voters or a suspension can show which reviews were checks. Hiding them fully would take test questions that aren't public.
-- **May retagging change other people's weight?** It does, since the rule is read as being about the editor's own power. A friend's tag counts for an expert. An author or a reviewer can also swap a question's tags during a vote, so that its experts weigh 1. The alternative is to weigh votes by the tags that it had when the case was opened.
 - **Should an old case lose its place?** Any flag on a case that's 14 days old sets its votes aside and sends it to the back of the queue. If reviewers are more than 14 days behind, a question that keeps being flagged is never reached. The alternative is to restart only a case that has been dealt.
 - **What is an answered question?** One with any answer, even its own author's with no upvote. Whoever wrote the only answer can delete it during a vote, which makes the votes for that original lapse. The alternative is to require an upvote, and to keep the answer while a vote names it.
 - **What are the numbers?** SPEC.md gives none for experience, authority, the votes that decide a case or the checks that a reviewer may miss. Those in README.md suit a small forum.
@@ -19,13 +18,14 @@
 9. My vote is cast only by me, and counts with the weight that I had when I cast it.
 10. Without a moderator's upvotes, a new member needs upvotes from three different reviewers to review, and from five to have authority in a topic.
 11. Apart from moderators, nobody flags without reputation, or more than 20 times in 24 hours.
+12. While a case is pending, nobody else can lower my weight on its question.
 
 ## Other rules
 - A member can't flag their own question or a closed one, and may flag the same question once in 14 days. They may review a case that they flagged.
 - A question has one pending case at most, which holds up to 20 different reasons. If it's undecided after 14 days, the next flag, or edit of a closed question, replaces it with a fresh case that has no votes.
 - A reviewer is dealt each case once, even if they skip it. They keep a review until they vote or skip, and that doesn't keep the case from others.
 - A vote that arrives after its case has ended gets the usual 204, and isn't counted.
-- A vote's weight is fixed when it's cast. Removing a tag can lower the weight of later votes.
+- A vote's weight is fixed when it's cast. A tag that someone else added counts for the voter, even if a friend added it during the vote.
 - A question can't be voted a duplicate of one whose links lead to it, even if they go on from there to another.
 - A vote for a duplicate follows its original's later links. If it then leads back to the question, or to one with no answer, it's dropped when the next vote is counted.
 - An edit during a vote keeps the votes so far. Sending the same text again, or changing tags, doesn't start a vote to reopen.

@@ -53,7 +53,7 @@ Flags, votes and a question's `status` are all *verdicts*: `{"verdict":"open"}`,
 | `POST /questions` | member | Takes `title`, `body` and one to five `tags` |
 | `GET /questions/:id` | anyone | Shows a question, and for a duplicate the `original` at the end of its chain |
 | `PUT /questions/:id` | author | Takes `title` and `body`, and may start a vote to reopen |
-| `POST /questions/:id/tags`, `DELETE /questions/:id/tags/:tag` | author or reviewer | Adds a `tag`, or removes one |
+| `POST /questions/:id/tags`, `DELETE /questions/:id/tags/:tag` | author or reviewer | Adds a `tag`, or removes one. While a case is pending, removing gets 409 `under_review` |
 | `GET /questions/:id/answers` | anyone | Lists its answers |
 | `POST /questions/:id/answers` | member | Takes `body` |
 | `DELETE /questions/:id/answers/:answer_id` | its author | Deletes an answer |

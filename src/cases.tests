@@ -109,7 +109,9 @@ test "no reply shows how a reviewer voted on a check, or on a case that's pendin
 
     settles([cy], :unclear)
     expect ann.post("/questions/{ids[1]}/tags", `{"tag":"c"}`).status() == 204
-    expect cy.delete("/questions/{ids[1]}/tags/go").status() == 204
+    expect cy.delete("/questions/{ids[1]}/tags/go").status() == 409
+    expect ann.post("/questions/{ids[0]}/tags", `{"tag":"c"}`).status() == 204
+    expect cy.delete("/questions/{ids[0]}/tags/go").status() == 204
     wait(day * 14)
     expect flags(bo, ids[3], :unclear) == 204
     expect cases_of(ids[3]).text_at("items.1.stage") == "expired"

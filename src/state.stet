@@ -170,6 +170,10 @@ pub fn State.has_duplicates(self, id: Str) -> Bool {
   @questions.count_by(it => it.original, id) > 0
 }
 
+pub fn State.is_under_review(self, id: Str) -> Bool {
+  @cases.count_by(it => it.pending_for, id) > 0
+}
+
 // Whether `State.rules` would refuse this for one of the member's quotas.
 pub fn State.is_over_quota(self, member: Str) -> Bool {
   @questions.count_by(it => it.author, member) > max_posts

@@ -41,6 +41,11 @@ pub fn remove(edit state: State, member: Str, id: Str, tag: Tag) {
     fail error.conflict("a question needs a tag", code: "last_tag")
   }
 
+  // Losing a tag could lower its experts' weight.
+  if state.is_under_review(id) {
+    fail error.conflict("a question keeps its tags during a vote", code: "under_review")
+  }
+
   question.tags.retain(kept => kept != tag)
   state.questions.put(id, question)
 }
