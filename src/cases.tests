@@ -44,6 +44,36 @@ test "after 14 days a member may flag again, and an undecided case starts afresh
   })
 }
 
+test "a long-waiting case keeps its place until 14 days after it's first dealt" with scenarios {
+  with_server(() => {
+    (ann, moderator) = (sign_up("ann"), log_in("mod"))
+    for name in ["bo", "cy", "di", "eve"] { _ = reviewer(name) }
+    (a, b) = (asks(ann, title: "A"), asks(ann, title: "B"))
+    expect flags(moderator, a, :unclear) == 204
+    wait(day)
+    expect flags(moderator, b, :unclear) == 204
+    wait(day * 19)
+    expect flags(log_in("bo"), a, :off_topic) == 204 and cases_of(a).int_at("items.size") == 1
+    expect cases_of(a).int_at("items.0.reasons.size") == 2
+
+    cy = log_in("cy")
+    expect cy.post("/reviews", "").text_at("title") == "A"
+    dealt_at = Clock.now()
+    settles([cy], :unclear)
+    restart()
+    wait(day * 13)
+    (di, eve) = (log_in("di"), log_in("eve"))
+    wait(dealt_at + day * 14 - 1s - Clock.now())
+    expect flags(di, a, :unclear) == 204 and cases_of(a).int_at("items.size") == 1
+    wait(1s)
+    expect flags(eve, a, :unclear) == 204 and cases_of(a).text_at("items.1.stage") == "expired"
+    for title in ["B", "A"] {
+      expect eve.post("/reviews", "").text_at("title") == title
+      settles([eve], :unclear)
+    }
+  })
+}
+
 fn refusal_of_flag(member: TestClient, id: Str) -> Text {
   refusal(member.post("/questions/{id}/flags", `{"verdict":"unclear"}`))
 }
