@@ -50,10 +50,12 @@ fn still_stands(state: State, id: Str, verdict: Verdict) -> Bool {
   link.of != id and original.status is not :duplicate(_) and state.answers.count_under(link.of) > 0
 }
 
-// Expiring sets a case's votes aside, so it's only for one that has had its 14 days.
-pub fn has_its_time(earlier: Case?, later: Case, now: Moment) -> Bool {
-  later.opened_at == (earlier?.opened_at else now)
-    and (later.outcome is not :expired or now - later.opened_at >= 24h * 14)
+// Expiring takes away a case's votes and its place, so it's only for one that was dealt to someone
+// at least 14 days ago.
+pub fn has_its_time(before: State, id: Str, later: Case, now: Moment) -> Bool {
+  if later.opened_at != (before.cases.get(id)?.opened_at else now) { return false }
+  later.outcome is not :expired
+    or before.dealt.all_with_key(it => it.case, id).values().any(at => now - at >= 24h * 14)
 }
 
 // Nobody has two votes on a case, or one on a case that they hold or may yet be dealt.

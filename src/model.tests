@@ -27,6 +27,7 @@ pub data Round {
   votes: List<Vote> = [],
   outcome: Outcome = :pending,
   dealt_to: List<Text> = [],
+  first_dealt_at: Moment? = none,
   is_in_doubt: Bool = false,  // It has lost a vote, or its post has an edit or a newer round.
 }
 
@@ -165,7 +166,7 @@ fn Forum.doubt(edit self, id: Str) {
 
 fn Forum.bring(edit self, id: Str, purpose: Purpose, reason: Verdict) {
   if @rounds.find_where(round => round.post == id and round.outcome is :pending) is some(at) {
-    if @now - @rounds[at].opened_at < 24h * 14 {
+    if @now - (@rounds[at].first_dealt_at else @now) < 24h * 14 {
       @rounds[at].reasons.push_unique(reason)
       return
     }
@@ -215,6 +216,7 @@ pub fn Forum.deal(edit self, name: Str, drawn: Int?) -> Int {
   oldest = @rounds.find_where(round => round.outcome is :pending and @is_new_to(name, round))
   real = oldest else return 204
   hand = Hand { round: drawn else real, is_check: drawn is not none }
+  if @rounds[hand.round].dealt_to.is_empty() { @rounds[hand.round].first_dealt_at = @now }
   @rounds[hand.round].dealt_to.push(name)
   @person(name).hand = hand
   204

@@ -99,6 +99,12 @@ pub CheckIndexes is store.Indexes<Text, Check> {
 // A case as it was dealt to one reviewer.
 pub data Review { id: Text, case: Text, is_check: Bool }
 
+pub data DealIndexes { case: store.Index<Text> }
+
+pub DealIndexes is store.Indexes<(Text, Text), Moment> {
+  fn add_keys(edit self, key: (Text, Text), _at: Moment) { @case.add(key.1) }
+}
+
 pub data Reviewer {
   held: Review? = none,
   last_case: Text = "",            // How far they've come through the queue.
@@ -133,8 +139,10 @@ pub type State {
   pub flags: store.Table<(Text, Text), Moment, store.InMemory, FlagIndexes> = store.Table(),
 
   pub cases: store.Table<Text, Case, store.InMemory, CaseIndexes> = store.Table(),
-  pub reviewers: store.Table<Text, Reviewer> = store.Table(),    // By member.
-  pub dealt: store.Table<(Text, Text), Moment> = store.Table(),  // By member and case.
+  pub reviewers: store.Table<Text, Reviewer> = store.Table(),  // By member.
+
+  // By member and case.
+  pub dealt: store.Table<(Text, Text), Moment, store.InMemory, DealIndexes> = store.Table(),
 
   // By question.
   pub checks: store.Table<Text, Check, store.InMemory, CheckIndexes> = store.Table(),
@@ -268,11 +276,12 @@ pub State is saved_state.Stored {
       tx.keeps_rule("a case keeps its votes, and is final once it ends", record_is_kept)
     proved require kept_record_is_kept
 
-    have_their_time = cases.all_changes(before.cases, (_, earlier, later) => {
-      audit.has_its_time(earlier, later else return true, tx.now)
+    have_their_time = cases.all_changes(before.cases, (id, _, later) => {
+      audit.has_its_time(before, id, later else return true, tx.now)
     })
 
-    kept_have_their_time = tx.keeps_rule("a case only expires after 14 days", have_their_time)
+    kept_have_their_time =
+      tx.keeps_rule("a case only expires 14 days after a deal", have_their_time)
     proved require kept_have_their_time
 
     are_counted = cases.all_changes(before.cases, (_, earlier, later) => {

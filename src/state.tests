@@ -199,15 +199,22 @@ test "a case can't be removed, moved or taken up again" {
   expect broken_by_vote(before, "r1", vote("r1")) == kept
 }
 
-test "a case can't expire before it's 14 days old, or be backdated" {
-  rule = "a case only expires after 14 days"
+fn broken_by_expiry(before: State) -> Text {
+  broken_from(before, "ann", state => edit_case(edit state, case => { case.outcome = :expired }))
+}
+
+test "a case can't expire until 14 days after it's first dealt, or be backdated" {
+  rule = "a case only expires 14 days after a deal"
   age = each(0s, 24h * 14 - 1ms, 24h * 14)
   opened_at = Moment.epoch() - age
   var before = reviewing("r1", [vote("r2")])
   edit_case(edit before, case => { case.opened_at = opened_at })
-  expect broken_from(before, "ann", state => edit_case(edit state, case => {
-    case.outcome = :expired
-  })) == if age == 24h * 14 { "" } else { rule }
+  before.dealt.put(("r2", "another case"), opened_at)
+  expect broken_by_expiry(before) == rule
+
+  before.dealt.put(("r1", "1"), Moment.epoch())
+  before.dealt.put(("r2", "1"), opened_at)
+  expect broken_by_expiry(before) == if age == 24h * 14 { "" } else { rule }
 
   for start in [forum(), reviewing("r1")] {
     broken = broken_from(start, "ann", state => {
