@@ -2,7 +2,6 @@
 
 ## Open questions
 - **How hidden is a check?** Its replies look like a real case's, and name no question. But questions are public, so a script can look up the title, see that its case is settled and copy the verdict. Checks therefore catch careless people, and not cheats. Skipping is free, a deal takes a little longer if it's a check, and a member who keeps tagging the pending questions makes the others stand out. Afterward, a settled case's voters or a suspension can show which reviews were checks. Hiding them fully would take test questions that aren't public.
-- **Should an old case lose its place?** Any flag on a case that's 14 days old sets its votes aside and sends it to the back of the queue. If reviewers are more than 14 days behind, a question that keeps being flagged is never reached. The alternative is to restart only a case that has been dealt.
 - **What is an answered question?** One with any answer, even its own author's with no upvote. Whoever wrote the only answer can delete it during a vote, which makes the votes for that original lapse. The alternative is to require an upvote, and to keep the answer while a vote names it.
 - **What are the numbers?** SPEC.md gives none for experience, authority, the votes that decide a case or the checks that a reviewer may miss. Those in README.md suit a small forum.
 
@@ -22,7 +21,7 @@
 
 ## Other rules
 - A member can't flag their own question or a closed one, and may flag the same question once in 14 days. They may review a case that they flagged.
-- A question has one pending case at most, which holds up to 20 different reasons. If it's undecided after 14 days, the next flag, or edit of a closed question, replaces it with a fresh case that has no votes.
+- A question has one pending case at most, which holds up to 20 different reasons. If it's undecided 14 days after it was first dealt, even to someone who skipped it, the next flag, or edit of a closed question, replaces it with a fresh case at the back of the queue. Until then it keeps its place and its votes.
 - A reviewer is dealt each case once, even if they skip it. They keep a review until they vote or skip, and that doesn't keep the case from others.
 - A vote that arrives after its case has ended gets the usual 204, and isn't counted.
 - A vote's weight is fixed when it's cast. A tag that someone else added counts for the voter, even if a friend added it during the vote.

@@ -66,7 +66,7 @@ fn bring_case(
   reason: Verdict,
 ) {
   if state.cases.find(it => it.pending_for, question) is some((id, pending)) {
-    if tx.now < pending.opened_at + case_lifetime {
+    if not is_overdue(state, id, tx.now) {
       var reasons = pending.reasons
       reasons.push_unique(reason)
       if reasons.size > max_reasons {
@@ -83,6 +83,12 @@ fn bring_case(
   case = Case { question, author, purpose, opened_at: tx.now, reasons: [reason] }
   state.cases.insert(tx.new_id(), case)
   checks.retire(edit state, question)
+}
+
+// A case's time starts when it's first dealt, so it isn't used up by waiting in the queue.
+fn is_overdue(state: State, id: Str, now: Moment) -> Bool {
+  deals = state.dealt.all_with_key(it => it.case, id).values()
+  deals.any(dealt_at => now >= dealt_at + case_lifetime)
 }
 
 // Adds a vote to a case, and settles the case if that makes a quorum. A vote that comes after the

@@ -35,6 +35,7 @@ test "after 14 days a member may flag again, and an undecided case starts afresh
   with_server(() => {
     (id, bo) = (asks(sign_up("ann")), reviewer("bo", 1))
     expect flags(bo, id, :unclear) == 204
+    _ = dealt(reviewer("cy"))
     wait(day * 13)
     expect flags(bo, id, :off_topic) == 409
     wait(day)
