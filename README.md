@@ -71,9 +71,9 @@ Flags, votes and a question's `status` are all *verdicts*: `{"verdict":"open"}`,
 
 The proofs take the store library on trust, and say nothing of a request that panics. These are proved for every route, including any that's added later:
 - **Chains.** Starting from an empty forum, duplicate links never loop, or lead to a question without an answer.
-- **Tags.** Nothing that a member does, such as adding a tag, raises their own voting power over any question. Whoever adds a tag is recorded for good, and a weight of 2 needs 10 points in a tag that the voter didn't add to that question. How points are earned is only tested.
+- **Tags.** Nothing that a member does, such as adding a tag, raises their own voting power over any question. Whoever adds a tag is recorded for good, and a weight of 2 needs 10 points in a tag that the voter didn't add to that question. While a case is pending, nobody lowers anyone else's weight on its question.
 - **Votes.** A new vote is the caller's own, on the case of the real review that they hold, and is stored with their weight at that moment. So nobody votes on their own question, or with less than 5 reputation. Starting from an empty forum, nobody has two votes on a case.
-- **The record.** A stored vote is never changed or dropped, unless it's for an original that has since become a duplicate or lost its answers. What becomes of such a vote is only tested. A case only expires 14 days or more after a recorded deal of it, and one that has ended never changes.
+- **The record.** A stored vote is never changed or dropped, unless it's for an original that has since become a duplicate or lost its answers. What becomes of such a vote is only tested. A case only expires 14 days or more after a deal of it was recorded, and one that has ended never changes.
 - **The count.** A case is settled just when a side has a weight of 3, which takes at least two votes. Its verdict is the one that "Split votes" gives, including ties and the choice among originals, where "oldest" means the lowest id. Its question gets that status, and nothing else changes a status. The rules judge this by a count of their own, in src/audit.stet.
 - **Checks.** A change that puts a check in a reviewer's hand or takes it out touches no question or case. That's how one is dealt, skipped or voted on today. A route that left the check in hand still couldn't store a vote for it.
 

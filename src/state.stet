@@ -210,7 +210,7 @@ pub State is saved_state.Stored {
       flags: _,
       cases,
       reviewers,
-      dealt: _,
+      dealt,
       checks: _,
       decisions: _,
     } = after
@@ -284,6 +284,12 @@ pub State is saved_state.Stored {
       tx.keeps_rule("a case only expires 14 days after a deal", have_their_time)
     proved require kept_have_their_time
 
+    deals_are_dated =
+      dealt.all_changes(before.dealt, (_, _, later) => { later is some(at) and at == tx.now })
+
+    kept_deals_are_dated = tx.keeps_rule("a deal is never backdated or removed", deals_are_dated)
+    proved require kept_deals_are_dated
+
     are_counted = cases.all_changes(before.cases, (_, earlier, later) => {
       case = later else return true
       is_as_before = case.outcome is not :settled(_) and earlier?.votes == some(case.votes)
@@ -333,6 +339,16 @@ pub State is saved_state.Stored {
       // Nothing that a member does, with tags or otherwise, gives them more say over any question.
       proved require every id: Text {
         audit.weight_due(after, tx.user_id, id) <= audit.weight_due(before, tx.user_id, id)
+      }
+
+      // Nor does it give anyone else less say over a question whose case is pending.
+      proved require every id: Text, member: Text {
+        if member != tx.user_id
+            and before.cases.row(id) is some(case)
+            and case.outcome is :pending {
+          audit.weight_due(after, member, case.question)
+            >= audit.weight_due(before, member, case.question)
+        }
       }
     }
   }

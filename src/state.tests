@@ -225,6 +225,16 @@ test "a case can't expire until 14 days after it's first dealt, or be backdated"
   }
 }
 
+test "a deal can't be backdated or removed" {
+  rule = "a deal is never backdated or removed"
+  now = Moment.epoch()
+  var before = forum()
+  before.dealt.put(("r2", "1"), now)
+  expect broken_from(before, "r1", state => state.dealt.put(("r1", "1"), now)) == ""
+  expect broken_from(before, "r1", state => state.dealt.put(("r1", "1"), now - 1ms)) == rule
+  expect broken_from(before, "r2", state => state.dealt.remove(("r2", "1"))) == rule
+}
+
 // Has r3 add the last of these votes, and gives the case and its question this outcome and status.
 fn broken_by_count(votes: List<Vote>, outcome: Outcome, status: Verdict) -> Text {
   broken_from(reviewing("r3", votes.filter(cast => cast.voter != "r3")), "r3", state => {
