@@ -71,6 +71,7 @@ Flags, votes and a question's `status` are all *verdicts*: `{"verdict":"open"}`,
 
 The proofs take the store library on trust, and say nothing of a request that panics. These are proved for every route, including any that's added later:
 - **Chains.** Starting from an empty forum, duplicate links never loop, or lead to a question without an answer.
+- **Standing.** Apart from moderators, only a reviewer gives anyone points, and never more than 2 reputation to one member, or 2 points in one tag. So without a moderator it takes three reviewers to make another, and five to give authority. That points come from upvotes, and which tags they go to, is only tested.
 - **Tags.** Nothing that a member does, such as adding a tag, raises their own voting power over any question. Whoever adds a tag is recorded for good, and a weight of 2 needs 10 points in a tag that the voter didn't add to that question. While a case is pending, nobody lowers anyone else's weight on its question.
 - **Votes.** A new vote is the caller's own, on the case of the real review that they hold, and is stored with their weight at that moment. So nobody votes on their own question, or with less than 5 reputation. Starting from an empty forum, nobody has two votes on a case.
 - **The record.** A stored vote is never changed or dropped, unless it's for an original that has since become a duplicate or lost its answers. What becomes of such a vote is only tested. A case only expires 14 days or more after a deal of it was recorded, and one that has ended never changes.

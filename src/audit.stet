@@ -1,5 +1,5 @@
-// What `State.rules` asks of the votes on a case. This is written from README.md, and calls none of
-// the code that weighs or counts them, so that one slip can't change both.
+// What `State.rules` asks of votes and standing. This is written from README.md, and calls none of
+// the code that awards, weighs or counts them, so that one slip can't change both.
 import ./state { Case, State }
 import ./tally { Link, Verdict, Vote }
 
@@ -13,6 +13,35 @@ pub fn weight_due(state: State, member: Str, id: Str) -> Int {
   })
 
   if has_record { 2 } else { 1 }
+}
+
+// Whether all that anyone has gained is counted as the caller's gift, and those counts have only
+// risen, to 2 at most, for a caller who's a reviewer.
+pub fn gifts_are_capped(before: State, after: State, caller: Str) -> Bool {
+  reputation_is_counted = after.reputations.all_changes(before.reputations, (member, was, now) => {
+    key = (caller, member)
+    rise(was, now) == rise(before.reputation_given.get(key), after.reputation_given.get(key))
+  })
+
+  points_are_counted = after.topic_scores.all_changes(before.topic_scores, (topic, was, now) => {
+    key = (caller, topic.0, topic.1)
+    rise(was, now) == rise(before.points_given.get(key), after.points_given.get(key))
+  })
+
+  reputation_is_counted
+    and points_are_counted
+    and after.reputation_given.all_changes(before.reputation_given, ((giver, _), was, now) => {
+      giver == caller and may_give(before, giver, was, now)
+    })
+    and after.points_given.all_changes(before.points_given, ((giver, _, _), was, now) => {
+      giver == caller and may_give(before, giver, was, now)
+    })
+}
+
+fn rise(was: Int?, now: Int?) -> i128 { i128(now else 0) - i128(was else 0) }
+
+fn may_give(state: State, giver: Str, was: Int?, now: Int?) -> Bool {
+  (state.reputations.get(giver) else 0) >= 5 and (was else 0) <= (now else 0) <= 2
 }
 
 // Whether each vote on a case was there before, or is the caller's own, cast at the weight that's

@@ -32,8 +32,23 @@ pub fn upvote(edit state: State, tx: Tx, question_id: Str, answer_id: Str) {
   if not access.is_trusted(state, tx) { return }
   give_reputation(edit state, tx, author)
   for tag in access.topics_for(state, author, question_id, question) {
+    invariant access.is_moderator(tx) or points_are_capped(old state, state, tx.user_id)
+
     give_point(edit state, tx, author, tag)
   }
+}
+
+// Each new point is counted as this giver's, and their counts have only risen, up to the cap.
+spec fn points_are_capped(before: State, after: State, giver: Str) -> Bool {
+  (every topic: (Text, Text) {
+    key = (giver, topic.0, topic.1)
+    (after.topic_scores.row(topic) else 0) - (before.topic_scores.row(topic) else 0)
+      == (after.points_given.row(key) else 0) - (before.points_given.row(key) else 0)
+  })
+    and every key: (Text, Text, Text) {
+      (was, now) = (before.points_given.row(key), after.points_given.row(key))
+      was == now or (key.0 == giver and (was else 0) <= (now else 0) <= max_given)
+    }
 }
 
 fn give_reputation(edit state: State, tx: Tx, member: Str) {

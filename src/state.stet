@@ -1,6 +1,7 @@
 // The stored data, and the rules that every change to it follows.
 import server/saved_state { Tx }
 import server/store
+import ./access
 import ./audit
 import ./duplicates
 import ./tally { Verdict, Vote }
@@ -312,6 +313,10 @@ pub State is saved_state.Stored {
     is_remembered = added_tags.all_changes(before.added_tags, (_, _, later) => later is not none)
     kept_is_remembered = tx.keeps_rule("who added a tag is never forgotten", is_remembered)
     proved require kept_is_remembered
+
+    is_earned = access.is_moderator(tx) or audit.gifts_are_capped(before, after, tx.user_id)
+    kept_is_earned = tx.keeps_rule("points come from reviewers, two from each at most", is_earned)
+    proved require kept_is_earned
 
     tx.guard_rule(
       "a member's questions are within the quota",

@@ -284,3 +284,32 @@ test "a change that handles a check can't touch a case" {
 
   expect broken == if is_check { "a check changes no question or case" } else { "" }
 }
+
+// Has r1 change Pup's reputation, or else points, from 1, and a count of what Pup was given.
+fn broken_by_gift(r1_has: Int, in_topic: Bool, score: Int, giver: Str, given: Int) -> Text {
+  var before = forum()
+  before.reputations.put("r1", r1_has)
+  set_gift(edit before, in_topic, 1, giver, 1)
+  broken_from(before, "r1", state => set_gift(edit state, in_topic, score, giver, given))
+}
+
+fn set_gift(edit state: State, in_topic: Bool, score: Int, giver: Str, given: Int) {
+  if in_topic {
+    state.topic_scores.put(("pup", "go"), score)
+    state.points_given.put((giver, "pup", "go"), given)
+  } else {
+    state.reputations.put("pup", score)
+    state.reputation_given.put((giver, "pup"), given)
+  }
+}
+
+test "a point can't be given by a novice, past a cap or uncounted, and a count can't be reset" {
+  rule = "points come from reviewers, two from each at most"
+  in_topic = each(false, true)
+  expect broken_by_gift(5, in_topic, 2, "r1", 2) == ""
+  expect broken_by_gift(4, in_topic, 2, "r1", 2) == rule
+  expect broken_by_gift(5, in_topic, 3, "r1", 3) == rule
+  expect broken_by_gift(5, in_topic, 2, "r1", 1) == rule
+  expect broken_by_gift(5, in_topic, 1, "r1", 0) == rule
+  expect broken_by_gift(5, in_topic, 1, "r2", 2) == rule
+}
