@@ -72,6 +72,7 @@ Flags, votes and a question's `status` are all *verdicts*: `{"verdict":"open"}`,
 The proofs take the store library on trust, and say nothing of a request that panics. These are proved for every route, including any that's added later:
 - **Chains.** Starting from an empty forum, duplicate links never loop, or lead to a question without an answer.
 - **Standing.** Apart from moderators, only a reviewer gives anyone points, and never more than 2 reputation to one member, or 2 points in one tag. So without a moderator it takes three reviewers to make another, and five to give authority. That points come from upvotes, and which tags they go to, is only tested.
+- **Flags.** Apart from moderators, no flag is recorded for a member who has no reputation, or as their 21st in 24 hours. That every accepted flag is recorded, and that the index by which they're counted finds them, is only tested.
 - **Tags.** Nothing that a member does, such as adding a tag, raises their own voting power over any question. Whoever adds a tag is recorded for good, and a weight of 2 needs 10 points in a tag that the voter didn't add to that question. While a case is pending, nobody lowers anyone else's weight on its question.
 - **Votes.** A new vote is the caller's own, on the case of the real review that they hold, and is stored with their weight at that moment. So nobody votes on their own question, or with less than 5 reputation. Starting from an empty forum, nobody has two votes on a case.
 - **The record.** A stored vote is never changed or dropped, unless it's for an original that has since become a duplicate or lost its answers. What becomes of such a vote is only tested. A case only expires 14 days or more after a deal of it was recorded, and one that has ended never changes.
@@ -83,7 +84,7 @@ These are proved of the functions behind today's routes, whose handlers are only
 - When a reviewer is dealt a review, asks for it again, votes or skips, the reply or refusal doesn't depend on whether it's a check, on its case's votes or outcome, or on its question's status (src/secrecy.stet). This compares reviews that have the same text, tags and reasons. That a check shows the ones that it was settled with is only tested. It says nothing of timing, or of what can be guessed from which cases are dealt.
 - What's shown of a pending or expired case doesn't depend on its votes. That no other reply shows them is only tested, by comparing two forums that differ in those votes. So is that a member isn't shown how they did on a check, unless they're suspended or a moderator.
 
-The quotas on questions, answers and added tags are checked on every change, which isn't saved if it's over one. So are the rules on chains, votes, the count, checks and the record of tags, apart from their proofs.
+The quotas on questions, answers and added tags are checked on every change, which isn't saved if it's over one. So are the rules on chains, standing, flags, votes, the count, checks and the record of tags, apart from their proofs.
 
 The rest is only tested. That includes who may call each route, flags, which cases are dealt and which serve as checks, the share of checks, suspensions, that an edit starts a vote to reopen, and what survives a crash. Generated histories of flags, edits, answers, upvotes, tags, deals, skips and votes are compared with a plain model of the forum, in src/model.tests.
 

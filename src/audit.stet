@@ -44,6 +44,12 @@ fn may_give(state: State, giver: Str, was: Int?, now: Int?) -> Bool {
   (state.reputations.get(giver) else 0) >= 5 and (was else 0) <= (now else 0) <= 2
 }
 
+// Whether the member has reputation, and at most 20 flags that are under 24 hours old.
+pub fn may_have_flagged(state: State, member: Str, now: Moment) -> Bool {
+  recent = state.flags.all_by(it => it.member_and_time).under(member).after((member, now - 24h))
+  (state.reputations.get(member) else 0) >= 1 and recent.count() <= 20
+}
+
 // Whether each vote on a case was there before, or is the caller's own, cast at the weight that's
 // due to them on a real review that they held.
 pub fn are_genuine(before: State, caller: Str, id: Str, case: Case) -> Bool {

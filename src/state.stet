@@ -208,7 +208,7 @@ pub State is saved_state.Stored {
       points_given: _,
       added_tags,
       activity: _,
-      flags: _,
+      flags,
       cases,
       reviewers,
       dealt,
@@ -317,6 +317,18 @@ pub State is saved_state.Stored {
     is_earned = access.is_moderator(tx) or audit.gifts_are_capped(before, after, tx.user_id)
     kept_is_earned = tx.keeps_rule("points come from reviewers, two from each at most", is_earned)
     proved require kept_is_earned
+
+    flags_are_allowed = flags.all_changes(before.flags, ((member, _), earlier, later) => {
+      at = later else return false
+      member == tx.user_id
+        and at == tx.now
+        and not (earlier is some(replaced) and at - replaced < 24h)
+        and (access.is_moderator(tx) or audit.may_have_flagged(after, member, at))
+    })
+
+    kept_flags_are_allowed =
+      tx.keeps_rule("a flag takes reputation, and is one of 20 a day", flags_are_allowed)
+    proved require kept_flags_are_allowed
 
     tx.guard_rule(
       "a member's questions are within the quota",

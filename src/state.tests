@@ -313,3 +313,21 @@ test "a point can't be given by a novice, past a cap or uncounted, and a count c
   expect broken_by_gift(5, in_topic, 1, "r1", 0) == rule
   expect broken_by_gift(5, in_topic, 1, "r2", 2) == rule
 }
+
+test "a flag can't be stored without reputation, as the day's 21st, or so as to escape the count" {
+  rule = "a flag takes reputation, and is one of 20 a day"
+  now = Moment.epoch()
+  var before = forum()
+  for i in 0..20 {
+    before.flags.put(("r1", "{i}"), now - 24h + 1ms)
+    before.flags.put(("r2", "{i}"), now - 24h + 1ms * i)
+  }
+
+  expect broken_from(before, "r2", state => state.flags.put(("r2", "a"), now)) == ""
+  expect broken_from(before, "r1", state => state.flags.put(("r1", "a"), now)) == rule
+  expect broken_from(before, "bo", state => state.flags.put(("bo", "a"), now)) == rule
+  expect broken_from(before, "r1", state => state.flags.put(("r2", "a"), now)) == rule
+  expect broken_from(before, "r3", state => state.flags.put(("r3", "a"), now - 24h)) == rule
+  expect broken_from(before, "r1", state => state.flags.put(("r1", "0"), now)) == rule
+  expect broken_from(before, "r1", state => state.flags.remove(("r1", "0"))) == rule
+}
