@@ -1,9 +1,7 @@
 # Notes
 
 ## Open questions
-- **How hidden is a check?** Its replies look like a real case's, and name no question. But questions are public, so a script can look up the title, see that its case is settled and copy the verdict. Checks therefore catch careless people, and not cheats. Skipping is free, a deal takes a little longer if it's a check, and a member who keeps tagging the pending questions makes the others stand out. Afterward, a settled case's voters or a suspension can show which reviews were checks. Hiding them fully would take test questions that aren't public.
-- **What is an answered question?** One with any answer, even its own author's with no upvote. Whoever wrote the only answer can delete it during a vote, which makes the votes for that original lapse. The alternative is to require an upvote, and to keep the answer while a vote names it.
-- **What are the numbers?** SPEC.md gives none for experience, authority, the votes that decide a case or the checks that a reviewer may miss. Those in README.md suit a small forum.
+- **Should a new account's repeatable requests be limited?** The reply to a write that has an `idempotency-key` header is kept for a day, and edits have no limit. So one new account can take up about half of a 512 MB server, at which point long replies are no longer kept. That causes no 507 by itself, but leaves less room for posts that day. The alternative is to ignore the key on edits, and to allow fewer than 100,000 keys a member.
 
 ## Rules that must always hold
 1. Following duplicate links never takes me round in a loop.
@@ -29,10 +27,13 @@
 - A vote for a duplicate follows its original's later links. If it then leads back to the question, or to one with no answer, it's dropped when the next vote is counted.
 - An edit during a vote keeps the votes so far. Sending the same text again, or changing tags, doesn't start a vote to reopen.
 - A vote to reopen that fails leaves the question closed for the reason that its reviewers chose, which may be a new one.
+- Any answer makes a question answered, even its own author's with no upvote. Deleting the only one during a vote may make the votes for that original lapse.
 - An answered question that's closed as unclear or off topic can be an original. If a question in the middle of a chain is reopened, the chain ends there.
 - A tag that a member has ever added to a question never counts for them there, even if someone else adds it again. That includes the tags that an author starts with.
 - A member's record comes from upvotes on their answers, and nothing else. Upvotes are final. Their points stay when the answer is deleted or the question is retagged.
+- It takes 5 reputation to review, 10 points for authority, a weight of 3 to decide a case, and two misses in five checks to be suspended.
 - An upvote that earned nothing when it was given never does. Points that were earned before there were caps stay, and don't count toward them.
+- Checks catch careless reviewers, and not those who look a question up.
 - A check is only dealt while a real case is waiting, and never to its question's author or to someone who has been dealt its case. A reviewer who has seen nearly all of a large pool gets fewer.
 - A case isn't used as a check if one of its votes lapsed, if its question has a newer case, or if the text of its question or of an original that it names was edited during or after the vote. If that happens while the check is held, it isn't marked. Nor is one that's skipped.
 - A check shows the tags that its question had when the case was settled. Changing them doesn't take it out of the pool.

@@ -6,7 +6,7 @@ An HTTP service where a programming forum's members vote to close or reopen ques
 - **Cases.** A flag opens a case to close a question, and the author's edit of a closed one opens a case to reopen it. Reviewers are dealt cases oldest first, and the first side to reach a weight of 3 wins.
 - **Split votes.** All votes to close are one side, and its heaviest reason is used. A tie goes to duplicate, then unclear, then off topic. Among originals, the heaviest wins, and then the oldest.
 - **Duplicates.** A new link goes to the end of the named question's chain, which has to be another question with an answer. An original's last answer can't be deleted.
-- **Hidden checks.** About one deal in five is a case that was already settled unanimously. Taking the wrong side on two of their last five checks suspends a reviewer for a week.
+- **Hidden checks.** About one deal in five is a case that was already settled unanimously. Taking the wrong side on two of their last five checks suspends a reviewer for a week. Checks catch careless reviewers, and not those who look a question up, since questions and their settled cases are public.
 - **Daily limits.** In any 24 hours, anyone but a moderator may raise 20 flags, including those that join a pending case. The next gets 409 `too_many_flags`. A member who is neither a reviewer nor a moderator may make 10 posts, counting questions and answers, deleted or not (409 `too_many_posts`). They may add 100 tags, including those that their questions start with (409 `too_many_added_tags`). Edits aren't posts.
 
 ## Running it
@@ -14,7 +14,7 @@ An HTTP service where a programming forum's members vote to close or reopen ques
     stet build
     MODERATOR_NAME=mod MODERATOR_PASSWORD='a long password' tmp/main
 
-The moderator gives the first upvotes, so a forum needs one. The other settings are `HOST` (127.0.0.1), `PORT` (8080), `HOSTS` (the names that it answers to), `DATA` (its folder, data/) and `CHECK_PERCENT` (20). All the data is kept in memory, and writes get 507 once three quarters of `STET_MEMORY` (the machine's memory) is in use. The daily limits only hold back one new account: many accounts together, or a reviewer, can still fill a server.
+The moderator's upvotes make the first three reviewers, so a forum needs one. The other settings are `HOST` (127.0.0.1), `PORT` (8080), `HOSTS` (the names that it answers to), `DATA` (its folder, data/) and `CHECK_PERCENT` (20). All the data is kept in memory, and writes get 507 once three quarters of `STET_MEMORY` (the machine's memory) is in use. The daily limits only hold back one new account: many accounts together, or a reviewer, can still fill a server.
 
 While it runs, this has three members earn their standing and close a question on a split vote:
 
@@ -86,6 +86,6 @@ These are proved of the functions behind today's routes, whose handlers are only
 
 The quotas on questions, answers and added tags are checked on every change, which isn't saved if it's over one. So are the rules on chains, standing, flags, votes, the count, checks and the record of tags, apart from their proofs.
 
-The rest is only tested. That includes who may call each route, flags, which cases are dealt and which serve as checks, the share of checks, suspensions, that an edit starts a vote to reopen, and what survives a crash. Generated histories of flags, edits, answers, upvotes, tags, deals, skips and votes are compared with a plain model of the forum, in src/model.tests.
+The rest is only tested. That includes who may call each route, the other rules on flags, the daily limits on posts and tags, which cases are dealt and which serve as checks, the share of checks, suspensions, that an edit starts a vote to reopen, and what survives a crash. Generated histories of flags, edits, answers, upvotes, tags, deals, skips and votes are compared with a plain model of the forum, in src/model.tests.
 
 NOTES.md has the open questions and the smaller rules.
