@@ -1,7 +1,7 @@
 # Notes
 
 ## Open questions
-- **Should a new account's repeatable requests be limited?** The reply to a write that has an `idempotency-key` header is kept for a day, and edits have no limit. So one new account can take up about half of a 512 MB server, at which point long replies are no longer kept. That causes no 507 by itself, but leaves less room for posts that day. The alternative is to ignore the key on edits, and to allow fewer than 100,000 keys a member.
+- **Should a reviewer's edits be limited?** Every revision is kept, and only new members have a limit on edits. So one reviewer can fill a server by editing one question, which the quotas on posts don't stop. The ticket gives no limit, so there's none.
 
 ## Rules that must always hold
 1. Following duplicate links never takes me round in a loop.
@@ -16,19 +16,28 @@
 10. Without a moderator's upvotes, a new member needs upvotes from three different reviewers to review, and from five to have authority in a topic.
 11. Apart from moderators, nobody flags without reputation, or more than 20 times in 24 hours.
 12. While a case is pending, nobody else can lower my weight on its question.
+13. A closed question never gains an answer.
+14. A revision never changes, and my vote is recorded on the one that I was last shown.
+15. If a vote on older text helps to close my question, or to keep it closed, a vote to reopen starts, unless I've used both tries.
 
 ## Other rules
-- A member can't flag their own question or a closed one, and may flag the same question once in 14 days. They may review a case that they flagged.
+- A member can't flag their own question, and may flag the same question once in 14 days, whether to close it or to reopen it. They may review a case that they flagged.
 - A question has one pending case at most, which holds up to 20 different reasons. If it's undecided 14 days after it was first dealt, even to someone who skipped it, the next flag, or edit of a closed question, replaces it with a fresh case at the back of the queue. Until then it keeps its place and its votes.
 - A reviewer is dealt each case once, even if they skip it. They keep a review until they vote or skip, and that doesn't keep the case from others.
 - A vote that arrives after its case has ended gets the usual 204, and isn't counted.
 - A vote's weight is fixed when it's cast. A tag that someone else added counts for the voter, even if a friend added it during the vote.
 - A question can't be voted a duplicate of one whose links lead to it, even if they go on from there to another.
 - A vote for a duplicate follows its original's later links. If it then leads back to the question, or to one with no answer, it's dropped when the next vote is counted.
-- An edit during a vote keeps the votes so far. Sending the same text again, or changing tags, doesn't start a vote to reopen.
+- An edit during a vote keeps the votes so far. Sending the same text again, or changing tags, makes no revision and doesn't start a vote to reopen. Going back to an earlier text does both.
+- A vote that has lapsed, or was for `open`, has no say in `closed_revision`.
+- A request for a review that repeats an `idempotency-key` gets its stored reply, and doesn't change which revision the vote is on.
+- A question's tries stay used if it's reopened and closed again. It shows `next_reopen_at` even while a case is pending.
+- The list of questions doesn't show `revision`, `closed_revision` or `next_reopen_at`.
+- A suspended reviewer may still list revisions. A member who may not gets 403 `not_experienced`.
+- A question from before there were revisions has its text from then as revision 1, whose `at` is missing unless it had been edited. Votes and held reviews from then are on that revision, and cases to reopen from then used no try.
 - A vote to reopen that fails leaves the question closed for the reason that its reviewers chose, which may be a new one.
 - Any answer makes a question answered, even its own author's with no upvote. Deleting the only one during a vote may make the votes for that original lapse.
-- An answered question that's closed as unclear or off topic can be an original. If a question in the middle of a chain is reopened, the chain ends there.
+- An answered question that's closed as unclear or off topic can be an original, and then keeps its last answer like any other. If a question in the middle of a chain is reopened, the chain ends there.
 - A tag that a member has ever added to a question never counts for them there, even if someone else adds it again. That includes the tags that an author starts with.
 - A member's record comes from upvotes on their answers, and nothing else. Upvotes are final. Their points stay when the answer is deleted or the question is retagged.
 - It takes 5 reputation to review, 10 points for authority, a weight of 3 to decide a case, and two misses in five checks to be suspended.
@@ -36,11 +45,12 @@
 - Checks catch careless reviewers, and not those who look a question up.
 - A check is only dealt while a real case is waiting, and never to its question's author or to someone who has been dealt its case. A reviewer who has seen nearly all of a large pool gets fewer.
 - A case isn't used as a check if one of its votes lapsed, if its question has a newer case, or if the text of its question or of an original that it names was edited during or after the vote. If that happens while the check is held, it isn't marked. Nor is one that's skipped.
+- A case to reopen from before there were revisions is never dealt or marked as a check, even if it's settled later.
 - A check shows the tags that its question had when the case was settled. Changing them doesn't take it out of the pool.
 - A case that reopened a duplicate isn't dealt as a check while a vote for its old original would be refused. The real case is dealt instead.
 - A suspension clears the reviewer's record of checks, and leaves their earlier votes standing. Moderators earn the right to review as anyone else does, and can see their own record.
 - A title has up to 300 bytes, a body 30,000, and a tag 35 of `a-z 0-9 + # . -`, not all dots. A member may have 10,000 questions and 10,000 answers, and add 100,000 tags.
 - Something done exactly 24 hours ago no longer counts toward a daily limit, and a refused request never does. Any other refusal wins over a daily limit's, and over a flag's `no_reputation`.
 - A tag counts toward the daily limit each time that it's put on a question, even if it was there before. One that the question already has doesn't. A question that's over both limits gets `too_many_posts`.
-- Flags from before there were daily limits count toward them. Posts and tags from then don't.
+- Flags from before there were daily limits count toward them. Posts, tags and edits from before their own limits don't.
 - Questions and accounts can't be deleted.
