@@ -20,7 +20,11 @@ pub fn add_routes(edit router: http.Router<Text>) {
 pub fn add(edit state: State, edit tx: Tx, question_id: Str, body: Body) -> Text {
   claim if duplicates.are_sound(old state) { duplicates.are_sound(state) }
 
-  if not state.questions.has(question_id) { fail error.not_found() }
+  status = error.found(state.questions.read(question_id, question => question.status))
+  if status is not :open {
+    fail error.conflict("the question is closed", code: "closed")
+  }
+
   id = tx.new_id()
   state.answers.insert((question_id, id), Answer { author: tx.user_id, body })
   daily.count(edit state, tx, posts: 1)

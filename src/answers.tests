@@ -1,5 +1,9 @@
-import server/scenarios { anonymous }
-import ./scenes { answers_it, asks, sign_up, with_server }
+import server/scenarios { TestClient, anonymous }
+import ./fixtures { attempt, copy_of, force_status, forum }
+import ./scenes {
+  answers_it, asks, dealt, edits, flags, log_in, panel, refusal, settles, sign_up, upvotes, votes,
+  with_server,
+}
 
 test "an answer is listed until its author deletes it" with scenarios {
   with_server(() => {
@@ -20,4 +24,51 @@ test "an answer needs a question" with scenarios {
     expect sign_up("bo").post("/questions/missing/answers", `{"body":"a"}`).status() == 404
     expect anonymous().get("/questions/missing/answers").status() == 404
   })
+}
+
+fn tries_to_answer(member: TestClient, id: Str) -> scenarios.Reply {
+  member.post("/questions/{id}/answers", `{"body":"Try this."}`)
+}
+
+test "a question takes no answer from when it's closed until it's reopened" with scenarios {
+  with_server(() => {
+    (ann, moderator, judges) = (sign_up("ann"), log_in("mod"), panel(3))
+    (bo, cy, di) = (judges[0], judges[1], judges[2])
+    id = asks(ann)
+    bos = answers_it(bo, id)
+    expect flags(moderator, id, :unclear) == 204
+    cys = answers_it(cy, id)
+    settles(judges, :unclear)
+    for member in [di, ann, moderator] {
+      expect refusal(tries_to_answer(member, id)) == "409 closed"
+    }
+
+    bos_id = anonymous().get("/questions/{id}/answers").text_at("items.0.author")
+    expect upvotes(moderator, bos) == 204
+    expect anonymous().get("/members/{bos_id}").int_at("reputation") == 6
+    expect cy.delete(cys).status() == 204
+
+    expect edits(ann, id, "two").status() == 200
+    expect refusal(tries_to_answer(di, id)) == "409 closed"
+    settles(judges, :open)
+    expect tries_to_answer(di, id).status() == 201
+  })
+}
+
+test "being closed for any reason wins over the daily limit on posts" {
+  now = Moment.epoch()
+  var state = forum(), tx = saved_state.fake_tx("ann", now)
+  state.activity.put("ann", state.Activity { posts: List.filled(10, now) })
+  force_status(edit state, "a", each(copy_of("b"), :unclear, :off_topic))
+  expect "closed" == attempt(edit state, edit tx, (draft, change) => {
+    _ = add(edit draft, edit change, "a", "So.")
+  })
+}
+
+test "a closed question keeps its last answer while duplicates rely on it" {
+  var state = forum(), tx = saved_state.fake_tx("bo", Moment.epoch())
+  force_status(edit state, "a", copy_of("b"))
+  force_status(edit state, "b", :unclear)
+  expect attempt(edit state, edit tx, (draft, _) => remove(edit draft, "bo", "b", "1"))
+    == "last_answer"
 }

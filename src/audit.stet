@@ -50,6 +50,8 @@ pub fn may_have_flagged(state: State, member: Str, now: Moment) -> Bool {
   (state.reputations.get(member) else 0) >= 1 and recent.count() <= 20
 }
 
+pub fn is_open(state: State, id: Str) -> Bool { state.questions.get(id)?.status == some(:open) }
+
 // Whether each vote on a case was there before, or is the caller's own, cast at the weight that's
 // due to them on a real review that they held.
 pub fn are_genuine(before: State, caller: Str, id: Str, case: Case) -> Bool {

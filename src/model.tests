@@ -68,6 +68,7 @@ pub fn Forum.weight(self, name: Str, id: Str) -> Int {
 }
 
 pub fn Forum.answer(edit self, name: Str, id: Str) -> Int {
+  if @post(id).status is not :open { return 409 }
   now = @now
   is_limited = name != moderator and @person(name).reputation < 5
   if is_limited and @person(name).posted_at.count(at => now - at < 24h) == 10 { return 409 }

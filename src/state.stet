@@ -330,6 +330,15 @@ pub State is saved_state.Stored {
       tx.keeps_rule("a flag takes reputation, and is one of 20 a day", flags_are_allowed)
     proved require kept_flags_are_allowed
 
+    answers_are_in_time = answers.all_changes(before.answers, ((id, _), earlier, later) => {
+      is_new = earlier is none and later is not none
+      not is_new or (audit.is_open(before, id) and audit.is_open(after, id))
+    })
+
+    kept_answers_are_in_time =
+      tx.keeps_rule("a closed question gains no answer", answers_are_in_time)
+    proved require kept_answers_are_in_time
+
     tx.guard_rule(
       "a member's questions are within the quota",
       questions.count_by(it => it.author, tx.user_id) <= max_posts,

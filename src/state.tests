@@ -47,6 +47,14 @@ fn add_answers(edit state: State, count: Int) {
   }
 }
 
+test "a closed question can lose an answer, but not gain one" {
+  answer = Answer { author: "ann", body: "So." }
+  expect broken_by(state => state.answers.insert(("a", "2"), answer))
+    == "a closed question gains no answer"
+  expect broken_by(state => state.answers.insert(("b", "2"), answer)) == ""
+  expect broken_by(state => state.answers.remove(("a", "1"))) == ""
+}
+
 test "a member has at most 10,000 answers" {
   expect broken_by(state => add_answers(edit state, 10_000)) == ""
   expect broken_by(state => add_answers(edit state, 10_001)) == "You have too many answers."
