@@ -1,5 +1,6 @@
 // Who may do what. Every test of a caller's standing or identity is here.
 import error
+import server/http { SignedIn }
 import server/saved_state { Tx }
 import ./audit
 import ./state { Question, State, Tag }
@@ -50,6 +51,12 @@ pub fn voting_power(state: State, member: Str, id: Str) -> Int {
 
 pub fn check_may_retag(state: State, member: Str, question: Question) {
   if member != question.author { check_experienced(state, member) }
+}
+
+pub fn check_may_see_revisions(state: State, caller: SignedIn<Text>, question: Question) {
+  if caller.id != question.author and caller.role < moderator_role {
+    check_experienced(state, caller.id)
+  }
 }
 
 pub fn check_may_review(state: State, tx: Tx) {

@@ -1,6 +1,6 @@
 // What `State.rules` asks of votes and standing. This is written from README.md, and calls none of
 // the code that awards, weighs or counts them, so that one slip can't change both.
-import ./state { Case, State }
+import ./state { Case, Question, State }
 import ./tally { Link, Verdict, Vote }
 
 // The weight that a member's vote on a question should have, or 0 if they should have no vote.
@@ -51,6 +51,22 @@ pub fn may_have_flagged(state: State, member: Str, now: Moment) -> Bool {
 }
 
 pub fn is_open(state: State, id: Str) -> Bool { state.questions.get(id)?.status == some(:open) }
+
+// Whether a question has the revision that it had, or has gone on to the next and saved that one.
+pub fn keeps_text(after: State, id: Str, earlier: Question, later: Question) -> Bool {
+  at = earlier.edited_at else earlier.asked_at
+  if later.revision == earlier.revision {
+    return later.title == earlier.title
+      and later.body == earlier.body
+      and (later.edited_at else later.asked_at) == at
+  }
+
+  saved = after.past_revisions.get((id, earlier.revision)) else return false
+  rise(earlier.revision, later.revision) == 1
+    and saved.title == earlier.title
+    and saved.body == earlier.body
+    and saved.at == at
+}
 
 // Whether each vote on a case was there before, or is the caller's own, cast at the weight that's
 // due to them on a real review that they held.

@@ -22,6 +22,7 @@ type Step =
   | flag(Member, Id, Opinion)
   | flag_all(Member)
   | revise(Id)
+  | resend(Id)
   | answer(Member, Id)
   | delete_answer(Id)
   | upvote(Member, Id)
@@ -130,6 +131,14 @@ fn Pair.deal(edit self, member: Member, wants_check: Bool) {
   expect status == @model.deal(member.name, drawn)
 }
 
+fn Pair.revise(edit self, id: Id, body: state.Body) {
+  status = @change(@saved.question(id.name).author, (draft, tx) => {
+    questions.revise(edit draft, edit tx, id.name, questions.NewText { title: "Why?", body })
+  })
+
+  expect status == @model.revise(id.name, body)
+}
+
 fn Pair.perform(edit self, step: Step) {
   match step {
     :flag(member, id, opinion) => {
@@ -140,15 +149,8 @@ fn Pair.perform(edit self, step: Step) {
       expect status == @model.flag(member.name, id.name, opinion.verdict())
     }
     :flag_all(member) => for id in Id.all { @perform(:flag(member, id, :unclear)) }
-    :revise(id) => {
-      question = @saved.question(id.name)
-      revision = questions.Revision { title: "Why?", body: "Edited at {@model.now}." }
-      status = @change(
-        question.author,
-        (draft, tx) => questions.revise(edit draft, edit tx, id.name, revision),
-      )
-      expect status == @model.revise(id.name)
-    }
+    :revise(id) => @revise(id, "Edited at {@model.now}.")
+    :resend(id) => @revise(id, @saved.question(id.name).body)
     :answer(member, id) => {
       status = @change(member.name, (draft, tx) => {
         _ = answers.add(edit draft, edit tx, id.name, "So.")
@@ -215,6 +217,8 @@ fn Pair.expect_agreement(self) {
     question = @saved.question(id)
     expect question.status == post.status and question.tags.join(" ") == post.tags.join(" ")
     expect @saved.answers.count_under(id) == post.replies.size
+    past = @saved.past_revisions.all().under(id).values().map(it => "{it.body}")
+    expect past + [question.body] == post.bodies and question.revision == post.bodies.size
   }
 
   for member in Member.all {

@@ -16,6 +16,7 @@ import ./cases
 import ./checks
 import ./questions
 import ./reviews
+import ./revisions
 import ./secrecy
 import ./standing
 import ./state { database }
@@ -24,6 +25,7 @@ import ./tags
 fn add_routes(edit router: http.Router<Text>) {
   accounts.add_routes(edit router)
   questions.add_routes(edit router)
+  revisions.add_routes(edit router)
   answers.add_routes(edit router)
   standing.add_routes(edit router)
   tags.add_routes(edit router)

@@ -111,7 +111,7 @@ fn perform(edit saved: state.State, step: Step, now: Moment) {
       })
     }
     :revise(post) => change(edit saved, "ann", now, (draft, tx) => {
-      revision = questions.Revision { title: "Why?", body: "Edited at {now}." }
+      revision = questions.NewText { title: "Why?", body: "Edited at {now}." }
       questions.revise(edit draft, edit tx, post.name, revision)
     })
     :answer(post) => change(edit saved, "bo", now, (draft, tx) => {

@@ -13,6 +13,7 @@ pub data Post {
   author: Text,
   tags: List<Text>,
   additions: List<(Text, Text)>,  // Who has added which tag.
+  bodies: List<Text> = ["Hm."],   // Its revisions, oldest first.
   replies: List<Reply> = [],
   status: Verdict = :open,
   flagged_at: Map<Text, Moment> = Map(),
@@ -150,8 +151,10 @@ pub fn Forum.flag(edit self, name: Str, id: Str, verdict: Verdict) -> Int {
   204
 }
 
-pub fn Forum.revise(edit self, id: Str) -> Int {
+pub fn Forum.revise(edit self, id: Str, body: Str) -> Int {
   now = @now
+  if @post(id).bodies.last() == some(body) { return 204 }
+  @post(id).bodies.push(body)
   @post(id).edited_at = now
   @doubt(id)
   status = @post(id).status

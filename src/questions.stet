@@ -33,20 +33,27 @@ pub fn ask(edit state: State, edit tx: Tx, new: NewQuestion) -> Text {
     title: new.title,
     body: new.body,
     tags,
+    asked_at: tx.now,
   })
 
   daily.count(edit state, tx, posts: 1, tags: tags.size)
   id
 }
 
-pub data Revision is Json { title: Title, body: Body }
+pub data NewText is Json { title: Title, body: Body }
 
-pub fn revise(edit state: State, edit tx: Tx, id: Str, revision: Revision) {
+pub fn revise(edit state: State, edit tx: Tx, id: Str, new: NewText) {
   question = error.found(state.questions.get(id))
   access.check_author(tx.user_id, question.author)
-  revised = Question { ..question, title: revision.title, body: revision.body }
+  revised = Question { ..question, title: new.title, body: new.body }
   if revised == question { return }
-  state.questions.put(id, Question { ..revised, edited_at: tx.now })
+  state.past_revisions.insert((id, question.revision), question.current_revision())
+  state.questions.put(id, Question {
+    ..revised,
+    revision: question.revision + 1,
+    edited_at: tx.now,
+  })
+
   cases.follow_edit(edit state, edit tx, id, revised)
 }
 
@@ -55,15 +62,17 @@ data QuestionView is Json {
   author: Text,
   title: Text,
   body: Text,
+  revision: Int,
   tags: List<Tag>,
   status: Verdict,
   original: Text?,  // Where a duplicate's chain of links ends.
 }
 
 fn view(state: State, id: Str) -> QuestionView {
-  Question { author, title, body, tags, status, .. } = error.found(state.questions.get(id))
+  question = error.found(state.questions.get(id))
+  Question { author, title, body, revision, tags, status, .. } = question
   original = status.link().map(next => duplicates.end_of_chain(state, next))
-  QuestionView { id, author, title, body, tags, status, original }
+  QuestionView { id, author, title, body, revision, tags, status, original }
 }
 
 fn post_question(caller: SignedIn<Text>, request: Request, new: NewQuestion) -> Response {
@@ -77,9 +86,9 @@ fn get_question(_: Anyone, request: Request, id: Str) -> QuestionView {
   database.read(request, state => view(state, id))
 }
 
-fn put_question(caller: SignedIn<Text>, request: Request, id: Str, revision: Revision) -> Response {
+fn put_question(caller: SignedIn<Text>, request: Request, id: Str, new: NewText) -> Response {
   database.write(request, caller, (state, tx) => {
-    revise(edit state, edit tx, id, revision)
+    revise(edit state, edit tx, id, new)
     http.json_of(200, view(state, id))
   })
 }

@@ -22,6 +22,8 @@ pub fn restart() {
 // A refusal's status and code, as in "409 last_tag".
 pub fn refusal(reply: Reply) -> Text { "{reply.status()} {reply.text_at("error")}" }
 
+pub fn time_at(reply: Reply, field: Str) -> Moment { json.decode<Moment>(reply.json_at(field)) }
+
 pub fn sign_up(name: Str) -> TestClient {
   as_user(name).with_login(anonymous().post("/join", "name={name}&password={name}+password", :form))
 }
@@ -31,13 +33,18 @@ pub fn log_in(name: Str) -> TestClient {
     .with_login(anonymous().post("/login", "name={name}&password={name}+password", :form))
 }
 
-pub fn question_json(title: Str, tags: List<Text>) -> Text {
-  json.object().put("title", title).put("body", "It fails.").put("tags", tags).finish()
+pub fn question_json(title: Str, tags: List<Text>, body: Str = "It fails.") -> Text {
+  json.object().put("title", title).put("body", body).put("tags", tags).finish()
 }
 
 // Returns the new question's id.
-pub fn asks(author: TestClient, tag: Str = "go", title: Str = "Why?") -> Text {
-  author.post("/questions", question_json(title, [tag])).text_at("id")
+pub fn asks(
+  author: TestClient,
+  tag: Str = "go",
+  title: Str = "Why?",
+  body: Str = "It fails.",
+) -> Text {
+  author.post("/questions", question_json(title, [tag], body)).text_at("id")
 }
 
 pub fn edits(author: TestClient, question: Str, body: Str) -> Reply {
@@ -84,10 +91,12 @@ pub fn flags(member: TestClient, question: Str, reason: Verdict) -> Int {
   member.post("/questions/{question}/flags", json.encode(reason)).status()
 }
 
+pub fn question_at(id: Str) -> Reply { anonymous().get("/questions/{id}") }
+
 pub fn cases_of(question: Str) -> Reply { anonymous().get("/questions/{question}/cases") }
 
 pub fn status_of(question: Str) -> Verdict {
-  json.decode<Verdict>(anonymous().get("/questions/{question}").json_at("status"))
+  json.decode<Verdict>(question_at(question).json_at("status"))
 }
 
 // Signs up reviewers whose votes each weigh 1.

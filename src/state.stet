@@ -33,6 +33,14 @@ pub data Question {
   status: Verdict = :open,
   decision: Int = 0,          // The number of the decision that gave it this status.
   edited_at: Moment? = none,  // When its text last changed.
+  asked_at: Moment? = none,   // It's missing from questions that are older than revisions.
+  revision: Int = 1,          // The number of its present title and body.
+}
+
+pub data Revision { title: Title, body: Body, at: Moment? }
+
+pub fn Question.current_revision(self) -> Revision {
+  Revision { title: @title, body: @body, at: @edited_at else @asked_at }
 }
 
 pub data QuestionIndexes { author: store.Index<Text>, original: store.Index<Text> }
@@ -119,6 +127,9 @@ pub data Activity { posts: List<Moment> = [], tags: List<Moment> = [] }
 pub type State {
   pub questions: store.Table<Text, Question, store.InMemory, QuestionIndexes> = store.Table(),
 
+  // The texts that edits have replaced, by question and number.
+  pub past_revisions: store.Table<(Text, Int), Revision> = store.Table(),
+
   // By question and answer.
   pub answers: store.Table<(Text, Text), Answer, store.InMemory, AnswerIndexes> = store.Table(),
 
@@ -200,6 +211,7 @@ pub State is saved_state.Stored {
     // A new table won't compile until it's listed here.
     State {
       questions,
+      past_revisions,
       answers,
       upvotes: _,
       reputations: _,
@@ -338,6 +350,16 @@ pub State is saved_state.Stored {
     kept_answers_are_in_time =
       tx.keeps_rule("a closed question gains no answer", answers_are_in_time)
     proved require kept_answers_are_in_time
+
+    texts_are_kept = questions.all_changes(before.questions, (id, earlier, later) => {
+      audit.keeps_text(after, id, earlier else return true, later else return false)
+    })
+
+    revisions_are_fixed = texts_are_kept
+      and past_revisions.all_changes(before.past_revisions, (_, earlier, _) => earlier is none)
+
+    kept_revisions_are_fixed = tx.keeps_rule("a revision never changes", revisions_are_fixed)
+    proved require kept_revisions_are_fixed
 
     tx.guard_rule(
       "a member's questions are within the quota",

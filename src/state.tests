@@ -339,3 +339,39 @@ test "a flag can't be stored without reputation, as the day's 21st, or so as to 
   expect broken_from(before, "r1", state => state.flags.put(("r1", "0"), now)) == rule
   expect broken_from(before, "r1", state => state.flags.remove(("r1", "0"))) == rule
 }
+
+// Has Ann give "a" this body and number, and save this as its first revision.
+fn broken_by_edit(body: Body, revision: Int, saved: Revision?) -> Text {
+  broken_by(state => {
+    state.questions.put("a", Question { ..state.question("a"), body, revision })
+    if saved is some(text) { state.past_revisions.put(("a", 1), text) }
+  })
+}
+
+test "a revision can't be changed, lost or skipped" {
+  rule = "a revision never changes"
+  first = Revision { title: "Why?", body: "Hm.", at: none }
+  expect broken_by_edit("two", 2, first) == ""
+  expect broken_by_edit("two", 1, first) == rule and broken_by_edit("two", 3, first) == rule
+  expect broken_by_edit("two", 2, none) == rule
+
+  var before = forum()
+  before.past_revisions.put(("a", 1), first)
+  expect broken_from(before, "ann", state => state.past_revisions.remove(("a", 1))) == rule
+  for other in [
+    Revision { ..first, title: "How?" },
+    Revision { ..first, body: "two" },
+    Revision { ..first, at: Moment.epoch() },
+  ] {
+    expect broken_by_edit("two", 2, other) == rule
+    expect broken_from(before, "ann", state => state.past_revisions.put(("a", 1), other)) == rule
+    rewritten = Question {
+      ..before.question("b"),
+      title: other.title,
+      body: other.body,
+      edited_at: other.at,
+    }
+
+    expect broken_by(state => state.questions.put("b", rewritten)) == rule
+  }
+}
