@@ -9,6 +9,7 @@ const period = 24h
 const max_flags = 20
 const max_posts = 10
 const max_added_tags = 100
+const max_edits = 30
 
 // A flag's row is only replaced after 14 days, so each recent one is still there.
 pub fn check_flags(state: State, tx: Tx) {
@@ -19,8 +20,8 @@ pub fn check_flags(state: State, tx: Tx) {
   }
 }
 
-// Counts the posts that the caller has just made, and the tags that they've just added.
-pub fn count(edit state: State, tx: Tx, posts: Size = 0, tags: Size = 0) {
+// Counts the posts and edits that the caller has just made, and the tags that they've just added.
+pub fn count(edit state: State, tx: Tx, posts: Size = 0, tags: Size = 0, edits: Size = 0) {
   // A change that's over a quota is about to get that refusal.
   if access.is_trusted(state, tx) or state.is_over_quota(tx.user_id) { return }
 
@@ -28,6 +29,7 @@ pub fn count(edit state: State, tx: Tx, posts: Size = 0, tags: Size = 0) {
   recent = Activity {
     posts: recent_with(earlier.posts, posts, tx.now),
     tags: recent_with(earlier.tags, tags, tx.now),
+    edits: recent_with(earlier.edits, edits, tx.now),
   }
 
   if recent.posts.size > max_posts {
@@ -36,6 +38,10 @@ pub fn count(edit state: State, tx: Tx, posts: Size = 0, tags: Size = 0) {
 
   if recent.tags.size > max_added_tags {
     fail error.conflict("you've added too many tags in 24 hours", code: "too_many_added_tags")
+  }
+
+  if recent.edits.size > max_edits {
+    fail error.conflict("you've sent too many edits in 24 hours", code: "too_many_edits")
   }
 
   state.activity.put(tx.user_id, recent)

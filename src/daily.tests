@@ -4,8 +4,8 @@ import ./answers
 import ./fixtures { attempt, Burst, forum }
 import ./questions
 import ./scenes {
-  adds, answers_it, asks, edits, flags, log_in, question_json, refusal, removes, restart, reviewer,
-  sign_up, with_server,
+  adds, answers_it, asks, edits, flags, log_in, question_at, question_json, refusal, removes,
+  restart, reviewer, sign_up, time_at, wait_until, with_server,
 }
 import ./tags
 
@@ -50,10 +50,42 @@ test "a newcomer adds 100 tags in 24 hours, with those that their questions star
   })
 }
 
+test "a newcomer sends 30 edits in 24 hours, even of unchanged text" with scenarios {
+  with_server(() => {
+    (ann, moderator) = (sign_up("ann"), log_in("mod"))
+    id = asks(ann)
+    for i in 0..30 {
+      expect edits(ann, id, "text {min(i, 19)}").status() == 200
+      wait(1s)
+    }
+
+    before = question_at(id)
+    expect before.int_at("revision") == 21
+    expect refusal(edits(ann, id, "more")) == "409 too_many_edits"
+    restart()
+    expect refusal(edits(ann, id, "more")) == "409 too_many_edits"
+    expect question_at(id).body == before.body
+    expect edits(ann, "missing", "more").status() == 404
+    expect refusal(edits(ann, asks(moderator), "more")) == "403 not_author"
+
+    first_at = time_at(ann.get("/questions/{id}/revisions"), "items.19.at")
+    wait_until(first_at + 24h)
+    expect edits(ann, id, "more").status() == 200
+    expect refusal(edits(ann, id, "more")) == "409 too_many_edits"
+
+    for member in [reviewer("bo"), moderator] {
+      own = asks(member)
+      for i in 0..31 { expect edits(member, own, "text {i}").status() == 200 }
+    }
+  })
+}
+
 type TagCount = Int where 1 <= it <= 5
 
+type Id = a | b
+
 // `ask` always sends five tags, of which this many differ. `retag` adds one tag again and again.
-type Action = answer | ask(TagCount) | retag
+type Action = answer | ask(TagCount) | retag | revise(Id, is_unchanged: Bool)
 
 fn Action.perform(self, edit state: State, edit tx: Tx) {
   match self {
@@ -68,6 +100,11 @@ fn Action.perform(self, edit state: State, edit tx: Tx) {
       tags.add(edit state, tx, "a", "c")
       tags.remove(edit state, tx.user_id, "a", "c")
     }
+    :revise(id, is_unchanged) => {
+      question = state.question(id.name)
+      body: state.Body = if is_unchanged { question.body } else { "after {question.revision}" }
+      questions.revise(edit state, edit tx, id.name, questions.NewText { title: "Why?", body })
+    }
   }
 }
 
@@ -77,12 +114,13 @@ fn Action.outcome(self, edit state: State, edit tx: Tx) -> Text {
 
 type Standing = novice | suspended_reviewer | moderator
 
-test "any run of posts and tags is accepted just while its sender has room" (
+test "any run of posts, tags and edits is accepted just while its sender has room" (
   standing: Standing,
   bursts: [(Burst, Action); 12],
 ) {
   set_time_limit(120s)
   var state = forum(), now = Moment.epoch(), posted = List<Moment>(), tagged = List<Moment>()
+  var edited = List<Moment>()
   state.reputations.put("ann", if standing is :suspended_reviewer { 5 } else { 4 })
   state.reviewers.put("ann", state.Reviewer { suspended_until: now + 24h * 7 })
   role = if standing is :moderator { access.moderator_role } else { 0 }
@@ -91,10 +129,12 @@ test "any run of posts and tags is accepted just while its sender has room" (
     var tx = saved_state.fake_tx("ann", now, role)
     posted.retain(at => now - at < 24h)
     tagged.retain(at => now - at < 24h)
-    (new_posts, new_tags, requests) = match action {
-      :answer => (1, 0, Int(burst.size))
-      :ask(different) => (1, Int(different), Int(burst.size))
-      :retag => (0, 1, burst.size * 3)
+    edited.retain(at => now - at < 24h)
+    (new_posts, new_tags, new_edits, requests) = match action {
+      :answer => (1, 0, 0, Int(burst.size))
+      :ask(different) => (1, Int(different), 0, Int(burst.size))
+      :retag => (0, 1, 0, burst.size * 3)
+      :revise(_, _) => (0, 0, 1, Int(burst.size))
     }
 
     for _ in 0..requests {
@@ -102,12 +142,14 @@ test "any run of posts and tags is accepted just while its sender has room" (
       expect code == match (standing, posted.size + new_posts > 10, tagged.size + new_tags > 100) {
         (:novice, true, _) => "too_many_posts"
         (:novice, false, true) => "too_many_added_tags"
+        (:novice, false, false) if edited.size + new_edits > 30 => "too_many_edits"
         else => ""
       }
 
       if code == "" {
         posted.grow_by(new_posts, now)
         tagged.grow_by(new_tags, now)
+        edited.grow_by(new_edits, now)
       }
     }
   }
@@ -133,6 +175,7 @@ test "a quota's refusal wins over a daily limit's" {
       for i in 0..100_000 { state.added_tags.put(("ann", "b", "t{i}"), now) }
       "You have added too many tags."
     }
+    :revise(_, _) => panic("edits have no quota")
   }
 
   expect action.outcome(edit state, edit tx) == message
@@ -151,5 +194,15 @@ test "of requests that race for the day's last post or flag, one is accepted" wi
     }))
 
     expect statuses.sorted() == [201, 204, 409, 409]
+  })
+}
+
+test "of edits that race for the day's last, one is saved" with scenarios {
+  with_server(() => {
+    ann = sign_up("ann")
+    id = asks(ann, body: "one")
+    for _ in 0..29 { expect edits(ann, id, "one").status() == 200 }
+    statuses = simulate(only: [], () => tasks.map_index(3, i => edits(ann, id, "{i}").status()))
+    expect statuses.sorted() == [200, 409, 409] and question_at(id).int_at("revision") == 2
   })
 }

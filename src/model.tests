@@ -38,6 +38,7 @@ pub data Person {
   reputation: Int = 0,
   points: Map<Text, Int> = Map(),
   posted_at: List<Moment> = [],
+  edited_at: List<Moment> = [],
   hand: Hand? = none,
   passes: List<Bool> = [],
   suspended_until: Moment? = none,
@@ -68,11 +69,12 @@ pub fn Forum.weight(self, name: Str, id: Str) -> Int {
   if @topics(name, id).any(tag => (person.points.get(tag) else 0) >= 10) { 2 } else { 1 }
 }
 
+fn Forum.is_limited(self, name: Str) -> Bool { name != moderator and @person(name).reputation < 5 }
+
 pub fn Forum.answer(edit self, name: Str, id: Str) -> Int {
   if @post(id).status is not :open { return 409 }
   now = @now
-  is_limited = name != moderator and @person(name).reputation < 5
-  if is_limited and @person(name).posted_at.count(at => now - at < 24h) == 10 { return 409 }
+  if @is_limited(name) and @person(name).posted_at.count(at => now - at < 24h) == 10 { return 409 }
   @person(name).posted_at.push(now)
   @post(id).replies.push(Reply { author: name })
   204
@@ -153,6 +155,12 @@ pub fn Forum.flag(edit self, name: Str, id: Str, verdict: Verdict) -> Int {
 
 pub fn Forum.revise(edit self, id: Str, body: Str) -> Int {
   now = @now
+  author = @post(id).author
+  if @is_limited(author) and @person(author).edited_at.count(at => now - at < 24h) == 30 {
+    return 409
+  }
+
+  @person(author).edited_at.push(now)
   if @post(id).bodies.last() == some(body) { return 204 }
   @post(id).bodies.push(body)
   @post(id).edited_at = now

@@ -46,15 +46,15 @@ pub fn revise(edit state: State, edit tx: Tx, id: Str, new: NewText) {
   question = error.found(state.questions.get(id))
   access.check_author(tx.user_id, question.author)
   revised = Question { ..question, title: new.title, body: new.body }
-  if revised == question { return }
-  state.past_revisions.insert((id, question.revision), question.current_revision())
-  state.questions.put(id, Question {
-    ..revised,
-    revision: question.revision + 1,
-    edited_at: tx.now,
-  })
+  if revised != question {
+    state.past_revisions.insert((id, question.revision), question.current_revision())
+    revision = question.revision + 1
+    state.questions.put(id, Question { ..revised, revision, edited_at: tx.now })
+    cases.follow_edit(edit state, edit tx, id, revised)
+  }
 
-  cases.follow_edit(edit state, edit tx, id, revised)
+  // Even an edit that changes nothing takes room, since its reply may be stored.
+  daily.count(edit state, tx, edits: 1)
 }
 
 data QuestionView is Json {

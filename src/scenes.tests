@@ -1,6 +1,6 @@
 // Helpers for the tests that run the real server on a simulated network, disk and clock.
 import json
-import server/scenarios { Reply, TestClient, anonymous, as_user, kill, start }
+import server/scenarios { Reply, TestClient, anonymous, as_user, kill, start, wait }
 import ./main
 import ./tally { Verdict }
 
@@ -17,6 +17,11 @@ pub fn with_settings(settings: List<Text>, scene: fn()) {
 pub fn restart() {
   kill()
   start([])
+}
+
+// A long wait moves the clock in jumps, and can end just short.
+pub fn wait_until(moment: Moment) {
+  while Clock.now() < moment { wait(moment - Clock.now()) }
 }
 
 // A refusal's status and code, as in "409 last_tag".

@@ -121,8 +121,8 @@ pub data Reviewer {
   suspended_until: Moment? = none,
 }
 
-// When a member made each of their latest posts, and added each of their latest tags.
-pub data Activity { posts: List<Moment> = [], tags: List<Moment> = [] }
+// When a member made each of their latest posts and edits, and added each of their latest tags.
+pub data Activity { posts: List<Moment> = [], tags: List<Moment> = [], edits: List<Moment> = [] }
 
 pub type State {
   pub questions: store.Table<Text, Question, store.InMemory, QuestionIndexes> = store.Table(),
