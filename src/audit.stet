@@ -1,6 +1,6 @@
 // What `State.rules` asks of votes and standing. This is written from README.md, and calls none of
 // the code that awards, weighs or counts them, so that one slip can't change both.
-import ./state { Case, Question, State }
+import ./state { Case, Question, Review, State }
 import ./tally { Link, Verdict, Vote }
 
 // The weight that a member's vote on a question should have, or 0 if they should have no vote.
@@ -68,8 +68,14 @@ pub fn keeps_text(after: State, id: Str, earlier: Question, later: Question) -> 
     and saved.at == at
 }
 
+// Whether a review is on the revision that its question has now.
+pub fn is_current(state: State, review: Review) -> Bool {
+  case = state.cases.get(review.case) else return false
+  state.questions.get(case.question)?.revision == some(review.revision)
+}
+
 // Whether each vote on a case was there before, or is the caller's own, cast at the weight that's
-// due to them on a real review that they held.
+// due to them on a real review that they held, and on that review's revision.
 pub fn are_genuine(before: State, caller: Str, id: Str, case: Case) -> Bool {
   earlier = before.cases.get(id) else return case.votes.is_empty()
   held = before.reviewers.get(caller)?.held
@@ -77,7 +83,10 @@ pub fn are_genuine(before: State, caller: Str, id: Str, case: Case) -> Bool {
   weight = weight_due(before, caller, case.question)
   case.votes.all(vote => {
     earlier.votes.any(was => is_same_vote(was, vote))
-      or (is_dealt and vote.voter == caller and vote.weight == weight)
+      or (is_dealt
+        and vote.voter == caller
+        and vote.weight == weight
+        and held?.revision == some(vote.revision))
   })
 }
 
@@ -85,6 +94,7 @@ pub fn are_genuine(before: State, caller: Str, id: Str, case: Case) -> Bool {
 pub fn is_same_vote(was: Vote, now: Vote) -> Bool {
   was.voter == now.voter
     and was.weight == now.weight
+    and was.revision == now.revision
     and (was.verdict == now.verdict
       or (was.verdict is :duplicate(_) and now.verdict is :duplicate(_)))
 }

@@ -93,7 +93,7 @@ fn is_overdue(state: State, id: Str, now: Moment) -> Bool {
 
 // Adds a vote to a case, and settles the case if that makes a quorum. A vote that comes after the
 // case has ended isn't counted.
-pub fn cast(edit state: State, id: Str, voter: Str, verdict: Verdict) {
+pub fn cast(edit state: State, id: Str, voter: Str, verdict: Verdict, revision: Int) {
   claim if duplicates.are_sound(old state) { duplicates.are_sound(state) }
 
   // So even a check that was mistaken for a real review would change nothing.
@@ -104,7 +104,7 @@ pub fn cast(edit state: State, id: Str, voter: Str, verdict: Verdict) {
 
   power = access.voting_power(state, voter, case.question)
   weight = Weight.of(power) else panic("a case is only dealt to someone who may vote on it")
-  case.votes.push(Vote { voter, weight, verdict })
+  case.votes.push(Vote { voter, weight, verdict, revision })
   standing = standing_votes(state, case)
   if standing.size < case.votes.size { case.has_lapsed_vote = true }
   case.votes = standing
@@ -112,7 +112,7 @@ pub fn cast(edit state: State, id: Str, voter: Str, verdict: Verdict) {
   if tally.decide(case.votes) is some(decided) {
     case.outcome = :settled(decided)
     case.settled_tags = state.question(case.question).tags
-    set_status(edit state, case.question, decided)
+    set_status(edit state, case.question, decided, case.votes)
     checks.offer(edit state, id, case, decided)
   }
 
@@ -137,12 +137,18 @@ fn standing_votes(state: State, case: Case) -> List<Vote> {
   })
 }
 
-fn set_status(edit state: State, id: Str, status: Verdict) {
+fn set_status(edit state: State, id: Str, status: Verdict, votes: [Vote]) {
   proved require duplicates.is_safe(state, id, status)
   claim if duplicates.are_sound(old state) { duplicates.are_sound(state) }
 
   state.decisions += 1
-  state.questions.put(id, Question { ..state.question(id), status, decision: state.decisions })
+  var question = Question { ..state.question(id), status, decision: state.decisions }
+  if status is not :open {
+    oldest = votes.filter(vote => vote.verdict is not :open).min_by(vote => vote.revision)
+    question.closed_revision = oldest?.revision else panic("it takes a vote to close a question")
+  }
+
+  state.questions.put(id, question)
 }
 
 fn post_flag(caller: SignedIn<Text>, request: Request, id: Str, verdict: Verdict) -> Response {

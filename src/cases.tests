@@ -158,50 +158,67 @@ fn flagged(edit state: State, question: Str) -> Text {
   id
 }
 
+// Casts a vote on the question's first revision.
+fn casts(edit state: State, id: Str, voter: Str, verdict: Verdict) {
+  cast(edit state, id, voter, verdict, 1)
+}
+
 fn status(state: State, question: Str) -> Verdict? { state.questions.get(question)?.status }
 
 test "an expert needs one other vote, and a late vote changes nothing" {
   var state = forum()
   id = flagged(edit state, "a")
-  cast(edit state, id, "expert", :off_topic)
+  casts(edit state, id, "expert", :off_topic)
   expect status(state, "a") == :open
-  cast(edit state, id, "r1", :unclear)
+  casts(edit state, id, "r1", :unclear)
   expect status(state, "a") == :off_topic
 
   settled = state.cases.get(id)
-  cast(edit state, id, "r2", :unclear)
+  casts(edit state, id, "r2", :unclear)
   expect state.cases.get(id) == settled and status(state, "a") == :off_topic
 }
 
 test "of two questions that are voted duplicates of each other, one stays open" {
   var state = forum()
   (on_a, on_b) = (flagged(edit state, "a"), flagged(edit state, "b"))
-  cast(edit state, on_a, "expert", copy_of("b"))
-  cast(edit state, on_b, "expert", copy_of("a"))
-  cast(edit state, on_a, "r1", copy_of("b"))
-  cast(edit state, on_b, "r1", :unclear)
+  casts(edit state, on_a, "expert", copy_of("b"))
+  casts(edit state, on_b, "expert", copy_of("a"))
+  casts(edit state, on_a, "r1", copy_of("b"))
+  casts(edit state, on_b, "r1", :unclear)
   expect status(state, "a") == copy_of("b") and status(state, "b") == :open
 }
 
 test "a vote lapses if its original loses its answer" {
   var state = forum()
   id = flagged(edit state, "a")
-  cast(edit state, id, "expert", copy_of("b"))
+  casts(edit state, id, "expert", copy_of("b"))
   state.answers.remove(("b", "1"))
   for voter in ["r1", "r2", "r3"] {
     expect status(state, "a") == :open
-    cast(edit state, id, voter, :unclear)
+    casts(edit state, id, voter, :unclear)
   }
 
   expect status(state, "a") == :unclear
 }
 
+test "a vote that lapses has no say in the closed revision, and one that follows a link has" {
+  var state = forum()
+  expect state.questions.update("a", question => { question.revision = 2 })
+  id = flagged(edit state, "a")
+  cast(edit state, id, "r1", copy_of("b"), 1)
+  lapses = each(false, true)
+  force_status(edit state, "b", copy_of(if lapses { "a" } else { "c" }))
+  for voter in ["expert", "r2"] { cast(edit state, id, voter, :unclear, 2) }
+  expect status(state, "a") == :unclear
+  expect state.question("a").closed_revision == if lapses { 2 } else { 1 }
+}
+
 test "a vote follows its original to the end of a new chain" {
   var state = forum()
   (on_a, on_b) = (flagged(edit state, "a"), flagged(edit state, "b"))
-  cast(edit state, on_a, "expert", copy_of("b"))
-  for voter in ["expert", "r1"] { cast(edit state, on_b, voter, copy_of("c")) }
-  cast(edit state, on_a, "r1", :unclear)
+  casts(edit state, on_a, "expert", copy_of("b"))
+  for voter in ["expert", "r1"] { casts(edit state, on_b, voter, copy_of("c")) }
+  casts(edit state, on_a, "r1", :unclear)
   expect status(state, "a") == copy_of("c")
 }
 
@@ -209,12 +226,12 @@ test "reopening the middle of a chain makes it the original" {
   var state = forum(), tx = saved_state.fake_tx("ann", Moment.from_seconds(9))
   for (question, original) in [("a", "b"), ("b", "c")] {
     id = flagged(edit state, question)
-    for voter in ["expert", "r1"] { cast(edit state, id, voter, copy_of(original)) }
+    for voter in ["expert", "r1"] { casts(edit state, id, voter, copy_of(original)) }
   }
 
   follow_edit(edit state, edit tx, "b", state.question("b"))
   (reopening, _) = state.cases.find(it => it.pending_for, "b") else panic("no case was opened")
-  for voter in ["expert", "r1"] { cast(edit state, reopening, voter, :open) }
+  for voter in ["expert", "r1"] { casts(edit state, reopening, voter, :open) }
   expect duplicates.end_of_chain(state, "a") == "b" and not state.has_duplicates("c")
 }
 
@@ -314,7 +331,7 @@ test "a case only becomes a check if everyone who voted on it agreed" (events: [
 
     if duplicates.resolve(state, "a", verdict) is none { continue }  // Its route would refuse it.
     state.reputations.put("voter {i}", 5)
-    cast(edit state, id, "voter {i}", verdict)
+    casts(edit state, id, "voter {i}", verdict)
     sent.push(verdict)
   }
 

@@ -219,6 +219,7 @@ fn Pair.expect_agreement(self) {
     expect @saved.answers.count_under(id) == post.replies.size
     past = @saved.past_revisions.all().under(id).values().map(it => "{it.body}")
     expect past + [question.body] == post.bodies and question.revision == post.bodies.size
+    expect post.status is :open or question.closed_revision == post.closed_revision
   }
 
   for member in Member.all {

@@ -16,6 +16,7 @@ pub data Post {
   bodies: List<Text> = ["Hm."],   // Its revisions, oldest first.
   replies: List<Reply> = [],
   status: Verdict = :open,
+  closed_revision: Int? = none,
   flagged_at: Map<Text, Moment> = Map(),
   edited_at: Moment? = none,
 }
@@ -40,6 +41,7 @@ pub data Person {
   posted_at: List<Moment> = [],
   edited_at: List<Moment> = [],
   hand: Hand? = none,
+  last_read: Int = 0,  // The revision that they were last shown in a review.
   passes: List<Bool> = [],
   suspended_until: Moment? = none,
 }
@@ -224,13 +226,18 @@ pub fn Forum.draws(self, name: Str) -> List<Int?> {
 pub fn Forum.deal(edit self, name: Str, drawn: Int?) -> Int {
   person = @person(name)
   if person.reputation < 5 or (person.suspended_until is some(end) and @now < end) { return 403 }
-  if person.hand is not none { return 204 }
+  if person.hand is some(held) { return @show(name, held) }
   oldest = @rounds.find_where(round => round.outcome is :pending and @is_new_to(name, round))
   real = oldest else return 204
   hand = Hand { round: drawn else real, is_check: drawn is not none }
   if @rounds[hand.round].dealt_to.is_empty() { @rounds[hand.round].first_dealt_at = @now }
   @rounds[hand.round].dealt_to.push(name)
   @person(name).hand = hand
+  @show(name, hand)
+}
+
+fn Forum.show(edit self, name: Str, hand: Hand) -> Int {
+  @person(name).last_read = @post(@rounds[hand.round].post).bodies.size
   204
 }
 
@@ -247,7 +254,8 @@ pub fn Forum.vote(edit self, name: Str, verdict: Verdict) -> Int {
     @mark(name, (verdict is :open) == (round.outcome is :settled(:open)))
   } else if round.outcome is :pending {
     weight = tally.Weight.of(@weight(name, round.post)) else panic("dealt to the wrong person")
-    @count(hand.round, round.votes + [Vote { voter: name, weight, verdict }])
+    revision = @person(name).last_read
+    @count(hand.round, round.votes + [Vote { voter: name, weight, verdict, revision }])
   }
 
   204
@@ -272,6 +280,8 @@ fn Forum.count(edit self, at: Int, cast: [Vote]) {
   verdict = winner(votes) else return
   @rounds[at].outcome = :settled(verdict)
   @post(id).status = verdict
+  against = votes.filter_map(vote => if vote.verdict is :open { none } else { vote.revision })
+  @post(id).closed_revision = if verdict is :open { none } else { against.min() }
 }
 
 // Each vote goes in the box once for each unit of its weight.

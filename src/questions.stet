@@ -66,13 +66,15 @@ data QuestionView is Json {
   tags: List<Tag>,
   status: Verdict,
   original: Text?,  // Where a duplicate's chain of links ends.
+  closed_revision: Int?,
 }
 
 fn view(state: State, id: Str) -> QuestionView {
   question = error.found(state.questions.get(id))
   Question { author, title, body, revision, tags, status, .. } = question
   original = status.link().map(next => duplicates.end_of_chain(state, next))
-  QuestionView { id, author, title, body, revision, tags, status, original }
+  closed_revision = if status is :open { none } else { question.closed_revision }
+  QuestionView { id, author, title, body, revision, tags, status, original, closed_revision }
 }
 
 fn post_question(caller: SignedIn<Text>, request: Request, new: NewQuestion) -> Response {

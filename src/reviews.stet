@@ -7,6 +7,7 @@ import server/http { Request, Response, SignedIn }
 import server/saved_state { Tx }
 import server/verbs { Verbs }
 import ./access
+import ./audit
 import ./cases
 import ./checks
 import ./duplicates
@@ -26,19 +27,42 @@ pub data CheckRate { percent: Int }
 pub fn deal(edit state: State, edit tx: Tx, rate: CheckRate) -> Review? {
   claim identical(state, State { ..old state, reviewers: state.reviewers, dealt: state.dealt })
 
+  // What's returned is in their hand, on the revision that they're about to be shown.
+  claim if succeeds and result is some(review) {
+    state.reviewers.row(tx.user_id)?.held == some(review) and audit.is_current(state, review)
+  }
+
   access.check_may_review(state, tx)
   var reviewer = state.reviewer(tx.user_id)
-  if reviewer.held is some(held) { return held }
+  if reviewer.held is some(held) {
+    review = Review { ..held, revision: revision_now(state, held.case) }
+    if review != held {
+      state.reviewers.put(tx.user_id, Reviewer { ..reviewer, held: review })
+    }
+
+    return review
+  }
 
   // A check only comes while a real case is waiting, or an empty queue would give it away.
   real_case = try next_case(state, tx.user_id, reviewer.last_case)
   drawn = if Random.below(100) < rate.percent { checks.draw(state, tx.user_id) } else { none }
-  review = Review { id: tx.new_id(), case: drawn else real_case, is_check: drawn is not none }
+  case = drawn else real_case
+  review = Review {
+    id: tx.new_id(),
+    case,
+    is_check: drawn is not none,
+    revision: revision_now(state, case),
+  }
+
   if not review.is_check { reviewer.last_case = real_case }
   reviewer.held = review
   state.reviewers.put(tx.user_id, reviewer)
   state.dealt.put((tx.user_id, review.case), tx.now)
   review
+}
+
+fn revision_now(state: State, case: Str) -> Int {
+  state.question(state.case(case).question).revision
 }
 
 fn next_case(state: State, member: Str, last_case: Str) -> Text? {
@@ -67,7 +91,11 @@ pub fn vote(edit state: State, tx: Tx, id: Str, verdict: Verdict) {
       and duplicates.is_safe(old state, reviewed.question, verdict) {
     succeeds
       and state.cases.row(held.case) is some(stored)
-      and stored.votes.any(cast => cast.voter == tx.user_id and cast.verdict == verdict)
+      and stored.votes.any(
+        cast => cast.voter == tx.user_id
+          and cast.verdict == verdict
+          and cast.revision == held.revision
+      )
   }
 
   review = hand_in(edit state, tx.user_id, id)
@@ -76,7 +104,7 @@ pub fn vote(edit state: State, tx: Tx, id: Str, verdict: Verdict) {
   if review.is_check {
     checks.mark(edit state, tx.user_id, review.case, verdict, tx.now)
   } else {
-    cases.cast(edit state, review.case, tx.user_id, verdict)
+    cases.cast(edit state, review.case, tx.user_id, verdict, review.revision)
   }
 }
 

@@ -2,8 +2,8 @@ import tasks
 import server/scenarios
 import ./fixtures { copy_of }
 import ./scenes {
-  answers_it, asks, cases_of, dealt, flags, panel, reviewer, settles, sign_up, status_of, votes,
-  with_server,
+  answers_it, asks, cases_of, dealt, edits, flags, log_in, panel, question_at, restart, reviewer,
+  revisions_voted_on, settles, sign_up, status_of, votes, with_server,
 }
 
 test "three reviewers close a question, and their votes are then shown" with scenarios {
@@ -33,6 +33,42 @@ test "a review shows each reason, and the question as it is now" with scenarios 
     review = bo.post("/reviews", "")
     expect review.json_at("reasons") == `[{"verdict":"unclear"},{"verdict":"off_topic"}]`
     expect review.text_at("purpose") == "close" and review.json_at("tags") == `["go","c"]`
+  })
+}
+
+test "asking for a review again moves the vote to the revision that's then shown" with scenarios {
+  with_server(() => {
+    (ann, judges) = (sign_up("ann"), panel(4))
+    (id, cy) = (asks(ann, body: "one"), judges[1])
+    expect flags(log_in("mod"), id, :unclear) == 204
+    settles(judges[..1], :open)
+    review = dealt(cy)
+    expect edits(ann, id, "two").status() == 200
+    again = cy.post("/reviews", "")
+    expect "/reviews/{again.text_at("id")}" == review and again.text_at("body") == "two"
+    expect not question_at(id).contains("closed_revision")
+
+    restart()
+    expect votes(cy, review, :unclear) == 204
+    settles(judges[2..], :unclear)
+    expect revisions_voted_on(id, 0) == [1, 2, 2, 2] and cases_of(id).int_at("items.size") == 1
+    expect status_of(id) == :unclear and question_at(id).int_at("closed_revision") == 2
+  })
+}
+
+test "a vote is on the text that was dealt, when the deal races with an edit" with scenarios {
+  with_server(() => {
+    (ann, bo, cy) = (sign_up("ann"), reviewer("bo", 10), reviewer("cy"))
+    id = asks(ann, body: "one")
+    expect flags(bo, id, :unclear) == 204
+    if each(false, true) { _ = dealt(cy) }
+    replies = simulate(only: [], () => tasks.map_index(2, i => {
+      if i == 0 { cy.post("/reviews", "") } else { edits(ann, id, "two") }
+    }))
+
+    expect votes(cy, "/reviews/{replies[0].text_at("id")}", :open) == 204
+    settles([bo], :open)
+    expect revisions_voted_on(id, 0) == [if replies[0].text_at("body") == "one" { 1 } else { 2 }, 2]
   })
 }
 

@@ -100,6 +100,12 @@ pub fn question_at(id: Str) -> Reply { anonymous().get("/questions/{id}") }
 
 pub fn cases_of(question: Str) -> Reply { anonymous().get("/questions/{question}/cases") }
 
+// The revisions that were voted on in one of a question's cases, counting from its newest.
+pub fn revisions_voted_on(question: Str, case: Int) -> List<Int> {
+  (cases, path) = (cases_of(question), "items.{case}.votes")
+  List.filled_by(cases.int_at("{path}.size"), i => cases.int_at("{path}.{i}.revision"))
+}
+
 pub fn status_of(question: Str) -> Verdict {
   json.decode<Verdict>(question_at(question).json_at("status"))
 }

@@ -35,6 +35,7 @@ pub data Question {
   edited_at: Moment? = none,  // When its text last changed.
   asked_at: Moment? = none,   // It's missing from questions that are older than revisions.
   revision: Int = 1,          // The number of its present title and body.
+  closed_revision: Int = 1,   // While it's closed, the oldest that a vote against it was on.
 }
 
 pub data Revision { title: Title, body: Body, at: Moment? }
@@ -105,8 +106,8 @@ pub CheckIndexes is store.Indexes<Text, Check> {
   fn add_keys(edit self, _question: Text, row: Check) { @lot.add(row.lot) }
 }
 
-// A case as it was dealt to one reviewer.
-pub data Review { id: Text, case: Text, is_check: Bool }
+// A case as it was dealt to one reviewer, and the revision that they were last shown.
+pub data Review { id: Text, case: Text, is_check: Bool, revision: Int = 1 }
 
 pub data DealIndexes { case: store.Index<Text> }
 
@@ -360,6 +361,15 @@ pub State is saved_state.Stored {
 
     kept_revisions_are_fixed = tx.keeps_rule("a revision never changes", revisions_are_fixed)
     proved require kept_revisions_are_fixed
+
+    reviews_are_current = reviewers.all_changes(before.reviewers, (member, earlier, later) => {
+      held = later?.held else return true
+      earlier?.held == some(held) or (member == tx.user_id and audit.is_current(after, held))
+    })
+
+    kept_reviews_are_current =
+      tx.keeps_rule("a review is shown to its holder, on the current revision", reviews_are_current)
+    proved require kept_reviews_are_current
 
     tx.guard_rule(
       "a member's questions are within the quota",

@@ -172,6 +172,21 @@ test "a vote can't be cast for someone else, or without a real review of its cas
   }
 }
 
+test "a vote can't be stored on any revision but its review's, or moved to another" {
+  expect broken_by_vote(reviewing("r1"), "r1", Vote { ..vote("r1"), revision: 2 }) == genuine
+  expect broken_by_recount(vote("r1"), [Vote { ..vote("r1"), revision: 2 }]) == genuine
+}
+
+test "a review can only be moved by its holder, and to the current revision" {
+  var before = reviewing("r1")
+  expect before.questions.update("c", question => { question.revision = 3 })
+  (member, revision) = (each("r1", "ann"), each(2, 3, 4))
+  held = Review { id: "1", case: "1", is_check: false, revision }
+  broken = broken_from(before, member, state => state.reviewers.put("r1", Reviewer { held }))
+  rule = "a review is shown to its holder, on the current revision"
+  expect broken == if member == "r1" and revision == 3 { "" } else { rule }
+}
+
 // Here "a" has been closed as a duplicate of "b" since the earlier vote was cast.
 fn broken_by_recount(earlier: Vote, later: List<Vote>) -> Text {
   var before = reviewing("r2", [earlier])
@@ -286,7 +301,7 @@ test "a question has the status that its case was settled for" {
 test "a change that handles a check can't touch a case" {
   is_check = each(true, false)
   broken = broken_by(state => {
-    state.reviewers.put("r1", Reviewer { held: Review { id: "1", case: "1", is_check } })
+    state.reviewers.put("ann", Reviewer { held: Review { id: "1", case: "1", is_check } })
     add_case(edit state, [])
   })
 

@@ -38,7 +38,8 @@ pub fn Verdict.link(self) -> Text? {
   if self is :duplicate(link) { link.of } else { none }
 }
 
-pub data Vote { voter: Text, weight: Weight, verdict: Verdict }
+// `revision` is the one that its voter was last shown.
+pub data Vote { voter: Text, weight: Weight, verdict: Verdict, revision: Int = 1 }
 
 // Returns none until one side has a quorum. Votes to close are one side, whatever their reasons.
 pub fn decide(votes: [Vote]) -> Verdict? {
