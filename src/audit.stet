@@ -155,6 +155,22 @@ pub fn is_counted(after: State, case: Case) -> Bool {
   carry(case.votes, verdict) and after.questions.get(case.question)?.status == some(verdict)
 }
 
+// If a case has just left its question closed, the question shows the oldest revision that was
+// voted against. If any such vote wasn't on its present text, a vote to reopen it is pending.
+pub fn is_heard_fairly(after: State, case: Case) -> Bool {
+  if case.outcome is :pending | :expired | :settled(:open) { return true }
+  question = after.questions.get(case.question) else return false
+  against = case.votes.filter(vote => vote.verdict is not :open)
+  against.any(vote => vote.revision == question.closed_revision)
+    and against.all(vote => vote.revision >= question.closed_revision)
+    and (against.all(vote => vote.revision >= question.revision)
+      or has_vote_to_reopen(after, case.question))
+}
+
+fn has_vote_to_reopen(state: State, id: Str) -> Bool {
+  state.cases.all_with_key(it => it.pending_for, id).values().any(case => case.purpose is :reopen)
+}
+
 fn have_quorum(votes: [Vote]) -> Bool {
   weight_for(votes, verdict => verdict is :open) >= 3
     or weight_for(votes, verdict => verdict is not :open) >= 3

@@ -37,7 +37,7 @@ pub fn flag(edit state: State, edit tx: Tx, id: Str, verdict: Verdict) {
 
   reason = duplicates.resolve(state, id, verdict) else fail duplicates.bad_original()
   state.flags.put((tx.user_id, id), tx.now)
-  bring_case(edit state, edit tx, id, question.author, :close, reason)
+  bring_case(edit state, edit tx, id, question, reason)
 
   // These come last, because every other refusal wins over them.
   access.check_has_reputation(state, tx)
@@ -53,36 +53,40 @@ pub fn follow_edit(edit state: State, edit tx: Tx, id: Str, question: Question) 
   }
 
   if question.status is not :open {
-    bring_case(edit state, edit tx, id, question.author, :reopen, question.status)
+    bring_case(edit state, edit tx, id, question, question.status)
   }
 }
 
-fn bring_case(
-  edit state: State,
-  edit tx: Tx,
-  question: Str,
-  author: Str,
-  purpose: Purpose,
-  reason: Verdict,
-) {
-  if state.cases.find(it => it.pending_for, question) is some((id, pending)) {
-    if not is_overdue(state, id, tx.now) {
+fn bring_case(edit state: State, edit tx: Tx, id: Str, question: Question, reason: Verdict) {
+  if state.cases.find(it => it.pending_for, id) is some((case_id, pending)) {
+    if not is_overdue(state, case_id, tx.now) {
       var reasons = pending.reasons
       reasons.push_unique(reason)
       if reasons.size > max_reasons {
         fail error.conflict("the case has no room for another reason", code: "too_many_reasons")
       }
 
-      return state.cases.put(id, Case { ..pending, reasons })
+      return state.cases.put(case_id, Case { ..pending, reasons })
     }
 
     // A reviewer is dealt a case only once, so one that they've all skipped needs a fresh start.
-    state.cases.put(id, Case { ..pending, outcome: :expired })
+    state.cases.put(case_id, Case { ..pending, outcome: :expired })
   }
 
-  case = Case { question, author, purpose, opened_at: tx.now, reasons: [reason] }
-  state.cases.insert(tx.new_id(), case)
-  checks.retire(edit state, question)
+  open_case(edit state, edit tx, id, question, reason)
+}
+
+// Puts a case at the back of the queue, for a question that has none pending.
+fn open_case(edit state: State, edit tx: Tx, id: Str, question: Question, reason: Verdict) {
+  state.cases.insert(tx.new_id(), Case {
+    question: id,
+    author: question.author,
+    purpose: if question.status is :open { :close } else { :reopen },
+    opened_at: tx.now,
+    reasons: [reason],
+  })
+
+  checks.retire(edit state, id)
 }
 
 // A case's time starts when it's first dealt, so it isn't used up by waiting in the queue.
@@ -91,9 +95,9 @@ fn is_overdue(state: State, id: Str, now: Moment) -> Bool {
   deals.any(dealt_at => now >= dealt_at + case_lifetime)
 }
 
-// Adds a vote to a case, and settles the case if that makes a quorum. A vote that comes after the
-// case has ended isn't counted.
-pub fn cast(edit state: State, id: Str, voter: Str, verdict: Verdict, revision: Int) {
+// Adds the caller's vote to a case, and settles the case if that makes a quorum. A vote that comes
+// after the case has ended isn't counted.
+pub fn cast(edit state: State, edit tx: Tx, id: Str, verdict: Verdict, revision: Int) {
   claim if duplicates.are_sound(old state) { duplicates.are_sound(state) }
 
   // So even a check that was mistaken for a real review would change nothing.
@@ -102,9 +106,9 @@ pub fn cast(edit state: State, id: Str, voter: Str, verdict: Verdict, revision: 
   var case = state.case(id)
   if case.outcome is not :pending { return }
 
-  power = access.voting_power(state, voter, case.question)
+  power = access.voting_power(state, tx.user_id, case.question)
   weight = Weight.of(power) else panic("a case is only dealt to someone who may vote on it")
-  case.votes.push(Vote { voter, weight, verdict, revision })
+  case.votes.push(Vote { voter: tx.user_id, weight, verdict, revision })
   standing = standing_votes(state, case)
   if standing.size < case.votes.size { case.has_lapsed_vote = true }
   case.votes = standing
@@ -117,6 +121,16 @@ pub fn cast(edit state: State, id: Str, voter: Str, verdict: Verdict, revision: 
   }
 
   state.cases.put(id, case)
+  if case.outcome is :settled(_) { hear_again(edit state, edit tx, case.question) }
+}
+
+// A question that has just been left closed with the help of a vote on older text gets a second
+// hearing.
+fn hear_again(edit state: State, edit tx: Tx, id: Str) {
+  question = state.question(id)
+  if question.status is not :open and question.closed_revision != question.revision {
+    open_case(edit state, edit tx, id, question, question.status)
+  }
 }
 
 // Since a vote was cast, its original may have been closed as a duplicate, even of this question,

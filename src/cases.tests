@@ -158,9 +158,9 @@ fn flagged(edit state: State, question: Str) -> Text {
   id
 }
 
-// Casts a vote on the question's first revision.
-fn casts(edit state: State, id: Str, voter: Str, verdict: Verdict) {
-  cast(edit state, id, voter, verdict, 1)
+fn casts(edit state: State, id: Str, voter: Str, verdict: Verdict, revision: Int = 1) {
+  var tx = saved_state.fake_tx(voter, Moment.from_seconds(state.cases.size()))
+  cast(edit state, edit tx, id, verdict, revision)
 }
 
 fn status(state: State, question: Str) -> Verdict? { state.questions.get(question)?.status }
@@ -205,10 +205,10 @@ test "a vote that lapses has no say in the closed revision, and one that follows
   var state = forum()
   expect state.questions.update("a", question => { question.revision = 2 })
   id = flagged(edit state, "a")
-  cast(edit state, id, "r1", copy_of("b"), 1)
+  casts(edit state, id, "r1", copy_of("b"), 1)
   lapses = each(false, true)
   force_status(edit state, "b", copy_of(if lapses { "a" } else { "c" }))
-  for voter in ["expert", "r2"] { cast(edit state, id, voter, :unclear, 2) }
+  for voter in ["expert", "r2"] { casts(edit state, id, voter, :unclear, 2) }
   expect status(state, "a") == :unclear
   expect state.question("a").closed_revision == if lapses { 2 } else { 1 }
 }
@@ -238,10 +238,10 @@ test "reopening the middle of a chain makes it the original" {
 test "a case holds 20 different reasons" {
   var state = forum(), tx = saved_state.fake_tx("bo", Moment.epoch())
   for i in 0..=20 {
-    bring_case(edit state, edit tx, "a", "ann", :close, copy_of("{i % 20}"))
+    bring_case(edit state, edit tx, "a", state.question("a"), copy_of("{i % 20}"))
   }
 
-  expect bring_case(edit state, edit tx, "a", "ann", :close, :unclear) fails error.Error {
+  expect bring_case(edit state, edit tx, "a", state.question("a"), :unclear) fails error.Error {
     status: 409,
     ..,
   }
@@ -252,7 +252,7 @@ test "any other refusal of a flag wins over those for reputation and for too man
   state.reputations.put("mal", each(0, 1))
   for i in 0..20 {
     state.flags.put(("mal", "{i}"), Moment.epoch())
-    bring_case(edit state, edit tx, "a", "ann", :close, copy_of("{i}"))
+    bring_case(edit state, edit tx, "a", state.question("a"), copy_of("{i}"))
   }
 
   state.flags.put(("mal", "bare"), Moment.epoch())

@@ -194,8 +194,12 @@ test "a split vote isn't used as a check, and nor is one on text that changed" w
     (ann, judges) = (sign_up("ann"), panel(3))
     _ = settled(ann, judges, [:unclear, :unclear, :off_topic])
     expect edits(ann, settled(ann, judges, [:open, :open, :open]), "After.").status() == 200
-    expect edits(ann, settled(ann, judges, [:unclear, :unclear]), "During.").status() == 200
-    settles(judges[2..], :unclear)
+
+    // Neither of these gets a second hearing, which would keep it out of the pool by itself.
+    expect edits(ann, settled(ann, judges, [:open, :open]), "During.").status() == 200
+    settles(judges[2..], :open)
+    expect edits(ann, settled(ann, judges, []), "During.").status() == 200
+    settles(judges, :unclear)
     add_real_case()
     expect title_dealt(reviewer("eve")) == "Pending"
   })

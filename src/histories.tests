@@ -192,8 +192,10 @@ fn Pair.perform(edit self, step: Step) {
     }
     :vote(member, opinion) => {
       review = @review_id(member)
-      status =
-        @change(member.name, (draft, tx) => reviews.vote(edit draft, tx, review, opinion.verdict()))
+      status = @change(
+        member.name,
+        (draft, tx) => reviews.vote(edit draft, edit tx, review, opinion.verdict()),
+      )
       expect status == @model.vote(member.name, opinion.verdict())
     }
     :review(member, opinion, wants_check) => {
@@ -279,9 +281,8 @@ fn Pair.evidence(self, member: Member, verdicts: [Verdict]) -> List<Text> {
 }
 
 fn Pair.would_be_marked(self, member: Member) -> Bool {
-  var state = copy @saved
-  tx = saved_state.fake_tx(member.name, @model.now)
-  reviews.vote(edit state, tx, @review_id(member), :open)
+  var state = copy @saved, tx = saved_state.fake_tx(member.name, @model.now)
+  reviews.vote(edit state, edit tx, @review_id(member), :open)
   state.reviewer(member.name).recent_passes != @saved.reviewer(member.name).recent_passes
 }
 

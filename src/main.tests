@@ -84,7 +84,12 @@ fn review(edit saved: state.State, judge: Judge, opinion: Opinion?, now: Moment)
     :same_as(post) => copy_of(post.name)
   }
 
-  change(edit saved, judge.name, now, (draft, tx) => reviews.vote(edit draft, tx, held.id, verdict))
+  change(
+    edit saved,
+    judge.name,
+    now,
+    (draft, tx) => reviews.vote(edit draft, edit tx, held.id, verdict),
+  )
 }
 
 // As in the store, a change that's refused is undone, and any other has to pass the rules.

@@ -282,6 +282,9 @@ fn Forum.count(edit self, at: Int, cast: [Vote]) {
   @post(id).status = verdict
   against = votes.filter_map(vote => if vote.verdict is :open { none } else { vote.revision })
   @post(id).closed_revision = if verdict is :open { none } else { against.min() }
+  if verdict is not :open and against.any(revision => revision < @post(id).bodies.size) {
+    @bring(id, :reopen, verdict)
+  }
 }
 
 // Each vote goes in the box once for each unit of its weight.

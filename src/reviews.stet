@@ -75,7 +75,7 @@ fn next_case(state: State, member: Str, last_case: Str) -> Text? {
   none
 }
 
-pub fn vote(edit state: State, tx: Tx, id: Str, verdict: Verdict) {
+pub fn vote(edit state: State, edit tx: Tx, id: Str, verdict: Verdict) {
   // A vote on a check changes nothing but the reviewers' own records.
   claim if (old state).reviewers.row(tx.user_id)?.held is some(held) and held.is_check {
     identical(state, State { ..old state, reviewers: state.reviewers })
@@ -104,7 +104,7 @@ pub fn vote(edit state: State, tx: Tx, id: Str, verdict: Verdict) {
   if review.is_check {
     checks.mark(edit state, tx.user_id, review.case, verdict, tx.now)
   } else {
-    cases.cast(edit state, review.case, tx.user_id, verdict, review.revision)
+    cases.cast(edit state, edit tx, review.case, verdict, review.revision)
   }
 }
 
@@ -149,8 +149,8 @@ pub fn reply_to_deal(edit state: State, edit tx: Tx, rate: CheckRate) -> Respons
   http.json_of(200, view(state, review))
 }
 
-pub fn reply_to_vote(edit state: State, tx: Tx, id: Str, verdict: Verdict) -> Response {
-  vote(edit state, tx, id, verdict)
+pub fn reply_to_vote(edit state: State, edit tx: Tx, id: Str, verdict: Verdict) -> Response {
+  vote(edit state, edit tx, id, verdict)
   http.empty(204)
 }
 
@@ -165,7 +165,7 @@ fn post_review(caller: SignedIn<Text>, request: Request) -> Response {
 }
 
 fn post_vote(caller: SignedIn<Text>, request: Request, id: Str, verdict: Verdict) -> Response {
-  database.write(request, caller, (state, tx) => reply_to_vote(edit state, tx, id, verdict))
+  database.write(request, caller, (state, tx) => reply_to_vote(edit state, edit tx, id, verdict))
 }
 
 fn delete_review(caller: SignedIn<Text>, request: Request, id: Str) -> Response {

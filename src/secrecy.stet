@@ -85,7 +85,7 @@ pub fn skips_are_alike(edit one: State, edit other: State, tx: Tx, id: Str) -> P
 pub fn votes_are_alike(
   edit one: State,
   edit other: State,
-  tx: Tx,
+  edit tx: Tx,
   id: Str,
   verdict: Verdict,
 ) -> ProofOnly<Bool> fails nothing {
@@ -100,8 +100,8 @@ pub fn votes_are_alike(
     duplicates.own_status_is_ignored(one, other, question, verdict)
   }
 
-  first = outcome_of(() => reviews.reply_to_vote(edit one, tx, id, verdict))
-  second = outcome_of(() => reviews.reply_to_vote(edit other, tx, id, verdict))
+  first = outcome_of(() => reviews.reply_to_vote(edit one, edit tx, id, verdict))
+  second = outcome_of(() => reviews.reply_to_vote(edit other, edit tx, id, verdict))
   proof_only(not are_alike or identical(first, second))
 }
 

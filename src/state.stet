@@ -371,6 +371,14 @@ pub State is saved_state.Stored {
       tx.keeps_rule("a review is shown to its holder, on the current revision", reviews_are_current)
     proved require kept_reviews_are_current
 
+    are_heard_fairly = cases.all_changes(before.cases, (_, _, later) => {
+      audit.is_heard_fairly(after, later else return true)
+    })
+
+    kept_are_heard_fairly =
+      tx.keeps_rule("a vote against older text earns a second hearing", are_heard_fairly)
+    proved require kept_are_heard_fairly
+
     tx.guard_rule(
       "a member's questions are within the quota",
       questions.count_by(it => it.author, tx.user_id) <= max_posts,

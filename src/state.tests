@@ -298,6 +298,32 @@ test "a question has the status that its case was settled for" {
   expect broken_by_count(votes, :pending, :unclear) == rule
 }
 
+// Has r3 close "c" on its second revision, after an expert's vote on its first.
+fn broken_by_closing(before: State, closed_revision: Int, next_case: Purpose?) -> Text {
+  broken_from(before, "r3", state => {
+    edit_case(edit state, case => {
+      case.votes.push(Vote { ..vote("r3"), revision: 2 })
+      case.outcome = :settled(:unclear)
+    })
+
+    state.questions.put("c", Question { ..state.question("c"), status: :unclear, closed_revision })
+    if next_case is some(purpose) {
+      state.cases.insert("2", Case { ..before.case("1"), purpose, votes: [] })
+    }
+  })
+}
+
+test "a vote on older text can't close a question unnoticed, or without a second hearing" {
+  rule = "a vote against older text earns a second hearing"
+  var before = reviewing("r3", [vote("expert", 2)])
+  expect before.questions.update("c", question => { question.revision = 2 })
+  held = Review { id: "1", case: "1", is_check: false, revision: 2 }
+  before.reviewers.put("r3", Reviewer { held })
+  expect broken_by_closing(before, 1, :reopen) == ""
+  expect broken_by_closing(before, 1, none) == rule and broken_by_closing(before, 1, :close) == rule
+  for wrong in [0, 2] { expect broken_by_closing(before, wrong, :reopen) == rule }
+}
+
 test "a change that handles a check can't touch a case" {
   is_check = each(true, false)
   broken = broken_by(state => {
