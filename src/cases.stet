@@ -78,12 +78,14 @@ fn bring_case(edit state: State, edit tx: Tx, id: Str, question: Question, reaso
 
 // Puts a case at the back of the queue, for a question that has none pending.
 fn open_case(edit state: State, edit tx: Tx, id: Str, question: Question, reason: Verdict) {
+  is_open = question.status is :open
   state.cases.insert(tx.new_id(), Case {
     question: id,
     author: question.author,
-    purpose: if question.status is :open { :close } else { :reopen },
+    purpose: if is_open { :close } else { :reopen },
     opened_at: tx.now,
     reasons: [reason],
+    closed_revision: if is_open { none } else { question.closed_revision },
   })
 
   checks.retire(edit state, id)

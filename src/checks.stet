@@ -39,7 +39,7 @@ pub fn draw(state: State, member: Str) -> Text? {
     .limit(max_tries - candidates.size)
     .values()
   drawn = try candidates.first_where(candidate => {
-    is_new_to(state, member, candidate.case) and not has_edited_original(state, candidate)
+    is_new_to(state, member, candidate.case) and is_still_fair(state, candidate)
   })
 
   if could_be_pending(state, state.case(drawn.case)) { drawn.case } else { none }
@@ -56,10 +56,16 @@ fn is_new_to(state: State, member: Str, case: Str) -> Bool {
   not state.dealt.has((member, case)) and state.case(case).author != member
 }
 
-// A reviewer reads an original as it is now, which may not be what the case was settled on.
-fn has_edited_original(state: State, pooled: Check) -> Bool {
+// A case to reopen that's older than revisions can't show the text that had been closed.
+fn is_still_fair(state: State, pooled: Check) -> Bool {
   case = state.case(pooled.case)
-  (case.reasons + [pooled.verdict]).any(verdict => {
+  lacks_closed_text = case.purpose is :reopen and case.closed_revision is none
+  not lacks_closed_text and not has_edited_original(state, case, pooled.verdict)
+}
+
+// A reviewer reads an original as it is now, which may not be what the case was settled on.
+fn has_edited_original(state: State, case: Case, outcome: Verdict) -> Bool {
+  (case.reasons + [outcome]).any(verdict => {
     original = verdict.link() else return false
     edited_at = state.questions.read(original, question => question.edited_at)
     edited_at is some(some(at)) and at >= case.opened_at
@@ -70,7 +76,7 @@ fn has_edited_original(state: State, pooled: Check) -> Bool {
 // stopped being fair while it was held isn't marked.
 pub fn mark(edit state: State, member: Str, case: Str, verdict: Verdict, now: Moment) {
   expected = state.checks.get(state.case(case).question) else return
-  if expected.case != case or has_edited_original(state, expected) { return }
+  if expected.case != case or not is_still_fair(state, expected) { return }
   passed = (verdict is :open) == (expected.verdict is :open)
   state.reviewers.put(member, after_check(state.reviewer(member), passed, now))
 }

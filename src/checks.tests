@@ -1,8 +1,8 @@
 import server/scenarios { Reply, TestClient, day, stored_rows, wait }
 import ./fixtures { copy_of }
 import ./scenes {
-  answers_it, asks, dealt, earns, edits, flags, log_in, panel, reviewer, settles, sign_up,
-  status_of, votes, with_checks, with_settings,
+  answers_it, asks, cases_of, dealt, earns, edits, flags, log_in, panel, question_at, reviewer,
+  settles, sign_up, status_of, votes, with_checks, with_settings,
 }
 
 // Has a panel settle a question with these votes, and returns its id.
@@ -144,6 +144,26 @@ test "a reopening isn't dealt as a check once a vote for its reason would be ref
 
     add_real_case()
     expect title_dealt(reviewer("eve")) == "Pending"
+  })
+}
+
+test "a check to reopen shows the text that was closed when its case opened" with scenarios {
+  with_checks(100, () => {
+    (ann, eve, judges) = (sign_up("ann"), reviewer("eve"), panel(3))
+    id = asks(ann, title: "Closed", body: "one")
+    expect flags(log_in("mod"), id, :unclear) == 204
+    settles(judges, :unclear)
+    expect edits(ann, id, "two").status() == 200
+    settles(judges, :unclear)
+    expect question_at(id).int_at("closed_revision") == 2
+    add_real_case()
+
+    before = (question_at(id).body, cases_of(id).body)
+    hidden = eve.post("/reviews", "")
+    expect hidden.text_at("purpose") == "reopen" and hidden.text_at("body") == "two"
+    expect hidden.json_at("closed_text") == `{"title":"Closed","body":"one"}`
+    settles([eve], :open)
+    expect (question_at(id).body, cases_of(id).body) == before
   })
 }
 
@@ -324,6 +344,16 @@ fn pool(size: Int) -> State {
   }
 
   state
+}
+
+test "a case to reopen that's older than revisions is neither drawn nor marked" {
+  var state = pool(1)
+  is_old = each(true, false)
+  closed_revision = if is_old { none } else { 1 }
+  state.cases.put("0", Case { ..state.case("0"), purpose: :reopen, closed_revision })
+  expect (draw(state, "eve") is none) == is_old
+  mark(edit state, "eve", "0", :open, Moment.epoch())
+  expect state.reviewer("eve").recent_passes.is_empty() == is_old
 }
 
 test "a draw looks at 200 checks from a random place, and goes on from the last to the first" {

@@ -1,5 +1,6 @@
 // Takes generated histories through both the service's functions and the model, and compares them.
 import error
+import json
 import server/saved_state { Tx }
 import ./access
 import ./answers
@@ -114,12 +115,19 @@ fn Pair.hand(self, member: Member) -> Hand? {
   Hand { round: try @saved.cases.all().keys().find(held.case), is_check: held.is_check }
 }
 
+data ClosedText { body: Text }
+data SentReview is json.Json { body: Text, closed_text: ClosedText? }
+
 fn Pair.deal(edit self, member: Member, wants_check: Bool) {
   was_free = @hand(member) is none
+  rate = reviews.CheckRate { percent: if wants_check { 100 } else { 0 } }
+  var reading: (Text, Text?)? = none
   status = @change(member.name, (draft, tx) => {
-    _ = reviews.deal(edit draft, edit tx, reviews.CheckRate {
-      percent: if wants_check { 100 } else { 0 },
-    })
+    reply = reviews.reply_to_deal(edit draft, edit tx, rate)
+    if reply.status == 200 {
+      review = json.decode<SentReview>(reply.bytes() else []) catch _ { panic("it isn't a review") }
+      reading = (review.body, review.closed_text?.body)
+    }
   })
 
   var drawn: Int? = none
@@ -129,6 +137,7 @@ fn Pair.deal(edit self, member: Member, wants_check: Bool) {
   }
 
   expect status == @model.deal(member.name, drawn)
+  expect status != 204 or reading == @model.reading(member.name)
 }
 
 fn Pair.revise(edit self, id: Id, body: state.Body) {

@@ -26,6 +26,7 @@ pub data Round {
   purpose: Purpose,
   opened_at: Moment,
   reasons: List<Verdict>,
+  closed_body: Text?,
   votes: List<Vote> = [],
   outcome: Outcome = :pending,
   dealt_to: List<Text> = [],
@@ -189,7 +190,8 @@ fn Forum.bring(edit self, id: Str, purpose: Purpose, reason: Verdict) {
   }
 
   @doubt(id)
-  @rounds.push(Round { post: id, purpose, opened_at: @now, reasons: [reason] })
+  closed_body = @post(id).closed_revision.map(revision => @post(id).bodies[revision - 1])
+  @rounds.push(Round { post: id, purpose, opened_at: @now, reasons: [reason], closed_body })
 }
 
 fn Forum.is_new_to(self, name: Str, round: Round) -> Bool {
@@ -239,6 +241,12 @@ pub fn Forum.deal(edit self, name: Str, drawn: Int?) -> Int {
 fn Forum.show(edit self, name: Str, hand: Hand) -> Int {
   @person(name).last_read = @post(@rounds[hand.round].post).bodies.size
   204
+}
+
+// The body and the closed body in the review that this person was just shown.
+pub fn Forum.reading(self, name: Str) -> (Text, Text?)? {
+  round = @rounds[(try @person(name).hand).round]
+  (@post(round.post).bodies[@person(name).last_read - 1], round.closed_body)
 }
 
 pub fn Forum.skip(edit self, name: Str) -> Int {

@@ -23,6 +23,7 @@ test "a question that votes on older text helped to close gets a second hearing"
     expect cases_of(id).text_at("items.0.stage") == "pending"
     hearing = bo.post("/reviews", "")
     expect hearing.text_at("purpose") == "reopen" and hearing.text_at("body") == "two"
+    expect hearing.json_at("closed_text") == `{"title":"Why?","body":"one"}`
 
     settles(judges, :open)
     expect status_of(id) == :open and not question_at(id).contains("closed_revision")
@@ -45,7 +46,7 @@ test "a failed vote to reopen is heard again too, at the back of the queue and f
     expect judges[0].post("/reviews", "").text_at("body") == "waiting"
     settles(judges, :open)
     hearing = judges[0].post("/reviews", "")
-    expect hearing.text_at("body") == "three"
+    expect hearing.text_at("body") == "three" and hearing.text_at("closed_text.body") == "two"
     expect hearing.json_at("reasons") == `[{"verdict":"off_topic"}]`
 
     // This time everyone has read the present text, so that's the end of it.

@@ -11,7 +11,7 @@ import ./audit
 import ./cases
 import ./checks
 import ./duplicates
-import ./state { database, Purpose, Review, Reviewer, State, Tag }
+import ./state { Case, database, Purpose, Review, Reviewer, State, Tag }
 import ./tally { Verdict }
 
 pub fn add_routes(edit router: http.Router<Text>) {
@@ -119,6 +119,8 @@ pub fn hand_in(edit state: State, member: Str, id: Str) -> Review {
   review
 }
 
+data ClosedText is Json { title: Text, body: Text }
+
 // This has neither the question's id nor the case's, by which a script could look up a check.
 data ReviewView is Json {
   id: Text,
@@ -127,6 +129,7 @@ data ReviewView is Json {
   title: Text,
   body: Text,
   tags: List<Tag>,
+  closed_text: ClosedText?,
 }
 
 fn view(state: State, review: Review) -> ReviewView {
@@ -139,7 +142,16 @@ fn view(state: State, review: Review) -> ReviewView {
     title: question.title,
     body: question.body,
     tags: case.settled_tags else question.tags,  // Or a later tag could give a check away.
+    closed_text: closed_text(state, case),
   }
+}
+
+fn closed_text(state: State, case: Case) -> ClosedText? {
+  if case.purpose is :close { return none }
+
+  // A case that's older than revisions is on a question whose text then became its first.
+  closed = state.revision(case.question, case.closed_revision else 1)
+  ClosedText { title: closed.title, body: closed.body }
 }
 
 // secrecy.stet proves that these three replies don't give a check away. So the handlers only pass

@@ -33,6 +33,7 @@ test "a review shows each reason, and the question as it is now" with scenarios 
     review = bo.post("/reviews", "")
     expect review.json_at("reasons") == `[{"verdict":"unclear"},{"verdict":"off_topic"}]`
     expect review.text_at("purpose") == "close" and review.json_at("tags") == `["go","c"]`
+    expect not review.contains("closed_text")
   })
 }
 

@@ -14,10 +14,10 @@ fn outcome_of(reply: fn() -> Response fails error.Error) -> Outcome {
   :replied(reply() catch refusal { return :refused(refusal) })
 }
 
-// Whether the member holds a review of the same question in both, judged with the same tags and for
-// the same reasons. The review may be a check in either. Its case's votes and outcome, its
-// question's status and later tags, the pool of checks and the member's record of them may all
-// differ.
+// Whether the member holds a review of the same question in both, judged with the same tags and
+// closed text, and for the same reasons. The review may be a check in either. Its case's votes and
+// outcome, its question's status, later tags and other revisions, the pool of checks and the
+// member's record of them may all differ.
 spec fn look_alike(one: State, other: State, member: Str) -> Bool {
   reviewer = one.reviewers.row(member) else return false
   other_reviewer = other.reviewers.row(member) else return false
@@ -39,7 +39,17 @@ spec fn look_alike(one: State, other: State, member: Str) -> Bool {
       case.settled_tags else question.tags,
       other_case.settled_tags else other_question.tags,
     )
+    and (case.purpose is :close or closed_text(one, case) == closed_text(other, other_case))
     and duplicates.agree_beyond(one, other, case.question)
+}
+
+// The title and body that a case to reopen is compared with.
+spec fn closed_text(state: State, case: Case) -> (Text, Text)? {
+  question = try state.questions.row(case.question)
+  number = case.closed_revision else 1
+  if number == question.revision { return (question.title, question.body) }
+  past = try state.past_revisions.row((case.question, number))
+  (past.title, past.body)
 }
 
 // There's a proof for each request about a review, so add one for any new route. `fails nothing`

@@ -80,6 +80,10 @@ pub data Case {
   has_lapsed_vote: Bool = false,  // Whether a vote was cast that's no longer in `votes`.
   outcome: Outcome = :pending,
   settled_tags: List<Tag>? = none,  // The question's tags when the case was settled.
+
+  // For a case to reopen, its question's closed revision when it opened. It's missing from cases
+  // that are older than revisions.
+  closed_revision: Int? = none,
 }
 
 pub data CaseIndexes {
@@ -170,6 +174,13 @@ pub fn State.question(self, id: Str) -> Question {
 }
 
 pub fn State.case(self, id: Str) -> Case { @cases.get(id) else panic("cases are never removed") }
+
+// This takes a number that was stored.
+pub fn State.revision(self, id: Str, number: Int) -> Revision {
+  question = @question(id)
+  if number == question.revision { return question.current_revision() }
+  @past_revisions.get((id, number)) else panic("revisions are never removed")
+}
 
 pub fn State.reviewer(self, member: Str) -> Reviewer { @reviewers.get(member) else Reviewer {} }
 
