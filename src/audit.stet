@@ -156,19 +156,29 @@ pub fn is_counted(after: State, case: Case) -> Bool {
 }
 
 // If a case has just left its question closed, the question shows the oldest revision that was
-// voted against. If any such vote wasn't on its present text, a vote to reopen it is pending.
-pub fn is_heard_fairly(after: State, case: Case) -> Bool {
+// voted against. If any such vote was on older text, a vote to reopen starts, or no try was left.
+pub fn is_heard_fairly(before: State, after: State, case: Case, now: Moment) -> Bool {
   if case.outcome is :pending | :expired | :settled(:open) { return true }
   question = after.questions.get(case.question) else return false
+  tries = before.questions.get(case.question)?.tries else return false
   against = case.votes.filter(vote => vote.verdict is not :open)
   against.any(vote => vote.revision == question.closed_revision)
     and against.all(vote => vote.revision >= question.closed_revision)
     and (against.all(vote => vote.revision >= question.revision)
-      or has_vote_to_reopen(after, case.question))
+      or starts_vote_to_reopen(before, after, case.question)
+      or tries.count(at => now - at < 24h * 30) >= 2)
 }
 
-fn has_vote_to_reopen(state: State, id: Str) -> Bool {
-  state.cases.all_with_key(it => it.pending_for, id).values().any(case => case.purpose is :reopen)
+pub fn starts_vote_to_reopen(before: State, after: State, id: Str) -> Bool {
+  pending = after.cases.all_with_key(it => it.pending_for, id).keys()
+  pending.any(
+    case => not before.cases.has(case) and after.cases.get(case)?.purpose == some(:reopen)
+  )
+}
+
+// Whether these are the tries that still count and one more, which makes two at most.
+pub fn is_next_try(earlier: [Moment], later: [Moment], now: Moment) -> Bool {
+  later == earlier.filter(at => now - at < 24h * 30) + [now] and later.size <= 2
 }
 
 fn have_quorum(votes: [Vote]) -> Bool {

@@ -16,6 +16,8 @@ import ./tally { Verdict, Vote, Weight }
 const flag_interval = 24h * 14
 const case_lifetime = 24h * 14
 const max_reasons = 20
+const max_tries = 2
+const try_period = 24h * 30
 
 pub fn add_routes(edit router: http.Router<Text>) {
   router.write("POST /questions/:id/flags", post_flag)
@@ -44,7 +46,7 @@ pub fn flag(edit state: State, edit tx: Tx, id: Str, verdict: Verdict) {
   daily.check_flags(state, tx)
 }
 
-// Called when an author has changed their question's text. If it's closed, that starts a vote to
+// Called when an author has changed their question's text. If it's closed, that asks for a vote to
 // reopen it. A pending case keeps its votes, or an author could escape them by editing.
 pub fn follow_edit(edit state: State, edit tx: Tx, id: Str, question: Question) {
   checks.retire(edit state, id)
@@ -52,9 +54,32 @@ pub fn follow_edit(edit state: State, edit tx: Tx, id: Str, question: Question) 
     state.cases.put(case_id, Case { ..pending, was_edited: true })
   }
 
-  if question.status is not :open {
+  if question.status is :open { return }
+  if state.is_under_review(id) {
     bring_case(edit state, edit tx, id, question, question.status)
+  } else {
+    use_try(edit state, edit tx, id)
   }
+}
+
+// Starts a vote to reopen a question that has none pending, if it has a try left.
+fn use_try(edit state: State, edit tx: Tx, id: Str) {
+  question = state.question(id)
+  recent = recent_tries(question, tx.now)
+  if recent.size >= max_tries { return }
+  state.questions.put(id, Question { ..question, tries: recent + [tx.now] })
+  open_case(edit state, edit tx, id, question, question.status)
+}
+
+fn recent_tries(question: Question, now: Moment) -> List<Moment> {
+  question.tries.filter(at => now - at < try_period)
+}
+
+// When a closed question that has no try left will have one again.
+pub fn next_reopen_at(question: Question, now: Moment) -> Moment? {
+  recent = recent_tries(question, now)
+  if question.status is :open or recent.size < max_tries { return none }
+  recent.min().map(oldest => oldest + try_period)
 }
 
 fn bring_case(edit state: State, edit tx: Tx, id: Str, question: Question, reason: Verdict) {
@@ -131,7 +156,7 @@ pub fn cast(edit state: State, edit tx: Tx, id: Str, verdict: Verdict, revision:
 fn hear_again(edit state: State, edit tx: Tx, id: Str) {
   question = state.question(id)
   if question.status is not :open and question.closed_revision != question.revision {
-    open_case(edit state, edit tx, id, question, question.status)
+    use_try(edit state, edit tx, id)
   }
 }
 

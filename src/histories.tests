@@ -231,6 +231,7 @@ fn Pair.expect_agreement(self) {
     past = @saved.past_revisions.all().under(id).values().map(it => "{it.body}")
     expect past + [question.body] == post.bodies and question.revision == post.bodies.size
     expect post.status is :open or question.closed_revision == post.closed_revision
+    expect cases.next_reopen_at(question, @model.now) == @model.next_reopen_at(id)
   }
 
   for member in Member.all {
@@ -253,6 +254,55 @@ test "after any history, the service agrees with a plain model" (steps: [Step; 1
   var pair = new_pair()
   for step in steps {
     pair.perform(step)
+    pair.expect_agreement()
+  }
+}
+
+// The steps above seldom take one question through several cases, so these are all about "a".
+type Judge = r1 | r2 | r3 | expert
+type Wait = day | fortnight | until_just_before_a_try | until_a_try
+
+type Appeal =
+  | revise
+  | flag(Judge, Opinion)
+  | deal(Judge, wants_check: Bool)
+  | vote(Judge, Opinion)
+  | all_reject
+  | wait(Wait)
+
+fn Judge.member(self) -> Member {
+  Member.from_name(@name) else panic("every judge is a member")
+}
+
+fn Pair.appeal(edit self, step: Appeal) {
+  match step {
+    :revise => @perform(:revise(:a))
+    :flag(judge, opinion) => @perform(:flag(judge.member(), :a, opinion))
+    :deal(judge, wants_check) => @perform(:deal(judge.member(), wants_check))
+    :vote(judge, opinion) => @perform(:vote(judge.member(), opinion))
+    :all_reject => for judge in Judge.all {
+      if @hand(judge.member()) is none { @deal(judge.member(), false) }
+      @perform(:vote(judge.member(), :unclear))
+    }
+    :wait(length) => {
+      // The next change comes a second after this.
+      next_try = @model.next_reopen_at("a") else @model.now + 2s
+      @model.now = match length {
+        :day => @model.now + 24h
+        :fortnight => @model.now + 24h * 14
+        :until_just_before_a_try => max(@model.now, next_try - 1s - 1ms)
+        :until_a_try => max(@model.now, next_try - 1s)
+      }
+    }
+  }
+}
+
+test "after any fight over one question, the service agrees with the model" (steps: [Appeal; 60]) {
+  set_time_limit(120s)
+  var pair = new_pair()
+  pair.perform(:flag(:mod, :a, :unclear))
+  for step in steps {
+    pair.appeal(step)
     pair.expect_agreement()
   }
 }

@@ -27,6 +27,7 @@ pub data Round {
   opened_at: Moment,
   reasons: List<Verdict>,
   closed_body: Text?,
+  is_try: Bool = false,
   votes: List<Vote> = [],
   outcome: Outcome = :pending,
   dealt_to: List<Text> = [],
@@ -169,8 +170,23 @@ pub fn Forum.revise(edit self, id: Str, body: Str) -> Int {
   @post(id).edited_at = now
   @doubt(id)
   status = @post(id).status
-  if status is not :open { @bring(id, :reopen, status) }
+  if status is not :open { @appeal(id) }
   204
+}
+
+// What an edit or a second hearing does for a closed post.
+fn Forum.appeal(edit self, id: Str) {
+  is_try = not @rounds.any(round => round.post == id and round.outcome is :pending)
+  if is_try and @next_reopen_at(id) is not none { return }
+  @bring(id, :reopen, @post(id).status)
+  newest = @rounds.size - 1
+  if is_try { @rounds[newest].is_try = true }
+}
+
+pub fn Forum.next_reopen_at(self, id: Str) -> Moment? {
+  tries = @rounds.filter(round => round.post == id and round.is_try)
+  free_at = (try tries.get(tries.size - 2)).opened_at + 24h * 30
+  if @post(id).status is not :open and @now < free_at { free_at } else { none }
 }
 
 fn Forum.doubt(edit self, id: Str) {
@@ -291,7 +307,7 @@ fn Forum.count(edit self, at: Int, cast: [Vote]) {
   against = votes.filter_map(vote => if vote.verdict is :open { none } else { vote.revision })
   @post(id).closed_revision = if verdict is :open { none } else { against.min() }
   if verdict is not :open and against.any(revision => revision < @post(id).bodies.size) {
-    @bring(id, :reopen, verdict)
+    @appeal(id)
   }
 }
 

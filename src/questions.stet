@@ -67,31 +67,44 @@ data QuestionView is Json {
   status: Verdict,
   original: Text?,  // Where a duplicate's chain of links ends.
   closed_revision: Int?,
+  next_reopen_at: Moment?,
 }
 
-fn view(state: State, id: Str) -> QuestionView {
+fn view(state: State, id: Str, now: Moment) -> QuestionView {
   question = error.found(state.questions.get(id))
   Question { author, title, body, revision, tags, status, .. } = question
   original = status.link().map(next => duplicates.end_of_chain(state, next))
   closed_revision = if status is :open { none } else { question.closed_revision }
-  QuestionView { id, author, title, body, revision, tags, status, original, closed_revision }
+  QuestionView {
+    id,
+    author,
+    title,
+    body,
+    revision,
+    tags,
+    status,
+    original,
+    closed_revision,
+    next_reopen_at: cases.next_reopen_at(question, now),
+  }
 }
 
 fn post_question(caller: SignedIn<Text>, request: Request, new: NewQuestion) -> Response {
   database.write(request, caller, (state, tx) => {
     id = ask(edit state, edit tx, new)
-    Created(view(state, id)).respond()
+    Created(view(state, id, tx.now)).respond()
   })
 }
 
 fn get_question(_: Anyone, request: Request, id: Str) -> QuestionView {
-  database.read(request, state => view(state, id))
+  now = Clock.now()
+  database.read(request, state => view(state, id, now))
 }
 
 fn put_question(caller: SignedIn<Text>, request: Request, id: Str, new: NewText) -> Response {
   database.write(request, caller, (state, tx) => {
     revise(edit state, edit tx, id, new)
-    http.json_of(200, view(state, id))
+    http.json_of(200, view(state, id, tx.now))
   })
 }
 

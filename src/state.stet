@@ -36,6 +36,7 @@ pub data Question {
   asked_at: Moment? = none,   // It's missing from questions that are older than revisions.
   revision: Int = 1,          // The number of its present title and body.
   closed_revision: Int = 1,   // While it's closed, the oldest that a vote against it was on.
+  tries: List<Moment> = [],   // When edits and second hearings last started votes to reopen it.
 }
 
 pub data Revision { title: Title, body: Body, at: Moment? }
@@ -383,12 +384,23 @@ pub State is saved_state.Stored {
     proved require kept_reviews_are_current
 
     are_heard_fairly = cases.all_changes(before.cases, (_, _, later) => {
-      audit.is_heard_fairly(after, later else return true)
+      audit.is_heard_fairly(before, after, later else return true, tx.now)
     })
 
     kept_are_heard_fairly =
       tx.keeps_rule("a vote against older text earns a second hearing", are_heard_fairly)
     proved require kept_are_heard_fairly
+
+    tries_are_real = questions.all_changes(before.questions, (id, earlier, later) => {
+      (was, tries) = (earlier?.tries else [], later?.tries else return true)
+      tries == was
+        or (audit.is_next_try(was, tries, tx.now)
+          and audit.starts_vote_to_reopen(before, after, id))
+    })
+
+    kept_tries_are_real =
+      tx.keeps_rule("a try starts a vote, and is one of two in 30 days", tries_are_real)
+    proved require kept_tries_are_real
 
     tx.guard_rule(
       "a member's questions are within the quota",

@@ -322,6 +322,34 @@ test "a vote on older text can't close a question unnoticed, or without a second
   expect broken_by_closing(before, 1, :reopen) == ""
   expect broken_by_closing(before, 1, none) == rule and broken_by_closing(before, 1, :close) == rule
   for wrong in [0, 2] { expect broken_by_closing(before, wrong, :reopen) == rule }
+
+  age = each(24h * 30 - 1ms, 24h * 30)
+  tries: List<Moment> = [Moment.epoch() - age, Moment.epoch()]
+  expect before.questions.update("c", question => { question.tries = tries })
+  expect broken_by_closing(before, 1, none) == if age < 24h * 30 { "" } else { rule }
+}
+
+fn broken_by_try(earlier: List<Moment>, later: List<Moment>, starts_vote: Bool) -> Text {
+  var before = forum()
+  expect before.questions.update("c", question => { question.tries = earlier })
+  broken_from(before, "ann", state => {
+    expect state.questions.update("c", question => { question.tries = later })
+    if starts_vote {
+      add_case(edit state, [])
+      edit_case(edit state, case => { case.purpose = :reopen })
+    }
+  })
+}
+
+test "a try can't be used without a vote, backdated, forgotten early or be the third" {
+  rule = "a try starts a vote, and is one of two in 30 days"
+  now = Moment.epoch()
+  (spent, recent) = (now - 24h * 30, now - 24h * 30 + 1ms)
+  expect broken_by_try([spent, recent], [recent, now], true) == ""
+  expect broken_by_try([], [now], false) == rule
+  expect broken_by_try([], [recent], true) == rule
+  expect broken_by_try([recent], [now], true) == rule
+  expect broken_by_try([recent, recent], [recent, recent, now], true) == rule
 }
 
 test "a change that handles a check can't touch a case" {
