@@ -24,20 +24,26 @@ pub fn add_routes(edit router: http.Router<Text>) {
   router.read("GET /questions/:id/cases", list_cases)
 }
 
-// Opens a case to close the question, or adds this reason to the one that's pending.
+// Opens a case to close or reopen the question, or joins the one that's pending.
 pub fn flag(edit state: State, edit tx: Tx, id: Str, verdict: Verdict) {
-  error.check(verdict is not :open, "a flag needs a reason to close")
   question = error.found(state.questions.get(id))
   access.check_not_author(tx.user_id, question.author)
-  if question.status is not :open {
-    fail error.conflict("the question is already closed", code: "already_closed")
+  match (question.status is :open, verdict is :open) {
+    (false, false) => fail error.conflict("the question is already closed", code: "already_closed")
+    (true, true) => fail error.conflict("the question isn't closed", code: "not_closed")
+    else => {}
   }
 
   if state.flags.get((tx.user_id, id)) is some(flagged_at) and tx.now < flagged_at + flag_interval {
     fail error.conflict("you flagged that question recently", code: "already_flagged")
   }
 
-  reason = duplicates.resolve(state, id, verdict) else fail duplicates.bad_original()
+  reason = if verdict is :open {
+    question.status
+  } else {
+    duplicates.resolve(state, id, verdict) else fail duplicates.bad_original()
+  }
+
   state.flags.put((tx.user_id, id), tx.now)
   bring_case(edit state, edit tx, id, question, reason)
 

@@ -24,7 +24,7 @@ test "a flag needs someone else's question, and a reason that could close it" wi
     (id, other) = (asks(ann), asks(ann))
     expect flags(ann, id, :unclear) == 403
     expect flags(bo, "missing", :unclear) == 404
-    expect flags(bo, id, :open) == 400
+    expect flags(bo, id, :open) == 409
     expect flags(bo, id, copy_of(other)) == 409
     _ = answers_it(bo, other)
     expect flags(bo, id, copy_of(other)) == 204
@@ -235,6 +235,14 @@ test "reopening the middle of a chain makes it the original" {
   expect duplicates.end_of_chain(state, "a") == "b" and not state.has_duplicates("c")
 }
 
+test "a flag to reopen a duplicate keeps its link as the reason, however long the chain" {
+  var state = forum(), tx = saved_state.fake_tx("r1", Moment.epoch())
+  force_status(edit state, "a", copy_of("b"))
+  force_status(edit state, "b", copy_of("c"))
+  flag(edit state, edit tx, "a", :open)
+  expect state.cases.all().values().map(case => case.reasons) == [[copy_of("b")]]
+}
+
 test "a case holds 20 different reasons" {
   var state = forum(), tx = saved_state.fake_tx("bo", Moment.epoch())
   for i in 0..=20 {
@@ -262,6 +270,7 @@ test "any other refusal of a flag wins over those for reputation and for too man
     ("missing", :unclear, "404"),
     ("own", :unclear, "own_post"),
     ("b", :unclear, "already_closed"),
+    ("c", :open, "not_closed"),
     ("bare", :unclear, "already_flagged"),
     ("c", copy_of("bare"), "bad_original"),
     ("a", :unclear, "too_many_reasons"),
@@ -277,18 +286,19 @@ test "any other refusal of a flag wins over those for reputation and for too man
 test "any run of flags is accepted just while its sender has reputation and room" (
   reputation: u8,
   is_moderator: Bool,
-  bursts: [Burst; 12],
+  bursts: [(Burst, Bool); 12],
 ) {
   var state = forum(), now = Moment.epoch(), accepted = List<Moment>()
   state.reputations.put("mal", reputation)
-  for burst in bursts {
+  for (burst, is_closed) in bursts {
     now += burst.pause.length
     var tx = saved_state.fake_tx("mal", now, if is_moderator { access.moderator_role } else { 0 })
     for _ in 0..burst.size {
       id = "q{accepted.size}"
       state.questions.put(id, state.question("a"))
+      if is_closed { force_status(edit state, id, :unclear) }
       code = attempt(edit state, edit tx, (draft, change) => {
-        flag(edit draft, edit change, id, :unclear)
+        flag(edit draft, edit change, id, if is_closed { :open } else { :unclear })
       })
 
       has_room = accepted.count(at => now - at < 24h) < 20

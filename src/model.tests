@@ -146,14 +146,13 @@ fn Forum.meaning(self, id: Str, verdict: Verdict) -> Verdict? {
 }
 
 pub fn Forum.flag(edit self, name: Str, id: Str, verdict: Verdict) -> Int {
-  if verdict is :open { return 400 }
   if @post(id).author == name { return 403 }
-  if @post(id).status is not :open { return 409 }
+  if (@post(id).status is :open) == (verdict is :open) { return 409 }
   if @post(id).flagged_at.get(name) is some(at) and @now - at < 24h * 14 { return 409 }
   reason = @meaning(id, verdict) else return 409
   if name != moderator and @person(name).reputation == 0 { return 403 }
   @post(id).flagged_at[name] = @now
-  @bring(id, :close, reason)
+  if verdict is :open { @bring(id, :reopen, @post(id).status) } else { @bring(id, :close, reason) }
   204
 }
 

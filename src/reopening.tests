@@ -1,9 +1,12 @@
 // The ways back for a closed question.
+import json
+import tasks
 import server/scenarios { TestClient, day, wait }
 import ./scenes {
-  asks, cases_of, dealt, edits, flags, log_in, panel, question_at, restart, revisions_voted_on,
-  settles, sign_up, status_of, time_at, votes, wait_until, with_server,
+  asks, cases_of, dealt, edits, flags, log_in, panel, question_at, refusal, restart, reviewer,
+  revisions_voted_on, settles, sign_up, status_of, time_at, votes, wait_until, with_server,
 }
+import ./tally { Verdict }
 
 test "a question that votes on older text helped to close gets a second hearing" with scenarios {
   with_server(() => {
@@ -114,5 +117,68 @@ test "a second hearing uses a try, and replacing an overdue case doesn't need on
     wait(day * 14 + 1s)
     expect time_at(edits(log_in("ann"), id, "four"), "next_reopen_at") == next_try
     expect is_pending(id) and cases_of(id).text_at("items.1.stage") == "expired"
+  })
+}
+
+fn refusal_of_flag(member: TestClient, id: Str, verdict: Verdict) -> Text {
+  refusal(member.post("/questions/{id}/flags", json.encode(verdict)))
+}
+
+test "others may flag a closed question as open, which needs no try" with scenarios {
+  with_server(() => {
+    (ann, judges, eve) = (sign_up("ann"), panel(3), reviewer("eve"))
+    id = uses_both_tries(ann, judges)
+    next_try = time_at(question_at(id), "next_reopen_at")
+    expect refusal_of_flag(ann, id, :open) == "403 own_post"
+    expect refusal_of_flag(sign_up("flo"), id, :open) == "403 no_reputation" and not is_pending(id)
+
+    expect flags(eve, id, :open) == 204
+    flagged = cases_of(id)
+    expect is_pending(id) and flagged.text_at("items.0.purpose") == "reopen"
+    expect flagged.json_at("items.0.reasons") == `[{"verdict":"unclear"}]`
+    expect time_at(question_at(id), "next_reopen_at") == next_try
+    expect refusal_of_flag(eve, id, :open) == "409 already_flagged"
+    expect flags(judges[0], id, :open) == 204 and cases_of(id).body == flagged.body
+    expect refusal_of_flag(judges[1], id, :off_topic) == "409 already_closed"
+
+    settles(judges, :open)
+    expect refusal_of_flag(judges[2], id, :open) == "409 not_closed"
+    expect not question_at(id).contains("next_reopen_at")
+  })
+}
+
+test "a flag to reopen waits 14 days after one to close, and replaces an overdue case"
+    with scenarios {
+  with_server(() => {
+    (id, judges) = (asks(sign_up("ann")), panel(3))
+    expect flags(judges[0], id, :unclear) == 204
+    settles(judges, :unclear)
+    expect refusal_of_flag(judges[0], id, :open) == "409 already_flagged"
+    expect flags(judges[1], id, :open) == 204
+    _ = dealt(judges[2])
+    wait(day * 14 + 1s)
+    expect flags(log_in("judge0"), id, :open) == 204
+    expect is_pending(id) and cases_of(id).text_at("items.1.stage") == "expired"
+    expect not question_at(id).contains("next_reopen_at")
+  })
+}
+
+test "a last vote, an edit and a flag that race leave one vote to reopen" with scenarios {
+  set_time_limit(120s)
+  with_server(() => {
+    (ann, bo, cy, di) = (sign_up("ann"), reviewer("bo", 10), reviewer("cy"), reviewer("di", 1))
+    id = asks(ann)
+    expect flags(bo, id, :unclear) == 204
+    settles([bo], :unclear)
+    review = dealt(cy)
+    statuses = simulate(only: [], () => tasks.map_index(3, i => match i {
+      0 => votes(cy, review, :unclear)
+      1 => edits(ann, id, "two").status()
+      else => flags(di, id, :open)
+    }))
+
+    expect statuses[..2] == [204, 200] and statuses[2] is 204 | 409
+    expect is_pending(id) and cases_of(id).int_at("items.size") == 2
+    expect not question_at(id).contains("next_reopen_at")
   })
 }
