@@ -161,19 +161,21 @@ pub fn is_heard_fairly(before: State, after: State, case: Case, now: Moment) -> 
   if case.outcome is :pending | :expired | :settled(:open) { return true }
   question = after.questions.get(case.question) else return false
   tries = before.questions.get(case.question)?.tries else return false
-  against = case.votes.filter(vote => vote.verdict is not :open)
-  against.any(vote => vote.revision == question.closed_revision)
-    and against.all(vote => vote.revision >= question.closed_revision)
-    and (against.all(vote => vote.revision >= question.revision)
+  oldest = question.closed_revision
+  case.votes.any(vote => vote.verdict is not :open and vote.revision == oldest)
+    and case.votes.all(vote => vote.verdict is :open or vote.revision >= oldest)
+    and (oldest == question.revision
       or starts_vote_to_reopen(before, after, case.question)
-      or tries.count(at => now - at < 24h * 30) >= 2)
+      or tries.filter(at => now - at < 24h * 30).size >= 2)
 }
 
+// Whether the change adds a pending case to reopen this question.
 pub fn starts_vote_to_reopen(before: State, after: State, id: Str) -> Bool {
-  pending = after.cases.all_with_key(it => it.pending_for, id).keys()
-  pending.any(
-    case => not before.cases.has(case) and after.cases.get(case)?.purpose == some(:reopen)
-  )
+  not after.cases.all_changes(before.cases, (_, earlier, later) => {
+    case = later else return true
+    is_new = earlier is none and case.outcome is :pending
+    not (is_new and case.question == id and case.purpose is :reopen)
+  })
 }
 
 // Whether these are the tries that still count and one more, which makes two at most.

@@ -190,12 +190,17 @@ fn set_status(edit state: State, id: Str, status: Verdict, votes: [Vote]) {
 
   state.decisions += 1
   var question = Question { ..state.question(id), status, decision: state.decisions }
-  if status is not :open {
-    oldest = votes.filter(vote => vote.verdict is not :open).min_by(vote => vote.revision)
-    question.closed_revision = oldest?.revision else panic("it takes a vote to close a question")
-  }
-
+  if status is not :open { question.closed_revision = oldest_against(votes) }
   state.questions.put(id, question)
+}
+
+// The oldest revision that a vote to close was on.
+fn oldest_against(votes: [Vote]) -> Int {
+  claim votes.any(vote => vote.verdict is not :open and vote.revision == result)
+  claim votes.all(vote => vote.verdict is :open or vote.revision >= result)
+
+  oldest = votes.filter(vote => vote.verdict is not :open).min_by(vote => vote.revision)
+  oldest?.revision else panic("it takes a vote to close a question")
 }
 
 fn post_flag(caller: SignedIn<Text>, request: Request, id: Str, verdict: Verdict) -> Response {
