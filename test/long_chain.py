@@ -1,7 +1,8 @@
 #!/usr/bin/env python3
 """Builds a long chain of the largest questions on the built server, kills it, and reads it back.
 
-Then its author uses up their quota of questions."""
+It does the same with a closed question's revisions. Then an author uses up their quota of
+questions."""
 import http.client
 import json
 import os
@@ -9,6 +10,7 @@ import subprocess
 import time
 
 LINKS = int(os.environ.get("LINKS", 600))
+REVISIONS = int(os.environ.get("REVISIONS", 500))
 
 
 def start():
@@ -27,7 +29,7 @@ def call(token, method, path, body=None, status=200):
     connection.request(method, path, body and json.dumps(body), headers)
     response = connection.getresponse()
     reply = response.read()
-    route = method + " " + " ".join(path.split("/")[1::2])
+    route = method + " " + " ".join(path.split("&")[0].split("/")[1::2])
     slowest[route] = max(slowest.get(route, 0), time.monotonic() - began)
     assert response.status == status, (method, path, response.status, reply[:200])
     return json.loads(reply) if reply else None
@@ -67,6 +69,36 @@ def time_to_refuse_loop(first, last):
     return time.monotonic() - began
 
 
+def largest_text(number):
+    """JSON spends six bytes on each character of the padding."""
+    return {"title": str(number).ljust(300, "\x01"), "body": str(number).ljust(30_000, "\x01")}
+
+
+def close_and_revise(path, author):
+    """Closes the question on its second revision, and takes it on to its last."""
+    call(author, "PUT", path, largest_text(2))
+    call(moderator, "POST", path + "/flags", {"verdict": "unclear"}, 204)
+    for expert in experts:
+        review = call(expert, "POST", "/reviews")
+        call(expert, "POST", f"/reviews/{review['id']}/vote", {"verdict": "unclear"}, 204)
+    for number in range(3, REVISIONS + 1):
+        assert call(author, "PUT", path, largest_text(number))["revision"] == number
+
+
+def check_revisions(path):
+    review = call(experts[0], "POST", "/reviews")
+    assert review["body"] == largest_text(REVISIONS)["body"]
+    assert review["closed_text"] == largest_text(2)
+    numbers, cursor = [], ""
+    while cursor is not None:
+        page = call(moderator, "GET", f"{path}/revisions?limit=200&from={cursor}")
+        for item in page["items"]:
+            numbers.append(item["revision"])
+            assert numbers[-1] == 1 or item["body"] == largest_text(numbers[-1])["body"]
+        cursor = page["next"]
+    assert numbers == list(range(REVISIONS, 0, -1))
+
+
 slowest = {}
 try:
     start()
@@ -83,6 +115,8 @@ try:
     last, last_answer = extend_chain(first, ann, "b" * 30_000)
     short_first = ask("b", di)
     short_last, _ = extend_chain(short_first, di, "b")
+    revised = "/questions/" + ask("b", di)
+    close_and_revise(revised, di)
 
     server.kill()
     server.wait()
@@ -91,6 +125,7 @@ try:
     assert len(call(None, "GET", "/questions?limit=200")["items"]) == 200
     assert call(None, "GET", f"/questions/{first}/answers?limit=200")["items"]
     call(ann, "DELETE", last_answer, status=409)
+    check_revisions(revised)
 
     # Other writers wait while a chain is followed, so its questions' text mustn't slow that down.
     # The two take turns, and the best time of each counts, so a busy machine slows both alike.
