@@ -3,18 +3,21 @@
 An HTTP service where a programming forum's members vote to close or reopen questions.
 
 - **Standing.** An upvote on a member's answer, from a moderator or a reviewer, earns them a point of reputation and a point in each of the question's tags. One reviewer can only ever give them 2 reputation, and separately 2 points in each tag. Every upvote shows on its answer, whatever it earns. With 5 reputation a member is a *reviewer*, who may review and retag. A suspension only stops them from reviewing. With 10 points in one of a question's tags, their vote on it weighs 2 instead of 1. A tag that they added themselves gives them neither points nor weight there.
-- **Cases.** A flag opens a case to close a question, and the author's edit of a closed one opens a case to reopen it. Reviewers are dealt cases oldest first, and the first side to reach a weight of 3 wins.
+- **Cases.** A flag opens a case to close a question. Reviewers are dealt cases oldest first, and the first side to reach a weight of 3 wins. A closed question takes no new answers.
+- **Revisions.** Each edit that changes a question's title or body makes its next `revision`. A vote is on the one that its reviewer was last shown, when dealt the review or on asking for it again. A closed question's `closed_revision` is the oldest that a counted vote against it was on, in its latest settled case.
+- **Reopening.** A vote to reopen starts when the author edits a closed question, or when someone else flags it as open. One also starts at once, as a *second hearing*, when a case leaves a question closed and `closed_revision` isn't its current revision. Its review has `closed_text`, the `title` and `body` of what was the closed revision when the case opened.
+- **Two tries.** Edits and second hearings together start two votes to reopen a question in any 30 days. Past that an edit is still saved, and a closed question shows `next_reopen_at`, from when one may again. Nothing starts by itself then. A flag needs no try and uses none. Nor does joining a pending case, or replacing one whose 14 days are up.
 - **Split votes.** All votes to close are one side, and its heaviest reason is used. A tie goes to duplicate, then unclear, then off topic. Among originals, the heaviest wins, and then the oldest.
 - **Duplicates.** A new link goes to the end of the named question's chain, which has to be another question with an answer. An original's last answer can't be deleted.
 - **Hidden checks.** About one deal in five is a case that was already settled unanimously. Taking the wrong side on two of their last five checks suspends a reviewer for a week. Checks catch careless reviewers, and not those who look a question up, since questions and their settled cases are public.
-- **Daily limits.** In any 24 hours, anyone but a moderator may raise 20 flags, including those that join a pending case. The next gets 409 `too_many_flags`. A member who is neither a reviewer nor a moderator may make 10 posts, counting questions and answers, deleted or not (409 `too_many_posts`). They may add 100 tags, including those that their questions start with (409 `too_many_added_tags`). Edits aren't posts.
+- **Daily limits.** In any 24 hours, anyone but a moderator may raise 20 flags, including those that join a pending case. The next gets 409 `too_many_flags`. A member who is neither a reviewer nor a moderator may make 10 posts, counting questions and answers, deleted or not (409 `too_many_posts`). They may add 100 tags, including those that their questions start with (409 `too_many_added_tags`). Edits aren't posts, but they may only send 30, even of unchanged text (409 `too_many_edits`).
 
 ## Running it
 
     stet build
     MODERATOR_NAME=mod MODERATOR_PASSWORD='a long password' tmp/main
 
-The moderator's upvotes make the first three reviewers, so a forum needs one. The other settings are `HOST` (127.0.0.1), `PORT` (8080), `HOSTS` (the names that it answers to), `DATA` (its folder, data/) and `CHECK_PERCENT` (20). All the data is kept in memory, and writes get 507 once three quarters of `STET_MEMORY` (the machine's memory) is in use. The daily limits only hold back one new account: many accounts together, or a reviewer, can still fill a server.
+The moderator's upvotes make the first three reviewers, so a forum needs one. The other settings are `HOST` (127.0.0.1), `PORT` (8080), `HOSTS` (the names that it answers to), `DATA` (its folder, data/) and `CHECK_PERCENT` (20). All the data is kept in memory, and writes get 507 once three quarters of `STET_MEMORY` (the machine's memory) is in use. The daily limits only hold back one new account: many accounts together, or a reviewer, can still fill a server, and every revision is kept.
 
 While it runs, this has three members earn their standing and close a question on a split vote:
 
@@ -38,7 +41,7 @@ for vote in bo:unclear cy:off_topic di:unclear; do
   post $member /reviews/$review/vote "{\"verdict\":\"${vote#*:}\"}"
 done
 
-curl -s 127.0.0.1:8080/questions/$q    # … "status":{"verdict":"unclear"}}
+curl -s 127.0.0.1:8080/questions/$q    # … "status":{"verdict":"unclear"},"closed_revision":1}
 ```
 
 ## Routes
@@ -51,17 +54,18 @@ Flags, votes and a question's `status` are all *verdicts*: `{"verdict":"open"}`,
 | `POST /logout` | member | Ends the session |
 | `GET /questions` | anyone | Lists questions, newest first |
 | `POST /questions` | member | Takes `title`, `body` and one to five `tags` |
-| `GET /questions/:id` | anyone | Shows a question, and for a duplicate the `original` at the end of its chain |
+| `GET /questions/:id` | anyone | Shows a question and its `revision`. A closed one has `closed_revision` and may have `next_reopen_at`, and a duplicate has the `original` at the end of its chain |
 | `PUT /questions/:id` | author | Takes `title` and `body`, and may start a vote to reopen |
+| `GET /questions/:id/revisions` | author, reviewer or moderator | Lists each `revision`, `title`, `body` and `at`, newest first |
 | `POST /questions/:id/tags`, `DELETE /questions/:id/tags/:tag` | author or reviewer | Adds a `tag`, or removes one. While a case is pending, removing gets 409 `under_review` |
 | `GET /questions/:id/answers` | anyone | Lists its answers |
-| `POST /questions/:id/answers` | member | Takes `body` |
+| `POST /questions/:id/answers` | member | Takes `body`. A closed question gives 409 `closed` |
 | `DELETE /questions/:id/answers/:answer_id` | its author | Deletes an answer |
 | `POST /questions/:id/answers/:answer_id/upvotes` | moderator, or member with a point | Upvotes someone else's answer, once |
-| `POST /questions/:id/flags` | moderator, or member with a point | Takes a verdict other than open |
-| `GET /questions/:id/cases` | anyone | Lists its cases, with the votes of those that are settled |
+| `POST /questions/:id/flags` | moderator, or member with a point | Takes a reason to close an open question, or `open` for a closed one. Otherwise it gets 409 `not_closed` or `already_closed` |
+| `GET /questions/:id/cases` | anyone | Lists its cases, with the votes of those that are settled, and each vote's `revision` |
 | `GET /questions/:id/voting-power` | member | Gives the `weight` of the caller's vote |
-| `POST /reviews` | reviewer | Deals a review, or returns the one in hand. 204 means that none is left |
+| `POST /reviews` | reviewer | Deals a review, or returns the one in hand with the question's present text. 204 means that none is left |
 | `POST /reviews/:id/vote`, `DELETE /reviews/:id` | its holder | Takes a verdict, or skips the review |
 | `GET /members/:id`, `GET /members/:id/topics` | anyone | Shows a member's reputation, or their points by tag |
 | `GET /members/:id/checks` | moderator | Shows a reviewer's latest checks and suspension |
@@ -77,15 +81,19 @@ The proofs take the store library on trust, and say nothing of a request that pa
 - **Votes.** A new vote is the caller's own, on the case of the real review that they hold, and is stored with their weight at that moment. So nobody votes on their own question, or with less than 5 reputation. Starting from an empty forum, nobody has two votes on a case.
 - **The record.** A stored vote is never changed or dropped, unless it's for an original that has since become a duplicate or lost its answers. What becomes of such a vote is only tested. A case only expires 14 days or more after a deal of it was recorded, and one that has ended never changes.
 - **The count.** A case is settled just when a side has a weight of 3, which takes at least two votes. Its verdict is the one that "Split votes" gives, including ties and the choice among originals, where "oldest" means the lowest id. Its question gets that status, and nothing else changes a status. The rules judge this by a count of their own, in src/audit.stet.
+- **Closed questions.** A closed question never gains an answer.
+- **Revisions.** A question's title and body only change along with its revision, which goes up by one. The text that's replaced is stored under its number, and never changes. A review is only put in a hand, or moved to another revision, by its holder's own request, and is then on the question's current revision. A vote is stored on its review's revision, and stays there. That the replies show those texts is only tested.
+- **Second hearings.** When a case leaves a question closed, `closed_revision` becomes the oldest revision that a counted vote against it was on. If that isn't the current one, a vote to reopen starts in the same change, unless two tries are recorded in the last 30 days. A try is only recorded as a vote to reopen starts, and never as the third in 30 days. That every edit or second hearing which starts one records its try, and that flags and replacements record none, is only tested.
 - **Checks.** A change that puts a check in a reviewer's hand or takes it out touches no question or case. That's how one is dealt, skipped or voted on today. A route that left the check in hand still couldn't store a vote for it.
 
 These are proved of the functions behind today's routes, whose handlers are only tested:
+- Whenever a reviewer is dealt a review or asks for it again, the one in their hand is then on the question's current revision. A stored reply that's repeated for an `idempotency-key` doesn't count as asking.
 - A reviewer's vote on a real, pending case is accepted and stored as it was sent. What happens if it names an original that's missing, unanswered, a duplicate or the question itself is only tested.
-- When a reviewer is dealt a review, asks for it again, votes or skips, the reply or refusal doesn't depend on whether it's a check, on its case's votes or outcome, or on its question's status (src/secrecy.stet). This compares reviews that have the same text, tags and reasons. That a check shows the ones that it was settled with is only tested. It says nothing of timing, or of what can be guessed from which cases are dealt.
+- When a reviewer is dealt a review, asks for it again, votes or skips, the reply or refusal doesn't depend on whether it's a check, on its case's votes or outcome, or on its question's status (src/secrecy.stet). This compares reviews that have the same text, closed text, tags and reasons. That a check shows the ones that it was settled with is only tested. It says nothing of timing, or of what can be guessed from which cases are dealt.
 - What's shown of a pending or expired case doesn't depend on its votes. That no other reply shows them is only tested, by comparing two forums that differ in those votes. So is that a member isn't shown how they did on a check, unless they're suspended or a moderator.
 
-The quotas on questions, answers and added tags are checked on every change, which isn't saved if it's over one. So are the rules on chains, standing, flags, votes, the count, checks and the record of tags, apart from their proofs.
+The quotas on questions, answers and added tags are checked on every change, which isn't saved if it's over one. So are the rules on chains, standing, flags, votes, the count, closed questions, revisions, second hearings, checks and the record of tags, apart from their proofs.
 
-The rest is only tested. That includes who may call each route, the other rules on flags, the daily limits on posts and tags, which cases are dealt and which serve as checks, the share of checks, suspensions, that an edit starts a vote to reopen, and what survives a crash. Generated histories of flags, edits, answers, upvotes, tags, deals, skips and votes are compared with a plain model of the forum, in src/model.tests.
+The rest is only tested. That includes who may call each route, the other rules on flags, the daily limits on posts, tags and edits, which cases are dealt and which serve as checks, the share of checks, suspensions, that an edit or a flag starts a vote to reopen, `closed_text`, `next_reopen_at`, and what survives a crash. Generated histories of flags, edits, answers, upvotes, tags, deals, skips and votes are compared with a plain model of the forum, in src/model.tests.
 
 NOTES.md has the open questions and the smaller rules.
