@@ -127,7 +127,10 @@ fn perform(edit saved: state.State, step: Step, now: Moment) {
     }
     :deal(judge) => review(edit saved, judge, none, now)
     :vote(judge, opinion) => review(edit saved, judge, opinion, now)
-    :all_vote(opinion) => for judge in Judge.all { review(edit saved, judge, opinion, now) }
+    // Any vote may open a case, and fake changes that have the same time make the same ids.
+    :all_vote(opinion) => for i, judge in Judge.all {
+      review(edit saved, judge, opinion, now + 1s * i)
+    }
   }
 }
 
