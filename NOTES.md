@@ -1,7 +1,8 @@
 # Notes
 
 ## Open questions
-- **Should a reviewer's edits be limited?** Every revision is kept, and only new members have a limit on edits. So one reviewer can fill a server by editing one question, which the quotas on posts don't stop. The ticket gives no limit, so there's none.
+- **Should an answer be moved to an original that's closed as unclear or off topic?** The ticket on moves doesn't refuse that, but rule 13 does. So the move gets 409 `closed` until the original is reopened.
+- **Should the last answer be moved from a duplicate that other duplicates link to?** The ticket doesn't refuse that either. But if that question were then reopened, their links would end at a question with no answer, against rule 2. So the move gets 409 `last_answer`, as deleting it does.
 
 ## Rules that must always hold
 1. Following duplicate links never takes me round in a loop.
@@ -19,6 +20,8 @@
 13. A closed question never gains an answer.
 14. A revision never changes, and my vote is recorded on the one that I was last shown.
 15. If a vote on older text helps to close my question, or to keep it closed, a vote to reopen starts, unless I've used both tries.
+16. Moving an answer never loses or copies it, or any of its upvotes.
+17. Moving an answer changes nobody's reputation or points.
 
 ## Other rules
 - A member can't flag their own question, and may flag the same question once in 14 days, whether to close it or to reopen it. They may review a case that they flagged.
@@ -38,8 +41,10 @@
 - A vote to reopen that fails leaves the question closed for the reason that its reviewers chose, which may be a new one.
 - Any answer makes a question answered, even its own author's with no upvote. Deleting the only one during a vote may make the votes for that original lapse.
 - An answered question that's closed as unclear or off topic can be an original, and then keeps its last answer like any other. If a question in the middle of a chain is reopened, the chain ends there.
+- Only the duplicate's own pending case holds up a move, and not one on its original or further along its chain. A moderator may move their own answer.
+- A move's refusals come in this order: 404, `not_duplicate`, `under_review`, `closed`, `last_answer`.
 - A tag that a member has ever added to a question never counts for them there, even if someone else adds it again. That includes the tags that an author starts with.
-- A member's record comes from upvotes on their answers, and nothing else. Upvotes are final. Their points stay when the answer is deleted or the question is retagged.
+- A member's record comes from upvotes on their answers, and nothing else. Upvotes are final. Their points stay when the answer is deleted or moved, or the question is retagged.
 - It takes 5 reputation to review, 10 points for authority, a weight of 3 to decide a case, and two misses in five checks to be suspended.
 - An upvote that earned nothing when it was given never does. Points that were earned before there were caps stay, and don't count toward them.
 - Checks catch careless reviewers, and not those who look a question up.
