@@ -1,7 +1,7 @@
-// Posting, listing and deleting answers.
+// Posting, listing, deleting and moving answers.
 import error
 import json { Json }
-import server/http { Anyone, Created, Reply, Request, Response, SignedIn }
+import server/http { Anyone, Created, Reply, Request, Response, SignedIn, Staff }
 import server/saved_state { Tx }
 import server/verbs { Verbs }
 import ./access
@@ -14,6 +14,7 @@ pub fn add_routes(edit router: http.Router<Text>) {
   router.write("POST /questions/:id/answers", post_answer)
   router.read("GET /questions/:id/answers", list_answers)
   router.write("DELETE /questions/:id/answers/:answer_id", delete_answer)
+  router.write("POST /questions/:id/answers/:answer_id/move", post_move)
 }
 
 // Returns the new answer's id.
@@ -37,11 +38,38 @@ pub fn remove(edit state: State, member: Str, question_id: Str, id: Str) {
 
   answer = error.found(state.answers.get((question_id, id)))
   access.check_author(member, answer.author)
+  check_can_spare_answer(state, question_id)
+  state.answers.remove((question_id, id))
+}
+
+// Moves a duplicate's answer to the end of its chain, and returns that question's id. The answer
+// keeps its own id, which is what its upvotes are stored under and what lists are sorted by.
+pub fn move(edit state: State, question_id: Str, id: Str) -> Text {
+  answer = error.found(state.answers.get((question_id, id)))
+  if state.link(question_id) is none {
+    fail error.conflict("the question isn't a duplicate", code: "not_duplicate")
+  }
+
+  if state.is_under_review(question_id) {
+    fail error.conflict("the question has a pending case", code: "under_review")
+  }
+
+  original = duplicates.end_of_chain(state, question_id)
+  if state.question(original).status is not :open {
+    fail error.conflict("the original is closed", code: "closed")
+  }
+
+  check_can_spare_answer(state, question_id)
+  state.answers.remove((question_id, id))
+  state.answers.insert((original, id), answer)
+  original
+}
+
+// Even a question in the middle of a chain keeps one, since reopening it would end the chain there.
+fn check_can_spare_answer(state: State, question_id: Str) {
   if state.has_duplicates(question_id) and state.answers.count_under(question_id) == 1 {
     fail error.conflict("duplicates rely on that answer", code: "last_answer")
   }
-
-  state.answers.remove((question_id, id))
 }
 
 data NewAnswer is Json { body: Body }
@@ -69,5 +97,13 @@ fn delete_answer(caller: SignedIn<Text>, request: Request, id: Str, answer_id: S
   database.write(request, caller, (state, tx) => {
     remove(edit state, tx.user_id, id, answer_id)
     http.empty(204)
+  })
+}
+
+data MoveView is Json { question: Text }
+
+fn post_move(caller: Staff<Text>, request: Request, id: Str, answer_id: Str) -> Response {
+  database.write(request, caller, (state, _) => {
+    http.json_of(200, MoveView { question: move(edit state, id, answer_id) })
   })
 }

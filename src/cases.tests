@@ -126,7 +126,7 @@ test "no reply shows how a reviewer voted on a check, or on a case that's pendin
   two_worlds.run(with_every_check, worlds => {
     (ann, bo, cy, di) = (sign_up("ann"), reviewer("bo", 10), reviewer("cy"), reviewer("di"))
     ids = [asks(ann), asks(ann), asks(ann), asks(ann)]
-    _ = answers_it(ann, ids[0])
+    answer = answers_it(ann, ids[0])
     for id in ids { expect flags(bo, id, :unclear) == 204 }
     settles([bo, cy], :open)
 
@@ -143,6 +143,7 @@ test "no reply shows how a reviewer voted on a check, or on a case that's pendin
     expect cy.delete("/questions/{ids[1]}/tags/go").status() == 409
     expect ann.post("/questions/{ids[0]}/tags", `{"tag":"c"}`).status() == 204
     expect cy.delete("/questions/{ids[0]}/tags/go").status() == 204
+    for member in [ann, cy, di] { expect member.post("{answer}/move", "").status() == 403 }
     wait(day * 14)
     expect flags(bo, ids[3], :unclear) == 204
     expect cases_of(ids[3]).text_at("items.1.stage") == "expired"

@@ -42,7 +42,11 @@ fn set_up_customer(name: Str) -> Customer {
   settles([member], copy_of(own))
   expect edits(member, own, "Clearer.").status() == 200
 
-  Customer { people: [member], staff: [moderator], staff_only: ["/members/:id/checks"] }
+  Customer {
+    people: [member],
+    staff: [moderator],
+    staff_only: ["/members/:id/checks", "/questions/:id/answers/:answer_id/move"],
+  }
 }
 
 // A forum is public, so this tests sign-in and roles.
@@ -54,6 +58,24 @@ test "each route admits only those whom it should" with scenarios {
 test "no sequence of requests breaks a rule" (seed: request_search.Seed) with scenarios {
   set_time_limit(5m)
   request_search.run(with_some_checks, seed, set_up_customer)
+}
+
+// That search wouldn't come to a duplicate by chance. This leaves one with answers to move.
+fn set_up_duplicate(name: Str) -> Customer {
+  (judges, moderator) = ([reviewer(name, 10), reviewer("{name}2")], log_in("mod"))
+  (duplicate, original) = (asks(moderator), asks(moderator))
+  posted = List.filled_by(4, _ => answers_it(judges[0], duplicate))
+  _ = answers_it(judges[0], original)
+  expect flags(judges[0], duplicate, copy_of(original)) == 204
+  settles(judges, copy_of(original))
+  expect moderator.post("{posted[0]}/move", "").status() == 200
+  Customer { people: judges, staff: [moderator] }
+}
+
+test "no sequence of requests about a duplicate breaks a rule" (seed: request_search.Seed)
+    with scenarios {
+  set_time_limit(5m)
+  request_search.run(with_server, seed, set_up_duplicate)
 }
 
 // Generated requests seldom settle a case. These steps use so few questions and members that they

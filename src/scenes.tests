@@ -85,6 +85,17 @@ pub fn earns(member: TestClient, moderator: TestClient, points: Int, tag: Str) -
   member.get("/questions/{question}/answers").text_at("items.0.author")
 }
 
+// A member's reputation, and then their points in each topic, as in "2 go=2 rust=1".
+pub fn record(id: Str) -> Text {
+  var text = anonymous().get("/members/{id}").json_at("reputation")
+  topics = anonymous().get("/members/{id}/topics")
+  for i in 0..topics.int_at("items.size") {
+    text.add(" {topics.text_at("items.{i}.tag")}={topics.int_at("items.{i}.score")}")
+  }
+
+  text
+}
+
 // Signs up a member who has this many points in "go".
 pub fn reviewer(name: Str, points: Int = 5) -> TestClient {
   member = sign_up(name)

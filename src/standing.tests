@@ -1,7 +1,8 @@
 import server/scenarios { anonymous }
 import ./fixtures { forum }
 import ./scenes {
-  answers_it, asks, earns, log_in, refusal, restart, reviewer, sign_up, upvotes, with_server,
+  answers_it, asks, earns, log_in, record, refusal, restart, reviewer, sign_up, upvotes,
+  with_server,
 }
 
 test "five upvotes make a member experienced, and ten in a topic give authority" with scenarios {
@@ -33,17 +34,6 @@ test "an upvote is given once, by someone else who has a record" with scenarios 
     expect upvotes(bo, anns) == 409
     expect anonymous().get("/questions/{question}/answers").int_at("items.0.upvotes") == 1
   })
-}
-
-// A member's reputation, and then their points in each topic, as in "2 go=2 rust=1".
-fn record(id: Str) -> Text {
-  var text = anonymous().get("/members/{id}").json_at("reputation")
-  topics = anonymous().get("/members/{id}/topics")
-  for i in 0..topics.int_at("items.size") {
-    text.add(" {topics.text_at("items.{i}.tag")}={topics.int_at("items.{i}.score")}")
-  }
-
-  text
 }
 
 test "an upvote from someone who isn't yet a reviewer shows, and never earns anything"
