@@ -26,6 +26,7 @@ type Step =
   | resend(Id)
   | answer(Member, Id)
   | delete_answer(Id)
+  | move_answer(Id)
   | upvote(Member, Id)
   | promote(giver: Member, receiver: Member, [Id; 3])
   | add_tag(Member, Id, Topic)
@@ -74,13 +75,13 @@ fn new_pair() -> Pair {
     ("c", "r3", "go", "r4"),
     ("d", "ann", "go", ""),
   ]
-  for (id, author, tag, answerer) in posts {
+  for i, (id, author, tag, answerer) in posts {
     model.posts[id] = Post { author, tags: [tag], additions: [(author, tag)] }
     saved.questions.insert(id, Question { author, title: "Why?", body: "Hm.", tags: [tag] })
     saved.added_tags.put((author, id, tag), Moment.epoch())
     if answerer != "" {
       edit post = model.posts.get(id) else panic("it was just added")
-      post.replies.push(Reply { author: answerer })
+      post.replies.push(Reply { author: answerer, posted_at: Moment.epoch() + 1ms * i })
       answer_id = "-{id}"  // Like a real id, it's unique, and sorts before later ones.
       saved.answers.insert((id, answer_id), Answer { author: answerer, body: "So." })
     }
@@ -172,6 +173,11 @@ fn Pair.perform(edit self, step: Step) {
       status = @change(author, (draft, _) => answers.remove(edit draft, author, id.name, answer))
       expect status == @model.delete_answer(id.name)
     }
+    :move_answer(id) => {
+      (answer, _) = @newest_answer(id)
+      status = @change(moderator, (draft, _) => { _ = answers.move(edit draft, id.name, answer) })
+      expect status == @model.move_answer(id.name)
+    }
     :upvote(member, id) => {
       (answer, _) = @newest_answer(id)
       status = @change(member.name, (draft, tx) => standing.upvote(edit draft, tx, id.name, answer))
@@ -227,7 +233,12 @@ fn Pair.expect_agreement(self) {
   for id, post in @model.posts {
     question = @saved.question(id)
     expect question.status == post.status and question.tags.join(" ") == post.tags.join(" ")
-    expect @saved.answers.count_under(id) == post.replies.size
+    listed = @saved.answers.all()
+      .under(id)
+      .to_list()
+      .map(((key, answer)) => { (answer.author, @saved.upvotes.count_under(key.1)) })
+
+    expect listed == post.replies.map(reply => (reply.author, reply.upvoters.size))
     past = @saved.past_revisions.all().under(id).values().map(it => "{it.body}")
     expect past + [question.body] == post.bodies and question.revision == post.bodies.size
     expect post.status is :open or question.closed_revision == post.closed_revision
@@ -303,6 +314,52 @@ test "after any fight over one question, the service agrees with the model" (ste
   pair.perform(:flag(:mod, :a, :unclear))
   for step in steps {
     pair.appeal(step)
+    pair.expect_agreement()
+  }
+}
+
+// Nor do they often build chains, and so have answers to move.
+type Tidying =
+  | decide(Id, Opinion)
+  | link(Id, to: Id)
+  | revise(Id)
+  | answer(Member, Id)
+  | delete_answer(Id)
+  | move_answer(Id)
+  | move_from_each
+  | upvote(Member, Id)
+
+fn Pair.tidy(edit self, step: Tidying) {
+  match step {
+    :decide(id, opinion) => {
+      @model.now += 24h * 14
+      is_open = @saved.question(id.name).status is :open
+      @perform(:flag(:mod, id, if is_open { :unclear } else { :open }))
+      @perform(:three_review([:r1, :r2, :expert], opinion))
+    }
+    :link(id, to) => @tidy(:decide(id, :same_as(to)))
+    :revise(id) => @perform(:revise(id))
+    :answer(member, id) => @perform(:answer(member, id))
+    :delete_answer(id) => @perform(:delete_answer(id))
+    :move_answer(id) => @perform(:move_answer(id))
+    :move_from_each => for id in Id.all { @perform(:move_answer(id)) }
+    :upvote(member, id) => @perform(:upvote(member, id))
+  }
+}
+
+test "however answers are moved, the service agrees with the model" (
+  starts_with_chain: Bool,
+  steps: [Tidying; 40],
+) {
+  set_time_limit(120s)
+  var pair = new_pair()
+  if starts_with_chain {
+    pair.tidy(:link(:a, :b))
+    pair.tidy(:link(:b, :c))
+  }
+
+  for step in steps {
+    pair.tidy(step)
     pair.expect_agreement()
   }
 }

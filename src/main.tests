@@ -89,6 +89,7 @@ type Step =
   | revise(Post)
   | answer(Post)
   | delete_answers(Post)
+  | move_answers(Post)
   | deal(Judge)
   | vote(Judge, Opinion)
   | all_vote(Opinion)
@@ -147,6 +148,9 @@ fn perform(edit saved: state.State, step: Step, now: Moment) {
     :delete_answers(post) => for (_, id) in saved.answers.all().under(post.name).keys() {
       change(edit saved, "bo", now, (draft, _) => answers.remove(edit draft, "bo", post.name, id))
     }
+    :move_answers(post) => for (_, id) in saved.answers.all().under(post.name).keys() {
+      change(edit saved, "mod", now, (draft, _) => { _ = answers.move(edit draft, post.name, id) })
+    }
     :deal(judge) => review(edit saved, judge, none, now)
     :vote(judge, opinion) => review(edit saved, judge, opinion, now)
     // Any vote may open a case, and fake changes that have the same time make the same ids.
@@ -159,6 +163,13 @@ fn perform(edit saved: state.State, step: Step, now: Moment) {
 test "after any history, every chain ends at an answer" (steps: [Step; 80]) {
   set_time_limit(120s)
   var saved = forum()
+
+  // The fixture's answers share an id, which real ones never do, and a move relies on that.
+  for ((post, id), answer) in saved.answers.all().to_list() {
+    saved.answers.remove((post, id))
+    saved.answers.insert((post, "{post}{id}"), answer)
+  }
+
   for days, step in steps {
     perform(edit saved, step, Moment.epoch() + 24h * (days + 1))
     for post in Post.all {

@@ -7,7 +7,7 @@ import ./tally { Verdict, Vote }
 
 pub const moderator = "mod"
 
-pub data Reply { author: Text, upvoters: List<Text> = [] }
+pub data Reply { author: Text, posted_at: Moment, upvoters: List<Text> = [] }
 
 pub data Post {
   author: Text,
@@ -80,15 +80,27 @@ pub fn Forum.answer(edit self, name: Str, id: Str) -> Int {
   now = @now
   if @is_limited(name) and @person(name).posted_at.count(at => now - at < 24h) == 10 { return 409 }
   @person(name).posted_at.push(now)
-  @post(id).replies.push(Reply { author: name })
+  @post(id).replies.push(Reply { author: name, posted_at: now })
   204
 }
 
-// This and `upvote` act on a post's newest answer.
+// This, `move_answer` and `upvote` act on a post's newest answer.
 pub fn Forum.delete_answer(edit self, id: Str) -> Int {
   is_original = @posts.any((_, post) => post.status == copy_of(id))
   if is_original and @post(id).replies.size == 1 { return 409 }
   if @post(id).replies.pop() is none { 404 } else { 204 }
+}
+
+pub fn Forum.move_answer(edit self, id: Str) -> Int {
+  reply = @post(id).replies.last() else return 404
+  var end: Text = id
+  while @post(end).status is :duplicate(link) { end = link.of }
+  if end == id or @post(end).status is not :open { return 409 }
+  if @rounds.any(round => round.post == id and round.outcome is :pending) { return 409 }
+  if @delete_answer(id) == 409 { return 409 }
+  @post(end).replies.push(reply)
+  @post(end).replies.sort_by(it => it.posted_at)
+  204
 }
 
 pub fn Forum.upvote(edit self, name: Str, id: Str) -> Int {
