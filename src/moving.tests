@@ -1,4 +1,5 @@
 // Moving a duplicate's answer to its original.
+import tasks
 import server/scenarios { Reply, TestClient, anonymous }
 import ./fixtures { copy_of }
 import ./scenes {
@@ -176,5 +177,44 @@ test "a question in the middle of a chain keeps its last answer, in case it's re
     expect edits(ann, b, "two").status() == 200
     settles(judges, :open)
     expect question_at(a).text_at("original") == b and listed(b) == [y]
+  })
+}
+
+test "two moves and an upvote that race leave one answer, with each upvote that was accepted"
+    with scenarios {
+  set_time_limit(120s)
+  with_duplicate(scene => {
+    Scene { judges, a, b, x, y, .. } = scene
+    statuses = simulate(only: [], () => tasks.map_index(4, i => match i {
+      0 => upvotes(judges[1], path(a, x))
+      1 => upvotes(judges[1], path(b, x))
+      else => scene.move_x().status()
+    }))
+
+    expect statuses[2..].sorted() == [200, 404]
+    expect statuses[..2] is [204, 404] | [204, 409] | [404, 204] | [404, 404]
+    expect listed(a) == [] and listed(b) == [x, y]
+    count = 1 + statuses.count(status => status == 204)
+    expect answers_to(b).int_at("items.0.upvotes") == count
+    expect record(answers_to(b).text_at("items.0.author")) == match statuses[..2] {
+      [204, _] => "2 go=2"
+      [_, 204] => "2 go=1 rust=1"
+      else => "1 go=1"
+    }
+  })
+}
+
+test "whatever fails, an answer is on just one question, and an acknowledged move is kept"
+    with scenarios {
+  set_time_limit(5m)
+  with_duplicate(scene => {
+    Scene { a, b, x, y, .. } = scene
+    reply = simulate(() => scene.move_x())
+    is_moved = listed(a) == []
+    expect if is_moved { listed(b) == [x, y] } else { listed(a) == [x] and listed(b) == [y] }
+    if reply.end is :status(200) { expect is_moved }
+
+    expect scene.move_x().status() == if is_moved { 404 } else { 200 }
+    expect listed(b) == [x, y] and answers_to(b).int_at("items.0.upvotes") == 1
   })
 }

@@ -1,8 +1,8 @@
 #!/usr/bin/env python3
 """Builds a long chain of the largest questions on the built server, kills it, and reads it back.
 
-It does the same with a closed question's revisions. Then an author uses up their quota of
-questions."""
+It does the same with a closed question's revisions, and with the largest answers, which are moved
+along the whole chain. Then an author uses up their quota of questions."""
 import http.client
 import json
 import os
@@ -19,6 +19,12 @@ def start():
     server = subprocess.Popen([os.environ["PROGRAM"]], env=settings, stdout=subprocess.PIPE)
     assert server.stdout.readline(), "the server didn't start"
     connection = http.client.HTTPConnection("127.0.0.1", int(os.environ["PORT"]), timeout=60)
+
+
+def restart():
+    server.kill()
+    server.wait()
+    start()
 
 
 def call(token, method, path, body=None, status=200):
@@ -99,6 +105,25 @@ def check_revisions(path):
     assert numbers == list(range(REVISIONS, 0, -1))
 
 
+def answers_to(question):
+    items, cursor = [], ""
+    while cursor is not None:
+        page = call(None, "GET", f"/questions/{question}/answers?limit=200&from={cursor}")
+        items += page["items"]
+        cursor = page["next"]
+    return items
+
+
+def check_moves(first, last):
+    """Moves the first question's answers, newest first. They're all older than the last's."""
+    older, newer = answers_to(first), answers_to(last)
+    for item in reversed(older):
+        reply = call(moderator, "POST", f"/questions/{first}/answers/{item['id']}/move")
+        assert reply == {"question": last}
+    restart()
+    assert answers_to(first) == [] and answers_to(last) == older + newer
+
+
 slowest = {}
 try:
     start()
@@ -118,14 +143,13 @@ try:
     revised = "/questions/" + ask("b", di)
     close_and_revise(revised, di)
 
-    server.kill()
-    server.wait()
-    start()
+    restart()
     assert call(None, "GET", f"/questions/{first}")["original"] == last
     assert len(call(None, "GET", "/questions?limit=200")["items"]) == 200
     assert call(None, "GET", f"/questions/{first}/answers?limit=200")["items"]
     call(ann, "DELETE", last_answer, status=409)
     check_revisions(revised)
+    check_moves(first, last)
 
     # Other writers wait while a chain is followed, so its questions' text mustn't slow that down.
     # The two take turns, and the best time of each counts, so a busy machine slows both alike.
