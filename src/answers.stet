@@ -45,6 +45,28 @@ pub fn remove(edit state: State, member: Str, question_id: Str, id: Str) {
 // Moves a duplicate's answer to the end of its chain, and returns that question's id. The answer
 // keeps its own id, which is what its upvotes are stored under and what lists are sorted by.
 pub fn move(edit state: State, question_id: Str, id: Str) -> Text {
+  claim if duplicates.are_sound(old state) { duplicates.are_sound(state) }
+
+  // No upvote, reputation, point, question, case or daily count changes.
+  claim identical(state, State { ..old state, answers: state.answers })
+
+  // No answer is lost or copied.
+  claim state.answers.count_in(:all) == (old state).answers.count_in(:all)
+
+  // This one leaves for an empty place, just as it was, and every other stays where it is.
+  claim if succeeds {
+    (old state).answers.row((question_id, id)) is some(moved)
+      and (old state).answers.row((result, id)) is none
+      and state.answers.row((question_id, id)) is none
+      and state.answers.row((result, id)) == some(moved)
+      and every key: (Text, Text) {
+        (key.1 == id and (key.0 == question_id or key.0 == result))
+          or state.answers.row(key) == (old state).answers.row(key)
+      }
+  } else {
+    identical(state, old state)
+  }
+
   answer = error.found(state.answers.get((question_id, id)))
   if state.link(question_id) is none {
     fail error.conflict("the question isn't a duplicate", code: "not_duplicate")
