@@ -8,7 +8,8 @@ An HTTP service where a programming forum's members vote to close or reopen ques
 - **Reopening.** A vote to reopen starts when the author edits a closed question, or when someone else flags it as open. One also starts at once, as a *second hearing*, when a case leaves a question closed and `closed_revision` isn't its current revision. Its review has `closed_text`, the `title` and `body` of what was the closed revision when the case opened.
 - **Two tries.** Edits and second hearings together start two votes to reopen a question in any 30 days. Past that an edit is still saved, and a closed question shows `next_reopen_at`, from when one may again. Nothing starts by itself then. A flag needs no try and uses none. Nor does joining a pending case, or replacing one whose 14 days are up.
 - **Split votes.** All votes to close are one side, and its heaviest reason is used. A tie goes to duplicate, then unclear, then off topic. Among originals, the heaviest wins, and then the oldest.
-- **Duplicates.** A new link goes to the end of the named question's chain, which has to be another question with an answer. An original's last answer can't be deleted.
+- **Duplicates.** A new link goes to the end of the named question's chain, which has to be another question with an answer. A question that a duplicate links to keeps its last answer, which can't be deleted or moved.
+- **Moving answers.** A moderator can move a duplicate's answer to the `original` at the end of its chain, if that's open and the duplicate has no pending case. The answer keeps its id, author, body and upvotes, and is listed by when it was first posted. Its points stay in the tags where they were earned, and later upvotes earn the original's. A move counts toward no daily limit, and reopening the duplicate doesn't undo it.
 - **Hidden checks.** About one deal in five is a case that was already settled unanimously. Taking the wrong side on two of their last five checks suspends a reviewer for a week. Checks catch careless reviewers, and not those who look a question up, since questions and their settled cases are public.
 - **Daily limits.** In any 24 hours, anyone but a moderator may raise 20 flags, including those that join a pending case. The next gets 409 `too_many_flags`. A member who is neither a reviewer nor a moderator may make 10 posts, counting questions and answers, deleted or not (409 `too_many_posts`). They may add 100 tags, including those that their questions start with (409 `too_many_added_tags`). Edits aren't posts, but they may only send 30, even of unchanged text (409 `too_many_edits`).
 
@@ -61,6 +62,7 @@ Flags, votes and a question's `status` are all *verdicts*: `{"verdict":"open"}`,
 | `GET /questions/:id/answers` | anyone | Lists its answers |
 | `POST /questions/:id/answers` | member | Takes `body`. A closed question gives 409 `closed` |
 | `DELETE /questions/:id/answers/:answer_id` | its author | Deletes an answer |
+| `POST /questions/:id/answers/:answer_id/move` | moderator | Moves a duplicate's answer, and returns its new `question`. It may get 409 `not_duplicate`, `under_review`, `closed` (the original is) or `last_answer` |
 | `POST /questions/:id/answers/:answer_id/upvotes` | moderator, or member with a point | Upvotes someone else's answer, once |
 | `POST /questions/:id/flags` | moderator, or member with a point | Takes a reason to close an open question, or `open` for a closed one. Otherwise it gets 409 `not_closed` or `already_closed` |
 | `GET /questions/:id/cases` | anyone | Lists its cases, with the votes of those that are settled, and each vote's `revision` |
@@ -81,12 +83,13 @@ The proofs take the store library on trust, and say nothing of a request that pa
 - **Votes.** A new vote is the caller's own, on the case of the real review that they hold, and is stored with their weight at that moment. So nobody votes on their own question, or with less than 5 reputation. Starting from an empty forum, nobody has two votes on a case.
 - **The record.** A stored vote is never changed or dropped, unless it's for an original that has since become a duplicate or lost its answers. What becomes of such a vote is only tested. A case only expires 14 days or more after a deal of it was recorded, and one that has ended never changes.
 - **The count.** A case is settled just when a side has a weight of 3, which takes at least two votes. Its verdict is the one that "Split votes" gives, including ties and the choice among originals, where "oldest" means the lowest id. Its question gets that status, and nothing else changes a status. The rules judge this by a count of their own, in src/audit.stet.
-- **Closed questions.** A closed question never gains an answer.
+- **Closed questions.** A closed question never gains an answer, even by a move.
 - **Revisions.** A question's title and body only change along with its revision, which goes up by one. The text that's replaced is stored under its number, and never changes. A review is only put in a hand, or moved to another revision, by its holder's own request, and is then on the question's current revision. A vote is stored on its review's revision, and stays there. That the replies show those texts is only tested.
 - **Second hearings.** When a case leaves a question closed, `closed_revision` becomes the oldest revision that a counted vote against it was on. If that isn't the current one, a vote to reopen starts in the same change, unless two tries are recorded in the last 30 days. A try is only recorded as a vote to reopen starts, and never as the third in 30 days. That every edit or second hearing which starts one records its try, and that flags and replacements record none, is only tested.
 - **Checks.** A change that puts a check in a reviewer's hand or takes it out touches no question or case. That's how one is dealt, skipped or voted on today. A route that left the check in hand still couldn't store a vote for it.
 
 These are proved of the functions behind today's routes, whose handlers are only tested:
+- A move takes one answer off its question and puts it on another, with the same id, author and body. No answer is lost or copied, and no upvote, reputation, point, question, case or daily count changes. Which moves are accepted, that they go to the end of the chain, and the order and upvotes that a list then shows, are only tested.
 - Whenever a reviewer is dealt a review or asks for it again, the one in their hand is then on the question's current revision. A stored reply that's repeated for an `idempotency-key` doesn't count as asking.
 - A reviewer's vote on a real, pending case is accepted and stored as it was sent. What happens if it names an original that's missing, unanswered, a duplicate or the question itself is only tested.
 - When a reviewer is dealt a review, asks for it again, votes or skips, the reply or refusal doesn't depend on whether it's a check, on its case's votes or outcome, or on its question's status (src/secrecy.stet). This compares reviews that have the same text, closed text, tags and reasons. That a check shows the ones that it was settled with is only tested. It says nothing of timing, or of what can be guessed from which cases are dealt.
@@ -94,6 +97,6 @@ These are proved of the functions behind today's routes, whose handlers are only
 
 The quotas on questions, answers and added tags are checked on every change, which isn't saved if it's over one. So are the rules on chains, standing, flags, votes, the count, closed questions, revisions, second hearings, checks and the record of tags, apart from their proofs.
 
-The rest is only tested. That includes who may call each route, the other rules on flags, the daily limits on posts, tags and edits, which cases are dealt and which serve as checks, the share of checks, suspensions, that an edit or a flag starts a vote to reopen, `closed_text`, `next_reopen_at`, and what survives a crash. Generated histories of flags, edits, answers, upvotes, tags, deals, skips and votes are compared with a plain model of the forum, in src/model.tests.
+The rest is only tested. That includes who may call each route, the other rules on flags, the daily limits on posts, tags and edits, which cases are dealt and which serve as checks, the share of checks, suspensions, that an edit or a flag starts a vote to reopen, `closed_text`, `next_reopen_at`, and what survives a crash. Generated histories of flags, edits, answers, moves, upvotes, tags, deals, skips and votes are compared with a plain model of the forum, in src/model.tests.
 
 NOTES.md has the open questions and the smaller rules.
