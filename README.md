@@ -75,27 +75,29 @@ Flags, votes and a question's `status` are all *verdicts*: `{"verdict":"open"}`,
 
 ## What's proved, and what's tested
 
-The proofs take the store library on trust, and say nothing of a request that panics. These are proved for every route, including any that's added later:
+The proofs take the store library on trust, and say nothing of a request that panics.
+
+These rules are proved for every route, including any that's added later. They limit what a request can store. That a good request is accepted, and that replies show what's stored, is only tested, apart from what the second list says. Who counts as a moderator is only tested too.
 - **Chains.** Starting from an empty forum, duplicate links never loop, or lead to a question without an answer.
 - **Standing.** Apart from moderators, only a reviewer gives anyone points, and never more than 2 reputation to one member, or 2 points in one tag. So without a moderator it takes three reviewers to make another, and five to give authority. That points come from upvotes, and which tags they go to, is only tested.
-- **Flags.** Apart from moderators, no flag is recorded for a member who has no reputation, or as their 21st in 24 hours. That every accepted flag is recorded, and that the index by which they're counted finds them, is only tested.
+- **Flags.** Apart from moderators, no flag is recorded for a member who has no reputation, or as their 21st in 24 hours. That every accepted flag is recorded and counted is only tested.
 - **Tags.** Nothing that a member does, such as adding a tag, raises their own voting power over any question. Whoever adds a tag is recorded for good, and a weight of 2 needs 10 points in a tag that the voter didn't add to that question. While a case is pending, nobody lowers anyone else's weight on its question.
-- **Votes.** A new vote is the caller's own, on the case of the real review that they hold, and is stored with their weight at that moment. So nobody votes on their own question, or with less than 5 reputation. Starting from an empty forum, nobody has two votes on a case.
-- **The record.** A stored vote is never changed or dropped, unless it's for an original that has since become a duplicate or lost its answers. What becomes of such a vote is only tested. A case only expires 14 days or more after a deal of it was recorded, and one that has ended never changes.
-- **The count.** A case is settled just when a side has a weight of 3, which takes at least two votes. Its verdict is the one that "Split votes" gives, including ties and the choice among originals, where "oldest" means the lowest id. Its question gets that status, and nothing else changes a status. The rules judge this by a count of their own, in src/audit.stet.
+- **Votes.** A vote is only cast in the caller's own name, on the real case that they hold, and with their weight at that moment. So nobody votes on their own question, or with less than 5 reputation. Starting from an empty forum, nobody has two votes on a case.
+- **The record.** A stored vote is never changed or dropped, unless it's for an original that has since become a duplicate or lost its answers. What becomes of such a vote is only tested. A case only expires 14 days or more after it's recorded as dealt, and one that has ended never changes.
+- **The count.** A case is settled just when a side has a weight of 3, which takes at least two votes. Its verdict is the one that "Split votes" gives, including ties and the choice among originals, where "oldest" means the lowest id. Its question gets that status, and nothing else changes a status.
 - **Closed questions.** A closed question never gains an answer, even by a move.
-- **Revisions.** A question's title and body only change along with its revision, which goes up by one. The text that's replaced is stored under its number, and never changes. A review is only put in a hand, or moved to another revision, by its holder's own request, and is then on the question's current revision. A vote is stored on its review's revision, and stays there. That the replies show those texts is only tested.
-- **Second hearings.** When a case leaves a question closed, `closed_revision` becomes the oldest revision that a counted vote against it was on. If that isn't the current one, a vote to reopen starts in the same change, unless two tries are recorded in the last 30 days. A try is only recorded as a vote to reopen starts, and never as the third in 30 days. That every edit or second hearing which starts one records its try, and that flags and replacements record none, is only tested.
-- **Checks.** A change that puts a check in a reviewer's hand or takes it out touches no question or case. That's how one is dealt, skipped or voted on today. A route that left the check in hand still couldn't store a vote for it.
+- **Revisions.** Every change to a question's title or body makes its next revision, and earlier ones are kept unchanged. A review's revision is only set by its holder's own request, and only to the question's current one. A vote is stored on that revision, and stays there.
+- **Second hearings.** When a case leaves a question closed, `closed_revision` becomes the oldest revision that a counted vote against it was on. If that isn't the current one, a vote to reopen starts at once, unless two tries were used in the last 30 days. A try is only used as a vote to reopen starts, and never as the third in 30 days. That edits and second hearings use a try, and that flags and replacing an overdue case don't, is only tested.
+- **Checks.** A request that deals a check, or ends one by a vote or a skip, changes no question or case. A vote on a check is never stored on a case.
 
-These are proved of the functions behind today's routes, whose handlers are only tested:
-- A move takes one answer off its question and puts it on another, with the same id, author and body. No answer is lost or copied, and no upvote, reputation, point, question, case or daily count changes. Which moves are accepted, that they go to the end of the chain, and the order and upvotes that a list then shows, are only tested.
-- Whenever a reviewer is dealt a review or asks for it again, the one in their hand is then on the question's current revision. A stored reply that's repeated for an `idempotency-key` doesn't count as asking.
-- A reviewer's vote on a real, pending case is accepted and stored as it was sent. What happens if it names an original that's missing, unanswered, a duplicate or the question itself is only tested.
-- When a reviewer is dealt a review, asks for it again, votes or skips, the reply or refusal doesn't depend on whether it's a check, on its case's votes or outcome, or on its question's status (src/secrecy.stet). This compares reviews that have the same text, closed text, tags and reasons. That a check shows the ones that it was settled with is only tested. It says nothing of timing, or of what can be guessed from which cases are dealt.
-- What's shown of a pending or expired case doesn't depend on its votes. That no other reply shows them is only tested, by comparing two forums that differ in those votes. So is that a member isn't shown how they did on a check, unless they're suspended or a moderator.
+These are proved of the functions behind today's routes. The code that passes requests to them is only tested:
+- **Moves.** A move takes one answer off its question and puts it on another, with the same id, author and body. No answer is lost or copied, and no upvote, reputation, point, question, case or daily count changes. Which moves are accepted, that they go to the end of the chain, and the order and upvotes that a list then shows, are only tested.
+- **Asking for a review.** Whenever a reviewer is dealt a review or asks for it again, it's then on the question's current revision. Repeating an `idempotency-key` doesn't count as asking.
+- **Voting.** A reviewer's vote on the real, pending case that they hold is accepted and stored as it was sent. What happens if it names an original that's missing, unanswered, a duplicate or the question itself is only tested.
+- **Hidden checks.** Two reviews of a question that have the same id, purpose, text, closed text, tags and reasons get the same replies when they're dealt, asked for again, voted on or skipped (src/secrecy.stet). It makes no difference whether one is a check, how others voted, or what the question's status is. That a check shows the text, tags and reasons that it was settled with is only tested. The proof doesn't cover what could be guessed from a review's id, from timing, or from which cases are dealt.
+- **Secret votes.** What's shown of a pending or expired case doesn't depend on its votes. That no other reply shows them is only tested. So is that a member isn't shown how they did on a check, unless they're suspended or a moderator.
 
-The quotas on questions, answers and added tags are checked on every change, which isn't saved if it's over one. So are the rules on chains, standing, flags, votes, the count, closed questions, revisions, second hearings, checks and the record of tags, apart from their proofs.
+The quotas on questions, answers and added tags aren't proved. They're checked on every change, which isn't saved if it's over one. Most of the rules in the first list are checked that way too, as well as being proved.
 
 The rest is only tested. That includes who may call each route, the other rules on flags, the daily limits on posts, tags and edits, which cases are dealt and which serve as checks, the share of checks, suspensions, that an edit or a flag starts a vote to reopen, `closed_text`, `next_reopen_at`, and what survives a crash. Generated histories of flags, edits, answers, moves, upvotes, tags, deals, skips and votes are compared with a plain model of the forum, in src/model.tests.
 
