@@ -20,3 +20,48 @@ README.md or NOTES.md allows each of these, and each was seen. The worst come fi
 6. **An author can undo votes against their question.** Two reviewers vote that Ann's A is a duplicate of B, whose only answer is hers. She deletes it, and a third votes unclear. A stays open, and the first two can't vote again.
 7. **Some answers can't be moved,** though the ticket doesn't refuse them. These are the two open questions in NOTES.md: 409 `closed` and 409 `last_answer`.
 8. **A check can be looked up.** Finding its title in `GET /questions` shows that its case is settled, and how.
+
+## 2027-01-07, a second look at the same code
+**Two bugs were found.** Each gets a careful reviewer suspended for a week, by a check that isn't a fair test. NOTES.md's list of cases that aren't used as checks names neither. But they do the same harm as a lapsed vote or an edited original, which were mended as bugs.
+
+Both were seen on the built server with `CHECK_PERCENT=20`. Bo, Cy, Di and Eve are reviewers of weight 1, and Ann is new. Steps 1 to 4 are done twice, with fresh questions. Then other flagged questions are left waiting, so that Eve is dealt checks.
+
+### Bug 1: a check counts a vote as a miss, though the real case refused that vote
+1. Ann asks B and answers it. She asks A, with the same title and body. The moderator flags A as a duplicate of B.
+2. Ann deletes her answer to B.
+3. Bo, Cy and Di each vote that A is a duplicate of B, and get 409 `bad_original`. So each votes open, which settles the case.
+4. Ann answers B again.
+5. Eve is dealt A as a check, whose reason is that it's a duplicate of B. She votes that it is: 204.
+
+**Right answer:** Eve has no miss, and may go on reviewing. README.md says that checks catch careless reviewers. A is a word-for-word copy of an answered question, and her vote is the one that all three tried to cast. They only agreed on open after the service refused it.
+
+**What it did:** after the first check, `GET /members/:id/checks` showed `"recent_passes":[false]`. After the second, her `POST /reviews` got 403 `suspended`, for seven days. Ann needed no reputation to bring that about.
+
+### Bug 2: a check asks about a reason that none of its voters was shown
+1. Ann asks B and answers it. She asks A, with the same title and body. The moderator flags A as unclear.
+2. Bo and Cy vote open. Di is dealt the case, whose only reason is unclear.
+3. Bo flags A as a duplicate of B: 204.
+4. Di votes open without asking for her review again, which settles the case.
+5. Eve is dealt A as a check, whose reasons are unclear and a duplicate of B. She votes that it's a duplicate of B: 204.
+
+**Right answer:** Eve has no miss. Nobody who settled the case was shown B, so their votes say nothing about it. A test in src/histories.tests gives the rule in its name: "a check that counts has the evidence that its last voter had".
+
+**What it did:** it marked a miss each time, and after the second she got 403 `suspended`. Nobody has to mean any harm for this to happen.
+
+### What else was tried
+These showed no bug. On the built server:
+- 4,000 flags raised while eight reviewers drained the queue. Each was dealt every case once, oldest first. Also one reviewer's deals, votes and skips racing on eight connections, and 16 copies of a post racing under one `idempotency-key`.
+- Ten random histories begun on the first release and carried on in this one, half of them by way of the second. Questions, cases, answers and members' records read the same after each upgrade. The first release refuses the new data, and leaves it intact.
+- Three restarts of a full 512 MB server, which kept every revision. Also 300 readers of the largest page of answers, 300 that never read it, and a new account's 100,000 idempotency keys, which took 23 MB.
+- One question's cursor on another's revisions, malformed verdicts, odd names and text, a `role` sent to `/join`, a logout followed by a kill, bad settings, and README.md's script.
+- The data folder reached through a link, and replaced while in use. In the second case writes get 503, though `/healthz` still says ok.
+
+In scenario tests that weren't committed, on a simulated clock and disk:
+- Posts at 24 hours, a suspension at 7 days, a case at 14 and a try at 30, each from within two seconds on either side.
+- The clock set back two days, a full disk at a deciding vote, and a power failure just after one.
+
+### For the owner to decide
+README.md or NOTES.md allows each of these, and each was seen.
+1. **A flag can be used up without any reviewer seeing it.** In bug 2, A stays open, and Bo's next flag of it gets 409 `already_flagged`. That lasts 14 days.
+2. **An original can be rewritten under its duplicates.** Its author replaces its text with something unrelated. A duplicate stays closed and still points to it, and no vote starts.
+3. **One reviewer can keep the experts' tag off a question for a whole vote.** Eve flags a question that has one tag, and adds four useless ones. Its author then gets 409 `too_many_tags` for adding `go`, and 409 `under_review` for removing one of Eve's.
