@@ -2,7 +2,7 @@ import server/scenarios { Reply, TestClient, day, stored_rows, wait }
 import ./fixtures { copy_of }
 import ./scenes {
   answers_it, asks, cases_of, dealt, earns, edits, flags, log_in, panel, question_at, reviewer,
-  settles, sign_up, status_of, votes, with_checks, with_settings,
+  settles, sign_up, status_of, votes, with_checks, with_settings, with_town,
 }
 
 // Has a panel settle a question with these votes, and returns its id.
@@ -289,6 +289,37 @@ test "a held check isn't marked against a later verdict on its question" with sc
 
     settles([eve], :open)
     expect moderator.get(record).json_at("recent_passes") == "[]"
+  })
+}
+
+test "a case isn't a check if only its last voter was shown its second reason" with scenarios {
+  with_town(100, town => {
+    expect flags(town.moderator, town.a, :unclear) == 204
+    settles([town.bo, town.cy], :open)
+    review = dealt(town.di)
+    expect flags(town.bo, town.a, copy_of(town.b)) == 204
+    expect dealt(town.di) == review and votes(town.di, review, :open) == 204
+    expect cases_of(town.a).int_at("items.size") == 1
+
+    expect flags(town.moderator, town.w, :unclear) == 204
+    expect title_dealt(town.eve) == "W"
+  })
+}
+
+test "a case is a check if each voter was shown both its reasons" with scenarios {
+  with_town(100, town => {
+    expect flags(town.moderator, town.a, :unclear) == 204
+    if each(false, true) { _ = dealt(town.di) }  // Then she's shown the second by asking again.
+    expect flags(town.bo, town.a, copy_of(town.b)) == 204
+    settles([town.bo, town.cy, town.di], :open)
+    expect cases_of(town.a).int_at("items.size") == 1
+
+    expect flags(town.moderator, town.w, :unclear) == 204
+    hidden = town.eve.post("/reviews", "")
+    expect hidden.text_at("title") == "A"
+    expect hidden.json_at("reasons") == json.encode([Verdict.unclear, copy_of(town.b)])
+    settles([town.eve], :open)
+    expect town.eves_passes() == "[true]"
   })
 }
 

@@ -135,3 +135,33 @@ pub fn votes(member: TestClient, review: Str, verdict: Verdict) -> Int {
 pub fn settles(judges: [TestClient], verdict: Verdict) {
   for judge in judges { expect votes(judge, dealt(judge), verdict) == 204 }
 }
+
+// Bo, Cy, Di and Eve are reviewers of weight 1. Ann, who is new, has asked A, B and W, each tagged
+// go, and has answered B with X.
+pub data Town {
+  moderator: TestClient,
+  ann: TestClient,
+  bo: TestClient,
+  cy: TestClient,
+  di: TestClient,
+  eve: TestClient,
+  eves_id: Text,
+  a: Text,
+  b: Text,
+  w: Text,
+  x: Text,  // The answer's path.
+}
+
+pub fn with_town(check_percent: Int, play: fn(Town)) {
+  with_checks(check_percent, () => {
+    (moderator, ann, eve) = (log_in("mod"), sign_up("ann"), sign_up("eve"))
+    (bo, cy, di) = (reviewer("bo"), reviewer("cy"), reviewer("di"))
+    eves_id = earns(eve, moderator, 5, "go")
+    (a, b, w) = (asks(ann, title: "A"), asks(ann, title: "B"), asks(ann, title: "W"))
+    play(Town { moderator, ann, bo, cy, di, eve, eves_id, a, b, w, x: answers_it(ann, b) })
+  })
+}
+
+pub fn Town.eves_passes(self) -> Text {
+  @moderator.get("/members/{@eves_id}/checks").json_at("recent_passes")
+}
