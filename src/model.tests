@@ -31,6 +31,7 @@ pub data Round {
   votes: List<Vote> = [],
   outcome: Outcome = :pending,
   dealt_to: List<Text> = [],
+  sightings: List<(Text, Verdict)> = [],  // Who has been shown which reason.
   first_dealt_at: Moment? = none,
   is_in_doubt: Bool = false,  // It has lost a vote, or its post has an edit or a newer round.
 }
@@ -235,7 +236,9 @@ fn Forum.is_fair_check(self, round: Round) -> Bool {
     }
   }
 
-  not round.is_in_doubt and round.votes.all(vote => vote.verdict == verdict)
+  not round.is_in_doubt and round.votes.all(vote => {
+    vote.verdict == verdict and round.reasons.all(it => round.sightings.has((vote.voter, it)))
+  })
 }
 
 // What a draw from the pool may give this person. None stands for the real case.
@@ -267,6 +270,8 @@ pub fn Forum.deal(edit self, name: Str, drawn: Int?) -> Int {
 
 fn Forum.show(edit self, name: Str, hand: Hand) -> Int {
   @person(name).last_read = @post(@rounds[hand.round].post).bodies.size
+  edit round = @rounds[hand.round]
+  for reason in round.reasons { round.sightings.push_unique((name, reason)) }
   204
 }
 
