@@ -22,6 +22,7 @@
 15. If a vote on older text helps to close my question, or to keep it closed, a vote to reopen starts, unless I've used both tries.
 16. Moving an answer never loses or copies it, or any of its upvotes.
 17. Moving an answer changes nobody's reputation or points.
+18. A check only counts against me if its voters were shown every reason that I was.
 
 ## Other rules
 - A member can't flag their own question, and may flag the same question once in 14 days, whether to close it or to reopen it. They may review a case that they flagged.
@@ -33,7 +34,7 @@
 - A vote for a duplicate follows its original's later links. If it then leads back to the question, or to one with no answer, it's dropped when the next vote is counted.
 - An edit during a vote keeps the votes so far. Sending the same text again, or changing tags, makes no revision and doesn't start a vote to reopen. Going back to an earlier text does both.
 - A vote that has lapsed, or was for `open`, has no say in `closed_revision`.
-- A request for a review that repeats an `idempotency-key` gets its stored reply, and doesn't change which revision the vote is on.
+- A request for a review that repeats an `idempotency-key` gets its stored reply, and doesn't change which revision the vote is on, or which reasons its voter was shown.
 - A question's tries stay used if it's reopened and closed again. It shows `next_reopen_at` even while a case is pending.
 - The list of questions doesn't show `revision`, `closed_revision` or `next_reopen_at`.
 - A suspended reviewer may still list revisions. A member who may not gets 403 `not_experienced`.
@@ -50,7 +51,7 @@
 - Checks catch careless reviewers, and not those who look a question up.
 - A check is only dealt while a real case is waiting, and never to its question's author or to someone who has been dealt its case. A reviewer who has seen nearly all of a large pool gets fewer.
 - A case isn't used as a check if one of its votes lapsed, if its question has a newer case, or if the text of its question or of an original that it names was edited during or after the vote. If that happens while the check is held, it isn't marked. Nor is one that's skipped.
-- A case to reopen from before there were revisions is never dealt or marked as a check, even if it's settled later.
+- A case that was opened before the service recorded which reasons voters are shown is never dealt or marked as a check, even if it's settled later. The misses and suspensions that such cases gave stand.
 - A check shows the tags that its question had when the case was settled. Changing them doesn't take it out of the pool.
 - A case that reopened a duplicate isn't dealt as a check while a vote for its old original would be refused. The real case is dealt instead.
 - A suspension clears the reviewer's record of checks, and leaves their earlier votes standing. Moderators earn the right to review as anyone else does, and can see their own record.

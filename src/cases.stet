@@ -10,7 +10,7 @@ import ./checks
 import ./daily
 import ./duplicates
 import ./paging { Page, Paging }
-import ./state { Case, database, Purpose, Question, State }
+import ./state { Case, database, Purpose, Question, Review, State }
 import ./tally { Verdict, Vote, Weight }
 
 const flag_interval = 24h * 14
@@ -117,6 +117,7 @@ fn open_case(edit state: State, edit tx: Tx, id: Str, question: Question, reason
     opened_at: tx.now,
     reasons: [reason],
     closed_revision: if is_open { none } else { question.closed_revision },
+    number: state.cases.size(),
   })
 
   checks.retire(edit state, id)
@@ -128,20 +129,23 @@ fn is_overdue(state: State, id: Str, now: Moment) -> Bool {
   deals.any(dealt_at => now >= dealt_at + case_lifetime)
 }
 
-// Adds the caller's vote to a case, and settles the case if that makes a quorum. A vote that comes
-// after the case has ended isn't counted.
-pub fn cast(edit state: State, edit tx: Tx, id: Str, verdict: Verdict, revision: Int) {
+// Adds the caller's vote to their review's case, and settles the case if that makes a quorum. A
+// vote that comes after the case has ended isn't counted.
+pub fn cast(edit state: State, edit tx: Tx, review: Review, verdict: Verdict) {
   claim if duplicates.are_sound(old state) { duplicates.are_sound(state) }
 
   // So even a check that was mistaken for a real review would change nothing.
-  claim if (old state).cases.row(id)?.outcome is some(:settled(_)) { identical(state, old state) }
+  claim if (old state).cases.row(review.case)?.outcome is some(:settled(_)) {
+    identical(state, old state)
+  }
 
+  Review { case: id, revision, reasons_shown, .. } = review
   var case = state.case(id)
   if case.outcome is not :pending { return }
 
   power = access.voting_power(state, tx.user_id, case.question)
   weight = Weight.of(power) else panic("a case is only dealt to someone who may vote on it")
-  case.votes.push(Vote { voter: tx.user_id, weight, verdict, revision })
+  case.votes.push(Vote { voter: tx.user_id, weight, verdict, revision, reasons_shown })
   standing = standing_votes(state, case)
   if standing.size < case.votes.size { case.has_lapsed_vote = true }
   case.votes = standing
@@ -211,6 +215,7 @@ fn post_flag(caller: SignedIn<Text>, request: Request, id: Str, verdict: Verdict
 }
 
 type Stage = pending | expired | settled
+data VoteView { voter: Text, weight: Weight, verdict: Verdict, revision: Int }
 
 data CaseView is Json {
   id: Text,
@@ -219,7 +224,7 @@ data CaseView is Json {
   reasons: List<Verdict>,
   stage: Stage = :pending,
   outcome: Verdict? = none,
-  votes: List<Vote>? = none,
+  votes: List<VoteView>? = none,
 }
 
 // Votes are secret until the case is settled, so that each reviewer judges for themselves.
@@ -228,7 +233,14 @@ fn view(id: Str, case: Case) -> CaseView {
   match case.outcome {
     :pending => pending
     :expired => CaseView { ..pending, stage: :expired }
-    :settled(outcome) => CaseView { ..pending, stage: :settled, outcome, votes: case.votes }
+    :settled(outcome) => {
+      votes = case.votes.map(vote => {
+        Vote { voter, weight, verdict, revision, .. } = vote
+        VoteView { voter, weight, verdict, revision }
+      })
+
+      CaseView { ..pending, stage: :settled, outcome, votes }
+    }
   }
 }
 

@@ -161,7 +161,9 @@ fn flagged(edit state: State, question: Str) -> Text {
 
 fn casts(edit state: State, id: Str, voter: Str, verdict: Verdict, revision: Int = 1) {
   var tx = saved_state.fake_tx(voter, Moment.from_seconds(state.cases.size()))
-  cast(edit state, edit tx, id, verdict, revision)
+  reasons_shown = state.case(id).reasons.size
+  review = Review { id: "1", case: id, is_check: false, revision, reasons_shown }
+  cast(edit state, edit tx, review, verdict)
 }
 
 fn status(state: State, question: Str) -> Verdict? { state.questions.get(question)?.status }

@@ -18,11 +18,13 @@ pub fn add_routes(edit router: http.Router<Text>) {
 }
 
 // Puts a case that has just been settled in the pool, if it's a fair test: every reviewer gave the
-// same verdict on the same text.
+// same verdict, on the same text and with all of its reasons before them.
 pub fn offer(edit state: State, id: Str, case: Case, verdict: Verdict) {
   is_unanimous = not case.has_lapsed_vote and case.votes.all(vote => vote.verdict == verdict)
-  if is_unanimous and not case.was_edited {
-    state.checks.put(case.question, Check { case: id, verdict, lot: Random.below(lot_count) })
+  was_seen_whole = case.votes.all(vote => vote.reasons_shown == case.reasons.size)
+  if case.number is not none and is_unanimous and was_seen_whole and not case.was_edited {
+    lot = Random.below(lot_count)
+    state.checks.put(case.question, Check { case: id, verdict, lot, is_vetted: true })
   }
 }
 
@@ -56,11 +58,8 @@ fn is_new_to(state: State, member: Str, case: Str) -> Bool {
   not state.dealt.has((member, case)) and state.case(case).author != member
 }
 
-// A case to reopen that's older than revisions can't show the text that had been closed.
 fn is_still_fair(state: State, pooled: Check) -> Bool {
-  case = state.case(pooled.case)
-  lacks_closed_text = case.purpose is :reopen and case.closed_revision is none
-  not lacks_closed_text and not has_edited_original(state, case, pooled.verdict)
+  pooled.is_vetted and not has_edited_original(state, state.case(pooled.case), pooled.verdict)
 }
 
 // A reviewer reads an original as it is now, which may not be what the case was settled on.

@@ -368,6 +368,7 @@ fn pool(size: Int) -> State {
       opened_at: Moment.epoch(),
       reasons: [:unclear],
       outcome: :settled(:unclear),
+      number: i,
     }
 
     state.cases.insert("{i}", case)
@@ -377,14 +378,31 @@ fn pool(size: Int) -> State {
   state
 }
 
-test "a case to reopen that's older than revisions is neither drawn nor marked" {
+test "a case from an older release is neither drawn nor marked, whenever it was settled" {
   var state = pool(1)
   is_old = each(true, false)
-  closed_revision = if is_old { none } else { 1 }
-  state.cases.put("0", Case { ..state.case("0"), purpose: :reopen, closed_revision })
+  number = if is_old { none } else { 0 }
+  state.cases.put("0", Case { ..state.case("0"), purpose: each(:close, :reopen), number })
+  retire(edit state, "0")
+  if is_old and each(true, false) {
+    state.checks.put("0", Check { case: "0", verdict: :unclear, lot: 0 })
+  } else {
+    offer(edit state, "0", state.case("0"), :unclear)
+  }
+
   expect (draw(state, "eve") is none) == is_old
   mark(edit state, "eve", "0", :open, Moment.epoch())
   expect state.reviewer("eve").recent_passes.is_empty() == is_old
+}
+
+test "checks from an older release don't crowd a new one out of a draw" {
+  var state = pool(500)
+  for i in 0..500 {
+    state.checks.put("{i}", Check { case: "{i}", verdict: :unclear, lot: i, is_vetted: i == 400 })
+  }
+
+  Random.below.answer_next(0)
+  expect draw(state, "eve") == "400"
 }
 
 test "a draw looks at 200 checks from a random place, and goes on from the last to the first" {

@@ -295,7 +295,11 @@ pub fn Forum.vote(edit self, name: Str, verdict: Verdict) -> Int {
   } else if round.outcome is :pending {
     weight = tally.Weight.of(@weight(name, round.post)) else panic("dealt to the wrong person")
     revision = @person(name).last_read
-    @count(hand.round, round.votes + [Vote { voter: name, weight, verdict, revision }])
+    reasons_shown = round.sightings.count(sighting => sighting.0 == name)
+    @count(
+      hand.round,
+      round.votes + [Vote { voter: name, weight, verdict, revision, reasons_shown }],
+    )
   }
 
   204

@@ -27,7 +27,7 @@ pub data CheckRate { percent: Int }
 pub fn deal(edit state: State, edit tx: Tx, rate: CheckRate) -> Review? {
   claim identical(state, State { ..old state, reviewers: state.reviewers, dealt: state.dealt })
 
-  // What's returned is in their hand, on the revision that they're about to be shown.
+  // What's returned is in their hand, with the revision and reasons that they're about to be shown.
   claim if succeeds and result is some(review) {
     state.reviewers.row(tx.user_id)?.held == some(review) and audit.is_current(state, review)
   }
@@ -35,7 +35,7 @@ pub fn deal(edit state: State, edit tx: Tx, rate: CheckRate) -> Review? {
   access.check_may_review(state, tx)
   var reviewer = state.reviewer(tx.user_id)
   if reviewer.held is some(held) {
-    review = Review { ..held, revision: revision_now(state, held.case) }
+    review = as_shown_now(state, held)
     if review != held {
       state.reviewers.put(tx.user_id, Reviewer { ..reviewer, held: review })
     }
@@ -47,13 +47,7 @@ pub fn deal(edit state: State, edit tx: Tx, rate: CheckRate) -> Review? {
   real_case = try next_case(state, tx.user_id, reviewer.last_case)
   drawn = if Random.below(100) < rate.percent { checks.draw(state, tx.user_id) } else { none }
   case = drawn else real_case
-  review = Review {
-    id: tx.new_id(),
-    case,
-    is_check: drawn is not none,
-    revision: revision_now(state, case),
-  }
-
+  review = as_shown_now(state, Review { id: tx.new_id(), case, is_check: drawn is not none })
   if not review.is_check { reviewer.last_case = real_case }
   reviewer.held = review
   state.reviewers.put(tx.user_id, reviewer)
@@ -61,8 +55,10 @@ pub fn deal(edit state: State, edit tx: Tx, rate: CheckRate) -> Review? {
   review
 }
 
-fn revision_now(state: State, case: Str) -> Int {
-  state.question(state.case(case).question).revision
+fn as_shown_now(state: State, review: Review) -> Review {
+  case = state.case(review.case)
+  revision = state.question(case.question).revision
+  Review { ..review, revision, reasons_shown: case.reasons.size }
 }
 
 fn next_case(state: State, member: Str, last_case: Str) -> Text? {
@@ -104,7 +100,7 @@ pub fn vote(edit state: State, edit tx: Tx, id: Str, verdict: Verdict) {
   if review.is_check {
     checks.mark(edit state, tx.user_id, review.case, verdict, tx.now)
   } else {
-    cases.cast(edit state, edit tx, review.case, verdict, review.revision)
+    cases.cast(edit state, edit tx, review, verdict)
   }
 }
 

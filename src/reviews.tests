@@ -19,6 +19,7 @@ test "three reviewers close a question, and their votes are then shown" with sce
     }
 
     expect status_of(id) == :unclear and cases_of(id).int_at("items.0.votes.size") == 3
+    expect not cases_of(id).contains("reasons_shown")
     expect flags(sign_up("cy"), id, :unclear) == 409
   })
 }

@@ -75,7 +75,7 @@ pub data Case {
   author: Text,  // The question's author.
   purpose: Purpose,
   opened_at: Moment,
-  reasons: List<Verdict>,  // What the question was flagged or closed for.
+  reasons: List<Verdict>,  // What the question was flagged or closed for. New ones go last.
   votes: List<Vote> = [],
   was_edited: Bool = false,       // Whether the question's text changed during the vote.
   has_lapsed_vote: Bool = false,  // Whether a vote was cast that's no longer in `votes`.
@@ -85,6 +85,10 @@ pub data Case {
   // For a case to reopen, its question's closed revision when it opened. It's missing from cases
   // that are older than revisions.
   closed_revision: Int? = none,
+
+  // How many cases were opened before it. It's missing from those that are too old to have a full
+  // record of what their voters were shown.
+  number: Int? = none,
 }
 
 pub data CaseIndexes {
@@ -104,15 +108,29 @@ pub CaseIndexes is store.Indexes<Text, Case> {
 }
 
 // A settled case that can be dealt as a check. Its lot is its random place in the pool.
-pub data Check { case: Text, verdict: Verdict, lot: Int }
+pub data Check {
+  case: Text,
+  verdict: Verdict,
+  lot: Int,
+  is_vetted: Bool = false,  // It's false for a case that's too old to have a number.
+}
+
 pub data CheckIndexes { lot: store.Index<Int> }
 
 pub CheckIndexes is store.Indexes<Text, Check> {
-  fn add_keys(edit self, _question: Text, row: Check) { @lot.add(row.lot) }
+  fn add_keys(edit self, _question: Text, row: Check) {
+    if row.is_vetted { @lot.add(row.lot) }  // The others would use up a draw's tries.
+  }
 }
 
-// A case as it was dealt to one reviewer, and the revision that they were last shown.
-pub data Review { id: Text, case: Text, is_check: Bool, revision: Int = 1 }
+// A case as it was dealt to one reviewer.
+pub data Review {
+  id: Text,
+  case: Text,
+  is_check: Bool,
+  revision: Int = 1,        // The one that they were last shown.
+  reasons_shown: Size = 0,  // How many reasons the case had then.
+}
 
 pub data DealIndexes { case: store.Index<Text> }
 

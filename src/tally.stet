@@ -38,8 +38,13 @@ pub fn Verdict.link(self) -> Text? {
   if self is :duplicate(link) { link.of } else { none }
 }
 
-// `revision` is the one that its voter was last shown.
-pub data Vote { voter: Text, weight: Weight, verdict: Verdict, revision: Int = 1 }
+pub data Vote {
+  voter: Text,
+  weight: Weight,
+  verdict: Verdict,
+  revision: Int = 1,        // The one that its voter was last shown.
+  reasons_shown: Size = 0,  // How many reasons its case had then.
+}
 
 // Returns none until one side has a quorum. Votes to close are one side, whatever their reasons.
 pub fn decide(votes: [Vote]) -> Verdict? {
