@@ -323,6 +323,59 @@ test "a case is a check if each voter was shown both its reasons" with scenarios
   })
 }
 
+test "a case isn't a check if a vote for its reason was refused" with scenarios {
+  with_town(100, town => {
+    judges = [town.bo, town.cy, town.di]
+    expect flags(town.moderator, town.a, copy_of(town.b)) == 204
+    expect town.ann.delete(town.x).status() == 204
+    is_answered_early = each(false, true)
+    for judge in judges[..if is_answered_early { 1 } else { 3 }] {
+      reply = judge.post("{dealt(judge)}/vote", json.encode(copy_of(town.b)))
+      expect scenes.refusal(reply) == "409 bad_original"
+    }
+
+    if is_answered_early { _ = answers_it(town.ann, town.b) }
+    settles(judges, :open)
+    if not is_answered_early { _ = answers_it(town.ann, town.b) }
+    expect flags(town.moderator, town.w, :unclear) == 204
+    expect title_dealt(town.eve) == "W"
+  })
+}
+
+test "a case isn't a check if its original was a duplicate of its question for a while"
+    with scenarios {
+  with_town(100, town => {
+    judges = [town.bo, town.cy, town.di]
+    _ = answers_it(town.ann, town.a)
+    expect flags(town.moderator, town.a, copy_of(town.b)) == 204
+    for judge in judges { expect judge.delete(dealt(judge)).status() == 204 }
+
+    expect flags(town.moderator, town.b, copy_of(town.a)) == 204
+    settles(judges, copy_of(town.a))
+    expect flags(town.bo, town.b, :open) == 204
+    latecomer = reviewer("flo")
+    settles([latecomer], :open)     // This is on A.
+    settles([latecomer], :unclear)  // The split keeps B's case out of the pool.
+    settles(judges, :open)
+
+    settles(panel(2), :open)
+    expect status_of(town.b) == :open and cases_of(town.a).text_at("items.0.stage") == "settled"
+    expect flags(town.moderator, town.w, :unclear) == 204
+    expect title_dealt(town.eve) == "W"
+  })
+}
+
+test "a case is a check if its original had some answer throughout" with scenarios {
+  with_town(100, town => {
+    expect flags(town.moderator, town.a, copy_of(town.b)) == 204
+    _ = answers_it(town.bo, town.b)
+    expect town.ann.delete(town.x).status() == 204
+    settles([town.bo, town.cy, town.di], :open)
+    expect flags(town.moderator, town.w, :unclear) == 204
+    expect title_dealt(town.eve) == "A"
+  })
+}
+
 test "a miss is forgotten once it isn't among the last five checks" {
   passes = each(0..6)
   var record = after_check(Reviewer {}, false, Moment.epoch())
