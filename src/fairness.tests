@@ -1,19 +1,33 @@
 // Takes one case through generated events, and judges what comes of it by what its reviewers were
-// really sent. Nothing here reads what the service records for that purpose.
+// really sent and could really do. Nothing here reads what the service records for that purpose.
 import error
 import json
 import server/saved_state { Tx }
+import ./answers
 import ./cases
 import ./fixtures { attempt, copy_of, forum }
 import ./reviews { CheckRate }
-import ./state { Case, State }
+import ./state { Case, Review, Reviewer, State }
 import ./tally { Verdict }
 
 type Original = b | c
 type Reason = unclear | off_topic | same_as(Original)
 type Voter = r1 | r2 | r3 | expert
 
-type Event = flag(Reason) | ask(Voter) | vote(Voter)
+type Turn = flag(Reason) | ask(Voter) | vote(Voter)
+
+// What can become of an original.
+type Ruling = open | unclear | same_as_a | same_as_b | same_as_c
+type Upset = answer | delete_answer | move_answer | rule(Ruling)
+type Event = turn(Turn) | upset(Original, Upset)
+
+table Ruling.verdict(self) -> Verdict {
+  :open      => :open
+  :unclear   => :unclear
+  :same_as_a => copy_of("a")
+  :same_as_b => copy_of("b")
+  :same_as_c => copy_of("c")
+}
 
 fn Reason.verdict(self) -> Verdict {
   match self {
@@ -30,13 +44,50 @@ data Trial {
   id: Text = "",
   now: Moment = Moment.epoch(),
   shown: Map<Text, List<Verdict>> = Map(),  // The reasons that each reviewer was last sent.
+
+  // The originals that at some time in the case couldn't be voted for, and those that at some time
+  // were closed or unanswered.
+  refused: Set<Text> = Set(),
+  disturbed: Set<Text> = Set(),
 }
 
-fn new_trial(verdict: Verdict) -> Trial {
-  var trial = Trial { state: forum(), verdict }
-  expect trial.flag("a", :unclear)
-  trial.id = trial.state.cases.all().keys()[0]
+fn new_trial(
+  is_kept_open: Bool,
+  reason: Reason = :unclear,
+  past: [(Original, Upset)] = [],
+) -> Trial {
+  var trial = Trial { state: forum(), verdict: if is_kept_open { :open } else { :unclear } }
+
+  // The fixture's answers share an id, which real ones never do, and a move relies on that.
+  trial.state.answers.remove(("c", "1"))
+  trial.upset("c", :answer)
+
+  for (original, upset) in past { trial.upset(original.name, upset) }
+  expect trial.flag("a", reason.verdict()) or trial.flag("a", :unclear)
+  trial.id = trial.pending_case("a") else panic("it was just flagged")
+  trial.watch_originals()
   trial
+}
+
+fn Trial.pending_case(self, question: Str) -> Text? {
+  @state.cases.find(it => it.pending_for, question).map(((id, _)) => id)
+}
+
+// Tries a vote for each original, on a copy of the forum.
+fn Trial.watch_originals(edit self) {
+  if @pending_case("a") != some(@id) { return }
+  for original in Original.all {
+    var state = copy @state, tx = saved_state.fake_tx("r1", @now)
+    state.reviewers.put("r1", Reviewer { held: Review { id: "1", case: @id, is_check: false } })
+    reviews.vote(edit state, edit tx, "1", copy_of(original.name)) catch _ {
+      @refused.add(original.name)
+    }
+
+    is_answered = not @state.answers.all().under(original.name).keys().is_empty()
+    if @state.question(original.name).status is not :open or not is_answered {
+      @disturbed.add(original.name)
+    }
+  }
 }
 
 fn Trial.case(self) -> Case { @state.case(@id) }
@@ -47,6 +98,7 @@ fn Trial.change(edit self, member: Str, make: fn(edit State, edit Tx) fails erro
   var tx = saved_state.fake_tx(member, @now)
   code = attempt(edit @state, edit tx, make)
   expect tx.broken_rule is none
+  @watch_originals()
   code == ""
 }
 
@@ -76,26 +128,57 @@ fn Trial.ask(edit self, member: Str, check_percent: Int = 0) -> Text? {
   held.case
 }
 
+// The member asks for reviews, and skips them, until they hold this case or none is left.
+fn Trial.seek(edit self, member: Str, case: Str) {
+  while @ask(member) is some(held) and held != case {
+    review = @state.reviewer(member).held?.id else panic("it was just dealt")
+    expect @change(member, (draft, _) => { _ = reviews.hand_in(edit draft, member, review) })
+  }
+}
+
 // The member only asks for a review if they hold none.
-fn Trial.vote(edit self, member: Str, verdict: Verdict) -> Bool {
-  if @state.reviewer(member).held is none { _ = @ask(member) }
+fn Trial.vote(edit self, member: Str, case: Str, verdict: Verdict) -> Bool {
+  if @state.reviewer(member).held is none { @seek(member, case) }
   held = @state.reviewer(member).held else return false
   @change(member, (draft, tx) => reviews.vote(edit draft, edit tx, held.id, verdict))
 }
 
+fn Trial.upset(edit self, id: Str, upset: Upset) {
+  answer = @state.answers.all().under(id).keys().first().map(key => key.1) else ""
+  match upset {
+    :answer => _ = @change("bo", (draft, tx) => { _ = answers.add(edit draft, edit tx, id, "So.") })
+    :delete_answer => _ = @change("bo", (draft, _) => answers.remove(edit draft, "bo", id, answer))
+    :move_answer => _ = @change("mod", (draft, _) => { _ = answers.move(edit draft, id, answer) })
+    :rule(ruling) => {
+      _ = @flag(id, if @state.question(id).status is :open { :unclear } else { :open })
+      for _ in 0..3 {
+        case = @pending_case(id) else return
+        _ = @vote(@new_reviewer(), case, ruling.verdict())
+      }
+    }
+  }
+}
+
 fn Trial.perform(edit self, event: Event) {
   match event {
-    :flag(reason) => _ = @flag("a", reason.verdict())
-    :ask(voter) => _ = @ask(voter.name)
-    :vote(voter) => _ = @vote(voter.name, @verdict)
+    :turn(:flag(reason)) => _ = @flag("a", reason.verdict())
+    :turn(:ask(voter)) => @seek(voter.name, @id)
+    :turn(:vote(voter)) => _ = @vote(voter.name, @id, @verdict)
+    :upset(original, upset) => @upset(original.name, upset)
   }
 }
 
 // Plays the events until the case ends. If it outlasts them, the remaining voters settle it.
 fn Trial.play(edit self, events: [Event]) {
-  for event in events + Voter.all.map(voter => Event.vote(voter)) {
+  for event in events + Voter.all.map(voter => Event.turn(:vote(voter))) {
     if @case().outcome is :pending { @perform(event) }
   }
+
+  expect @case().outcome is not :pending
+}
+
+fn Trial.voters_saw_everything(self) -> Bool {
+  @case().votes.all(vote => @shown.get(vote.voter) == some(@case().reasons))
 }
 
 // Whether a reviewer who has seen every other case is dealt this one as a check, and marked on it.
@@ -107,17 +190,32 @@ fn Trial.serves_as_check(edit self) -> Bool {
 
   expect @flag("bare", :unclear)  // A real case has to be waiting.
   if @ask(member, check_percent: 100) != some(@id) { return false }
-  expect @vote(member, :open) and @state.reviewer(member).recent_passes.size == 1
+  expect @vote(member, @id, :open) and @state.reviewer(member).recent_passes.size == 1
   true
 }
 
 test "however flags, deals and votes interleave, a case is a check just if all saw all of it" (
   is_kept_open: Bool,
-  events: [Event; 8],
+  turns: [Turn; 8],
 ) {
-  var trial = new_trial(if is_kept_open { :open } else { :unclear })
+  var trial = new_trial(is_kept_open)
+  trial.play(turns.map(turn => Event.turn(turn)))
+  expect trial.serves_as_check() == trial.voters_saw_everything()
+}
+
+test "whatever becomes of its originals, a check's voters could always vote for each reason" (
+  is_kept_open: Bool,
+  reason: Reason,
+  past: [(Original, Upset); 3],
+  events: [Event; 10],
+) {
+  set_time_limit(120s)
+  var trial = new_trial(is_kept_open, reason, past)
   trial.play(events)
-  case = trial.case()
-  saw_everything = case.votes.all(vote => trial.shown.get(vote.voter) == some(case.reasons))
-  expect trial.serves_as_check() == saw_everything
+  named = trial.case().reasons.filter_map(it => it.link())
+  if named.any(id => trial.refused.has(id)) {
+    expect not trial.serves_as_check()
+  } else if not named.any(id => trial.disturbed.has(id)) {
+    expect trial.serves_as_check() == trial.voters_saw_everything()
+  }
 }

@@ -92,6 +92,7 @@ fn new_pair() -> Pair {
 
 // Makes a change as the store would, and returns its status.
 fn Pair.change(edit self, member: Str, make: fn(edit State, edit Tx) fails error.Error) -> Int {
+  @model.watch_posts()
   @model.now += 1s  // Fake changes that have the same time make the same ids.
   role = if member == moderator { access.moderator_role } else { 0 }
   var draft = copy @saved, tx = saved_state.fake_tx(member, @model.now, role)

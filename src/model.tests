@@ -33,6 +33,7 @@ pub data Round {
   dealt_to: List<Text> = [],
   sightings: List<(Text, Verdict)> = [],  // Who has been shown which reason.
   first_dealt_at: Moment? = none,
+  unfit: List<Text> = [],  // The posts that were ever unanswered or duplicates while it was pending.
   is_in_doubt: Bool = false,  // It has lost a vote, or its post has an edit or a newer round.
 }
 
@@ -226,6 +227,19 @@ fn Forum.is_new_to(self, name: Str, round: Round) -> Bool {
   @post(round.post).author != name and not round.dealt_to.has(name)
 }
 
+// This has to be called between any two actions.
+pub fn Forum.watch_posts(edit self) {
+  unfit = @posts.filter_map((id, post) => {
+    if post.replies.is_empty() or post.status is :duplicate(_) { copy id } else { none }
+  })
+
+  for edit round in @rounds {
+    if round.outcome is :pending {
+      for id in unfit { round.unfit.push_unique(id) }
+    }
+  }
+}
+
 fn Forum.is_fair_check(self, round: Round) -> Bool {
   :settled(verdict) = round.outcome else return false
   for named in round.reasons + [verdict] {
@@ -236,6 +250,7 @@ fn Forum.is_fair_check(self, round: Round) -> Bool {
     }
   }
 
+  if round.unfit.any(id => round.reasons.has(copy_of(id))) { return false }
   not round.is_in_doubt and round.votes.all(vote => {
     vote.verdict == verdict and round.reasons.all(it => round.sightings.has((vote.voter, it)))
   })
