@@ -22,7 +22,7 @@
 15. If a vote on older text helps to close my question, or to keep it closed, a vote to reopen starts, unless I've used both tries.
 16. Moving an answer never loses or copies it, or any of its upvotes.
 17. Moving an answer changes nobody's reputation or points.
-18. A check only counts against me if its voters were shown every reason that I was.
+18. A check only counts against me if its voters were shown every reason that I was, and could have voted for each.
 
 ## Other rules
 - A member can't flag their own question, and may flag the same question once in 14 days, whether to close it or to reopen it. They may review a case that they flagged.

@@ -26,6 +26,7 @@ pub fn add(edit state: State, edit tx: Tx, question_id: Str, body: Body) -> Text
     fail error.conflict("the question is closed", code: "closed")
   }
 
+  if not state.is_answered(question_id) { duplicates.note_fit(edit state, question_id) }
   id = tx.new_id()
   state.answers.insert((question_id, id), Answer { author: tx.user_id, body })
   daily.count(edit state, tx, posts: 1)

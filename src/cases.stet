@@ -192,6 +192,10 @@ fn set_status(edit state: State, id: Str, status: Verdict, votes: [Vote]) {
   proved require duplicates.is_safe(state, id, status)
   claim if duplicates.are_sound(old state) { duplicates.are_sound(state) }
 
+  if state.link(id) is not none and status is not :duplicate(_) {
+    duplicates.note_fit(edit state, id)
+  }
+
   state.decisions += 1
   var question = Question { ..state.question(id), status, decision: state.decisions }
   if status is not :open { question.closed_revision = oldest_against(votes) }

@@ -18,11 +18,14 @@ pub fn add_routes(edit router: http.Router<Text>) {
 }
 
 // Puts a case that has just been settled in the pool, if it's a fair test: every reviewer gave the
-// same verdict, on the same text and with all of its reasons before them.
+// same verdict on the same text, was shown all of its reasons, and could have voted for each.
 pub fn offer(edit state: State, id: Str, case: Case, verdict: Verdict) {
+  number = case.number else return
   is_unanimous = not case.has_lapsed_vote and case.votes.all(vote => vote.verdict == verdict)
   was_seen_whole = case.votes.all(vote => vote.reasons_shown == case.reasons.size)
-  if case.number is not none and is_unanimous and was_seen_whole and not case.was_edited {
+  originals = case.reasons.filter_map(reason => reason.link())
+  was_free_choice = originals.all(original => duplicates.has_stayed_fit(state, original, number))
+  if is_unanimous and was_seen_whole and was_free_choice and not case.was_edited {
     lot = Random.below(lot_count)
     state.checks.put(case.question, Check { case: id, verdict, lot, is_vetted: true })
   }

@@ -365,6 +365,20 @@ test "a case isn't a check if its original was a duplicate of its question for a
   })
 }
 
+test "a case isn't a check if its original was answered, or asked, only after it opened"
+    with scenarios {
+  with_town(100, town => {
+    expect flags(town.moderator, town.a, :unclear) == 204
+    original = if each(false, true) { town.w } else { asks(town.ann) }
+    _ = answers_it(town.ann, original)
+    expect flags(town.bo, town.a, copy_of(original)) == 204
+    scenes.restart()
+    settles([town.bo, town.cy, town.di], :open)
+    expect flags(town.moderator, town.w, :unclear) == 204
+    expect title_dealt(town.eve) == "W"
+  })
+}
+
 test "a case is a check if its original had some answer throughout" with scenarios {
   with_town(100, town => {
     expect flags(town.moderator, town.a, copy_of(town.b)) == 204

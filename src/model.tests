@@ -33,7 +33,8 @@ pub data Round {
   dealt_to: List<Text> = [],
   sightings: List<(Text, Verdict)> = [],  // Who has been shown which reason.
   first_dealt_at: Moment? = none,
-  unfit: List<Text> = [],  // The posts that were ever unanswered or duplicates while it was pending.
+  // The posts that were ever unanswered or duplicates while it was pending.
+  unfit: List<Text> = [],
   is_in_doubt: Bool = false,  // It has lost a vote, or its post has an edit or a newer round.
 }
 

@@ -87,7 +87,7 @@ pub data Case {
   closed_revision: Int? = none,
 
   // How many cases were opened before it. It's missing from those that are too old to have a full
-  // record of what their voters were shown.
+  // record of what their voters were shown and could vote for.
   number: Int? = none,
 }
 
@@ -156,6 +156,10 @@ pub type State {
 
   // By question and answer.
   pub answers: store.Table<(Text, Text), Answer, store.InMemory, AnswerIndexes> = store.Table(),
+
+  // By question, how many cases had been opened when it last became fit to be an original, by
+  // getting its only answer or by ceasing to be a duplicate.
+  pub fit_since: store.Table<Text, Int> = store.Table(),
 
   pub upvotes: store.Table<(Text, Text), Moment> = store.Table(),    // By answer and voter.
   pub reputations: store.Table<Text, Int> = store.Table(),           // By member.
@@ -244,6 +248,7 @@ pub State is saved_state.Stored {
       questions,
       past_revisions,
       answers,
+      fit_since: _,
       upvotes: _,
       reputations: _,
       topic_scores: _,
