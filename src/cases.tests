@@ -3,7 +3,7 @@ import server/two_worlds
 import ./fixtures { attempt, Burst, copy_of, force_status, forum }
 import ./scenes {
   answers_it, asks, cases_of, dealt, flags, log_in, refusal, restart, reviewer, settles, sign_up,
-  with_checks, with_server,
+  status_of, votes, with_checks, with_server, with_town,
 }
 
 test "flags on a question gather in one case" with scenarios {
@@ -72,6 +72,68 @@ test "a long-waiting case keeps its place until 14 days after it's first dealt" 
       expect eve.post("/reviews", "").text_at("title") == title
       settles([eve], :unclear)
     }
+  })
+}
+
+test "a reason that no voter was shown gets a case of its own" with scenarios {
+  with_town(100, town => {
+    (a, late) = (town.a, copy_of(town.b))
+    expect flags(town.moderator, a, :unclear) == 204
+    settles([town.bo, town.cy], :open)
+    review = dealt(town.di)
+    expect flags(town.bo, a, late) == 204 and votes(town.di, review, :open) == 204
+
+    restart()
+    listed = cases_of(a)
+    expect status_of(a) == :open and listed.int_at("items.size") == 2
+    expect listed.json_at("items.1.outcome") == `{"verdict":"open"}`
+    expect listed.json_at("items.1.reasons") == json.encode([Verdict.unclear, late])
+    expect listed.text_at("items.0.stage") == "pending"
+    expect listed.json_at("items.0.reasons") == json.encode([late])
+
+    for judge in [town.eve, town.bo, town.cy] {
+      expect judge.post("/reviews", "").json_at("reasons") == json.encode([late])
+      settles([judge], late)
+    }
+
+    expect status_of(a) == late and town.eves_passes() == "[]"
+  })
+}
+
+test "unseen reasons wait at the back of the queue, unless the question is closed" with scenarios {
+  with_town(0, town => {
+    judges = [town.bo, town.cy, town.di]
+    for id in [town.a, town.w] { expect flags(town.moderator, id, :unclear) == 204 }
+    held = judges.map(judge => dealt(judge))
+    expect flags(town.bo, town.a, :off_topic) == 204
+    expect flags(town.cy, town.a, copy_of(town.b)) == 204
+    verdict: Verdict = each(:open, :unclear)
+    for i, judge in judges { expect votes(judge, held[i], verdict) == 204 }
+
+    expect town.eve.post("/reviews", "").text_at("title") == "W"
+    settles([town.eve], :open)
+    next = town.eve.post("/reviews", "")
+    if verdict is :open {
+      expect next.text_at("title") == "A" and next.text_at("purpose") == "close"
+      expect next.json_at("reasons") == json.encode([Verdict.off_topic, copy_of(town.b)])
+    } else {
+      expect next.status() == 204
+    }
+  })
+}
+
+test "a case that expires passes on a reason that no voter was shown" with scenarios {
+  with_town(0, town => {
+    expect flags(town.moderator, town.a, :unclear) == 204
+    settles([town.di], :open)
+    wait(day * 13)
+    expect flags(log_in("bo"), town.a, copy_of(town.b)) == 204
+    wait(day * 2)
+    expect flags(log_in("cy"), town.a, :off_topic) == 204
+
+    listed = cases_of(town.a)
+    expect listed.text_at("items.1.stage") == "expired"
+    expect listed.json_at("items.0.reasons") == json.encode([copy_of(town.b), :off_topic])
   })
 }
 
