@@ -37,7 +37,7 @@ fn Reason.verdict(self) -> Verdict {
   }
 }
 
-// The first case on "a", in which every vote is for one verdict.
+// The first case on "a", in which votes are for one verdict unless a test says otherwise.
 data Trial {
   state: State,
   verdict: Verdict,
@@ -168,13 +168,14 @@ fn Trial.perform(edit self, event: Event) {
   }
 }
 
-// Plays the events until the case ends. If it outlasts them, the remaining voters settle it.
+// Plays the events until the case ends. If it outlasts them, the remaining voters settle it, with
+// new ones if need be.
 fn Trial.play(edit self, events: [Event]) {
   for event in events + Voter.all.map(voter => Event.turn(:vote(voter))) {
     if @case().outcome is :pending { @perform(event) }
   }
 
-  expect @case().outcome is not :pending
+  while @case().outcome is :pending { expect @vote(@new_reviewer(), @id, @verdict) }
 }
 
 fn Trial.voters_saw_everything(self) -> Bool {
@@ -218,4 +219,49 @@ test "whatever becomes of its originals, a check's voters could always vote for 
   } else if not named.any(id => trial.disturbed.has(id)) {
     expect trial.serves_as_check() == trial.voters_saw_everything()
   }
+}
+
+type Twist =
+  | flag(Reason)
+  | ask(Voter)
+  | vote(Voter)
+  | dissent(Voter, Reason)
+  | upset(Original, Upset)
+  | wait_a_fortnight
+
+test "however a case ends, an open question's unseen reasons go on to its next case" (
+  early_voters: List<Voter>,
+  twists: [Twist; 12],
+) {
+  set_time_limit(120s)
+  var trial = new_trial(true)
+  for voter in early_voters { trial.seek(voter.name, trial.id) }
+  for twist in twists {
+    if trial.case().outcome is not :pending { break }
+    match twist {
+      :flag(reason) => trial.perform(:turn(:flag(reason)))
+      :ask(voter) => trial.perform(:turn(:ask(voter)))
+      :vote(voter) => trial.perform(:turn(:vote(voter)))
+      :dissent(voter, reason) => _ = trial.vote(voter.name, trial.id, reason.verdict())
+      :upset(original, upset) => trial.upset(original.name, upset)
+      :wait_a_fortnight => trial.now += 24h * 14
+    }
+  }
+
+  trial.play([])
+  ended = trial.case()
+  seen = ended.votes.flat_map(vote => trial.shown.get(vote.voter) else [])
+  unseen = ended.reasons.filter(reason => not seen.has(reason))
+  next = trial.pending_case("a").map(id => trial.state.case(id).reasons)
+  match ended.outcome {
+    :settled(:open) => expect next == if unseen.is_empty() { none } else { unseen }
+
+    // The flag that ended it may add one.
+    :expired => expect next is some(reasons)
+      and reasons.first_items(unseen.size) == unseen
+      and reasons.size <= unseen.size + 1
+    else => expect next is none
+  }
+
+  expect trial.state.question("a").tries.is_empty()
 }

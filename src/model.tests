@@ -210,6 +210,7 @@ fn Forum.doubt(edit self, id: Str) {
 }
 
 fn Forum.bring(edit self, id: Str, purpose: Purpose, reason: Verdict) {
+  var reasons = List<Verdict>()
   if @rounds.find_where(round => round.post == id and round.outcome is :pending) is some(at) {
     if @now - (@rounds[at].first_dealt_at else @now) < 24h * 14 {
       @rounds[at].reasons.push_unique(reason)
@@ -217,11 +218,21 @@ fn Forum.bring(edit self, id: Str, purpose: Purpose, reason: Verdict) {
     }
 
     @rounds[at].outcome = :expired
+    reasons = @rounds[at].overlooked()
   }
 
+  reasons.push_unique(reason)
+  @start(id, purpose, reasons)
+}
+
+fn Round.overlooked(self) -> List<Verdict> {
+  @reasons.filter(reason => not @votes.any(vote => @sightings.has((vote.voter, reason))))
+}
+
+fn Forum.start(edit self, id: Str, purpose: Purpose, reasons: List<Verdict>) {
   @doubt(id)
   closed_body = @post(id).closed_revision.map(revision => @post(id).bodies[revision - 1])
-  @rounds.push(Round { post: id, purpose, opened_at: @now, reasons: [reason], closed_body })
+  @rounds.push(Round { post: id, purpose, opened_at: @now, reasons, closed_body })
 }
 
 fn Forum.is_new_to(self, name: Str, round: Round) -> Bool {
@@ -345,6 +356,9 @@ fn Forum.count(edit self, at: Int, cast: [Vote]) {
   if verdict is not :open and against.any(revision => revision < @post(id).bodies.size) {
     @appeal(id)
   }
+
+  overlooked = @rounds[at].overlooked()
+  if verdict is :open and not overlooked.is_empty() { @start(id, :close, overlooked) }
 }
 
 // Each vote goes in the box once for each unit of its weight.
