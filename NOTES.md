@@ -1,8 +1,7 @@
 # Notes
 
 ## Open questions
-- **Should an answer be moved to an original that's closed as unclear or off topic?** The ticket on moves doesn't refuse that, but rule 13 does. So the move gets 409 `closed` until the original is reopened.
-- **Should the last answer be moved from a duplicate that other duplicates link to?** The ticket doesn't refuse that either. But if that question were then reopened, their links would end at a question with no answer, against rule 2. So the move gets 409 `last_answer`, as deleting it does.
+- **Should a case that expires pass on its unseen reasons too?** The ticket on unseen flags only gives a fresh case to one that's settled as open. But an expired case also leaves its question open, so dropping them would break rule 19. So the case that replaces it starts with them, and then has the new flag's reason. If nobody voted, that's all of them.
 
 ## Rules that must always hold
 1. Following duplicate links never takes me round in a loop.
@@ -23,10 +22,12 @@
 16. Moving an answer never loses or copies it, or any of its upvotes.
 17. Moving an answer changes nobody's reputation or points.
 18. A check only counts against me if its voters were shown every reason that I was, and could have voted for each.
+19. A case never leaves a question open and drops a reason that none of its voters saw.
 
 ## Other rules
 - A member can't flag their own question, and may flag the same question once in 14 days, whether to close it or to reopen it. They may review a case that they flagged.
-- A question has one pending case at most, which holds up to 20 different reasons. If it's undecided 14 days after it was first dealt, even to someone who skipped it, the next flag, or edit of a closed question, replaces it with a fresh case at the back of the queue. Until then it keeps its place and its votes.
+- A question has one pending case at most, which holds up to 20 different reasons. If it's undecided 14 days after it was first dealt, even to someone who skipped it, the next flag, or edit of a closed question, replaces it with a fresh case at the back of the queue. Until then it keeps its place and its votes. A flag that would give the fresh case a 21st reason gets 409 `too_many_reasons`, and replaces nothing.
+- A reason that only a skipper or a lapsed vote's voter was shown counts as unseen. It's passed on as it was flagged, even if its original can no longer be voted for.
 - A reviewer is dealt each case once, even if they skip it. They keep a review until they vote or skip, and that doesn't keep the case from others.
 - A vote that arrives after its case has ended gets the usual 204, and isn't counted.
 - A vote's weight is fixed when it's cast. A tag that someone else added counts for the voter, even if a friend added it during the vote.
@@ -43,6 +44,7 @@
 - Any answer makes a question answered, even its own author's with no upvote. Deleting the only one during a vote may make the votes for that original lapse.
 - An answered question that's closed as unclear or off topic can be an original, and then keeps its last answer like any other. If a question in the middle of a chain is reopened, the chain ends there.
 - Only the duplicate's own pending case holds up a move, and not one on its original or further along its chain. A moderator may move their own answer.
+- An answer isn't moved to an original that's closed (rule 13), and the last one isn't moved from a duplicate that others link to (rule 2).
 - A move's refusals come in this order: 404, `not_duplicate`, `under_review`, `closed`, `last_answer`.
 - A tag that a member has ever added to a question never counts for them there, even if someone else adds it again. That includes the tags that an author starts with.
 - A member's record comes from upvotes on their answers, and nothing else. Upvotes are final. Their points stay when the answer is deleted or moved, or the question is retagged.
@@ -51,7 +53,7 @@
 - Checks catch careless reviewers, and not those who look a question up.
 - A check is only dealt while a real case is waiting, and never to its question's author or to someone who has been dealt its case. A reviewer who has seen nearly all of a large pool gets fewer.
 - A case isn't used as a check if one of its votes lapsed, if its question has a newer case, or if the text of its question or of an original that it names was edited during or after the vote. If that happens while the check is held, it isn't marked. Nor is one that's skipped.
-- A case that was opened before the service recorded which reasons voters are shown is never dealt or marked as a check, even if it's settled later. The misses and suspensions that such cases gave stand.
+- A case that was opened before the service recorded which reasons voters are shown is never dealt or marked as a check, even if it's settled later, and passes on no reasons. The misses and suspensions that such cases gave stand.
 - A check shows the tags that its question had when the case was settled. Changing them doesn't take it out of the pool.
 - A case that reopened a duplicate isn't dealt as a check while a vote for its old original would be refused. The real case is dealt instead.
 - A suspension clears the reviewer's record of checks, and leaves their earlier votes standing. Moderators earn the right to review as anyone else does, and can see their own record.

@@ -4,6 +4,7 @@ An HTTP service where a programming forum's members vote to close or reopen ques
 
 - **Standing.** An upvote on a member's answer, from a moderator or a reviewer, earns them a point of reputation and a point in each of the question's tags. One reviewer can only ever give them 2 reputation, and separately 2 points in each tag. Every upvote shows on its answer, whatever it earns. With 5 reputation a member is a *reviewer*, who may review and retag. A suspension only stops them from reviewing. With 10 points in one of a question's tags, their vote on it weighs 2 instead of 1. A tag that they added themselves gives them neither points nor weight there.
 - **Cases.** A flag opens a case to close a question. Reviewers are dealt cases oldest first, and the first side to reach a weight of 3 wins. A closed question takes no new answers.
+- **Unseen reasons.** A later flag adds its reason to the pending case. If that's settled as open, and has reasons that no counted voter was shown, a fresh case with just those opens at once, at the back of the queue. It counts toward nobody's limits or tries. A case that expires passes such reasons to the one that replaces it.
 - **Revisions.** Each edit that changes a question's title or body makes its next `revision`. A vote is on the one that its reviewer was last shown, when dealt the review or on asking for it again. A closed question's `closed_revision` is the oldest that a counted vote against it was on, in its latest settled case.
 - **Reopening.** A vote to reopen starts when the author edits a closed question, or when someone else flags it as open. One also starts at once, as a *second hearing*, when a case leaves a question closed and `closed_revision` isn't its current revision. Its review has `closed_text`, the `title` and `body` of what was the closed revision when the case opened.
 - **Two tries.** Edits and second hearings together start two votes to reopen a question in any 30 days. Past that an edit is still saved, and a closed question shows `next_reopen_at`, from when one may again. Nothing starts by itself then. A flag needs no try and uses none. Nor does joining a pending case, or replacing one whose 14 days are up.

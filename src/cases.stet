@@ -74,7 +74,7 @@ fn use_try(edit state: State, edit tx: Tx, id: Str) {
   recent = recent_tries(question, tx.now)
   if recent.size >= max_tries { return }
   state.questions.put(id, Question { ..question, tries: recent + [tx.now] })
-  open_case(edit state, edit tx, id, question, question.status)
+  open_case(edit state, edit tx, id, question, [question.status])
 }
 
 fn recent_tries(question: Question, now: Moment) -> List<Moment> {
@@ -89,33 +89,46 @@ pub fn next_reopen_at(question: Question, now: Moment) -> Moment? {
 }
 
 fn bring_case(edit state: State, edit tx: Tx, id: Str, question: Question, reason: Verdict) {
+  var inherited = List<Verdict>()
   if state.cases.find(it => it.pending_for, id) is some((case_id, pending)) {
     if not is_overdue(state, case_id, tx.now) {
-      var reasons = pending.reasons
-      reasons.push_unique(reason)
-      if reasons.size > max_reasons {
-        fail error.conflict("the case has no room for another reason", code: "too_many_reasons")
-      }
-
+      reasons = with_reason(pending.reasons, reason)
       return state.cases.put(case_id, Case { ..pending, reasons })
     }
 
     // A reviewer is dealt a case only once, so one that they've all skipped needs a fresh start.
     state.cases.put(case_id, Case { ..pending, outcome: :expired })
+    inherited = unseen_reasons(pending)
   }
 
-  open_case(edit state, edit tx, id, question, reason)
+  open_case(edit state, edit tx, id, question, with_reason(inherited, reason))
+}
+
+fn with_reason(take reasons: List<Verdict>, reason: Verdict) -> List<Verdict> {
+  reasons.push_unique(reason)
+  if reasons.size > max_reasons {
+    fail error.conflict("the case has no room for another reason", code: "too_many_reasons")
+  }
+
+  reasons
+}
+
+// The reasons that none of a case's voters was shown, as far as is known.
+fn unseen_reasons(case: Case) -> List<Verdict> {
+  if case.number is none { return [] }
+  most_shown = case.votes.map(vote => vote.reasons_shown).max() else 0
+  copy case.reasons[most_shown..]
 }
 
 // Puts a case at the back of the queue, for a question that has none pending.
-fn open_case(edit state: State, edit tx: Tx, id: Str, question: Question, reason: Verdict) {
+fn open_case(edit state: State, edit tx: Tx, id: Str, question: Question, reasons: List<Verdict>) {
   is_open = question.status is :open
   state.cases.insert(tx.new_id(), Case {
     question: id,
     author: question.author,
     purpose: if is_open { :close } else { :reopen },
     opened_at: tx.now,
-    reasons: [reason],
+    reasons,
     closed_revision: if is_open { none } else { question.closed_revision },
     number: state.cases.size(),
   })
@@ -158,15 +171,20 @@ pub fn cast(edit state: State, edit tx: Tx, review: Review, verdict: Verdict) {
   }
 
   state.cases.put(id, case)
-  if case.outcome is :settled(_) { hear_again(edit state, edit tx, case.question) }
+  if case.outcome is :settled(_) { hear_again(edit state, edit tx, case) }
 }
 
-// A question that has just been left closed with the help of a vote on older text gets a second
-// hearing.
-fn hear_again(edit state: State, edit tx: Tx, id: Str) {
-  question = state.question(id)
-  if question.status is not :open and question.closed_revision != question.revision {
-    use_try(edit state, edit tx, id)
+// Takes up what a case that has just been settled didn't judge: the reasons that none of its voters
+// saw, if it left its question open, and otherwise newer text than was voted against.
+fn hear_again(edit state: State, edit tx: Tx, case: Case) {
+  question = state.question(case.question)
+  if question.status is :open {
+    unseen = unseen_reasons(case)
+    if not unseen.is_empty() {
+      open_case(edit state, edit tx, case.question, question, unseen)
+    }
+  } else if question.closed_revision != question.revision {
+    use_try(edit state, edit tx, case.question)
   }
 }
 

@@ -320,6 +320,42 @@ test "a case holds 20 different reasons" {
   }
 }
 
+test "a flag can't push an unseen reason out of a full case by replacing it" {
+  var state = forum(), tx = saved_state.fake_tx("r1", Moment.epoch() + case_lifetime)
+  id = flagged(edit state, "a")
+  reasons = List.filled_by(19, i => copy_of("{i}")) + [:unclear]
+  state.cases.put(id, Case { ..state.case(id), reasons })
+  state.dealt.put(("r2", id), Moment.epoch())
+  for (reason, code) in [(Verdict.off_topic, "too_many_reasons"), (:unclear, "")] {
+    expect code == attempt(edit state, edit tx, (draft, change) => {
+      flag(edit draft, edit change, "a", reason)
+    })
+  }
+
+  expect state.cases.all().values().map(case => (case.outcome, case.reasons))
+    == [(:expired, reasons), (:pending, reasons)]
+}
+
+test "a case from an older release passes on no reasons" {
+  var state = forum()
+  id = flagged(edit state, "a")
+  is_old = each(false, true)
+  if is_old { state.cases.put(id, Case { ..state.case(id), number: none }) }
+  var tx = saved_state.fake_tx("r3", Moment.from_seconds(9))
+  bring_case(edit state, edit tx, "a", state.question("a"), :off_topic)
+  for voter in ["expert", "r1"] {
+    tx = saved_state.fake_tx(voter, Moment.from_seconds(9))
+    cast(
+      edit state,
+      edit tx,
+      Review { id: "1", case: id, is_check: false, reasons_shown: 1 },
+      :open,
+    )
+  }
+
+  expect state.case(id).outcome == :settled(:open) and state.is_under_review("a") != is_old
+}
+
 test "any other refusal of a flag wins over those for reputation and for too many flags" {
   var state = forum(), tx = saved_state.fake_tx("mal", Moment.epoch())
   state.reputations.put("mal", each(0, 1))

@@ -74,6 +74,30 @@ test "a vote is on the text that was dealt, when the deal races with an edit" wi
   })
 }
 
+test "a flag that races with the last deal and vote is either shown or heard afresh"
+    with scenarios {
+  with_server(() => {
+    (bo, cy) = (reviewer("bo", 10), reviewer("cy"))
+    id = asks(sign_up("ann"))
+    expect flags(log_in("mod"), id, :unclear) == 204
+    settles([bo], :open)
+    replies = simulate(only: [], () => tasks.map_index(2, i => {
+      if i == 0 {
+        return bo.post("/questions/{id}/flags", `{"verdict":"off_topic"}`)
+      }
+
+      review = cy.post("/reviews", "")
+      expect votes(cy, "/reviews/{review.text_at("id")}", :open) == 204
+      review
+    }))
+
+    expect replies[0].status() == 204
+    was_shown = replies[1].contains("off_topic")
+    expect cases_of(id).int_at("items.size") == if was_shown { 1 } else { 2 }
+    expect was_shown or cases_of(id).json_at("items.0.reasons") == `[{"verdict":"off_topic"}]`
+  })
+}
+
 test "cases are dealt oldest first, once each, and not to novices or authors" with scenarios {
   with_server(() => {
     (ann, bo, cy) = (reviewer("ann"), reviewer("bo", 4), reviewer("cy"))
