@@ -2,8 +2,9 @@ import server/scenarios { TestClient, anonymous }
 import ./fixtures { attempt, copy_of, force_status, forum }
 import ./scenes {
   answers_it, asks, dealt, edits, flags, log_in, panel, refusal, settles, sign_up, upvotes, votes,
-  with_server,
+  with_server, with_town, cases_of, question_at, record, restart, Town,
 }
+import ./tally
 
 test "an answer is listed until its author deletes it" with scenarios {
   with_server(() => {
@@ -71,4 +72,57 @@ test "a closed question keeps its last answer while duplicates rely on it" {
   force_status(edit state, "b", :unclear)
   expect attempt(edit state, edit tx, (draft, _) => remove(edit draft, "bo", "b", "1"))
     == "last_answer"
+}
+
+fn replaces(member: TestClient, answer: Str, body: Str) -> scenarios.Reply {
+  member.put(answer, json.object().put("body", body).finish())
+}
+
+fn answers_to(question: Str) -> scenarios.Reply { anonymous().get("/questions/{question}/answers") }
+
+fn Town.close(self, question: Str, reason: tally.Verdict) {
+  expect flags(@moderator, question, reason) == 204
+  settles([@bo, @cy, @di], reason)
+}
+
+test "the last answer to a closed original can have its text replaced" with scenarios {
+  with_town(0, town => {
+    expect upvotes(town.moderator, town.x) == 204
+    town.close(town.a, copy_of(town.b))
+    town.close(town.b, :off_topic)
+    anns_id = question_at(town.b).text_at("author")
+
+    reply = replaces(town.ann, town.x, "Removed.")
+    expect reply.status() == 200 and town.x.ends_with("/{reply.text_at("id")}")
+    expect reply.text_at("author") == anns_id and reply.text_at("body") == "Removed."
+    expect reply.int_at("upvotes") == 1
+
+    restart()
+    expect answers_to(town.b).json_at("items") == "[{reply.body}]"
+    expect scenes.status_of(town.b) == :off_topic and question_at(town.b).int_at("revision") == 1
+    expect cases_of(town.b).int_at("items.size") == 1 and record(anns_id) == "1"
+    expect refusal(town.ann.delete(town.x)) == "409 last_answer"
+  })
+}
+
+test "only its author replaces an answer's text, as one of 30 edits in a day" with scenarios {
+  with_town(0, town => {
+    expect replaces(anonymous(), town.x, "Mine.").status() == 401
+    for other in [town.bo, town.moderator] {
+      expect refusal(replaces(other, town.x, "Mine.")) == "403 not_author"
+    }
+
+    expect replaces(town.ann, town.x.replace(town.b, town.a), "Mine.").status() == 404
+    expect replaces(town.ann, town.x, " ").status() == 400
+    for i in 0..29 { expect edits(town.ann, town.w, "Edit {i}.").status() == 200 }
+
+    thirtieth = each("Removed.", "Try this.")  // The second leaves it unchanged.
+    expect replaces(town.ann, town.x, thirtieth).status() == 200
+    expect refusal(replaces(town.ann, town.x, "Again.")) == "409 too_many_edits"
+    expect refusal(edits(town.ann, town.w, "Again.")) == "409 too_many_edits"
+    expect answers_to(town.b).text_at("items.0.body") == thirtieth
+
+    // She has made four posts, and the edit wasn't a fifth.
+    for _ in 0..6 { expect tries_to_answer(town.ann, town.w).status() == 201 }
+  })
 }
