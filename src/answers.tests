@@ -1,4 +1,4 @@
-import server/scenarios { TestClient, anonymous }
+import server/scenarios { TestClient, anonymous, stored_rows }
 import ./fixtures { attempt, copy_of, force_status, forum }
 import ./scenes {
   answers_it, asks, dealt, edits, flags, log_in, panel, refusal, settles, sign_up, upvotes, votes,
@@ -125,4 +125,39 @@ test "only its author replaces an answer's text, as one of 30 edits in a day" wi
     // She has made four posts, and the edit wasn't a fifth.
     for _ in 0..6 { expect tries_to_answer(town.ann, town.w).status() == 201 }
   })
+}
+
+type Fate = open | closed | duplicate | moved
+
+test "wherever an answer ends up, its author can take its text down, and nothing else changes"
+    with scenarios {
+  set_time_limit(120s)
+  with_town(0, town => {
+    (fate, is_original, is_pending) = (each(Fate.all), each(false, true), each(false, true))
+    var home = town.a
+    id = town.eve.post("/questions/{home}/answers", `{"body":"Use hunter2."}`).text_at("id")
+    expect upvotes(town.moderator, "/questions/{home}/answers/{id}") == 204
+    if fate is :closed { town.close(home, :off_topic) }
+    if fate is :duplicate | :moved { town.close(home, copy_of(town.b)) }
+    if fate is :moved {
+      expect town.moderator.post("/questions/{home}/answers/{id}/move", "").status() == 200
+      home = town.b
+    }
+
+    if is_original { town.close(town.w, copy_of(home)) }
+    if is_pending {
+      expect flags(town.bo, home, if fate is :open | :moved { :unclear } else { :open }) == 204
+    }
+
+    (listed, rest) = (answers_to(home).body, rows_besides_answers())
+    expect replaces(town.eve, "/questions/{home}/answers/{id}", "Removed.").status() == 200
+    expect answers_to(home).body == listed.replace("Use hunter2.", "Removed.")
+    expect rows_besides_answers() == rest
+    expect not stored_rows("answers").any(row => row.value.contains("hunter2"))
+  })
+}
+
+fn rows_besides_answers() -> List<Text> {
+  tables = ["questions", "cases", "checks", "fit_since", "upvotes", "reputations", "topic_scores"]
+  tables.flat_map(name => stored_rows(name).map(row => row.value))
 }
