@@ -23,6 +23,7 @@
 17. Moving an answer changes nobody's reputation or points.
 18. A check only counts against me if its voters were shown every reason that I was, and could have voted for each.
 19. A case never leaves a question open and drops a reason that none of its voters saw.
+20. Only its author changes an answer's text, and that changes nobody's upvotes or points.
 
 ## Other rules
 - A member can't flag their own question, and may flag the same question once in 14 days, whether to close it or to reopen it. They may review a case that they flagged.
@@ -44,6 +45,7 @@
 - Any answer makes a question answered, even its own author's with no upvote. Deleting the only one during a vote may make the votes for that original lapse.
 - An answered question that's closed as unclear or off topic can be an original, and then keeps its last answer like any other. If a question in the middle of a chain is reopened, the chain ends there.
 - Only the duplicate's own pending case holds up a move, and not one on its original or further along its chain. A moderator may move their own answer.
+- An answer's old text can stay for a day in the server's own files, and in the reply that its author gets by repeating an `idempotency-key`. It also stays in backups.
 - An answer isn't moved to an original that's closed (rule 13), and the last one isn't moved from a duplicate that others link to (rule 2).
 - A move's refusals come in this order: 404, `not_duplicate`, `under_review`, `closed`, `last_answer`.
 - A tag that a member has ever added to a question never counts for them there, even if someone else adds it again. That includes the tags that an author starts with.

@@ -12,7 +12,7 @@ An HTTP service where a programming forum's members vote to close or reopen ques
 - **Duplicates.** A new link goes to the end of the named question's chain, which has to be another question with an answer. A question that a duplicate links to keeps its last answer, which can't be deleted or moved.
 - **Moving answers.** A moderator can move a duplicate's answer to the `original` at the end of its chain, if that's open and the duplicate has no pending case. The answer keeps its id, author, body and upvotes, and is listed by when it was first posted. Its points stay in the tags where they were earned, and later upvotes earn the original's. A move counts toward no daily limit, and reopening the duplicate doesn't undo it.
 - **Hidden checks.** About one deal in five is a case that was already settled unanimously, by voters who had each been shown all of its reasons, when dealt the review or on asking for it again. A case is left out if, at any time while it was pending, an original among its reasons had no answer or was itself a duplicate, even before a flag named it. That covers each case in which a vote for one of its reasons would have been refused, and also those in which it would have followed the original's link. Taking the wrong side on two of their last five checks suspends a reviewer for a week. Checks catch careless reviewers, and not those who look a question up, since questions and their settled cases are public.
-- **Daily limits.** In any 24 hours, anyone but a moderator may raise 20 flags, including those that join a pending case. The next gets 409 `too_many_flags`. A member who is neither a reviewer nor a moderator may make 10 posts, counting questions and answers, deleted or not (409 `too_many_posts`). They may add 100 tags, including those that their questions start with (409 `too_many_added_tags`). Edits aren't posts, but they may only send 30, even of unchanged text (409 `too_many_edits`).
+- **Daily limits.** In any 24 hours, anyone but a moderator may raise 20 flags, including those that join a pending case. The next gets 409 `too_many_flags`. A member who is neither a reviewer nor a moderator may make 10 posts, counting questions and answers, deleted or not (409 `too_many_posts`). They may add 100 tags, including those that their questions start with (409 `too_many_added_tags`). Edits aren't posts, but they may only send 30, of questions and answers together, even of unchanged text (409 `too_many_edits`).
 
 ## Running it
 
@@ -62,6 +62,7 @@ Flags, votes and a question's `status` are all *verdicts*: `{"verdict":"open"}`,
 | `POST /questions/:id/tags`, `DELETE /questions/:id/tags/:tag` | author or reviewer | Adds a `tag`, or removes one. While a case is pending, removing gets 409 `under_review` |
 | `GET /questions/:id/answers` | anyone | Lists its answers |
 | `POST /questions/:id/answers` | member | Takes `body`. A closed question gives 409 `closed` |
+| `PUT /questions/:id/answers/:answer_id` | its author | Takes `body`, and returns the answer as it's listed, whatever the question's status. It keeps its id, upvotes and place, and has no revisions |
 | `DELETE /questions/:id/answers/:answer_id` | its author | Deletes an answer |
 | `POST /questions/:id/answers/:answer_id/move` | moderator | Moves a duplicate's answer, and returns its new `question`. It may get 409 `not_duplicate`, `under_review`, `closed` (the original is) or `last_answer` |
 | `POST /questions/:id/answers/:answer_id/upvotes` | moderator, or member with a point | Upvotes someone else's answer, once |

@@ -1,4 +1,4 @@
-// Posting, listing, deleting and moving answers.
+// Posting, listing, editing, deleting and moving answers.
 import error
 import json { Json }
 import server/http { Anyone, Created, Reply, Request, Response, SignedIn, Staff }
@@ -13,6 +13,7 @@ import ./state { Answer, Body, database, State }
 pub fn add_routes(edit router: http.Router<Text>) {
   router.write("POST /questions/:id/answers", post_answer)
   router.read("GET /questions/:id/answers", list_answers)
+  router.write("PUT /questions/:id/answers/:answer_id", put_answer)
   router.write("DELETE /questions/:id/answers/:answer_id", delete_answer)
   router.write("POST /questions/:id/answers/:answer_id/move", post_move)
 }
@@ -31,6 +32,16 @@ pub fn add(edit state: State, edit tx: Tx, question_id: Str, body: Body) -> Text
   state.answers.insert((question_id, id), Answer { author: tx.user_id, body })
   daily.count(edit state, tx, posts: 1)
   id
+}
+
+// Replaces an answer's text, whatever its question's status. The old text isn't kept.
+pub fn revise(edit state: State, tx: Tx, question_id: Str, id: Str, body: Body) -> Answer {
+  answer = error.found(state.answers.get((question_id, id)))
+  access.check_author(tx.user_id, answer.author)
+  revised = Answer { ..answer, body }
+  state.answers.put((question_id, id), revised)
+  daily.count(edit state, tx, edits: 1)
+  revised
 }
 
 // The points that the answer earned are kept, along with the upvotes that gave them.
@@ -98,6 +109,11 @@ fn check_can_spare_answer(state: State, question_id: Str) {
 data NewAnswer is Json { body: Body }
 data AnswerView is Json { id: Text, author: Text, body: Text, upvotes: Int }
 
+fn view(state: State, id: Str, answer: Answer) -> AnswerView {
+  upvotes = state.upvotes.count_under(id)
+  AnswerView { id, author: answer.author, body: answer.body, upvotes }
+}
+
 fn post_answer(caller: SignedIn<Text>, request: Request, id: Str, new: NewAnswer) -> Response {
   database.write(request, caller, (state, tx) => {
     answer_id = add(edit state, edit tx, id, new.body)
@@ -110,9 +126,21 @@ fn list_answers(_: Anyone, request: Request, id: Str, wanted: Paging) -> Page<An
     if not state.questions.has(id) { fail error.not_found() }
     rows = state.answers.all().under(id)
     paging.reply(rows.page(wanted.from, wanted.limit, ((_, answer_id), answer) => {
-      upvotes = state.upvotes.count_under(answer_id)
-      AnswerView { id: answer_id, author: answer.author, body: answer.body, upvotes }
+      view(state, answer_id, answer)
     }))
+  })
+}
+
+fn put_answer(
+  caller: SignedIn<Text>,
+  request: Request,
+  id: Str,
+  answer_id: Str,
+  new: NewAnswer,
+) -> Response {
+  database.write(request, caller, (state, tx) => {
+    revised = revise(edit state, tx, id, answer_id, new.body)
+    http.json_of(200, view(state, answer_id, revised))
   })
 }
 

@@ -26,6 +26,7 @@ type Step =
   | resend(Id)
   | answer(Member, Id)
   | delete_answer(Id)
+  | revise_answer(Id, other_than_author: Member?)
   | move_answer(Id)
   | upvote(Member, Id)
   | promote(giver: Member, receiver: Member, [Id; 3])
@@ -174,6 +175,16 @@ fn Pair.perform(edit self, step: Step) {
       status = @change(author, (draft, _) => answers.remove(edit draft, author, id.name, answer))
       expect status == @model.delete_answer(id.name)
     }
+    :revise_answer(id, other) => {
+      (answer, author) = @newest_answer(id)
+      member: Text = other?.name else author
+      body: state.Body = "Edited at {@model.now}."
+      status = @change(member, (draft, tx) => {
+        _ = answers.revise(edit draft, tx, id.name, answer, body)
+      })
+
+      expect status == @model.revise_answer(member, id.name, body)
+    }
     :move_answer(id) => {
       (answer, _) = @newest_answer(id)
       status = @change(moderator, (draft, _) => { _ = answers.move(edit draft, id.name, answer) })
@@ -234,12 +245,11 @@ fn Pair.expect_agreement(self) {
   for id, post in @model.posts {
     question = @saved.question(id)
     expect question.status == post.status and question.tags.join(" ") == post.tags.join(" ")
-    listed = @saved.answers.all()
-      .under(id)
-      .to_list()
-      .map(((key, answer)) => { (answer.author, @saved.upvotes.count_under(key.1)) })
+    listed = @saved.answers.all().under(id).to_list().map(((key, answer)) => {
+      (answer.author, "{answer.body}", @saved.upvotes.count_under(key.1))
+    })
 
-    expect listed == post.replies.map(reply => (reply.author, reply.upvoters.size))
+    expect listed == post.replies.map(reply => (reply.author, reply.body, reply.upvoters.size))
     past = @saved.past_revisions.all().under(id).values().map(it => "{it.body}")
     expect past + [question.body] == post.bodies and question.revision == post.bodies.size
     expect post.status is :open or question.closed_revision == post.closed_revision
@@ -326,6 +336,7 @@ type Tidying =
   | revise(Id)
   | answer(Member, Id)
   | delete_answer(Id)
+  | revise_answer(Id)
   | move_answer(Id)
   | move_from_each
   | upvote(Member, Id)
@@ -342,6 +353,7 @@ fn Pair.tidy(edit self, step: Tidying) {
     :revise(id) => @perform(:revise(id))
     :answer(member, id) => @perform(:answer(member, id))
     :delete_answer(id) => @perform(:delete_answer(id))
+    :revise_answer(id) => @perform(:revise_answer(id, none))
     :move_answer(id) => @perform(:move_answer(id))
     :move_from_each => for id in Id.all { @perform(:move_answer(id)) }
     :upvote(member, id) => @perform(:upvote(member, id))

@@ -33,11 +33,12 @@ test "whatever fails, an acknowledged vote is kept and a retry doesn't count twi
 
 fn with_some_checks(scene: fn()) { with_checks(50, scene) }
 
-// This passes through a flag, a vote and an edit, so that the next two tests can copy them.
+// This passes through a flag, a vote and both kinds of edit, so that the next two tests can copy
+// them.
 fn set_up_customer(name: Str) -> Customer {
   (member, moderator) = (reviewer(name, 10), log_in("mod"))
   (own, flagged) = (asks(member), asks(moderator))
-  _ = answers_it(member, own)
+  expect member.put(answers_it(member, own), `{"body":"Or this."}`).status() == 200
   expect flags(member, flagged, copy_of(own)) == 204
   settles([member], copy_of(own))
   expect edits(member, own, "Clearer.").status() == 200

@@ -7,7 +7,7 @@ import ./tally { Verdict, Vote }
 
 pub const moderator = "mod"
 
-pub data Reply { author: Text, posted_at: Moment, upvoters: List<Text> = [] }
+pub data Reply { author: Text, posted_at: Moment, body: Text = "So.", upvoters: List<Text> = [] }
 
 pub data Post {
   author: Text,
@@ -87,11 +87,31 @@ pub fn Forum.answer(edit self, name: Str, id: Str) -> Int {
   204
 }
 
-// This, `move_answer` and `upvote` act on a post's newest answer.
+// This, `revise_answer`, `move_answer` and `upvote` act on a post's newest answer.
 pub fn Forum.delete_answer(edit self, id: Str) -> Int {
   is_original = @posts.any((_, post) => post.status == copy_of(id))
   if is_original and @post(id).replies.size == 1 { return 409 }
   if @post(id).replies.pop() is none { 404 } else { 204 }
+}
+
+pub fn Forum.revise_answer(edit self, name: Str, id: Str, body: Str) -> Int {
+  reply = @post(id).replies.last() else return 404
+  if reply.author != name { return 403 }
+  if not @count_edit(name) { return 409 }
+  newest = @post(id).replies.size - 1
+  @post(id).replies[newest].body = body
+  204
+}
+
+// Returns false if they have no edit left.
+fn Forum.count_edit(edit self, name: Str) -> Bool {
+  now = @now
+  if @is_limited(name) and @person(name).edited_at.count(at => now - at < 24h) == 30 {
+    return false
+  }
+
+  @person(name).edited_at.push(now)
+  true
 }
 
 pub fn Forum.move_answer(edit self, id: Str) -> Int {
@@ -172,16 +192,10 @@ pub fn Forum.flag(edit self, name: Str, id: Str, verdict: Verdict) -> Int {
 }
 
 pub fn Forum.revise(edit self, id: Str, body: Str) -> Int {
-  now = @now
-  author = @post(id).author
-  if @is_limited(author) and @person(author).edited_at.count(at => now - at < 24h) == 30 {
-    return 409
-  }
-
-  @person(author).edited_at.push(now)
+  if not @count_edit(@post(id).author) { return 409 }
   if @post(id).bodies.last() == some(body) { return 204 }
   @post(id).bodies.push(body)
-  @post(id).edited_at = now
+  @post(id).edited_at = @now
   @doubt(id)
   status = @post(id).status
   if status is not :open { @appeal(id) }

@@ -218,3 +218,16 @@ test "whatever fails, an answer is on just one question, and an acknowledged mov
     expect listed(b) == [x, y] and answers_to(b).int_at("items.0.upvotes") == 1
   })
 }
+
+test "an edit that races with a move is either refused or moved with its answer" with scenarios {
+  with_duplicate(scene => {
+    replies = simulate(only: [], () => tasks.map_index(2, i => {
+      if i == 0 { scene.eve.put(path(scene.a, scene.x), `{"body":"New."}`) } else { scene.move_x() }
+    }))
+
+    expect replies[0].status() is 200 | 404 and replies[1].status() == 200
+    expect listed(scene.a).is_empty() and listed(scene.b) == [scene.x, scene.y]
+    expect answers_to(scene.b).text_at("items.0.body")
+      == if replies[0].status() == 200 { "New." } else { "Try this." }
+  })
+}

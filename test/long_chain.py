@@ -2,7 +2,7 @@
 """Builds a long chain of the largest questions on the built server, kills it, and reads it back.
 
 It does the same with a closed question's revisions, and with the largest answers, which are moved
-along the whole chain. Then an author uses up their quota of questions."""
+along the whole chain, and one of which is replaced. Then an author uses up their quota of questions."""
 import http.client
 import json
 import os
@@ -150,6 +150,8 @@ try:
     call(ann, "DELETE", last_answer, status=409)
     check_revisions(revised)
     check_moves(first, last)
+    replaced = call(ann, "PUT", last_answer, {"body": "\x02" * 30_000})
+    assert replaced["body"] == "\x02" * 30_000 and answers_to(last)[-1] == replaced
 
     # Other writers wait while a chain is followed, so its questions' text mustn't slow that down.
     # The two take turns, and the best time of each counts, so a busy machine slows both alike.
