@@ -1,7 +1,7 @@
 import server/scenarios { TestClient }
 import ./scenes {
   adds, answers_it, asks, cases_of, dealt, earns, edits, flags, log_in, refusal, removes, reviewer,
-  settles, sign_up, status_of, upvotes, votes, with_server,
+  settles, sign_up, status_of, upvotes, votes, with_server, with_town, question_at, restart,
 }
 
 fn weight(member: TestClient, id: Str) -> Int {
@@ -99,5 +99,28 @@ test "no tag is removed during a vote, to close or to reopen" with scenarios {
     expect removes(sign_up("di"), id, "go") == 403 and removes(ann, id, "zig") == 404
     settles([bo, cy], :open)
     expect removes(ann, id, "go") == 204 and weight(bo, id) == 1
+  })
+}
+
+fn refusal_of_tag(editor: TestClient, id: Str, tag: Str) -> Text {
+  refusal(editor.post("/questions/{id}/tags", json.object().put("tag", tag).finish()))
+}
+
+test "during a vote its author can add a sixth tag, to bring the experts back" with scenarios {
+  with_town(100, town => {
+    (a, ann, eve, flo) = (town.a, town.ann, town.eve, reviewer("flo", 10))
+    expect adds(eve, a, "a") == 204 and removes(eve, a, "go") == 204
+    for tag in ["b", "c", "d", "e"] { expect adds(eve, a, tag) == 204 }
+    expect refusal_of_tag(ann, a, "go") == "409 too_many_tags"
+
+    expect flags(eve, a, :unclear) == 204 and weight(flo, a) == 1
+    expect refusal_of_tag(town.bo, a, "go") == "409 too_many_tags"
+    expect adds(ann, a, "go") == 204 and weight(flo, a) == 2
+    expect refusal_of_tag(ann, a, "http") == "409 too_many_tags"
+
+    settles([flo, town.bo], :open)
+    restart()
+    expect cases_of(a).text_at("items.0.stage") == "settled"
+    expect question_at(a).json_at("tags") == `["a","b","c","d","e","go"]`
   })
 }
