@@ -31,6 +31,7 @@ type Step =
   | upvote(Member, Id)
   | promote(giver: Member, receiver: Member, [Id; 3])
   | add_tag(Member, Id, Topic)
+  | fill_tags(Member, Id)
   | remove_tag(Member, Id, Topic)
   | deal(Member, wants_check: Bool)
   | skip(Member)
@@ -151,6 +152,11 @@ fn Pair.revise(edit self, id: Id, body: state.Body) {
   expect status == @model.revise(id.name, body)
 }
 
+fn Pair.add_tag(edit self, member: Member, id: Id, tag: state.Tag) {
+  status = @change(member.name, (draft, tx) => tags.add(edit draft, tx, id.name, tag))
+  expect status == @model.add_tag(member.name, id.name, tag)
+}
+
 fn Pair.perform(edit self, step: Step) {
   match step {
     :flag(member, id, opinion) => {
@@ -199,10 +205,8 @@ fn Pair.perform(edit self, step: Step) {
       @perform(:answer(receiver, id))
       @perform(:upvote(giver, id))
     }
-    :add_tag(member, id, topic) => {
-      status = @change(member.name, (draft, tx) => tags.add(edit draft, tx, id.name, topic.name))
-      expect status == @model.add_tag(member.name, id.name, topic.name)
-    }
+    :add_tag(member, id, topic) => @add_tag(member, id, topic.name)
+    :fill_tags(member, id) => for i in 0..6 { @add_tag(member, id, "filler{i}") }
     :remove_tag(member, id, topic) => {
       status = @change(
         member.name,

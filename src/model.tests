@@ -155,6 +155,9 @@ fn Forum.may_retag(self, name: Str, id: Str) -> Bool {
 pub fn Forum.add_tag(edit self, name: Str, id: Str, tag: Str) -> Int {
   if not @may_retag(name, id) { return 403 }
   if not @post(id).tags.has(tag) {
+    is_pending = @rounds.any(round => round.post == id and round.outcome is :pending)
+    may_be_sixth = is_pending and @post(id).author == name
+    if @post(id).tags.size > 5 or (@post(id).tags.size == 5 and not may_be_sixth) { return 409 }
     @post(id).tags.push(tag)
     @post(id).additions.push((name, tag))
   }

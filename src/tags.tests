@@ -1,4 +1,6 @@
 import server/scenarios { TestClient }
+import ./cases
+import ./fixtures { attempt, force_status, forum }
 import ./scenes {
   adds, answers_it, asks, cases_of, dealt, earns, edits, flags, log_in, refusal, removes, reviewer,
   settles, sign_up, status_of, upvotes, votes, with_server, with_town, question_at, restart,
@@ -123,4 +125,39 @@ test "during a vote its author can add a sixth tag, to bring the experts back" w
     expect cases_of(a).text_at("items.0.stage") == "settled"
     expect question_at(a).json_at("tags") == `["a","b","c","d","e","go"]`
   })
+}
+
+type Spare = go | a | b | c | d | e | f
+type Meddling = add(Spare) | add_all | remove(Spare) | flag
+
+test "whatever a reviewer does to its tags, an author can restore her topic during the vote" (
+  is_closed: Bool,
+  meddling: [Meddling; 12],
+) {
+  var state = forum(), tx = saved_state.fake_tx("r1", Moment.epoch())
+  if is_closed { force_status(edit state, "a", :unclear) }
+  for step in meddling[..] + [Meddling.flag] {
+    added: List<Spare> = match step {
+      :add(tag) => [tag]
+      :add_all => Spare.all.filter(tag => tag is not :go)
+      else => []
+    }
+
+    for tag in added {
+      _ = attempt(edit state, edit tx, (draft, change) => add(edit draft, change, "a", tag.name))
+    }
+
+    _ = attempt(edit state, edit tx, (draft, change) => {
+      if step is :remove(tag) { remove(edit draft, "r1", "a", tag.name) }
+      if step is :flag {
+        cases.flag(edit draft, edit change, "a", if is_closed { :open } else { :unclear })
+      }
+    })
+
+    expect tx.broken_rule is none and state.question("a").tags.size <= 5
+  }
+
+  tx = saved_state.fake_tx("ann", Moment.epoch())
+  expect attempt(edit state, edit tx, (draft, change) => add(edit draft, change, "a", "go")) == ""
+  expect voting_power(state, "expert", "a") == 2
 }
