@@ -59,7 +59,7 @@ Flags, votes and a question's `status` are all *verdicts*: `{"verdict":"open"}`,
 | `GET /questions/:id` | anyone | Shows a question and its `revision`. A closed one has `closed_revision` and may have `next_reopen_at`, and a duplicate has the `original` at the end of its chain |
 | `PUT /questions/:id` | author | Takes `title` and `body`, and may start a vote to reopen |
 | `GET /questions/:id/revisions` | author, reviewer or moderator | Lists each `revision`, `title`, `body` and `at`, newest first |
-| `POST /questions/:id/tags`, `DELETE /questions/:id/tags/:tag` | author or reviewer | Adds a `tag`, or removes one. While a case is pending, removing gets 409 `under_review` |
+| `POST /questions/:id/tags`, `DELETE /questions/:id/tags/:tag` | author or reviewer | Adds a `tag`, up to five (409 `too_many_tags`), or removes one. While a case is pending, removing gets 409 `under_review`, and the author may add a sixth, which stays afterwards |
 | `GET /questions/:id/answers` | anyone | Lists its answers |
 | `POST /questions/:id/answers` | member | Takes `body`. A closed question gives 409 `closed` |
 | `PUT /questions/:id/answers/:answer_id` | its author | Takes `body`, and returns the answer as it's listed, whatever the question's status. It keeps its id, upvotes and place, and has no revisions |

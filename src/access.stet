@@ -3,7 +3,7 @@ import error
 import server/http { SignedIn }
 import server/saved_state { Tx }
 import ./audit
-import ./state { Question, State, Tag }
+import ./state { max_tags, Question, State, Tag }
 
 pub const moderator_role = 1
 const experienced_reputation = 5
@@ -51,6 +51,12 @@ pub fn voting_power(state: State, member: Str, id: Str) -> Int {
 
 pub fn check_may_retag(state: State, member: Str, question: Question) {
   if member != question.author { check_experienced(state, member) }
+}
+
+// How many tags this member may bring a question up to. No tag can be removed during a vote, so its
+// author then has a place that nobody else can fill.
+pub fn tag_limit(state: State, member: Str, id: Str, question: Question) -> Int {
+  if member == question.author and state.is_under_review(id) { max_tags + 1 } else { max_tags }
 }
 
 pub fn check_may_see_revisions(state: State, caller: SignedIn<Text>, question: Question) {

@@ -6,7 +6,7 @@ import server/saved_state { Tx }
 import server/verbs { Verbs }
 import ./access { voting_power }
 import ./daily
-import ./state { database, max_tags, State, Tag }
+import ./state { database, State, Tag }
 
 pub fn add_routes(edit router: http.Router<Text>) {
   router.write("POST /questions/:id/tags", post_tag)
@@ -23,7 +23,7 @@ pub fn add(edit state: State, tx: Tx, id: Str, tag: Tag) {
   var question = error.found(state.questions.get(id))
   access.check_may_retag(state, tx.user_id, question)
   if question.tags.has(tag) { return }
-  if question.tags.size >= max_tags {
+  if question.tags.size >= access.tag_limit(state, tx.user_id, id, question) {
     fail error.conflict("the question has no room for another tag", code: "too_many_tags")
   }
 
