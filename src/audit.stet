@@ -1,6 +1,6 @@
 // What `State.rules` asks of votes and standing. This is written from README.md, and calls none of
 // the code that awards, weighs or counts them, so that one slip can't change both.
-import ./state { Case, Question, Review, State }
+import ./state { Answer, Case, Question, Review, State }
 import ./tally { Link, Verdict, Vote }
 
 // The weight that a member's vote on a question should have, or 0 if they should have no vote.
@@ -51,6 +51,15 @@ pub fn may_have_flagged(state: State, member: Str, now: Moment) -> Bool {
 }
 
 pub fn is_open(state: State, id: Str) -> Bool { state.questions.get(id)?.status == some(:open) }
+
+// Whether an edited answer is the caller's own, and the change touches no upvote or point.
+pub fn is_own_edit(before: State, after: State, caller: Str, was: Answer, now: Answer) -> Bool {
+  was.author == caller
+    and now.author == caller
+    and after.upvotes.all_changes(before.upvotes, (_, _, _) => false)
+    and after.reputations.all_changes(before.reputations, (_, _, _) => false)
+    and after.topic_scores.all_changes(before.topic_scores, (_, _, _) => false)
+}
 
 // Whether a question has the revision that it had, or has gone on to the next and saved that one.
 pub fn keeps_text(after: State, id: Str, earlier: Question, later: Question) -> Bool {

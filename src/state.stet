@@ -387,6 +387,14 @@ pub State is saved_state.Stored {
       tx.keeps_rule("a closed question gains no answer", answers_are_in_time)
     proved require kept_answers_are_in_time
 
+    edits_are_own = answers.all_changes(before.answers, (_, earlier, later) => {
+      audit.is_own_edit(before, after, tx.user_id, earlier else return true, later else return true)
+    })
+
+    kept_edits_are_own =
+      tx.keeps_rule("only its author edits an answer, and no score changes", edits_are_own)
+    proved require kept_edits_are_own
+
     texts_are_kept = questions.all_changes(before.questions, (id, earlier, later) => {
       audit.keeps_text(after, id, earlier else return true, later else return false)
     })

@@ -55,6 +55,18 @@ test "a closed question can lose an answer, but not gain one" {
   expect broken_by(state => state.answers.remove(("a", "1"))) == ""
 }
 
+test "an answer can't be edited by someone else, change hands, or take a score with it" {
+  rule = "only its author edits an answer, and no score changes"
+  (editor, author) = (each("bo", "ann"), each("bo", "ann"))
+  is_upvoted = each(false, true)
+  broken = broken_from(forum(), editor, state => {
+    state.answers.put(("a", "1"), Answer { author, body: "New." })
+    if is_upvoted { state.upvotes.put(("1", "r1"), Moment.epoch()) }
+  })
+
+  expect broken == if editor == "bo" and author == "bo" and not is_upvoted { "" } else { rule }
+}
+
 test "a member has at most 10,000 answers" {
   expect broken_by(state => add_answers(edit state, 10_000)) == ""
   expect broken_by(state => add_answers(edit state, 10_001)) == "You have too many answers."
