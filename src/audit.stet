@@ -77,14 +77,15 @@ pub fn keeps_text(after: State, id: Str, earlier: Question, later: Question) -> 
     and saved.at == at
 }
 
-// Whether a review is on the revision that its question has now.
+// Whether a review is on the revision that its question has now, and all of its case's reasons.
 pub fn is_current(state: State, review: Review) -> Bool {
   case = state.cases.get(review.case) else return false
   state.questions.get(case.question)?.revision == some(review.revision)
+    and review.reasons_shown == case.reasons.size
 }
 
 // Whether each vote on a case was there before, or is the caller's own, cast at the weight that's
-// due to them on a real review that they held, and on that review's revision.
+// due to them on a real review that they held, and on that review's revision and reasons.
 pub fn are_genuine(before: State, caller: Str, id: Str, case: Case) -> Bool {
   earlier = before.cases.get(id) else return case.votes.is_empty()
   held = before.reviewers.get(caller)?.held
@@ -95,7 +96,8 @@ pub fn are_genuine(before: State, caller: Str, id: Str, case: Case) -> Bool {
       or (is_dealt
         and vote.voter == caller
         and vote.weight == weight
-        and held?.revision == some(vote.revision))
+        and held?.revision == some(vote.revision)
+        and held?.reasons_shown == some(vote.reasons_shown))
   })
 }
 
@@ -104,6 +106,7 @@ pub fn is_same_vote(was: Vote, now: Vote) -> Bool {
   was.voter == now.voter
     and was.weight == now.weight
     and was.revision == now.revision
+    and was.reasons_shown == now.reasons_shown
     and (was.verdict == now.verdict
       or (was.verdict is :duplicate(_) and now.verdict is :duplicate(_)))
 }
@@ -186,6 +189,37 @@ pub fn starts_vote_to_reopen(before: State, after: State, id: Str) -> Bool {
     not (is_new and case.question == id and case.purpose is :reopen)
   })
 }
+
+// Whether a new case has the next number, or else a case keeps its number and only gains reasons at
+// the end. So a count of the reasons that someone was shown says which they were.
+pub fn keeps_reasons(before: State, earlier: Case?, later: Case) -> Bool {
+  was = earlier else return later.number == some(before.cases.size())
+  later.number == was.number and later.reasons.first_items(was.reasons.size) == was.reasons
+}
+
+// If a case has just expired or been settled as open, each of its reasons was shown to one of its
+// voters, or is now in its question's pending case.
+pub fn passes_on_unseen(after: State, case: Case) -> Bool {
+  if case.number is none or case.outcome is not (:expired | :settled(:open)) { return true }
+  match after.cases.find(it => it.pending_for, case.question) {
+    some((_, next)) => are_seen_or_among(case, next.reasons)
+    none => are_seen_or_among(case, [])
+  }
+}
+
+pub fn are_seen_or_among(case: Case, passed: [Verdict]) -> Bool {
+  claim result
+    == every at in 0..case.reasons.size { was_seen(case, at) or passed.has(case.reasons[at]) }
+
+  for at, reason in case.reasons {
+    if not was_seen(case, at) and not passed.has(reason) { return false }
+  }
+
+  true
+}
+
+// Whether any of a case's voters was shown the reason at this position.
+pub fn was_seen(case: Case, at: Int) -> Bool { case.votes.any(vote => at < vote.reasons_shown) }
 
 // Whether these are the tries that still count and one more, which makes two at most.
 pub fn is_next_try(earlier: [Moment], later: [Moment], now: Moment) -> Bool {

@@ -105,6 +105,10 @@ fn bring_case(edit state: State, edit tx: Tx, id: Str, question: Question, reaso
 }
 
 fn with_reason(take reasons: List<Verdict>, reason: Verdict) -> List<Verdict> {
+  claim if succeeds {
+    every kept in old reasons { result.has(kept) }
+  }
+
   reasons.push_unique(reason)
   if reasons.size > max_reasons {
     fail error.conflict("the case has no room for another reason", code: "too_many_reasons")
@@ -115,6 +119,9 @@ fn with_reason(take reasons: List<Verdict>, reason: Verdict) -> List<Verdict> {
 
 // The reasons that none of a case's voters was shown, as far as is known.
 fn unseen_reasons(case: Case) -> List<Verdict> {
+  claim case.number is none
+    or every at in 0..case.reasons.size { audit.was_seen(case, at) or result.has(case.reasons[at]) }
+
   if case.number is none { return [] }
   most_shown = case.votes.map(vote => vote.reasons_shown).max() else 0
   copy case.reasons[most_shown..]

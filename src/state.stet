@@ -422,6 +422,21 @@ pub State is saved_state.Stored {
       tx.keeps_rule("a vote against older text earns a second hearing", are_heard_fairly)
     proved require kept_are_heard_fairly
 
+    reasons_are_kept = cases.all_changes(before.cases, (_, earlier, later) => {
+      audit.keeps_reasons(before, earlier, later else return true)
+    })
+
+    kept_reasons_are_kept =
+      tx.keeps_rule("a case keeps its number and its reasons", reasons_are_kept)
+    proved require kept_reasons_are_kept
+
+    are_passed_on = cases.all_changes(before.cases, (_, _, later) => {
+      audit.passes_on_unseen(after, later else return true)
+    })
+
+    kept_are_passed_on = tx.keeps_rule("an unseen reason goes on to a fresh case", are_passed_on)
+    proved require kept_are_passed_on
+
     tries_are_real = questions.all_changes(before.questions, (id, earlier, later) => {
       (was, tries) = (earlier?.tries else [], later?.tries else return true)
       tries == was

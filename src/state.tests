@@ -128,6 +128,7 @@ fn add_case(edit state: State, votes: List<Vote>) {
     opened_at: Moment.epoch(),
     reasons: [],
     votes,
+    number: 0,
   }
 
   state.cases.insert("1", case)
@@ -197,6 +198,16 @@ test "a review can only be moved by its holder, and to the current revision" {
   broken = broken_from(before, member, state => state.reviewers.put("r1", Reviewer { held }))
   rule = "a review is shown to its holder, on the current revision"
   expect broken == if member == "r1" and revision == 3 { "" } else { rule }
+}
+
+test "a vote or a review can't be recorded as shown more reasons than it was" {
+  inflated = Vote { ..vote("r1"), reasons_shown: 1 }
+  expect broken_by_vote(reviewing("r1"), "r1", inflated) == genuine
+  expect broken_by_recount(vote("r1"), [inflated]) == genuine
+
+  held = Review { id: "1", case: "1", is_check: false, reasons_shown: 1 }
+  expect broken_from(reviewing("r1"), "r1", state => state.reviewers.put("r1", Reviewer { held }))
+    == "a review is shown to its holder, on the current revision"
 }
 
 // Here "a" has been closed as a duplicate of "b" since the earlier vote was cast.
@@ -320,7 +331,7 @@ fn broken_by_closing(before: State, closed_revision: Int, next_case: Purpose?) -
 
     state.questions.put("c", Question { ..state.question("c"), status: :unclear, closed_revision })
     if next_case is some(purpose) {
-      state.cases.insert("2", Case { ..before.case("1"), purpose, votes: [] })
+      state.cases.insert("2", Case { ..before.case("1"), purpose, votes: [], number: 1 })
     }
   })
 }
@@ -339,6 +350,46 @@ test "a vote on older text can't close a question unnoticed, or without a second
   tries: List<Moment> = [Moment.epoch() - age, Moment.epoch()]
   expect before.questions.update("c", question => { question.tries = tries })
   expect broken_by_closing(before, 1, none) == if age < 24h * 30 { "" } else { rule }
+}
+
+test "a case's reasons can't be dropped or reordered, and its number can't be changed or skipped" {
+  var before = reviewing("r1")
+  edit_case(edit before, case => { case.reasons = [:unclear, :off_topic] })
+  (pending, rule) = (before.case("1"), "a case keeps its number and its reasons")
+  attempts: List<(Text, Case, Text)> = [
+    ("1", Case { ..pending, reasons: [:unclear, :off_topic, copy_of("a")] }, ""),
+    ("1", Case { ..pending, reasons: [:unclear] }, rule),
+    ("1", Case { ..pending, reasons: [:off_topic, :unclear] }, rule),
+    ("1", Case { ..pending, number: none }, rule),
+    ("2", Case { ..pending, question: "a", number: 1 }, ""),
+    ("2", Case { ..pending, question: "a", number: each<Int?>(none, 2) }, rule),
+  ]
+
+  for (id, case, broken) in attempts {
+    expect broken_from(before, "ann", state => state.cases.put(id, case)) == broken
+  }
+}
+
+test "a case can't expire or be settled as open without passing on an unseen reason" {
+  (outcome, reasons_shown) = (each(Outcome.expired, :settled(:open)), each(1, 2))
+  var before = reviewing("r3", [Vote { ..vote("expert", 2, :open), reasons_shown }])
+  edit_case(edit before, case => { case.reasons = [:unclear, :off_topic] })
+  before.dealt.put(("expert", "1"), Moment.epoch() - 24h * 14)
+  next: (Text, Verdict)? = each(none, ("c", :off_topic), ("c", :unclear), ("a", :off_topic))
+  broken = broken_from(before, "r3", state => {
+    edit_case(edit state, case => {
+      if outcome is not :expired { case.votes.push(vote("r3", 1, :open)) }
+      case.outcome = outcome
+    })
+
+    if next is some((question, reason)) {
+      fresh = Case { ..before.case("1"), question, reasons: [reason], votes: [], number: 1 }
+      state.cases.insert("2", fresh)
+    }
+  })
+
+  rule = "an unseen reason goes on to a fresh case"
+  expect broken == if reasons_shown == 2 or next == ("c", :off_topic) { "" } else { rule }
 }
 
 fn broken_by_try(earlier: List<Moment>, later: List<Moment>, starts_vote: Bool) -> Text {
