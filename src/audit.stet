@@ -1,6 +1,6 @@
 // What `State.rules` asks of votes and standing. This is written from README.md, and calls none of
 // the code that awards, weighs or counts them, so that one slip can't change both.
-import ./state { Answer, Case, Question, Review, State }
+import ./state { Answer, Case, Question, Review, Reviewer, State }
 import ./tally { Link, Verdict, Vote }
 
 // The weight that a member's vote on a question should have, or 0 if they should have no vote.
@@ -220,6 +220,38 @@ pub fn are_seen_or_among(case: Case, passed: [Verdict]) -> Bool {
 
 // Whether any of a case's voters was shown the reason at this position.
 pub fn was_seen(case: Case, at: Int) -> Bool { case.votes.any(vote => at < vote.reasons_shown) }
+
+pub fn holds_pooled_check(state: State, reviewer: Reviewer) -> Bool {
+  held = reviewer.held else return false
+  case = state.cases.get(held.case) else return false
+  pooled = state.checks.get(case.question) else return false
+  held.is_check and pooled.case == held.case and pooled.is_vetted
+}
+
+// Whether a case is settled, each of its voters was shown every reason, and each original among
+// those has been fit since before it opened.
+pub fn is_fair_test(state: State, id: Str) -> Bool {
+  case = state.cases.get(id) else return false
+  number = case.number else return false
+  case.outcome is :settled(_)
+    and case.votes.all(vote => vote.reasons_shown >= case.reasons.size)
+    and case.reasons.all(reason => {
+      :duplicate(link) = reason else return true
+      is_fit(state, link.of) and (state.fit_since.get(link.of) else 0) <= number
+    })
+}
+
+// If a question has just become fit, that's recorded as later than every case so far.
+pub fn dates_fitness(before: State, after: State, id: Str) -> Bool {
+  is_fit(before, id)
+    or not is_fit(after, id)
+    or after.fit_since.get(id) == some(before.cases.size())
+}
+
+// Whether a question has an answer and isn't a duplicate, so that a vote may name it.
+fn is_fit(state: State, id: Str) -> Bool {
+  state.answers.count_under(id) > 0 and state.questions.get(id)?.status is not some(:duplicate(_))
+}
 
 // Whether these are the tries that still count and one more, which makes two at most.
 pub fn is_next_try(earlier: [Moment], later: [Moment], now: Moment) -> Bool {

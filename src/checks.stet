@@ -23,8 +23,10 @@ pub fn offer(edit state: State, id: Str, case: Case, verdict: Verdict) {
   number = case.number else return
   is_unanimous = not case.has_lapsed_vote and case.votes.all(vote => vote.verdict == verdict)
   was_seen_whole = case.votes.all(vote => vote.reasons_shown == case.reasons.size)
-  originals = case.reasons.filter_map(reason => reason.link())
-  was_free_choice = originals.all(original => duplicates.has_stayed_fit(state, original, number))
+  was_free_choice = case.reasons.all(reason => {
+    duplicates.has_stayed_fit(state, reason.link() else return true, number)
+  })
+
   if is_unanimous and was_seen_whole and was_free_choice and not case.was_edited {
     lot = Random.below(lot_count)
     state.checks.put(case.question, Check { case: id, verdict, lot, is_vetted: true })

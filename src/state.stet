@@ -248,7 +248,7 @@ pub State is saved_state.Stored {
       questions,
       past_revisions,
       answers,
-      fit_since: _,
+      fit_since,
       upvotes: _,
       reputations: _,
       topic_scores: _,
@@ -260,7 +260,7 @@ pub State is saved_state.Stored {
       cases,
       reviewers,
       dealt,
-      checks: _,
+      checks,
       decisions: _,
     } = after
 
@@ -437,6 +437,38 @@ pub State is saved_state.Stored {
     kept_are_passed_on = tx.keeps_rule("an unseen reason goes on to a fresh case", are_passed_on)
     proved require kept_are_passed_on
 
+    marks_are_due = reviewers.all_changes(before.reviewers, (member, earlier, later) => {
+      (was, now) = (earlier else Reviewer {}, later else return false)
+      (now.recent_passes == was.recent_passes and now.suspended_until == was.suspended_until)
+        or (member == tx.user_id and audit.holds_pooled_check(before, was))
+    })
+
+    kept_marks_are_due = tx.keeps_rule("only a check from the pool is marked", marks_are_due)
+    proved require kept_marks_are_due
+
+    pool_is_fair = checks.all_changes(before.checks, (_, _, later) => {
+      audit.is_fair_test(after, later?.case else return true)
+    })
+
+    kept_pool_is_fair =
+      tx.keeps_rule("a check's voters saw each reason, and could vote for it", pool_is_fair)
+    proved require kept_pool_is_fair
+
+    fitness_is_dated = answers.all_changes(
+      before.answers,
+      ((id, _), _, _) => audit.dates_fitness(before, after, id),
+    )
+      and questions.all_changes(
+        before.questions,
+        (id, _, _) => audit.dates_fitness(before, after, id),
+      )
+      and fit_since.all_changes(
+        before.fit_since,
+        (_, _, later) => later == some(before.cases.size()),
+      )
+
+    tx.guard_rule("it's recorded when a question becomes fit to be an original", fitness_is_dated)
+
     tries_are_real = questions.all_changes(before.questions, (id, earlier, later) => {
       (was, tries) = (earlier?.tries else [], later?.tries else return true)
       tries == was
@@ -469,6 +501,7 @@ pub State is saved_state.Stored {
     // Only the tests that break a rule on purpose skip this.
     if not tx.skips_proof {
       proved require if duplicates.are_sound(before) { duplicates.are_sound(after) }
+      proved require if duplicates.are_sound(before) { fitness_is_dated }
       proved require if audit.votes_are_single(before) { audit.votes_are_single(after) }
 
       // Nothing that a member does, with tags or otherwise, gives them more say over any question.
