@@ -91,16 +91,19 @@ These rules are proved for every route, including any that's added later. They l
 - **Revisions.** Every change to a question's title or body makes its next revision, and earlier ones are kept unchanged. A review's revision is only set by its holder's own request, and only to the question's current one. A vote is stored on that revision, and stays there.
 - **Second hearings.** When a case leaves a question closed, `closed_revision` becomes the oldest revision that a counted vote against it was on. If that isn't the current one, a vote to reopen starts at once, unless two tries were used in the last 30 days. A try is only used as a vote to reopen starts, and never as the third in 30 days. That edits and second hearings use a try, and that flags and replacing an overdue case don't, is only tested.
 - **Checks.** A request that deals a check, or ends one by a vote or a skip, changes no question or case. A vote on a check is never stored on a case.
+- **Reasons.** A vote records the reasons that its case had when its voter last asked for the review. When a case expires or is settled as open, each reason that none of its counted votes records is in the question's pending case. That the fresh case has no others, and keeps their order, is only tested. This leaves out cases from before those records were kept.
+- **Fair checks.** A reviewer's record of checks, or their suspension, only changes by their own request, while they hold a check from the pool. Starting from an empty forum, a case only joins the pool if each counted vote records all of its reasons, and each original among them had an answer, and was no duplicate, from when the case opened. That a fair case does join, and the other causes for leaving one out, are only tested.
+- **Editing answers.** An answer that stays on its question is only changed by its author, and remains theirs. That request changes no upvote, reputation or point.
 
 These are proved of the functions behind today's routes. The code that passes requests to them is only tested:
 - **Moves.** A move takes one answer off its question and puts it on another, with the same id, author and body. No answer is lost or copied, and no upvote, reputation, point, question, case or daily count changes. Which moves are accepted, that they go to the end of the chain, and the order and upvotes that a list then shows, are only tested.
-- **Asking for a review.** Whenever a reviewer is dealt a review or asks for it again, it's then on the question's current revision. Repeating an `idempotency-key` doesn't count as asking.
+- **Asking for a review.** Whenever a reviewer is dealt a review or asks for it again, it's then on the question's current revision, and all of its case's reasons. Repeating an `idempotency-key` doesn't count as asking.
 - **Voting.** A reviewer's vote on the real, pending case that they hold is accepted and stored as it was sent. What happens if it names an original that's missing, unanswered, a duplicate or the question itself is only tested.
 - **Hidden checks.** Two reviews of a question that have the same id, purpose, text, closed text, tags and reasons get the same replies when they're dealt, asked for again, voted on or skipped (src/secrecy.stet). It makes no difference whether one is a check, how others voted, or what the question's status is. That a check shows the text, tags and reasons that it was settled with is only tested. The proof doesn't cover what could be guessed from a review's id, from timing, or from which cases are dealt.
 - **Secret votes.** What's shown of a pending or expired case doesn't depend on its votes. That no other reply shows them is only tested. So is that a member isn't shown how they did on a check, unless they're suspended or a moderator.
 
 The quotas on questions, answers and added tags aren't proved. They're checked on every change, which isn't saved if it's over one. Most of the rules in the first list are checked that way too, as well as being proved.
 
-The rest is only tested. That includes who may call each route, the other rules on flags, the daily limits on posts, tags and edits, which cases are dealt and which serve as checks, the share of checks, suspensions, that an edit or a flag starts a vote to reopen, `closed_text`, `next_reopen_at`, and what survives a crash. Generated histories of flags, edits, answers, moves, upvotes, tags, deals, skips and votes are compared with a plain model of the forum, in src/model.tests.
+The rest is only tested. That includes who may call each route, the other rules on flags, the daily limits on posts, tags and edits, the limit of five or six tags, that an answer's old text is gone, which cases are dealt and which serve as checks, the share of checks, suspensions, that an edit or a flag starts a vote to reopen, `closed_text`, `next_reopen_at`, and what survives a crash. Generated histories of flags, edits, answers, moves, upvotes, tags, deals, skips and votes are compared with a plain model of the forum, in src/model.tests. Those in src/fairness.tests judge checks and fresh cases by the replies that voters were really sent.
 
 NOTES.md has the open questions and the smaller rules.
