@@ -1,8 +1,8 @@
 import server/scenarios { TestClient, anonymous, stored_rows }
 import ./fixtures { attempt, copy_of, force_status, forum }
 import ./scenes {
-  answers_it, asks, dealt, edits, flags, log_in, panel, refusal, settles, sign_up, upvotes, votes,
-  with_server, with_town, cases_of, question_at, record, restart, Town,
+  answers_it, asks, cases_of, dealt, edits, flags, log_in, panel, question_at, record, refusal,
+  restart, settles, sign_up, Town, upvotes, votes, with_server, with_town,
 }
 import ./tally
 

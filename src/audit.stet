@@ -207,7 +207,7 @@ pub fn passes_on_unseen(after: State, case: Case) -> Bool {
   }
 }
 
-pub fn are_seen_or_among(case: Case, passed: [Verdict]) -> Bool {
+fn are_seen_or_among(case: Case, passed: [Verdict]) -> Bool {
   claim result
     == every at in 0..case.reasons.size { was_seen(case, at) or passed.has(case.reasons[at]) }
 
@@ -241,8 +241,15 @@ pub fn is_fair_test(state: State, id: Str) -> Bool {
     })
 }
 
-// If a question has just become fit, that's recorded as later than every case so far.
-pub fn dates_fitness(before: State, after: State, id: Str) -> Bool {
+// Whether each question that has just become fit is recorded as that, later than every case so far,
+// and no such record is removed or backdated.
+pub fn fitness_is_dated(before: State, after: State) -> Bool {
+  after.answers.all_changes(before.answers, ((id, _), _, _) => is_dated(before, after, id))
+    and after.questions.all_changes(before.questions, (id, _, _) => is_dated(before, after, id))
+    and after.fit_since.all_changes(before.fit_since, (_, _, now) => now == before.cases.size())
+}
+
+fn is_dated(before: State, after: State, id: Str) -> Bool {
   is_fit(before, id)
     or not is_fit(after, id)
     or after.fit_since.get(id) == some(before.cases.size())

@@ -248,7 +248,7 @@ pub State is saved_state.Stored {
       questions,
       past_revisions,
       answers,
-      fit_since,
+      fit_since: _,
       upvotes: _,
       reputations: _,
       topic_scores: _,
@@ -454,19 +454,7 @@ pub State is saved_state.Stored {
       tx.keeps_rule("a check's voters saw each reason, and could vote for it", pool_is_fair)
     proved require kept_pool_is_fair
 
-    fitness_is_dated = answers.all_changes(
-      before.answers,
-      ((id, _), _, _) => audit.dates_fitness(before, after, id),
-    )
-      and questions.all_changes(
-        before.questions,
-        (id, _, _) => audit.dates_fitness(before, after, id),
-      )
-      and fit_since.all_changes(
-        before.fit_since,
-        (_, _, later) => later == some(before.cases.size()),
-      )
-
+    fitness_is_dated = audit.fitness_is_dated(before, after)
     tx.guard_rule("it's recorded when a question becomes fit to be an original", fitness_is_dated)
 
     tries_are_real = questions.all_changes(before.questions, (id, earlier, later) => {
