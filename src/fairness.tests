@@ -59,8 +59,10 @@ fn new_trial(
   var trial = Trial { state: forum(), verdict: if is_kept_open { :open } else { :unclear } }
 
   // The fixture's answers share an id, which real ones never do, and a move relies on that.
-  trial.state.answers.remove(("c", "1"))
-  trial.upset("c", :answer)
+  for id in ["a", "b", "c"] {
+    trial.state.answers.remove((id, "1"))
+    trial.upset(id, :answer)
+  }
 
   for (original, upset) in past { trial.upset(original.name, upset) }
   expect trial.flag("a", reason.verdict()) or trial.flag("a", :unclear)
