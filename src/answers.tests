@@ -2,9 +2,8 @@ import server/scenarios { TestClient, anonymous, stored_rows }
 import ./fixtures { attempt, copy_of, force_status, forum }
 import ./scenes {
   answers_it, asks, cases_of, dealt, edits, flags, log_in, panel, question_at, record, refusal,
-  restart, settles, sign_up, Town, upvotes, votes, with_server, with_town,
+  restart, settles, sign_up, upvotes, votes, with_server, with_town,
 }
-import ./tally
 
 test "an answer is listed until its author deletes it" with scenarios {
   with_server(() => {
@@ -79,11 +78,6 @@ fn replaces(member: TestClient, answer: Str, body: Str) -> scenarios.Reply {
 }
 
 fn answers_to(question: Str) -> scenarios.Reply { anonymous().get("/questions/{question}/answers") }
-
-fn Town.close(self, question: Str, reason: tally.Verdict) {
-  expect flags(@moderator, question, reason) == 204
-  settles([@bo, @cy, @di], reason)
-}
 
 test "the last answer to a closed original can have its text replaced" with scenarios {
   with_town(0, town => {
@@ -160,4 +154,28 @@ test "wherever an answer ends up, its author can take its text down, and nothing
 fn rows_besides_answers() -> List<Text> {
   tables = ["questions", "cases", "checks", "fit_since", "upvotes", "reputations", "topic_scores"]
   tables.flat_map(name => stored_rows(name).map(row => row.value))
+}
+
+test "a body of 30,001 bytes is refused as a new answer, and as an answer's new text"
+    with scenarios {
+  with_town(0, town => {
+    too_long = json.object().put("body", "a".repeat(30_001)).finish()
+    expect town.bo.post("/questions/{town.w}/answers", too_long).status() == 400
+    expect town.ann.put(town.x, too_long).status() == 400
+  })
+}
+
+test "a page has 50 answers, unless a limit from 1 to 200 is given" with scenarios {
+  with_town(0, town => {
+    for _ in 0..51 { _ = answers_it(town.bo, town.w) }
+    path = "/questions/{town.w}/answers"
+    first = anonymous().get(path)
+    rest = anonymous().get("{path}?from={first.text_at("next")}")
+    expect first.int_at("items.size") == 50
+    expect rest.int_at("items.size") == 1 and rest.json_at("next") == "null"
+    expect anonymous().get("{path}?limit=200").int_at("items.size") == 51
+    for limit in [0, 201] {
+      expect anonymous().get("{path}?limit={limit}").status() == 400
+    }
+  })
 }

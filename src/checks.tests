@@ -199,6 +199,29 @@ test "two missed checks suspend a reviewer for a week" with scenarios {
   })
 }
 
+test "a suspension clears a reviewer's record, and only stops them from reviewing" with scenarios {
+  with_town(100, town => {
+    (a, eve) = (town.a, town.eve)
+    for id in [a, town.w] { town.close(id, :unclear) }
+    expect flags(town.moderator, town.b, :unclear) == 204
+    var titles = List<Text>()
+    for _ in 0..2 {
+      titles.push(title_dealt(eve))
+      settles([eve], :open)
+    }
+
+    expect titles.sorted() == ["A", "W"]
+    expect scenes.refusal(eve.post("/reviews", "")) == "403 suspended"
+      and town.eves_passes() == "[]"
+
+    expect eve.get("/questions/{a}/revisions").status() == 200
+    expect scenes.adds(eve, a, "rust") == 204
+    expect flags(eve, a, :open) == 204
+    expect scenes.upvotes(eve, town.x) == 204
+    expect scenes.record(question_at(a).text_at("author")) == "1"
+  })
+}
+
 test "a check isn't dealt to its author or to someone who has seen its case" with scenarios {
   with_checks(100, () => {
     (ann, eve, judges) = (reviewer("ann"), reviewer("eve"), panel(3))
@@ -387,6 +410,22 @@ test "a case is a check if its original had some answer throughout" with scenari
     settles([town.bo, town.cy, town.di], :open)
     expect flags(town.moderator, town.w, :unclear) == 204
     expect title_dealt(town.eve) == "A"
+  })
+}
+
+// README.md gives this as a limit.
+test "a check is still marked if its original loses its last answer after it's settled"
+    with scenarios {
+  with_town(100, town => {
+    expect flags(town.moderator, town.a, copy_of(town.b)) == 204
+    settles(town.judges(), :open)
+    expect town.ann.delete(town.x).status() == 204
+    expect flags(town.moderator, town.w, :unclear) == 204
+
+    expect title_dealt(town.eve) == "A"
+    expect votes(town.eve, dealt(town.eve), copy_of(town.b)) == 409
+    settles([town.eve], :unclear)
+    expect town.eves_passes() == "[false]"
   })
 }
 

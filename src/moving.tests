@@ -4,7 +4,7 @@ import server/scenarios { Reply, TestClient, anonymous }
 import ./fixtures { copy_of }
 import ./scenes {
   answers_it, asks, cases_of, edits, flags, log_in, panel, question_at, question_json, record,
-  refusal, restart, settles, sign_up, status_of, upvotes, with_server,
+  refusal, restart, settles, sign_up, status_of, upvotes, with_server, with_town,
 }
 import ./tally { Verdict }
 
@@ -177,6 +177,26 @@ test "a question in the middle of a chain keeps its last answer, in case it's re
     expect edits(ann, b, "two").status() == 200
     settles(judges, :open)
     expect question_at(a).text_at("original") == b and listed(b) == [y]
+  })
+}
+
+test "a move is refused for a pending case, then a closed original, and then a last answer"
+    with scenarios {
+  with_town(0, town => {
+    (a, b) = (town.a, town.b)
+    y = new_answer(town.bo, a)
+    town.close(town.w, copy_of(a))
+    town.close(a, copy_of(b))
+    town.close(b, :off_topic)
+    expect edits(town.ann, a, "two").status() == 200
+    expect refusal(moves(town.moderator, a, y)) == "409 under_review"
+
+    settles(town.judges(), copy_of(b))
+    expect refusal(moves(town.moderator, a, y)) == "409 closed"
+
+    expect edits(town.ann, b, "two").status() == 200
+    settles(town.judges(), :open)
+    expect refusal(moves(town.moderator, a, y)) == "409 last_answer"
   })
 }
 

@@ -2,7 +2,7 @@ import server/scenarios { anonymous }
 import ./fixtures { copy_of }
 import ./scenes {
   answers_it, asks, cases_of, edits, flags, panel, question_json, settles, sign_up, status_of,
-  with_server,
+  with_server, with_town,
 }
 
 test "a member asks a question, and a guest can't" with scenarios {
@@ -21,6 +21,20 @@ test "a question needs a title, and one to five well-formed tags" with scenarios
     bad: List<List<Text>> = [[], [""], ["Go"], ["a b"], [".."], ["a", "b", "c", "d", "e", "f"]]
     for tags in bad {
       expect ann.post("/questions", question_json("Why?", tags)).status() == 400
+    }
+  })
+}
+
+test "a title has up to 300 bytes, a body 30,000 and a tag 35" with scenarios {
+  with_town(0, town => {
+    for (extra, status) in [("", 201), ("a", 400)] {
+      for question in [
+        question_json("é".repeat(150) + extra, ["go"]),
+        question_json("Why?", ["go"], "a".repeat(30_000) + extra),
+        question_json("Why?", ["a".repeat(35) + extra]),
+      ] {
+        expect town.bo.post("/questions", question).status() == status
+      }
     }
   })
 }

@@ -3,7 +3,7 @@ import server/scenarios
 import ./fixtures { copy_of }
 import ./scenes {
   answers_it, asks, cases_of, dealt, edits, flags, log_in, panel, question_at, restart, reviewer,
-  revisions_voted_on, settles, sign_up, status_of, votes, with_server,
+  revisions_voted_on, settles, sign_up, status_of, votes, with_server, with_town,
 }
 
 test "three reviewers close a question, and their votes are then shown" with scenarios {
@@ -55,6 +55,27 @@ test "asking for a review again moves the vote to the revision that's then shown
     settles(judges[2..], :unclear)
     expect revisions_voted_on(id, 0) == [1, 2, 2, 2] and cases_of(id).int_at("items.size") == 1
     expect status_of(id) == :unclear and question_at(id).int_at("closed_revision") == 2
+  })
+}
+
+test "repeating an idempotency key gets the first review again, and doesn't move the vote"
+    with scenarios {
+  with_town(0, town => {
+    (a, bo) = (town.a, town.bo.with_header("idempotency-key", "first review"))
+    expect flags(town.moderator, a, :unclear) == 204
+    first = bo.post("/reviews", "")
+    expect edits(town.ann, a, "Clearer.").status() == 200
+    expect flags(town.cy, a, :off_topic) == 204
+    repeat = bo.post("/reviews", "")
+    expect repeat.body == first.body
+    expect repeat.text_at("body") == "It fails." and repeat.int_at("reasons.size") == 1
+
+    expect votes(town.bo, "/reviews/{first.text_at("id")}", :unclear) == 204
+    settles([town.cy, town.di], :unclear)
+    expect revisions_voted_on(a, 1) == [1, 2, 2]
+    expect status_of(a) == :unclear and question_at(a).int_at("closed_revision") == 1
+    expect cases_of(a).text_at("items.0.stage") == "pending"
+    expect cases_of(a).text_at("items.0.purpose") == "reopen"
   })
 }
 

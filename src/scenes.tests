@@ -162,6 +162,15 @@ pub fn with_town(check_percent: Int, play: fn(Town)) {
   })
 }
 
+// The three reviewers who settle the town's cases.
+pub fn Town.judges(self) -> List<TestClient> { [@bo, @cy, @di] }
+
+// The moderator flags the question, and the judges vote for that reason.
+pub fn Town.close(self, question: Str, reason: Verdict) {
+  expect flags(@moderator, question, reason) == 204
+  settles(@judges(), reason)
+}
+
 pub fn Town.eves_passes(self) -> Text {
   @moderator.get("/members/{@eves_id}/checks").json_at("recent_passes")
 }

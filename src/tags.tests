@@ -127,6 +127,23 @@ test "during a vote its author can add a sixth tag, to bring the experts back" w
   })
 }
 
+test "a second case gives no seventh tag, and a sixth that's removed can't come back"
+    with scenarios {
+  with_town(0, town => {
+    (a, ann) = (town.a, town.ann)
+    for tag in ["a", "b", "c", "d"] { expect adds(ann, a, tag) == 204 }
+    expect flags(town.moderator, a, :unclear) == 204
+    expect adds(ann, a, "e") == 204
+    settles(town.judges(), :open)
+
+    expect flags(town.bo, a, :unclear) == 204
+    expect refusal_of_tag(ann, a, "f") == "409 too_many_tags"
+    settles(town.judges(), :open)
+    expect removes(ann, a, "e") == 204
+    expect refusal_of_tag(ann, a, "e") == "409 too_many_tags"
+  })
+}
+
 type Spare = go | a | b | c | d | e | f
 type Meddling = add(Spare) | add_all | remove(Spare) | flag
 
