@@ -1,6 +1,8 @@
 # Notes
 
 ## Rules that must always hold
+The top of src/audit.stet says where each of these is enforced.
+
 1. Following duplicate links never takes me round in a loop.
 2. Following duplicate links always brings me to a question that has an answer.
 3. Adding a tag to a question never gives me more say over it.

@@ -3,6 +3,7 @@
 import error
 import server/saved_state { Tx }
 import ./access
+import ./quotas
 import ./state { Activity, State }
 
 const period = 24h
@@ -23,7 +24,7 @@ pub fn check_flags(state: State, tx: Tx) {
 // Counts the posts and edits that the caller has just made, and the tags that they've just added.
 pub fn count(edit state: State, tx: Tx, posts: Size = 0, tags: Size = 0, edits: Size = 0) {
   // A change that's over a quota is about to get that refusal.
-  if access.is_trusted(state, tx) or state.is_over_quota(tx.user_id) { return }
+  if access.is_trusted(state, tx) or quotas.are_exceeded(state, tx.user_id) { return }
 
   earlier = state.activity.get(tx.user_id) else Activity {}
   recent = Activity {

@@ -1,5 +1,5 @@
 // A service where a forum's members vote to close or reopen questions. NOTES.md lists what must
-// always hold, and state.stet has the stored data and the rules on every change to it.
+// always hold, state.stet has the stored data, and audit.stet has the rules on every change to it.
 
 import cores
 import settings
