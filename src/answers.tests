@@ -1,5 +1,5 @@
 import server/scenarios { TestClient, anonymous, stored_rows }
-import ./fixtures { attempt, copy_of, force_status, forum }
+import ./fixtures { attempt, copy_of, first_answer, force_status, forum }
 import ./scenes {
   answers_it, asks, cases_of, dealt, edits, flags, log_in, panel, question_at, record, refusal,
   restart, settles, sign_up, upvotes, votes, with_server, with_town,
@@ -69,8 +69,11 @@ test "a closed question keeps its last answer while duplicates rely on it" {
   var state = forum(), tx = saved_state.fake_tx("bo", Moment.epoch())
   force_status(edit state, "a", copy_of("b"))
   force_status(edit state, "b", :unclear)
-  expect attempt(edit state, edit tx, (draft, _) => remove(edit draft, "bo", "b", "1"))
-    == "last_answer"
+  expect attempt(
+    edit state,
+    edit tx,
+    (draft, _) => remove(edit draft, "bo", "b", first_answer("b").1),
+  ) == "last_answer"
 }
 
 fn replaces(member: TestClient, answer: Str, body: Str) -> scenarios.Reply {

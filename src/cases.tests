@@ -1,6 +1,6 @@
 import server/scenarios { Reply, TestClient, anonymous, day, wait }
 import server/two_worlds
-import ./fixtures { attempt, Burst, copy_of, force_status, forum }
+import ./fixtures { attempt, Burst, copy_of, first_answer, force_status, forum }
 import ./scenes {
   answers_it, asks, cases_of, dealt, flags, log_in, refusal, restart, reviewer, settles, sign_up,
   status_of, votes, with_checks, with_server, with_town,
@@ -257,7 +257,7 @@ test "a vote lapses if its original loses its answer" {
   var state = forum()
   id = flagged(edit state, "a")
   casts(edit state, id, "expert", copy_of("b"))
-  state.answers.remove(("b", "1"))
+  state.answers.remove(first_answer("b"))
   for voter in ["r1", "r2", "r3"] {
     expect status(state, "a") == :open
     casts(edit state, id, voter, :unclear)
@@ -427,11 +427,11 @@ test "a case only becomes a check if everyone who voted on it agreed" (events: [
       :unclear => :unclear
       :same_as_b => copy_of("b")
       :b_loses_answer => {
-        state.answers.remove(("b", "1"))
+        state.answers.remove(first_answer("b"))
         continue
       }
       :b_gains_answer => {
-        state.answers.put(("b", "1"), state.Answer { author: "bo", body: "So." })
+        state.answers.put(first_answer("b"), state.Answer { author: "bo", body: "So." })
         continue
       }
       :b_links(to_a) => {

@@ -1,6 +1,6 @@
 import error
 import ./answers
-import ./fixtures { copy_of, force_status, forum }
+import ./fixtures { copy_of, first_answer, force_status, forum }
 
 fn chain() -> State {
   var state = forum()
@@ -26,10 +26,13 @@ test "a link needs an answered question" {
 test "each original in a chain keeps its last answer" {
   var state = chain()
   id = each("b", "c")
-  expect answers.remove(edit state, "bo", id, "1") fails error.Error { status: 409, .. }
+  expect answers.remove(edit state, "bo", id, first_answer(id).1) fails error.Error {
+    status: 409,
+    ..,
+  }
 
   state.answers.insert((id, "2"), state.Answer { author: "cy", body: "Or so." })
-  answers.remove(edit state, "bo", id, "1")
-  answers.remove(edit state, "bo", "a", "1")
+  answers.remove(edit state, "bo", id, first_answer(id).1)
+  answers.remove(edit state, "bo", "a", first_answer("a").1)
   expect state.is_answered(id) and not state.is_answered("a")
 }

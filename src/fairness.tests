@@ -57,13 +57,6 @@ fn new_trial(
   past: [(Original, Upset)] = [],
 ) -> Trial {
   var trial = Trial { state: forum(), verdict: if is_kept_open { :open } else { :unclear } }
-
-  // The fixture's answers share an id, which real ones never do, and a move relies on that.
-  for id in ["a", "b", "c"] {
-    trial.state.answers.remove((id, "1"))
-    trial.upset(id, :answer)
-  }
-
   for (original, upset) in past { trial.upset(original.name, upset) }
   expect trial.flag("a", reason.verdict()) or trial.flag("a", :unclear)
   trial.id = trial.pending_case("a") else panic("it was just flagged")

@@ -6,14 +6,18 @@ import ./tally { Link, Verdict }
 
 pub fn copy_of(id: Str) -> Verdict { :duplicate(Link { of: id }) }
 
-// Ann has asked "a", "b", "c" and "bare", and Bo has given each but the last an answer, "1".
+// The key of the answer that a question starts with. Like a real one, it has an id of its own,
+// which sorts before later ones.
+pub fn first_answer(question: Str) -> (Text, Text) { (question, "-{question}") }
+
+// Ann has asked "a", "b", "c" and "bare", and Bo has given each but the last a first answer.
 // There are four experienced members, of whom "expert" has authority over these questions.
 pub fn forum() -> State {
   var state = State {}
   for id in ["a", "b", "c", "bare"] {
     state.questions.insert(id, Question { author: "ann", title: "Why?", body: "Hm.", tags: ["go"] })
     if id != "bare" {
-      state.answers.insert((id, "1"), Answer { author: "bo", body: "So." })
+      state.answers.insert(first_answer(id), Answer { author: "bo", body: "So." })
     }
   }
 

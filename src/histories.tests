@@ -5,7 +5,7 @@ import server/saved_state { Tx }
 import ./access
 import ./answers
 import ./cases
-import ./fixtures { copy_of }
+import ./fixtures { copy_of, first_answer }
 import ./model { Forum, Hand, moderator, Person, Post, Reply }
 import ./questions
 import ./reviews
@@ -84,8 +84,7 @@ fn new_pair() -> Pair {
     if answerer != "" {
       edit post = model.posts.get(id) else panic("it was just added")
       post.replies.push(Reply { author: answerer, posted_at: Moment.epoch() + 1ms * i })
-      answer_id = "-{id}"  // Like a real id, it's unique, and sorts before later ones.
-      saved.answers.insert((id, answer_id), Answer { author: answerer, body: "So." })
+      saved.answers.insert(first_answer(id), Answer { author: answerer, body: "So." })
     }
   }
 

@@ -164,13 +164,6 @@ fn perform(edit saved: state.State, step: Step, now: Moment) {
 test "after any history, every chain ends at an answer" (steps: [Step; 80]) {
   set_time_limit(120s)
   var saved = forum()
-
-  // The fixture's answers share an id, which real ones never do, and a move relies on that.
-  for ((post, id), answer) in saved.answers.all().to_list() {
-    saved.answers.remove((post, id))
-    saved.answers.insert((post, "{post}{id}"), answer)
-  }
-
   for days, step in steps {
     perform(edit saved, step, Moment.epoch() + 24h * (days + 1))
     for post in Post.all {

@@ -1,5 +1,5 @@
 import ./breaking { broken_by }
-import ../fixtures { copy_of, force_status }
+import ../fixtures { copy_of, first_answer, force_status }
 
 test "a link can't make a loop, or end without an answer" {
   for (id, original) in [("b", "a"), ("c", "c"), ("c", "bare"), ("c", "missing")] {
@@ -7,6 +7,7 @@ test "a link can't make a loop, or end without an answer" {
       == "a new link goes to an answered question that isn't a duplicate"
   }
 
-  expect broken_by(state => state.answers.remove(("b", "1"))) == "an original keeps an answer"
-  expect broken_by(state => state.answers.remove(("a", "1"))) == ""
+  expect broken_by(state => state.answers.remove(first_answer("b")))
+    == "an original keeps an answer"
+  expect broken_by(state => state.answers.remove(first_answer("a"))) == ""
 }

@@ -1,5 +1,5 @@
 import ./breaking { add_case, broken_by, broken_from, edit_case, reviewing, vote }
-import ../fixtures { copy_of, force_status }
+import ../fixtures { copy_of, first_answer, force_status }
 import ../state { Check }
 
 test "a change that handles a check can't touch a case" {
@@ -38,7 +38,7 @@ test "a case can't join the pool unless its voters saw each reason, and could vo
     :pending => edit_case(edit before, case => { case.outcome = :pending })
     :too_old => edit_case(edit before, case => { case.number = none })
     :unseen_reason => edit_case(edit before, case => case.reasons.push(:unclear))
-    :unanswered => before.answers.remove(("b", "1"))
+    :unanswered => before.answers.remove(first_answer("b"))
     :duplicate => force_status(edit before, "b", copy_of("c"))
     :answered_late => before.fit_since.put("b", 1)
   }
