@@ -380,6 +380,56 @@ test "however answers are moved, the service agrees with the model" (
   }
 }
 
+// Those settle one case at a time. These leave several pending, so that an original often changes
+// while votes for it are being cast.
+type Crossing =
+  | flag(Judge, Id)
+  | revise(Id)
+  | answer(Id)
+  | delete_answers(Id)
+  | move_answers(Id)
+  | deal(Judge, wants_check: Bool)
+  | review(Judge, Opinion, wants_check: Bool)
+  | all_review(Opinion)
+  | all_link(to: Id)
+
+fn Pair.cross(edit self, step: Crossing) {
+  @model.now += 24h
+  match step {
+    :flag(judge, id) => @perform(:flag(judge.member(), id, :unclear))
+    :revise(id) => @perform(:revise(id))
+    :answer(id) => @perform(:answer(:mod, id))
+    :delete_answers(id) => for _ in 0..@answer_count(id) { @perform(:delete_answer(id)) }
+    :move_answers(id) => for _ in 0..@answer_count(id) { @perform(:move_answer(id)) }
+    :deal(judge, wants_check) => @perform(:deal(judge.member(), wants_check))
+    :review(judge, opinion, wants_check) => @perform(:review(judge.member(), opinion, wants_check))
+    :all_review(opinion) => for judge in Judge.all {
+      @perform(:review(judge.member(), opinion, false))
+    }
+    :all_link(to) => @cross(:all_review(:same_as(to)))
+  }
+}
+
+fn Pair.answer_count(self, id: Id) -> Int { @saved.answers.count_under(id.name) }
+
+test "after any history, every chain ends at an answer" (steps: [Crossing; 120]) {
+  set_time_limit(120s)
+  var pair = new_pair()
+  for step in steps {
+    pair.cross(step)
+    for start in Id.all {
+      var id: Text = start.name, visited = List<Text>()
+      while pair.saved.question(id).status is :duplicate(link) {
+        visited.push(id)
+        id = link.of
+        expect not visited.has(id)
+      }
+
+      expect visited.is_empty() or pair.saved.answers.all().keys().any(key => key.0 == id)
+    }
+  }
+}
+
 test "in any history, nobody's weight on a question falls while its case is pending" (
   steps: [Step; 60],
 ) {
