@@ -1,5 +1,6 @@
 import server/scenarios { TestClient, anonymous, stored_rows }
-import ./fixtures { attempt, copy_of, first_answer, force_status, forum }
+import ./fake_store { FakeStore }
+import ./fixtures { copy_of, first_answer, force_status, forum }
 import ./scenes {
   answers_it, asks, cases_of, dealt, edits, flags, log_in, panel, question_at, record, refusal,
   restart, settles, sign_up, upvotes, votes, with_server, with_town,
@@ -56,24 +57,19 @@ test "a question takes no answer from when it's closed until it's reopened" with
 }
 
 test "being closed for any reason wins over the daily limit on posts" {
-  now = Moment.epoch()
-  var state = forum(), tx = saved_state.fake_tx("ann", now)
-  state.activity.put("ann", state.Activity { posts: List.filled(10, now) })
-  force_status(edit state, "a", each(copy_of("b"), :unclear, :off_topic))
-  expect "closed" == attempt(edit state, edit tx, (draft, change) => {
-    _ = add(edit draft, edit change, "a", "So.")
-  })
+  var store = FakeStore { state: forum() }
+  store.state.activity.put("ann", state.Activity { posts: List.filled(10, store.now) })
+  force_status(edit store.state, "a", each(copy_of("b"), :unclear, :off_topic))
+  outcome = store.attempt("ann", (draft, tx) => { _ = add(edit draft, edit tx, "a", "So.") })
+  expect outcome.code == "closed"
 }
 
 test "a closed question keeps its last answer while duplicates rely on it" {
-  var state = forum(), tx = saved_state.fake_tx("bo", Moment.epoch())
-  force_status(edit state, "a", copy_of("b"))
-  force_status(edit state, "b", :unclear)
-  expect attempt(
-    edit state,
-    edit tx,
-    (draft, _) => remove(edit draft, "bo", "b", first_answer("b").1),
-  ) == "last_answer"
+  var store = FakeStore { state: forum() }
+  force_status(edit store.state, "a", copy_of("b"))
+  force_status(edit store.state, "b", :unclear)
+  outcome = store.attempt("bo", (draft, _) => remove(edit draft, "bo", "b", first_answer("b").1))
+  expect outcome.code == "last_answer"
 }
 
 fn replaces(member: TestClient, answer: Str, body: Str) -> scenarios.Reply {

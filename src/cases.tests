@@ -1,6 +1,7 @@
 import server/scenarios { Reply, TestClient, anonymous, day, wait }
 import server/two_worlds
-import ./fixtures { attempt, Burst, copy_of, first_answer, force_status, forum }
+import ./fake_store { FakeStore }
+import ./fixtures { Burst, copy_of, first_answer, force_status, forum }
 import ./scenes {
   answers_it, asks, cases_of, dealt, flags, log_in, refusal, restart, reviewer, settles, sign_up,
   status_of, votes, with_checks, with_server, with_town,
@@ -212,161 +213,162 @@ test "no reply shows how a reviewer voted on a check, or on a case that's pendin
   })
 }
 
-// Returns the new case's id.
-fn flagged(edit state: State, question: Str) -> Text {
-  // Fake changes that have the same time make the same ids.
-  var tx = saved_state.fake_tx("r3", Moment.from_seconds(state.cases.size()))
-  flag(edit state, edit tx, question, :unclear)
-  (id, _) = state.cases.find(it => it.pending_for, question) else panic("no case was opened")
+fn pending_case(store: FakeStore, question: Str) -> Text {
+  (id, _) = store.state.cases.find(it => it.pending_for, question) else panic("no case was opened")
   id
 }
 
-fn casts(edit state: State, id: Str, voter: Str, verdict: Verdict, revision: Int = 1) {
-  var tx = saved_state.fake_tx(voter, Moment.from_seconds(state.cases.size()))
-  reasons_shown = state.case(id).reasons.size
-  review = Review { id: "1", case: id, is_check: false, revision, reasons_shown }
-  cast(edit state, edit tx, review, verdict)
+// Returns the new case's id.
+fn flagged(edit store: FakeStore, question: Str) -> Text {
+  store.change("r3", (state, tx) => flag(edit state, edit tx, question, :unclear))
+  pending_case(store, question)
 }
 
-fn status(state: State, question: Str) -> Verdict? { state.questions.get(question)?.status }
+// Puts a review of the case in the voter's hand, and has them vote on it.
+fn casts(
+  edit store: FakeStore,
+  id: Str,
+  voter: Str,
+  verdict: Verdict,
+  revision: Int = 1,
+  reasons_shown: Size = 1,
+) {
+  review = Review { id: "1", case: id, is_check: false, revision, reasons_shown }
+  store.state.reviewers.put(voter, state.Reviewer { held: review })
+  store.change(voter, (state, tx) => cast(edit state, edit tx, review, verdict))
+}
+
+fn status(store: FakeStore, question: Str) -> Verdict { store.state.question(question).status }
 
 test "an expert needs one other vote, and a late vote changes nothing" {
-  var state = forum()
-  id = flagged(edit state, "a")
-  casts(edit state, id, "expert", :off_topic)
-  expect status(state, "a") == :open
-  casts(edit state, id, "r1", :unclear)
-  expect status(state, "a") == :off_topic
+  var store = FakeStore { state: forum() }
+  id = flagged(edit store, "a")
+  casts(edit store, id, "expert", :off_topic)
+  expect status(store, "a") == :open
+  casts(edit store, id, "r1", :unclear)
+  expect status(store, "a") == :off_topic
 
-  settled = state.cases.get(id)
-  casts(edit state, id, "r2", :unclear)
-  expect state.cases.get(id) == settled and status(state, "a") == :off_topic
+  settled = store.state.cases.get(id)
+  casts(edit store, id, "r2", :unclear)
+  expect store.state.cases.get(id) == settled and status(store, "a") == :off_topic
 }
 
 test "of two questions that are voted duplicates of each other, one stays open" {
-  var state = forum()
-  (on_a, on_b) = (flagged(edit state, "a"), flagged(edit state, "b"))
-  casts(edit state, on_a, "expert", copy_of("b"))
-  casts(edit state, on_b, "expert", copy_of("a"))
-  casts(edit state, on_a, "r1", copy_of("b"))
-  casts(edit state, on_b, "r1", :unclear)
-  expect status(state, "a") == copy_of("b") and status(state, "b") == :open
+  var store = FakeStore { state: forum() }
+  (on_a, on_b) = (flagged(edit store, "a"), flagged(edit store, "b"))
+  casts(edit store, on_a, "expert", copy_of("b"))
+  casts(edit store, on_b, "expert", copy_of("a"))
+  casts(edit store, on_a, "r1", copy_of("b"))
+  casts(edit store, on_b, "r1", :unclear)
+  expect status(store, "a") == copy_of("b") and status(store, "b") == :open
 }
 
 test "a vote lapses if its original loses its answer" {
-  var state = forum()
-  id = flagged(edit state, "a")
-  casts(edit state, id, "expert", copy_of("b"))
-  state.answers.remove(first_answer("b"))
+  var store = FakeStore { state: forum() }
+  id = flagged(edit store, "a")
+  casts(edit store, id, "expert", copy_of("b"))
+  store.state.answers.remove(first_answer("b"))
   for voter in ["r1", "r2", "r3"] {
-    expect status(state, "a") == :open
-    casts(edit state, id, voter, :unclear)
+    expect status(store, "a") == :open
+    casts(edit store, id, voter, :unclear)
   }
 
-  expect status(state, "a") == :unclear
+  expect status(store, "a") == :unclear
 }
 
 test "a vote that lapses has no say in the closed revision, and one that follows a link has" {
-  var state = forum()
-  expect state.questions.update("a", question => { question.revision = 2 })
-  id = flagged(edit state, "a")
-  casts(edit state, id, "r1", copy_of("b"), 1)
+  var store = FakeStore { state: forum() }
+  expect store.state.questions.update("a", question => { question.revision = 2 })
+  id = flagged(edit store, "a")
+  casts(edit store, id, "r1", copy_of("b"), 1)
   lapses = each(false, true)
-  force_status(edit state, "b", copy_of(if lapses { "a" } else { "c" }))
-  for voter in ["expert", "r2"] { casts(edit state, id, voter, :unclear, 2) }
-  expect status(state, "a") == :unclear
-  expect state.question("a").closed_revision == if lapses { 2 } else { 1 }
+  force_status(edit store.state, "b", copy_of(if lapses { "a" } else { "c" }))
+  for voter in ["expert", "r2"] { casts(edit store, id, voter, :unclear, 2) }
+  expect status(store, "a") == :unclear
+  expect store.state.question("a").closed_revision == if lapses { 2 } else { 1 }
 }
 
 test "a vote follows its original to the end of a new chain" {
-  var state = forum()
-  (on_a, on_b) = (flagged(edit state, "a"), flagged(edit state, "b"))
-  casts(edit state, on_a, "expert", copy_of("b"))
-  for voter in ["expert", "r1"] { casts(edit state, on_b, voter, copy_of("c")) }
-  casts(edit state, on_a, "r1", :unclear)
-  expect status(state, "a") == copy_of("c")
+  var store = FakeStore { state: forum() }
+  (on_a, on_b) = (flagged(edit store, "a"), flagged(edit store, "b"))
+  casts(edit store, on_a, "expert", copy_of("b"))
+  for voter in ["expert", "r1"] { casts(edit store, on_b, voter, copy_of("c")) }
+  casts(edit store, on_a, "r1", :unclear)
+  expect status(store, "a") == copy_of("c")
 }
 
 test "reopening the middle of a chain makes it the original" {
-  var state = forum(), tx = saved_state.fake_tx("ann", Moment.from_seconds(9))
+  var store = FakeStore { state: forum() }
   for (question, original) in [("a", "b"), ("b", "c")] {
-    id = flagged(edit state, question)
-    for voter in ["expert", "r1"] { casts(edit state, id, voter, copy_of(original)) }
+    id = flagged(edit store, question)
+    for voter in ["expert", "r1"] { casts(edit store, id, voter, copy_of(original)) }
   }
 
-  follow_edit(edit state, edit tx, "b", state.question("b"))
-  (reopening, _) = state.cases.find(it => it.pending_for, "b") else panic("no case was opened")
-  for voter in ["expert", "r1"] { casts(edit state, reopening, voter, :open) }
-  expect duplicates.end_of_chain(state, "a") == "b" and not state.has_duplicates("c")
+  store.change("ann", (draft, tx) => follow_edit(edit draft, edit tx, "b", draft.question("b")))
+  reopening = pending_case(store, "b")
+  for voter in ["expert", "r1"] { casts(edit store, reopening, voter, :open) }
+  expect duplicates.end_of_chain(store.state, "a") == "b" and not store.state.has_duplicates("c")
 }
 
 test "a flag to reopen a duplicate keeps its link as the reason, however long the chain" {
-  var state = forum(), tx = saved_state.fake_tx("r1", Moment.epoch())
-  force_status(edit state, "a", copy_of("b"))
-  force_status(edit state, "b", copy_of("c"))
-  flag(edit state, edit tx, "a", :open)
-  expect state.cases.all().values().map(case => case.reasons) == [[copy_of("b")]]
+  var store = FakeStore { state: forum() }
+  force_status(edit store.state, "a", copy_of("b"))
+  force_status(edit store.state, "b", copy_of("c"))
+  store.change("r1", (draft, tx) => flag(edit draft, edit tx, "a", :open))
+  expect store.state.cases.all().values().map(case => case.reasons) == [[copy_of("b")]]
+}
+
+// Unlike a flag's, this reason may name any original.
+fn add_reason(edit store: FakeStore, id: Str, reason: Verdict) {
+  store.change("r3", (draft, tx) => bring_case(edit draft, edit tx, id, draft.question(id), reason))
 }
 
 test "a case holds 20 different reasons" {
-  var state = forum(), tx = saved_state.fake_tx("bo", Moment.epoch())
-  for i in 0..=20 {
-    bring_case(edit state, edit tx, "a", state.question("a"), copy_of("{i % 20}"))
-  }
-
-  expect bring_case(edit state, edit tx, "a", state.question("a"), :unclear) fails error.Error {
-    status: 409,
-    ..,
-  }
+  var store = FakeStore { state: forum() }
+  for i in 0..=20 { add_reason(edit store, "a", copy_of("{i % 20}")) }
+  expect add_reason(edit store, "a", :unclear) fails error.Error { status: 409, .. }
 }
 
 test "a flag can't push an unseen reason out of a full case by replacing it" {
-  var state = forum(), tx = saved_state.fake_tx("r1", Moment.epoch() + case_lifetime)
-  id = flagged(edit state, "a")
+  var store = FakeStore { state: forum() }
+  id = flagged(edit store, "a")
   reasons = List.filled_by(19, i => copy_of("{i}")) + [:unclear]
-  state.cases.put(id, Case { ..state.case(id), reasons })
-  state.dealt.put(("r2", id), Moment.epoch())
+  store.state.cases.put(id, Case { ..store.state.case(id), reasons })
+  store.state.dealt.put(("r2", id), store.now)
+  store.now += case_lifetime
   for (reason, code) in [(Verdict.off_topic, "too_many_reasons"), (:unclear, "")] {
-    expect code == attempt(edit state, edit tx, (draft, change) => {
-      flag(edit draft, edit change, "a", reason)
-    })
+    expect store.attempt("r1", (draft, tx) => flag(edit draft, edit tx, "a", reason)).code == code
   }
 
-  expect state.cases.all().values().map(case => (case.outcome, case.reasons))
+  expect store.state.cases.all().values().map(case => (case.outcome, case.reasons))
     == [(:expired, reasons), (:pending, reasons)]
 }
 
 test "a case from an older release passes on no reasons" {
-  var state = forum()
-  id = flagged(edit state, "a")
+  var store = FakeStore { state: forum() }
+  id = flagged(edit store, "a")
   is_old = each(false, true)
-  if is_old { state.cases.put(id, Case { ..state.case(id), number: none }) }
-  var tx = saved_state.fake_tx("r3", Moment.from_seconds(9))
-  bring_case(edit state, edit tx, "a", state.question("a"), :off_topic)
-  for voter in ["expert", "r1"] {
-    tx = saved_state.fake_tx(voter, Moment.from_seconds(9))
-    cast(
-      edit state,
-      edit tx,
-      Review { id: "1", case: id, is_check: false, reasons_shown: 1 },
-      :open,
-    )
+  if is_old {
+    store.state.cases.put(id, Case { ..store.state.case(id), number: none })
   }
 
-  expect state.case(id).outcome == :settled(:open) and state.is_under_review("a") != is_old
+  add_reason(edit store, "a", :off_topic)
+  for voter in ["expert", "r1"] { casts(edit store, id, voter, :open, reasons_shown: 1) }
+  expect store.state.case(id).outcome == :settled(:open)
+    and store.state.is_under_review("a") != is_old
 }
 
 test "any other refusal of a flag wins over those for reputation and for too many flags" {
-  var state = forum(), tx = saved_state.fake_tx("mal", Moment.epoch())
-  state.reputations.put("mal", each(0, 1))
+  var store = FakeStore { state: forum() }
+  store.state.reputations.put("mal", each(0, 1))
   for i in 0..20 {
-    state.flags.put(("mal", "{i}"), Moment.epoch())
-    bring_case(edit state, edit tx, "a", state.question("a"), copy_of("{i}"))
+    store.state.flags.put(("mal", "{i}"), Moment.epoch())
+    add_reason(edit store, "a", copy_of("{i}"))
   }
 
-  state.flags.put(("mal", "bare"), Moment.epoch())
-  state.questions.insert("own", Question { ..state.question("a"), author: "mal" })
-  force_status(edit state, "b", :unclear)
+  store.state.flags.put(("mal", "bare"), Moment.epoch())
+  store.state.questions.insert("own", Question { ..store.state.question("a"), author: "mal" })
+  force_status(edit store.state, "b", :unclear)
   refusals: List<(Text, Verdict, Text)> = [
     ("missing", :unclear, "404"),
     ("own", :unclear, "own_post"),
@@ -378,9 +380,7 @@ test "any other refusal of a flag wins over those for reputation and for too man
   ]
 
   for (id, reason, code) in refusals {
-    expect code == attempt(edit state, edit tx, (draft, change) => {
-      flag(edit draft, edit change, id, reason)
-    })
+    expect store.attempt("mal", (draft, tx) => flag(edit draft, edit tx, id, reason)).code == code
   }
 }
 
@@ -389,19 +389,18 @@ test "any run of flags is accepted just while its sender has reputation and room
   is_moderator: Bool,
   bursts: [(Burst, Bool); 12],
 ) {
-  var state = forum(), now = Moment.epoch(), accepted = List<Moment>()
-  state.reputations.put("mal", reputation)
+  var store = FakeStore { state: forum() }, accepted = List<Moment>()
+  if is_moderator { store.moderator = "mal" }
+  store.state.reputations.put("mal", reputation)
   for (burst, is_closed) in bursts {
-    now += burst.pause.length
-    var tx = saved_state.fake_tx("mal", now, if is_moderator { access.moderator_role } else { 0 })
+    store.now += burst.pause.length
+    now = store.now
     for _ in 0..burst.size {
       id = "q{accepted.size}"
-      state.questions.put(id, state.question("a"))
-      if is_closed { force_status(edit state, id, :unclear) }
-      code = attempt(edit state, edit tx, (draft, change) => {
-        flag(edit draft, edit change, id, if is_closed { :open } else { :unclear })
-      })
-
+      store.state.questions.put(id, store.state.question("a"))
+      if is_closed { force_status(edit store.state, id, :unclear) }
+      reason: Verdict = if is_closed { :open } else { :unclear }
+      code = store.attempt("mal", (draft, tx) => flag(edit draft, edit tx, id, reason)).code
       has_room = accepted.count(at => now - at < 24h) < 20
       expect code == match (is_moderator, reputation > 0, has_room) {
         (false, false, _) => "no_reputation"
@@ -418,35 +417,37 @@ test "any run of flags is accepted just while its sender has reputation and room
 type Event = open | unclear | same_as_b | b_loses_answer | b_gains_answer | b_links(to_a: Bool)
 
 test "a case only becomes a check if everyone who voted on it agreed" (events: [Event; 10]) {
-  var state = forum(), sent = List<Verdict>()
-  id = flagged(edit state, "a")
+  var store = FakeStore { state: forum() }, sent = List<Verdict>()
+  id = flagged(edit store, "a")
   for i, event in events {
-    if state.case(id).outcome is not :pending { break }
+    if store.state.case(id).outcome is not :pending { break }
     verdict: Verdict = match event {
       :open => :open
       :unclear => :unclear
       :same_as_b => copy_of("b")
       :b_loses_answer => {
-        state.answers.remove(first_answer("b"))
+        store.state.answers.remove(first_answer("b"))
         continue
       }
       :b_gains_answer => {
-        state.answers.put(first_answer("b"), state.Answer { author: "bo", body: "So." })
+        store.state.answers.put(first_answer("b"), state.Answer { author: "bo", body: "So." })
         continue
       }
       :b_links(to_a) => {
-        force_status(edit state, "b", copy_of(if to_a { "a" } else { "c" }))
+        force_status(edit store.state, "b", copy_of(if to_a { "a" } else { "c" }))
         continue
       }
     }
 
-    if duplicates.resolve(state, "a", verdict) is none { continue }  // Its route would refuse it.
-    state.reputations.put("voter {i}", 5)
-    casts(edit state, id, "voter {i}", verdict)
+    // Its route would refuse it.
+    if duplicates.resolve(store.state, "a", verdict) is none { continue }
+    store.state.reputations.put("voter {i}", 5)
+    casts(edit store, id, "voter {i}", verdict)
     sent.push(verdict)
   }
 
   // Each vote weighs 1, so three that agree settle it, unless one lapses.
   is_unanimous = sent.size == 3 and sent.all(verdict => verdict == sent[0])
-  expect state.checks.has("a") == (is_unanimous and state.case(id).outcome is :settled(_))
+  expect store.state.checks.has("a")
+    == (is_unanimous and store.state.case(id).outcome is :settled(_))
 }

@@ -1,7 +1,8 @@
 import tasks
 import server/scenarios { wait }
 import ./answers
-import ./fixtures { attempt, Burst, forum }
+import ./fake_store { FakeStore }
+import ./fixtures { Burst, forum }
 import ./questions
 import ./scenes {
   adds, answers_it, asks, edits, flags, log_in, question_at, question_json, refusal, removes,
@@ -108,10 +109,6 @@ fn Action.perform(self, edit state: State, edit tx: Tx) {
   }
 }
 
-fn Action.outcome(self, edit state: State, edit tx: Tx) -> Text {
-  attempt(edit state, edit tx, (draft, change) => @perform(edit draft, edit change))
-}
-
 type Standing = novice | suspended_reviewer | moderator
 
 test "any run of posts, tags and edits is accepted just while its sender has room" (
@@ -119,14 +116,14 @@ test "any run of posts, tags and edits is accepted just while its sender has roo
   bursts: [(Burst, Action); 12],
 ) {
   set_time_limit(120s)
-  var state = forum(), now = Moment.epoch(), posted = List<Moment>(), tagged = List<Moment>()
-  var edited = List<Moment>()
-  state.reputations.put("ann", if standing is :suspended_reviewer { 5 } else { 4 })
-  state.reviewers.put("ann", state.Reviewer { suspended_until: now + 24h * 7 })
-  role = if standing is :moderator { access.moderator_role } else { 0 }
+  var store = FakeStore { state: forum() }
+  var posted = List<Moment>(), tagged = List<Moment>(), edited = List<Moment>()
+  store.state.reputations.put("ann", if standing is :suspended_reviewer { 5 } else { 4 })
+  store.state.reviewers.put("ann", state.Reviewer { suspended_until: store.now + 24h * 7 })
+  if standing is :moderator { store.moderator = "ann" }
   for (burst, action) in bursts {
-    now += burst.pause.length
-    var tx = saved_state.fake_tx("ann", now, role)
+    store.now += burst.pause.length
+    now = store.now
     posted.retain(at => now - at < 24h)
     tagged.retain(at => now - at < 24h)
     edited.retain(at => now - at < 24h)
@@ -138,7 +135,7 @@ test "any run of posts, tags and edits is accepted just while its sender has roo
     }
 
     for _ in 0..requests {
-      code = action.outcome(edit state, edit tx)
+      code = store.attempt("ann", (draft, tx) => action.perform(edit draft, edit tx)).code
       expect code == match (standing, posted.size + new_posts > 10, tagged.size + new_tags > 100) {
         (:novice, true, _) => "too_many_posts"
         (:novice, false, true) => "too_many_added_tags"
@@ -158,7 +155,7 @@ test "any run of posts, tags and edits is accepted just while its sender has roo
 test "a quota's refusal wins over a daily limit's" {
   set_time_limit(120s)
   now = Moment.epoch()
-  var state = forum(), tx = saved_state.fake_tx("ann", now)
+  var state = forum()
   state.activity.put("ann", Activity { posts: List.filled(10, now), tags: List.filled(100, now) })
   action: Action = each(:answer, :ask(1), :retag)
   message = match action {
@@ -178,7 +175,8 @@ test "a quota's refusal wins over a daily limit's" {
     :revise(_, _) => panic("edits have no quota")
   }
 
-  expect action.outcome(edit state, edit tx) == message
+  var store = FakeStore { state, now }
+  expect store.rule_broken_by("ann", (draft, tx) => action.perform(edit draft, edit tx)) == message
 }
 
 test "of requests that race for the day's last post or flag, one is accepted" with scenarios {

@@ -5,7 +5,8 @@ import json
 import server/saved_state { Tx }
 import ./answers
 import ./cases
-import ./fixtures { attempt, copy_of, forum }
+import ./fake_store { FakeStore }
+import ./fixtures { copy_of, forum }
 import ./reviews { CheckRate }
 import ./state { Case, Review, Reviewer, State }
 import ./tally { Verdict }
@@ -39,10 +40,9 @@ fn Reason.verdict(self) -> Verdict {
 
 // The first case on "a", in which votes are for one verdict unless a test says otherwise.
 data Trial {
-  state: State,
+  store: FakeStore,
   verdict: Verdict,
   id: Text = "",
-  now: Moment = Moment.epoch(),
   shown: Map<Text, List<Verdict>> = Map(),  // The reasons that each reviewer was last sent.
 
   // The originals that at some time in the case couldn't be voted for, and those that at some time
@@ -56,7 +56,11 @@ fn new_trial(
   reason: Reason = :unclear,
   past: [(Original, Upset)] = [],
 ) -> Trial {
-  var trial = Trial { state: forum(), verdict: if is_kept_open { :open } else { :unclear } }
+  var trial = Trial {
+    store: FakeStore { state: forum() },
+    verdict: if is_kept_open { :open } else { :unclear },
+  }
+
   for (original, upset) in past { trial.upset(original.name, upset) }
   expect trial.flag("a", reason.verdict()) or trial.flag("a", :unclear)
   trial.id = trial.pending_case("a") else panic("it was just flagged")
@@ -65,41 +69,38 @@ fn new_trial(
 }
 
 fn Trial.pending_case(self, question: Str) -> Text? {
-  @state.cases.find(it => it.pending_for, question).map(((id, _)) => id)
+  @store.state.cases.find(it => it.pending_for, question).map(((id, _)) => id)
 }
 
 // Tries a vote for each original, on a copy of the forum.
 fn Trial.watch_originals(edit self) {
   if @pending_case("a") != some(@id) { return }
   for original in Original.all {
-    var state = copy @state, tx = saved_state.fake_tx("r1", @now)
+    var state = copy @store.state, tx = saved_state.fake_tx("r1", @store.now)
     state.reviewers.put("r1", Reviewer { held: Review { id: "1", case: @id, is_check: false } })
     reviews.vote(edit state, edit tx, "1", copy_of(original.name)) catch _ {
       @refused.add(original.name)
     }
 
-    is_answered = not @state.answers.all().under(original.name).keys().is_empty()
-    if @state.question(original.name).status is not :open or not is_answered {
+    is_answered = not @store.state.answers.all().under(original.name).keys().is_empty()
+    if @store.state.question(original.name).status is not :open or not is_answered {
       @disturbed.add(original.name)
     }
   }
 }
 
-fn Trial.case(self) -> Case { @state.case(@id) }
+fn Trial.case(self) -> Case { @store.state.case(@id) }
 
 // Returns whether the change was accepted. It may be refused, but mustn't break a rule.
 fn Trial.change(edit self, member: Str, make: fn(edit State, edit Tx) fails error.Error) -> Bool {
-  @now += 1s  // Fake changes that have the same time make the same ids.
-  var tx = saved_state.fake_tx(member, @now)
-  code = attempt(edit @state, edit tx, make)
-  expect tx.broken_rule is none
+  outcome = @store.attempt(member, make)
   @watch_originals()
-  code == ""
+  outcome.status == 204
 }
 
 fn Trial.new_reviewer(edit self) -> Text {
-  name = "member {@state.reputations.size()}"
-  @state.reputations.put(name, 5)
+  name = "member {@store.state.reputations.size()}"
+  @store.state.reputations.put(name, 5)
   name
 }
 
@@ -118,7 +119,7 @@ fn Trial.ask(edit self, member: Str, check_percent: Int = 0) -> Text? {
     sent = reply.bytes() else []
   })
 
-  held = try @state.reviewer(member).held
+  held = try @store.state.reviewer(member).held
   if held.case == @id { @shown[member] = json.decode<SentReview>(sent).reasons }
   held.case
 }
@@ -126,26 +127,26 @@ fn Trial.ask(edit self, member: Str, check_percent: Int = 0) -> Text? {
 // The member asks for reviews, and skips them, until they hold this case or none is left.
 fn Trial.seek(edit self, member: Str, case: Str) {
   while @ask(member) is some(held) and held != case {
-    review = @state.reviewer(member).held?.id else panic("it was just dealt")
+    review = @store.state.reviewer(member).held?.id else panic("it was just dealt")
     expect @change(member, (draft, _) => { _ = reviews.hand_in(edit draft, member, review) })
   }
 }
 
 // The member only asks for a review if they hold none.
 fn Trial.vote(edit self, member: Str, case: Str, verdict: Verdict) -> Bool {
-  if @state.reviewer(member).held is none { @seek(member, case) }
-  held = @state.reviewer(member).held else return false
+  if @store.state.reviewer(member).held is none { @seek(member, case) }
+  held = @store.state.reviewer(member).held else return false
   @change(member, (draft, tx) => reviews.vote(edit draft, edit tx, held.id, verdict))
 }
 
 fn Trial.upset(edit self, id: Str, upset: Upset) {
-  answer = @state.answers.all().under(id).keys().first().map(key => key.1) else ""
+  answer = @store.state.answers.all().under(id).keys().first().map(key => key.1) else ""
   match upset {
     :answer => _ = @change("bo", (draft, tx) => { _ = answers.add(edit draft, edit tx, id, "So.") })
     :delete_answer => _ = @change("bo", (draft, _) => answers.remove(edit draft, "bo", id, answer))
     :move_answer => _ = @change("mod", (draft, _) => { _ = answers.move(edit draft, id, answer) })
     :rule(ruling) => {
-      _ = @flag(id, if @state.question(id).status is :open { :unclear } else { :open })
+      _ = @flag(id, if @store.state.question(id).status is :open { :unclear } else { :open })
       for _ in 0..3 {
         case = @pending_case(id) else return
         _ = @vote(@new_reviewer(), case, ruling.verdict())
@@ -180,13 +181,13 @@ fn Trial.voters_saw_everything(self) -> Bool {
 // Whether a reviewer who has seen every other case is dealt this one as a check, and marked on it.
 fn Trial.serves_as_check(edit self) -> Bool {
   member = @new_reviewer()
-  for id in @state.cases.all().keys() {
-    if id != @id { @state.dealt.put((member, id), @now) }
+  for id in @store.state.cases.all().keys() {
+    if id != @id { @store.state.dealt.put((member, id), @store.now) }
   }
 
   expect @flag("bare", :unclear)  // A real case has to be waiting.
   if @ask(member, check_percent: 100) != some(@id) { return false }
-  expect @vote(member, @id, :open) and @state.reviewer(member).recent_passes.size == 1
+  expect @vote(member, @id, :open) and @store.state.reviewer(member).recent_passes.size == 1
   true
 }
 
@@ -239,7 +240,7 @@ test "however a case ends, an open question's unseen reasons go on to its next c
       :vote(voter) => trial.perform(:turn(:vote(voter)))
       :dissent(voter, reason) => _ = trial.vote(voter.name, trial.id, reason.verdict())
       :upset(original, upset) => trial.upset(original.name, upset)
-      :wait_a_fortnight => trial.now += 24h * 14
+      :wait_a_fortnight => trial.store.now += 24h * 14
     }
   }
 
@@ -247,7 +248,7 @@ test "however a case ends, an open question's unseen reasons go on to its next c
   ended = trial.case()
   seen = ended.votes.flat_map(vote => trial.shown.get(vote.voter) else [])
   unseen = ended.reasons.filter(reason => not seen.has(reason))
-  next = trial.pending_case("a").map(id => trial.state.case(id).reasons)
+  next = trial.pending_case("a").map(id => trial.store.state.case(id).reasons)
   match ended.outcome {
     :settled(:open) => expect next == if unseen.is_empty() { none } else { unseen }
 
@@ -258,5 +259,5 @@ test "however a case ends, an open question's unseen reasons go on to its next c
     else => expect next is none
   }
 
-  expect trial.state.question("a").tries.is_empty()
+  expect trial.store.state.question("a").tries.is_empty()
 }

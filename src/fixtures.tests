@@ -1,6 +1,4 @@
-// Helpers for the tests that work on a plain State.
-import error
-import server/saved_state { Tx }
+// Data for the tests that work on a plain State. fake_store.tests makes their changes.
 import ./state { Answer, Question, State }
 import ./tally { Link, Verdict }
 
@@ -29,24 +27,6 @@ pub fn forum() -> State {
 // This skips every test that the real code makes.
 pub fn force_status(edit state: State, id: Str, status: Verdict) {
   expect state.questions.update(id, question => { question.status = status })
-}
-
-// Makes a change as the store would. Returns its refusal's code or else status, the rule that it
-// breaks, or "" if it's saved.
-pub fn attempt(
-  edit state: State,
-  edit tx: Tx,
-  make: fn(edit State, edit Tx) fails error.Error,
-) -> Text {
-  var draft = copy state
-  make(edit draft, edit tx) catch refusal {
-    return if refusal.client_code() == "" { "{refusal.status}" } else { refusal.client_code() }
-  }
-
-  saved_state.run_rules(state, draft, edit tx)
-  if tx.broken_rule is some(rule) { return rule.text() }
-  state = draft
-  ""
 }
 
 // These add up to exactly 24 hours, and to just either side of it.

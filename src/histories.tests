@@ -5,6 +5,7 @@ import server/saved_state { Tx }
 import ./access
 import ./answers
 import ./cases
+import ./fake_store { FakeStore }
 import ./fixtures { copy_of, first_answer }
 import ./model { Forum, Hand, moderator, Person, Post, Reply }
 import ./questions
@@ -49,7 +50,7 @@ fn Opinion.verdict(self) -> Verdict {
   }
 }
 
-data Pair { saved: State, model: Forum }
+data Pair { store: FakeStore, model: Forum }
 
 // Some members are one upvote short of reviewing or of authority, and each has missed a check.
 fn new_pair() -> Pair {
@@ -88,34 +89,30 @@ fn new_pair() -> Pair {
     }
   }
 
-  Pair { saved, model }
+  Pair { store: FakeStore { state: saved, moderator }, model }
 }
 
-// Makes a change as the store would, and returns its status.
+// Makes the service's side of a step, and returns its status.
 fn Pair.change(edit self, member: Str, make: fn(edit State, edit Tx) fails error.Error) -> Int {
   @model.watch_posts()
-  @model.now += 1s  // Fake changes that have the same time make the same ids.
-  role = if member == moderator { access.moderator_role } else { 0 }
-  var draft = copy @saved, tx = saved_state.fake_tx(member, @model.now, role)
-  make(edit draft, edit tx) catch refusal { return refusal.status }
-  saved_state.run_rules(@saved, draft, edit tx)
-  expect tx.broken_rule is none
-  @saved = draft
-  204
+  @model.now += 1s  // The model has no ids, and tells by the time which answer came first.
+  @store.now = @model.now
+  @store.attempt(member, make).status
 }
 
 fn Pair.newest_answer(self, id: Id) -> (Text, Text) {
-  (_, answer_id) = @saved.answers.all().under(id.name).keys().last() else return ("missing", "ann")
-  (answer_id, @saved.answers.get((id.name, answer_id))?.author else "")
+  (_, answer_id) =
+    @store.state.answers.all().under(id.name).keys().last() else return ("missing", "ann")
+  (answer_id, @store.state.answers.get((id.name, answer_id))?.author else "")
 }
 
 fn Pair.review_id(self, member: Member) -> Text {
-  @saved.reviewer(member.name).held?.id else "none"
+  @store.state.reviewer(member.name).held?.id else "none"
 }
 
 fn Pair.hand(self, member: Member) -> Hand? {
-  held = try @saved.reviewer(member.name).held
-  Hand { round: try @saved.cases.all().keys().find(held.case), is_check: held.is_check }
+  held = try @store.state.reviewer(member.name).held
+  Hand { round: try @store.state.cases.all().keys().find(held.case), is_check: held.is_check }
 }
 
 data ClosedText { body: Text }
@@ -144,7 +141,7 @@ fn Pair.deal(edit self, member: Member, wants_check: Bool) {
 }
 
 fn Pair.revise(edit self, id: Id, body: state.Body) {
-  status = @change(@saved.question(id.name).author, (draft, tx) => {
+  status = @change(@store.state.question(id.name).author, (draft, tx) => {
     questions.revise(edit draft, edit tx, id.name, questions.NewText { title: "Why?", body })
   })
 
@@ -167,7 +164,7 @@ fn Pair.perform(edit self, step: Step) {
     }
     :flag_all(member) => for id in Id.all { @perform(:flag(member, id, :unclear)) }
     :revise(id) => @revise(id, "Edited at {@model.now}.")
-    :resend(id) => @revise(id, @saved.question(id.name).body)
+    :resend(id) => @revise(id, @store.state.question(id.name).body)
     :answer(member, id) => {
       status = @change(member.name, (draft, tx) => {
         _ = answers.add(edit draft, edit tx, id.name, "So.")
@@ -240,20 +237,20 @@ fn Pair.perform(edit self, step: Step) {
 }
 
 fn Pair.expect_agreement(self) {
-  expect @saved.cases.all()
+  expect @store.state.cases.all()
       .values()
       .map(it => (it.question, it.purpose, it.reasons, it.votes, it.outcome))
     == @model.rounds.map(it => (it.post, it.purpose, it.reasons, it.votes, it.outcome))
 
   for id, post in @model.posts {
-    question = @saved.question(id)
+    question = @store.state.question(id)
     expect question.status == post.status and question.tags.join(" ") == post.tags.join(" ")
-    listed = @saved.answers.all().under(id).to_list().map(((key, answer)) => {
-      (answer.author, "{answer.body}", @saved.upvotes.count_under(key.1))
+    listed = @store.state.answers.all().under(id).to_list().map(((key, answer)) => {
+      (answer.author, "{answer.body}", @store.state.upvotes.count_under(key.1))
     })
 
     expect listed == post.replies.map(reply => (reply.author, reply.body, reply.upvoters.size))
-    past = @saved.past_revisions.all().under(id).values().map(it => "{it.body}")
+    past = @store.state.past_revisions.all().under(id).values().map(it => "{it.body}")
     expect past + [question.body] == post.bodies and question.revision == post.bodies.size
     expect post.status is :open or question.closed_revision == post.closed_revision
     expect cases.next_reopen_at(question, @model.now) == @model.next_reopen_at(id)
@@ -261,14 +258,14 @@ fn Pair.expect_agreement(self) {
 
   for member in Member.all {
     person = @model.people.get(member.name) else panic("every member is in the model")
-    reviewer = @saved.reviewer(member.name)
+    reviewer = @store.state.reviewer(member.name)
     expect @hand(member) == person.hand
     expect reviewer.recent_passes == person.passes
       and reviewer.suspended_until == person.suspended_until
-    expect @saved.reputation(member.name) == person.reputation
-    for tag, score in person.points { expect @saved.topic_score(member.name, tag) == score }
+    expect @store.state.reputation(member.name) == person.reputation
+    for tag, score in person.points { expect @store.state.topic_score(member.name, tag) == score }
     for id in Id.all {
-      expect access.voting_power(@saved, member.name, id.name)
+      expect access.voting_power(@store.state, member.name, id.name)
         == @model.weight(member.name, id.name)
     }
   }
@@ -348,7 +345,7 @@ fn Pair.tidy(edit self, step: Tidying) {
   match step {
     :decide(id, opinion) => {
       @model.now += 24h * 14
-      is_open = @saved.question(id.name).status is :open
+      is_open = @store.state.question(id.name).status is :open
       @perform(:flag(:mod, id, if is_open { :unclear } else { :open }))
       @perform(:three_review([:r1, :r2, :expert], opinion))
     }
@@ -410,7 +407,7 @@ fn Pair.cross(edit self, step: Crossing) {
   }
 }
 
-fn Pair.answer_count(self, id: Id) -> Int { @saved.answers.count_under(id.name) }
+fn Pair.answer_count(self, id: Id) -> Int { @store.state.answers.count_under(id.name) }
 
 test "after any history, every chain ends at an answer" (steps: [Crossing; 120]) {
   set_time_limit(120s)
@@ -419,13 +416,13 @@ test "after any history, every chain ends at an answer" (steps: [Crossing; 120])
     pair.cross(step)
     for start in Id.all {
       var id: Text = start.name, visited = List<Text>()
-      while pair.saved.question(id).status is :duplicate(link) {
+      while pair.store.state.question(id).status is :duplicate(link) {
         visited.push(id)
         id = link.of
         expect not visited.has(id)
       }
 
-      expect visited.is_empty() or pair.saved.answers.all().keys().any(key => key.0 == id)
+      expect visited.is_empty() or pair.store.state.answers.all().keys().any(key => key.0 == id)
     }
   }
 }
@@ -437,11 +434,11 @@ test "in any history, nobody's weight on a question falls while its case is pend
   var pair = new_pair()
   pair.perform(:flag_all(:mod))
   for step in steps {
-    before = copy pair.saved
+    before = copy pair.store.state
     pair.perform(step)
     for case in before.cases.all().values().filter(it => it.outcome is :pending) {
       for member in Member.all {
-        expect access.voting_power(pair.saved, member.name, case.question)
+        expect access.voting_power(pair.store.state, member.name, case.question)
           >= access.voting_power(before, member.name, case.question)
       }
     }
@@ -450,7 +447,7 @@ test "in any history, nobody's weight on a question falls while its case is pend
 
 // The review that the member holds, as it's sent to them, apart from its id.
 fn Pair.shown(self, member: Member) -> Text {
-  var state = copy @saved, tx = saved_state.fake_tx(member.name, @model.now)
+  var state = copy @store.state, tx = saved_state.fake_tx(member.name, @model.now)
   reply = reviews.reply_to_deal(edit state, edit tx, reviews.CheckRate { percent: 0 })
   body = reply.bytes() else panic("a review has a body")
   body.utf8_lossy().replace(@review_id(member), "")
@@ -459,13 +456,13 @@ fn Pair.shown(self, member: Member) -> Text {
 // What the member has to go by: their review, and the originals that these verdicts name.
 fn Pair.evidence(self, member: Member, verdicts: [Verdict]) -> List<Text> {
   originals = verdicts.filter_map(verdict => verdict.link())
-  originals.map(id => @saved.question(id).body) + [@shown(member)]
+  originals.map(id => @store.state.question(id).body) + [@shown(member)]
 }
 
 fn Pair.would_be_marked(self, member: Member) -> Bool {
-  var state = copy @saved, tx = saved_state.fake_tx(member.name, @model.now)
+  var state = copy @store.state, tx = saved_state.fake_tx(member.name, @model.now)
   reviews.vote(edit state, edit tx, @review_id(member), :open)
-  state.reviewer(member.name).recent_passes != @saved.reviewer(member.name).recent_passes
+  state.reviewer(member.name).recent_passes != @store.state.reviewer(member.name).recent_passes
 }
 
 test "whatever happens later, a check that counts has the evidence that its last voter had" (

@@ -1,6 +1,7 @@
 import server/scenarios { TestClient }
 import ./cases
-import ./fixtures { attempt, force_status, forum }
+import ./fake_store { FakeStore }
+import ./fixtures { force_status, forum }
 import ./scenes {
   adds, answers_it, asks, cases_of, dealt, earns, edits, flags, log_in, refusal, removes, reviewer,
   settles, sign_up, status_of, upvotes, votes, with_server, with_town, question_at, restart,
@@ -151,8 +152,8 @@ test "whatever a reviewer does to its tags, an author can restore her topic duri
   is_closed: Bool,
   meddling: [Meddling; 12],
 ) {
-  var state = forum(), tx = saved_state.fake_tx("r1", Moment.epoch())
-  if is_closed { force_status(edit state, "a", :unclear) }
+  var store = FakeStore { state: forum() }
+  if is_closed { force_status(edit store.state, "a", :unclear) }
   for step in meddling[..] + [Meddling.flag] {
     added: List<Spare> = match step {
       :add(tag) => [tag]
@@ -161,20 +162,19 @@ test "whatever a reviewer does to its tags, an author can restore her topic duri
     }
 
     for tag in added {
-      _ = attempt(edit state, edit tx, (draft, change) => add(edit draft, change, "a", tag.name))
+      _ = store.attempt("r1", (draft, tx) => add(edit draft, tx, "a", tag.name))
     }
 
-    _ = attempt(edit state, edit tx, (draft, change) => {
+    _ = store.attempt("r1", (draft, tx) => {
       if step is :remove(tag) { remove(edit draft, "r1", "a", tag.name) }
       if step is :flag {
-        cases.flag(edit draft, edit change, "a", if is_closed { :open } else { :unclear })
+        cases.flag(edit draft, edit tx, "a", if is_closed { :open } else { :unclear })
       }
     })
 
-    expect tx.broken_rule is none and state.question("a").tags.size <= 5
+    expect store.state.question("a").tags.size <= 5
   }
 
-  tx = saved_state.fake_tx("ann", Moment.epoch())
-  expect attempt(edit state, edit tx, (draft, change) => add(edit draft, change, "a", "go")) == ""
-  expect voting_power(state, "expert", "a") == 2
+  store.change("ann", (draft, tx) => add(edit draft, tx, "a", "go"))
+  expect voting_power(store.state, "expert", "a") == 2
 }

@@ -1,7 +1,7 @@
 // Helpers for the tests that break each rule in `State.rules` on purpose. The routes never do, so
 // nothing else would notice if a rule were weakened or removed.
 import error
-import server/saved_state
+import ../fake_store { FakeStore }
 import ../fixtures { copy_of, force_status, forum }
 import ../state { Case, Review, Reviewer, State }
 import ../tally { Verdict, Vote }
@@ -19,10 +19,8 @@ pub fn broken_from(
   member: Str,
   make_edit: fn(edit State) fails error.Error,
 ) -> Text {
-  var after = copy before, tx = saved_state.fake_tx(member, Moment.epoch())
-  make_edit(edit after)
-  saved_state.run_rules(before, after, edit tx)
-  tx.broken_rule?.text() else ""
+  var store = FakeStore { state: copy before }
+  store.rule_broken_by(member, (state, _) => make_edit(edit state))
 }
 
 pub fn vote(voter: Str, weight: tally.Weight = 1, verdict: Verdict = :unclear) -> Vote {

@@ -1,4 +1,4 @@
-import ./breaking { broken_by }
+import ./breaking { broken_by, broken_from }
 
 test "a tag can't be added without a record" {
   expect broken_by(state => { _ = state.questions.update("a", row => row.tags.push("c")) })
@@ -6,8 +6,8 @@ test "a tag can't be added without a record" {
 }
 
 test "the record of an added tag can't be removed" {
-  var before = State {}, tx = saved_state.fake_tx("ann", Moment.epoch())
+  var before = State {}
   before.added_tags.put(("ann", "a", "go"), Moment.epoch())
-  saved_state.run_rules(before, State {}, edit tx)
-  expect tx.broken_rule?.text() == "who added a tag is never forgotten"
+  expect broken_from(before, "ann", state => { state = State {} })
+    == "who added a tag is never forgotten"
 }
