@@ -22,7 +22,7 @@
 //
 // The other four are about replies or one request, so they're claims on the code itself:
 //   7        secrecy.stet
-//   8        `cases.view_hides_votes`
+//   8        `case_views.view_hides_votes`
 //   16, 17   `answers.move`
 part audit/answers, audit/cases, audit/chains, audit/checks, audit/reopening, audit/revisions
 part audit/standing, audit/tags, audit/verdicts, audit/votes

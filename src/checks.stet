@@ -36,6 +36,14 @@ pub fn offer(edit state: State, id: Str, case: Case, verdict: Verdict) {
 // An edit or a new flag casts doubt on a question's last verdict.
 pub fn retire(edit state: State, question: Str) { state.checks.remove(question) }
 
+// Called when a question's text has changed, which also rules out any case that's pending on it.
+pub fn note_edit(edit state: State, question: Str) {
+  retire(edit state, question)
+  if state.cases.find(it => it.pending_for, question) is some((id, pending)) {
+    state.cases.put(id, Case { ..pending, was_edited: true })
+  }
+}
+
 // Draws a case that's new to this member from the pool.
 pub fn draw(state: State, member: Str) -> Text? {
   start = Random.below(lot_count)

@@ -4,9 +4,9 @@ import error
 import json
 import server/saved_state { Tx }
 import ./answers
-import ./cases
 import ./fake_store { FakeStore }
 import ./fixtures { copy_of, forum }
+import ./flagging
 import ./reviews { CheckRate }
 import ./state { Case, Review, Reviewer, State }
 import ./tally { Verdict }
@@ -106,7 +106,7 @@ fn Trial.new_reviewer(edit self) -> Text {
 
 fn Trial.flag(edit self, question: Str, verdict: Verdict) -> Bool {
   member = @new_reviewer()
-  @change(member, (draft, tx) => cases.flag(edit draft, edit tx, question, verdict))
+  @change(member, (draft, tx) => flagging.flag(edit draft, edit tx, question, verdict))
 }
 
 data SentReview is json.Json { reasons: List<Verdict> }

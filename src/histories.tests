@@ -4,11 +4,12 @@ import json
 import server/saved_state { Tx }
 import ./access
 import ./answers
-import ./cases
 import ./fake_store { FakeStore }
 import ./fixtures { copy_of, first_answer }
+import ./flagging
 import ./model { Forum, Hand, moderator, Person, Post, Reply }
 import ./questions
+import ./reopening
 import ./reviews
 import ./standing
 import ./state { Answer, Question, Reviewer, State }
@@ -158,7 +159,7 @@ fn Pair.perform(edit self, step: Step) {
     :flag(member, id, opinion) => {
       status = @change(
         member.name,
-        (draft, tx) => cases.flag(edit draft, edit tx, id.name, opinion.verdict()),
+        (draft, tx) => flagging.flag(edit draft, edit tx, id.name, opinion.verdict()),
       )
       expect status == @model.flag(member.name, id.name, opinion.verdict())
     }
@@ -253,7 +254,7 @@ fn Pair.expect_agreement(self) {
     past = @store.state.past_revisions.all().under(id).values().map(it => "{it.body}")
     expect past + [question.body] == post.bodies and question.revision == post.bodies.size
     expect post.status is :open or question.closed_revision == post.closed_revision
-    expect cases.next_reopen_at(question, @model.now) == @model.next_reopen_at(id)
+    expect reopening.next_reopen_at(question, @model.now) == @model.next_reopen_at(id)
   }
 
   for member in Member.all {

@@ -12,8 +12,9 @@ import server/saved_state
 import ./access
 import ./accounts
 import ./answers
-import ./cases
+import ./case_views
 import ./checks
+import ./flagging
 import ./questions
 import ./reviews
 import ./revisions
@@ -29,7 +30,8 @@ fn add_routes(edit router: http.Router<Text>) {
   answers.add_routes(edit router)
   standing.add_routes(edit router)
   tags.add_routes(edit router)
-  cases.add_routes(edit router)
+  flagging.add_routes(edit router)
+  case_views.add_routes(edit router)
   reviews.add_routes(edit router)
   checks.add_routes(edit router)
   router.health("/healthz", () => true)

@@ -5,10 +5,11 @@ import server/http { Anyone, Created, Reply, Request, Response, SignedIn }
 import server/saved_state { Tx }
 import server/verbs { Verbs }
 import ./access
-import ./cases
+import ./checks
 import ./daily
 import ./duplicates
 import ./paging { Page, Paging }
+import ./reopening
 import ./state { Body, database, max_tags, Question, State, Tag, Title }
 import ./tally { Verdict }
 
@@ -50,7 +51,8 @@ pub fn revise(edit state: State, edit tx: Tx, id: Str, new: NewText) {
     state.past_revisions.insert((id, question.revision), question.current_revision())
     revision = question.revision + 1
     state.questions.put(id, Question { ..revised, revision, edited_at: tx.now })
-    cases.follow_edit(edit state, edit tx, id, revised)
+    checks.note_edit(edit state, id)
+    reopening.follow_edit(edit state, edit tx, id, revised)
   }
 
   // Even an edit that changes nothing takes room, since its reply may be stored.
@@ -85,7 +87,7 @@ fn view(state: State, id: Str, now: Moment) -> QuestionView {
     status,
     original,
     closed_revision,
-    next_reopen_at: cases.next_reopen_at(question, now),
+    next_reopen_at: reopening.next_reopen_at(question, now),
   }
 }
 

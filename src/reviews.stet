@@ -8,11 +8,11 @@ import server/saved_state { Tx }
 import server/verbs { Verbs }
 import ./access
 import ./audit
-import ./cases
 import ./checks
 import ./duplicates
 import ./state { Case, database, Purpose, Review, Reviewer, State, Tag }
 import ./tally { Verdict }
+import ./voting
 
 pub fn add_routes(edit router: http.Router<Text>) {
   router.write("POST /reviews", post_review)
@@ -100,7 +100,7 @@ pub fn vote(edit state: State, edit tx: Tx, id: Str, verdict: Verdict) {
   if review.is_check {
     checks.mark(edit state, tx.user_id, review.case, verdict, tx.now)
   } else {
-    cases.cast(edit state, edit tx, review, verdict)
+    voting.cast(edit state, edit tx, review, verdict)
   }
 }
 

@@ -1,7 +1,7 @@
 import server/scenarios { TestClient }
-import ./cases
 import ./fake_store { FakeStore }
 import ./fixtures { force_status, forum }
+import ./flagging
 import ./scenes {
   adds, answers_it, asks, cases_of, dealt, earns, edits, flags, log_in, refusal, removes, reviewer,
   settles, sign_up, status_of, upvotes, votes, with_server, with_town, question_at, restart,
@@ -168,7 +168,7 @@ test "whatever a reviewer does to its tags, an author can restore her topic duri
     _ = store.attempt("r1", (draft, tx) => {
       if step is :remove(tag) { remove(edit draft, "r1", "a", tag.name) }
       if step is :flag {
-        cases.flag(edit draft, edit tx, "a", if is_closed { :open } else { :unclear })
+        flagging.flag(edit draft, edit tx, "a", if is_closed { :open } else { :unclear })
       }
     })
 
