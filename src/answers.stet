@@ -8,6 +8,7 @@ import ./access
 import ./daily
 import ./duplicates
 import ./paging { Page, Paging }
+import ./pool
 import ./state { Answer, Body, database, State }
 
 pub fn add_routes(edit router: http.Router<Text>) {
@@ -27,7 +28,7 @@ pub fn add(edit state: State, edit tx: Tx, question_id: Str, body: Body) -> Text
     fail error.conflict("the question is closed", code: "closed")
   }
 
-  if not state.is_answered(question_id) { duplicates.note_fit(edit state, question_id) }
+  if not state.is_answered(question_id) { pool.note_fit(edit state, question_id) }
   id = tx.new_id()
   state.answers.insert((question_id, id), Answer { author: tx.user_id, body })
   daily.count(edit state, tx, posts: 1)

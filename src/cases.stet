@@ -3,7 +3,7 @@
 import error
 import server/saved_state { Tx }
 import ./audit
-import ./checks
+import ./pool
 import ./state { Case, Question, State }
 import ./tally { Verdict }
 
@@ -20,10 +20,10 @@ pub fn open(edit state: State, edit tx: Tx, id: Str, question: Question, reasons
     opened_at: tx.now,
     reasons,
     closed_revision: if is_open { none } else { question.closed_revision },
-    number: state.cases.size(),
+    number: state.next_case_number(),
   })
 
-  checks.retire(edit state, id)
+  pool.retire(edit state, id)
 }
 
 // Leaves the question with a pending case that has this reason.
@@ -74,12 +74,12 @@ pub fn pass_on_unseen_reasons(edit state: State, edit tx: Tx, settled: Case) {
   open(edit state, edit tx, settled.question, state.question(settled.question), unseen)
 }
 
-// The reasons that none of a case's voters was shown, as far as is known.
+// The reasons that none of a case's voters was shown. An old case doesn't say, so it has none.
 fn unseen_reasons(case: Case) -> List<Verdict> {
   claim case.number is none
     or every at in 0..case.reasons.size { audit.was_seen(case, at) or result.has(case.reasons[at]) }
 
-  if case.number is none { return [] }
+  if not case.has_full_record() { return [] }
   most_shown = case.votes.map(vote => vote.reasons_shown).max() else 0
   copy case.reasons[most_shown..]
 }

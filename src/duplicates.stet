@@ -57,18 +57,6 @@ fn follow(state: State, start: Str, reviewed: Str) -> Text {
   current
 }
 
-// Called when a question gets its only answer, or stops being a duplicate. Until now, a vote for it
-// as an original may have been refused.
-pub fn note_fit(edit state: State, id: Str) { state.fit_since.put(id, state.cases.size()) }
-
-// Whether a question has had an answer, and been no duplicate, ever since this case opened. If so,
-// no vote for it as an original could have been refused.
-pub fn has_stayed_fit(state: State, id: Str, case_number: Int) -> Bool {
-  state.link(id) is none
-    and state.is_answered(id)
-    and (state.fit_since.get(id) else 0) <= case_number
-}
-
 pub fn bad_original() -> error.Error {
   error.conflict(
     "a duplicate has to lead to another question that has an answer",

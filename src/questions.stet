@@ -5,10 +5,10 @@ import server/http { Anyone, Created, Reply, Request, Response, SignedIn }
 import server/saved_state { Tx }
 import server/verbs { Verbs }
 import ./access
-import ./checks
 import ./daily
 import ./duplicates
 import ./paging { Page, Paging }
+import ./pool
 import ./reopening
 import ./state { Body, database, max_tags, Question, State, Tag, Title }
 import ./tally { Verdict }
@@ -51,7 +51,7 @@ pub fn revise(edit state: State, edit tx: Tx, id: Str, new: NewText) {
     state.past_revisions.insert((id, question.revision), question.current_revision())
     revision = question.revision + 1
     state.questions.put(id, Question { ..revised, revision, edited_at: tx.now })
-    checks.note_edit(edit state, id)
+    pool.note_edit(edit state, id)
     reopening.follow_edit(edit state, edit tx, id, revised)
   }
 

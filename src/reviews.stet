@@ -10,6 +10,7 @@ import ./access
 import ./audit
 import ./checks
 import ./duplicates
+import ./pool
 import ./state { Case, database, Purpose, Review, Reviewer, State, Tag }
 import ./tally { Verdict }
 import ./voting
@@ -45,7 +46,7 @@ pub fn deal(edit state: State, edit tx: Tx, rate: CheckRate) -> Review? {
 
   // A check only comes while a real case is waiting, or an empty queue would give it away.
   real_case = try next_case(state, tx.user_id, reviewer.last_case)
-  drawn = if Random.below(100) < rate.percent { checks.draw(state, tx.user_id) } else { none }
+  drawn = if Random.below(100) < rate.percent { pool.draw(state, tx.user_id) } else { none }
   case = drawn else real_case
   review = as_shown_now(state, Review { id: tx.new_id(), case, is_check: drawn is not none })
   if not review.is_check { reviewer.last_case = real_case }

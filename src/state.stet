@@ -84,10 +84,16 @@ pub data Case {
   // that are older than revisions.
   closed_revision: Int? = none,
 
-  // How many cases were opened before it. It's missing from those that are too old to have a full
-  // record of what their voters were shown and could vote for.
+  // How many cases were opened before it. Read it through the two methods below.
   number: Int? = none,
 }
+
+// Whether this case opened no earlier than the one with that number.
+pub fn Case.opened_since(self, number: Int) -> Bool { @number is some(own) and own >= number }
+
+// This is only false in old data. Cases got numbers in the release that began to record what their
+// voters were shown and could vote for, so a case that has no number lacks that record too.
+pub fn Case.has_full_record(self) -> Bool { @number is not none }
 
 pub data CaseIndexes {
   question: store.Index<Text>,
@@ -110,14 +116,19 @@ pub data Check {
   case: Text,
   verdict: Verdict,
   lot: Int,
-  is_vetted: Bool = false,  // It's false for a case that's too old to have a number.
+
+  // A copy of its case's `has_full_record`, since an index can't read another table. It's only
+  // false in old data.
+  has_full_record: Bool = false,
 }
+
+Check is store.Row { has_full_record as "is_vetted" }
 
 pub data CheckIndexes { lot: store.Index<Int> }
 
 pub CheckIndexes is store.Indexes<Text, Check> {
   fn add_keys(edit self, _question: Text, row: Check) {
-    if row.is_vetted { @lot.add(row.lot) }  // The others would use up a draw's tries.
+    if row.has_full_record { @lot.add(row.lot) }  // Old rows would crowd the others out of a draw.
   }
 }
 
@@ -155,8 +166,8 @@ pub type State {
   // By question and answer.
   pub answers: store.Table<(Text, Text), Answer, store.InMemory, AnswerIndexes> = store.Table(),
 
-  // By question, how many cases had been opened when it last became fit to be an original, by
-  // getting its only answer or by ceasing to be a duplicate.
+  // By question, the number of the first case to open after it last became fit to be an original,
+  // by getting its only answer or by ceasing to be a duplicate.
   pub fit_since: store.Table<Text, Int> = store.Table(),
 
   pub upvotes: store.Table<(Text, Text), Moment> = store.Table(),    // By answer and voter.
@@ -202,6 +213,8 @@ pub fn State.revision(self, id: Str, number: Int) -> Revision {
   if number == question.revision { return question.current_revision() }
   @past_revisions.get((id, number)) else panic("revisions are never removed")
 }
+
+pub fn State.next_case_number(self) -> Int { @cases.size() }
 
 pub fn State.reviewer(self, member: Str) -> Reviewer { @reviewers.get(member) else Reviewer {} }
 

@@ -3,8 +3,8 @@ import server/saved_state { Tx }
 import ./access
 import ./audit
 import ./cases
-import ./checks
 import ./duplicates
+import ./pool
 import ./reopening
 import ./state { Case, Question, Review, State }
 import ./tally { Verdict, Vote, Weight }
@@ -34,7 +34,7 @@ pub fn cast(edit state: State, edit tx: Tx, review: Review, verdict: Verdict) {
     case.outcome = :settled(decided)
     case.settled_tags = state.question(case.question).tags
     set_status(edit state, case.question, decided, case.votes)
-    checks.offer(edit state, id, case, decided)
+    pool.offer(edit state, id, case, decided)
   }
 
   state.cases.put(id, case)
@@ -69,9 +69,7 @@ fn set_status(edit state: State, id: Str, status: Verdict, votes: [Vote]) {
   proved require duplicates.is_safe(state, id, status)
   claim if duplicates.are_sound(old state) { duplicates.are_sound(state) }
 
-  if state.link(id) is not none and status is not :duplicate(_) {
-    duplicates.note_fit(edit state, id)
-  }
+  if state.link(id) is not none and status is not :duplicate(_) { pool.note_fit(edit state, id) }
 
   state.decisions += 1
   var question = Question { ..state.question(id), status, decision: state.decisions }

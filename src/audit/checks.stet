@@ -47,7 +47,7 @@ fn holds_pooled_check(state: State, reviewer: Reviewer) -> Bool {
   held = reviewer.held else return false
   case = state.cases.get(held.case) else return false
   pooled = state.checks.get(case.question) else return false
-  held.is_check and pooled.case == held.case and pooled.is_vetted
+  held.is_check and pooled.case == held.case and pooled.has_full_record
 }
 
 fn pool_is_fair(before: State, after: State) -> Bool {

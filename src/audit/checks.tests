@@ -13,13 +13,13 @@ test "a change that handles a check can't touch a case" {
 }
 
 test "a reviewer's record only changes as they hand in a check that's in the pool" {
-  (member, is_check, is_vetted) = (each("r1", "ann"), each(true, false), each(true, false))
+  (member, is_check, has_full_record) = (each("r1", "ann"), each(true, false), each(true, false))
   case = each("1", "2")
   var before = reviewing("r1")
   before.reviewers.put("r1", Reviewer { held: Review { id: "1", case: "1", is_check } })
-  before.checks.put("c", Check { case, verdict: :open, lot: 0, is_vetted })
+  before.checks.put("c", Check { case, verdict: :open, lot: 0, has_full_record })
   marked = each(Reviewer { recent_passes: [false] }, Reviewer { suspended_until: Moment.epoch() })
-  is_due = member == "r1" and is_check and is_vetted and case == "1"
+  is_due = member == "r1" and is_check and has_full_record and case == "1"
   expect broken_from(before, member, state => state.reviewers.put("r1", marked))
     == if is_due { "" } else { "only a check from the pool is marked" }
 }
@@ -43,7 +43,7 @@ test "a case can't join the pool unless its voters saw each reason, and could vo
     :answered_late => before.fit_since.put("b", 1)
   }
 
-  pooled = Check { case: "1", verdict: :open, lot: 0, is_vetted: true }
+  pooled = Check { case: "1", verdict: :open, lot: 0, has_full_record: true }
   expect broken_from(before, "r1", state => state.checks.put("c", pooled))
     == if flaw is :no_flaw { "" } else { "a check's voters saw each reason, and could vote for it" }
 }
