@@ -2,8 +2,8 @@ import server/scenarios { TestClient, anonymous, stored_rows }
 import ./fake_store { FakeStore }
 import ./fixtures { copy_of, first_answer, force_status, forum }
 import ./scenes {
-  answers_it, asks, cases_of, dealt, edits, flags, log_in, panel, question_at, record, refusal,
-  restart, settles, sign_up, upvotes, votes, with_server, with_town,
+  answers_it, answers_to, asks, cases_of, edits, flags, log_in, panel, posts_answer, question_at,
+  record, refusal, restart, settles, sign_up, upvotes, with_server, with_town,
 }
 
 test "an answer is listed until its author deletes it" with scenarios {
@@ -12,23 +12,19 @@ test "an answer is listed until its author deletes it" with scenarios {
     id = asks(ann)
     answer = answers_it(bo, id)
     expect ann.delete(answer).status() == 403
-    expect anonymous().get("/questions/{id}/answers").text_at("items.0.body") == "Try this."
+    expect answers_to(id).text_at("items.0.body") == "Try this."
     expect anonymous().get("/questions").int_at("items.0.answers") == 1
     expect bo.delete(answer).status() == 204
     expect bo.delete(answer).status() == 404
-    expect anonymous().get("/questions/{id}/answers").int_at("items.size") == 0
+    expect answers_to(id).int_at("items.size") == 0
   })
 }
 
 test "an answer needs a question" with scenarios {
   with_server(() => {
-    expect sign_up("bo").post("/questions/missing/answers", `{"body":"a"}`).status() == 404
-    expect anonymous().get("/questions/missing/answers").status() == 404
+    expect posts_answer(sign_up("bo"), "missing").status() == 404
+    expect answers_to("missing").status() == 404
   })
-}
-
-fn tries_to_answer(member: TestClient, id: Str) -> scenarios.Reply {
-  member.post("/questions/{id}/answers", `{"body":"Try this."}`)
 }
 
 test "a question takes no answer from when it's closed until it's reopened" with scenarios {
@@ -37,22 +33,20 @@ test "a question takes no answer from when it's closed until it's reopened" with
     (bo, cy, di) = (judges[0], judges[1], judges[2])
     id = asks(ann)
     bos = answers_it(bo, id)
-    expect flags(moderator, id, :unclear) == 204
+    expect flags(moderator, id, :unclear).status() == 204
     cys = answers_it(cy, id)
     settles(judges, :unclear)
-    for member in [di, ann, moderator] {
-      expect refusal(tries_to_answer(member, id)) == "409 closed"
-    }
+    for member in [di, ann, moderator] { expect refusal(posts_answer(member, id)) == "409 closed" }
 
-    bos_id = anonymous().get("/questions/{id}/answers").text_at("items.0.author")
-    expect upvotes(moderator, bos) == 204
+    bos_id = answers_to(id).text_at("items.0.author")
+    expect upvotes(moderator, bos).status() == 204
     expect anonymous().get("/members/{bos_id}").int_at("reputation") == 6
     expect cy.delete(cys).status() == 204
 
     expect edits(ann, id, "two").status() == 200
-    expect refusal(tries_to_answer(di, id)) == "409 closed"
+    expect refusal(posts_answer(di, id)) == "409 closed"
     settles(judges, :open)
-    expect tries_to_answer(di, id).status() == 201
+    expect posts_answer(di, id).status() == 201
   })
 }
 
@@ -76,11 +70,9 @@ fn replaces(member: TestClient, answer: Str, body: Str) -> scenarios.Reply {
   member.put(answer, json.object().put("body", body).finish())
 }
 
-fn answers_to(question: Str) -> scenarios.Reply { anonymous().get("/questions/{question}/answers") }
-
 test "the last answer to a closed original can have its text replaced" with scenarios {
   with_town(0, town => {
-    expect upvotes(town.moderator, town.x) == 204
+    expect upvotes(town.moderator, town.x).status() == 204
     town.close(town.a, copy_of(town.b))
     town.close(town.b, :off_topic)
     anns_id = question_at(town.b).text_at("author")
@@ -116,7 +108,7 @@ test "only its author replaces an answer's text, as one of 30 edits in a day" wi
     expect answers_to(town.b).text_at("items.0.body") == thirtieth
 
     // She has made four posts, and the edit wasn't a fifth.
-    for _ in 0..6 { expect tries_to_answer(town.ann, town.w).status() == 201 }
+    for _ in 0..6 { expect posts_answer(town.ann, town.w).status() == 201 }
   })
 }
 
@@ -128,8 +120,8 @@ test "wherever an answer ends up, its author can take its text down, and nothing
   with_town(0, town => {
     (fate, is_original, is_pending) = (each(Fate.all), each(false, true), each(false, true))
     var home = town.a
-    id = town.eve.post("/questions/{home}/answers", `{"body":"Use hunter2."}`).text_at("id")
-    expect upvotes(town.moderator, "/questions/{home}/answers/{id}") == 204
+    id = posts_answer(town.eve, home, "Use hunter2.").text_at("id")
+    expect upvotes(town.moderator, "/questions/{home}/answers/{id}").status() == 204
     if fate is :closed { town.close(home, :off_topic) }
     if fate is :duplicate | :moved { town.close(home, copy_of(town.b)) }
     if fate is :moved {
@@ -139,7 +131,8 @@ test "wherever an answer ends up, its author can take its text down, and nothing
 
     if is_original { town.close(town.w, copy_of(home)) }
     if is_pending {
-      expect flags(town.bo, home, if fate is :open | :moved { :unclear } else { :open }) == 204
+      expect flags(town.bo, home, if fate is :open | :moved { :unclear } else { :open }).status()
+        == 204
     }
 
     (listed, rest) = (answers_to(home).body, rows_besides_answers())
@@ -158,9 +151,9 @@ fn rows_besides_answers() -> List<Text> {
 test "a body of 30,001 bytes is refused as a new answer, and as an answer's new text"
     with scenarios {
   with_town(0, town => {
-    too_long = json.object().put("body", "a".repeat(30_001)).finish()
-    expect town.bo.post("/questions/{town.w}/answers", too_long).status() == 400
-    expect town.ann.put(town.x, too_long).status() == 400
+    too_long = "a".repeat(30_001)
+    expect posts_answer(town.bo, town.w, too_long).status() == 400
+    expect replaces(town.ann, town.x, too_long).status() == 400
   })
 }
 

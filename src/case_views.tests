@@ -2,7 +2,8 @@ import server/scenarios { Reply, TestClient, anonymous, day, wait }
 import server/two_worlds
 import ./fixtures { copy_of }
 import ./scenes {
-  answers_it, asks, cases_of, dealt, flags, log_in, reviewer, settles, sign_up, with_checks,
+  adds, answers_it, asks, cases_of, dealt, flags, log_in, removes, reviewer, settles, sign_up,
+  with_checks,
 }
 
 fn with_every_check(scene: fn()) { with_checks(100, scene) }
@@ -27,7 +28,7 @@ test "no reply shows how a reviewer voted on a check, or on a case that's pendin
     (ann, bo, cy, di) = (sign_up("ann"), reviewer("bo", 10), reviewer("cy"), reviewer("di"))
     ids = [asks(ann), asks(ann), asks(ann), asks(ann)]
     answer = answers_it(ann, ids[0])
-    for id in ids { expect flags(bo, id, :unclear) == 204 }
+    for id in ids { expect flags(bo, id, :unclear).status() == 204 }
     settles([bo, cy], :open)
 
     // She's dealt the first case as a check, and then the other three.
@@ -39,13 +40,13 @@ test "no reply shows how a reviewer voted on a check, or on a case that's pendin
     )
 
     settles([cy], :unclear)
-    expect ann.post("/questions/{ids[1]}/tags", `{"tag":"c"}`).status() == 204
-    expect cy.delete("/questions/{ids[1]}/tags/go").status() == 409
-    expect ann.post("/questions/{ids[0]}/tags", `{"tag":"c"}`).status() == 204
-    expect cy.delete("/questions/{ids[0]}/tags/go").status() == 204
+    expect adds(ann, ids[1], "c").status() == 204
+    expect removes(cy, ids[1], "go").status() == 409
+    expect adds(ann, ids[0], "c").status() == 204
+    expect removes(cy, ids[0], "go").status() == 204
     for member in [ann, cy, di] { expect member.post("{answer}/move", "").status() == 403 }
     wait(day * 14)
-    expect flags(bo, ids[3], :unclear) == 204
+    expect flags(bo, ids[3], :unclear).status() == 204
     expect cases_of(ids[3]).text_at("items.1.stage") == "expired"
   })
 }

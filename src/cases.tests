@@ -12,9 +12,9 @@ import ./scenes {
 test "flags on a question gather in one case" with scenarios {
   with_server(() => {
     id = asks(sign_up("ann"))
-    expect flags(reviewer("bo", 1), id, :unclear) == 204
-    expect flags(reviewer("cy", 1), id, :off_topic) == 204
-    expect flags(reviewer("di", 1), id, :unclear) == 204
+    expect flags(reviewer("bo", 1), id, :unclear).status() == 204
+    expect flags(reviewer("cy", 1), id, :off_topic).status() == 204
+    expect flags(reviewer("di", 1), id, :unclear).status() == 204
     expect cases_of(id).int_at("items.size") == 1
     expect cases_of(id).json_at("items.0.reasons")
       == `[{"verdict":"unclear"},{"verdict":"off_topic"}]`
@@ -24,12 +24,12 @@ test "flags on a question gather in one case" with scenarios {
 test "after 14 days a member may flag again, and an undecided case starts afresh" with scenarios {
   with_server(() => {
     (id, bo) = (asks(sign_up("ann")), reviewer("bo", 1))
-    expect flags(bo, id, :unclear) == 204
+    expect flags(bo, id, :unclear).status() == 204
     _ = dealt(reviewer("cy"))
     wait(day * 13)
-    expect flags(bo, id, :off_topic) == 409
+    expect flags(bo, id, :off_topic).status() == 409
     wait(day)
-    expect flags(bo, id, :off_topic) == 204
+    expect flags(bo, id, :off_topic).status() == 204
     expect cases_of(id).text_at("items.0.stage") == "pending"
     expect cases_of(id).text_at("items.1.stage") == "expired"
   })
@@ -40,11 +40,12 @@ test "a long-waiting case keeps its place until 14 days after it's first dealt" 
     (ann, moderator) = (sign_up("ann"), log_in("mod"))
     for name in ["bo", "cy", "di", "eve"] { _ = reviewer(name) }
     (a, b) = (asks(ann, title: "A"), asks(ann, title: "B"))
-    expect flags(moderator, a, :unclear) == 204
+    expect flags(moderator, a, :unclear).status() == 204
     wait(day)
-    expect flags(moderator, b, :unclear) == 204
+    expect flags(moderator, b, :unclear).status() == 204
     wait(day * 19)
-    expect flags(log_in("bo"), a, :off_topic) == 204 and cases_of(a).int_at("items.size") == 1
+    expect flags(log_in("bo"), a, :off_topic).status() == 204
+      and cases_of(a).int_at("items.size") == 1
     expect cases_of(a).int_at("items.0.reasons.size") == 2
 
     cy = log_in("cy")
@@ -55,9 +56,10 @@ test "a long-waiting case keeps its place until 14 days after it's first dealt" 
     wait(day * 13)
     (di, eve) = (log_in("di"), log_in("eve"))
     wait(dealt_at + day * 14 - 1s - Clock.now())
-    expect flags(di, a, :unclear) == 204 and cases_of(a).int_at("items.size") == 1
+    expect flags(di, a, :unclear).status() == 204 and cases_of(a).int_at("items.size") == 1
     wait(1s)
-    expect flags(eve, a, :unclear) == 204 and cases_of(a).text_at("items.1.stage") == "expired"
+    expect flags(eve, a, :unclear).status() == 204
+      and cases_of(a).text_at("items.1.stage") == "expired"
     for title in ["B", "A"] {
       expect eve.post("/reviews", "").text_at("title") == title
       settles([eve], :unclear)
@@ -68,10 +70,10 @@ test "a long-waiting case keeps its place until 14 days after it's first dealt" 
 test "a reason that no voter was shown gets a case of its own" with scenarios {
   with_town(100, town => {
     (a, late) = (town.a, copy_of(town.b))
-    expect flags(town.moderator, a, :unclear) == 204
+    expect flags(town.moderator, a, :unclear).status() == 204
     settles([town.bo, town.cy], :open)
     review = dealt(town.di)
-    expect flags(town.bo, a, late) == 204 and votes(town.di, review, :open) == 204
+    expect flags(town.bo, a, late).status() == 204 and votes(town.di, review, :open).status() == 204
 
     restart()
     listed = cases_of(a)
@@ -92,13 +94,13 @@ test "a reason that no voter was shown gets a case of its own" with scenarios {
 
 test "unseen reasons wait at the back of the queue, unless the question is closed" with scenarios {
   with_town(0, town => {
-    judges = [town.bo, town.cy, town.di]
-    for id in [town.a, town.w] { expect flags(town.moderator, id, :unclear) == 204 }
+    judges = town.judges()
+    for id in [town.a, town.w] { expect flags(town.moderator, id, :unclear).status() == 204 }
     held = judges.map(judge => dealt(judge))
-    expect flags(town.bo, town.a, :off_topic) == 204
-    expect flags(town.cy, town.a, copy_of(town.b)) == 204
+    expect flags(town.bo, town.a, :off_topic).status() == 204
+    expect flags(town.cy, town.a, copy_of(town.b)).status() == 204
     verdict: Verdict = each(:open, :unclear)
-    for i, judge in judges { expect votes(judge, held[i], verdict) == 204 }
+    for i, judge in judges { expect votes(judge, held[i], verdict).status() == 204 }
 
     expect town.eve.post("/reviews", "").text_at("title") == "W"
     settles([town.eve], :open)
@@ -114,12 +116,12 @@ test "unseen reasons wait at the back of the queue, unless the question is close
 
 test "a case that expires passes on a reason that no voter was shown" with scenarios {
   with_town(0, town => {
-    expect flags(town.moderator, town.a, :unclear) == 204
+    expect flags(town.moderator, town.a, :unclear).status() == 204
     settles([town.di], :open)
     wait(day * 13)
-    expect flags(log_in("bo"), town.a, copy_of(town.b)) == 204
+    expect flags(log_in("bo"), town.a, copy_of(town.b)).status() == 204
     wait(day * 2)
-    expect flags(log_in("cy"), town.a, :off_topic) == 204
+    expect flags(log_in("cy"), town.a, :off_topic).status() == 204
 
     listed = cases_of(town.a)
     expect listed.text_at("items.1.stage") == "expired"

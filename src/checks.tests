@@ -1,20 +1,21 @@
 import server/scenarios { Reply, TestClient, day, stored_rows, wait }
 import ./fixtures { copy_of }
 import ./scenes {
-  answers_it, asks, cases_of, dealt, earns, edits, flags, log_in, panel, question_at, reviewer,
-  settles, sign_up, status_of, votes, with_checks, with_settings, with_town,
+  adds, answers_it, asks, cases_of, dealt, earns, edits, flags, log_in, panel, question_at, refusal,
+  restart, reviewer, settles, sign_up, status_of, upvotes, votes, with_checks, with_settings,
+  with_town,
 }
 
 // Has a panel settle a question with these votes, and returns its id.
 fn settled(author: TestClient, judges: [TestClient], verdicts: [Verdict]) -> Text {
   id = asks(author, title: "Settled")
-  expect flags(judges[0], id, :unclear) == 204
+  expect flags(judges[0], id, :unclear).status() == 204
   for i, verdict in verdicts { settles([judges[i]], verdict) }
   id
 }
 
 fn add_real_case() {
-  expect flags(log_in("mod"), asks(sign_up("zed"), title: "Pending"), :unclear) == 204
+  expect flags(log_in("mod"), asks(sign_up("zed"), title: "Pending"), :unclear).status() == 204
 }
 
 fn title_dealt(member: TestClient) -> Text { member.post("/reviews", "").text_at("title") }
@@ -56,11 +57,11 @@ fn bring(
 ) -> Subject {
   (id, follower) = (asks(ann), asks(ann))
   _ = answers_it(ann, id)
-  expect flags(judges[0], follower, :unclear) == 204
+  expect flags(judges[0], follower, :unclear).status() == 204
   settles(judges[..1], copy_of(id))
   settles(judges[1..], :unclear)  // The split keeps this case out of the pool.
 
-  expect flags(judges[0], id, reason) == 204
+  expect flags(judges[0], id, reason).status() == 204
   if purpose is :reopen {
     settles(judges, reason)
     expect edits(ann, id, "Clearer.").status() == 200
@@ -75,7 +76,7 @@ fn transcript(member: TestClient, subject: Subject, unanswered: Str, last: Verdi
   var replies: List<Reply> = [member.post("/reviews", "")]
   id = replies[0].text_at("id")
   for original in ["missing", unanswered, subject.id, subject.follower] {
-    replies.push(member.post("/reviews/{id}/vote", json.encode(copy_of(original))))
+    replies.push(votes(member, "/reviews/{id}", copy_of(original)))
   }
 
   replies.push(member.post("/reviews/{id}/vote", `{"verdict":"spam"}`))
@@ -84,7 +85,7 @@ fn transcript(member: TestClient, subject: Subject, unanswered: Str, last: Verdi
   replies.push(member.post("/reviews", ""))
   for _ in 0..2 {
     replies.push(match last {
-      some(verdict) => member.post("/reviews/{id}/vote", json.encode(verdict))
+      some(verdict) => votes(member, "/reviews/{id}", verdict)
       none => member.delete("/reviews/{id}")
     })
   }
@@ -137,7 +138,7 @@ test "a reopening isn't dealt as a check once a vote for its reason would be ref
     if each(true, false) {
       expect ann.delete(answer).status() == 204
     } else {
-      expect flags(judges[0], original, :unclear) == 204
+      expect flags(judges[0], original, :unclear).status() == 204
       settles(judges[..1], copy_of(reopened))
       settles(judges[1..], :unclear)
     }
@@ -151,7 +152,7 @@ test "a check to reopen shows the text that was closed when its case opened" wit
   with_checks(100, () => {
     (ann, eve, judges) = (sign_up("ann"), reviewer("eve"), panel(3))
     id = asks(ann, title: "Closed", body: "one")
-    expect flags(log_in("mod"), id, :unclear) == 204
+    expect flags(log_in("mod"), id, :unclear).status() == 204
     settles(judges, :unclear)
     expect edits(ann, id, "two").status() == 200
     settles(judges, :unclear)
@@ -171,7 +172,7 @@ test "a member can't label a check by tagging its question" with scenarios {
   with_checks(100, () => {
     judges = panel(3)
     id = settled(sign_up("ann"), judges, [:unclear, :unclear, :unclear])
-    expect judges[0].post("/questions/{id}/tags", `{"tag":"a-check.vote-to-close"}`).status() == 204
+    expect adds(judges[0], id, "a-check.vote-to-close").status() == 204
     add_real_case()
 
     hidden = reviewer("eve").post("/reviews", "")
@@ -192,8 +193,7 @@ test "two missed checks suspend a reviewer for a week" with scenarios {
 
     settles([eve], :open)
     wait(day * 6)
-    refusal = eve.post("/reviews", "")
-    expect refusal.status() == 403 and refusal.contains("suspended")
+    expect refusal(eve.post("/reviews", "")) == "403 suspended"
     wait(day)
     expect title_dealt(eve) == "Pending"
   })
@@ -203,7 +203,7 @@ test "a suspension clears a reviewer's record, and only stops them from reviewin
   with_town(100, town => {
     (a, eve) = (town.a, town.eve)
     for id in [a, town.w] { town.close(id, :unclear) }
-    expect flags(town.moderator, town.b, :unclear) == 204
+    expect flags(town.moderator, town.b, :unclear).status() == 204
     var titles = List<Text>()
     for _ in 0..2 {
       titles.push(title_dealt(eve))
@@ -211,13 +211,12 @@ test "a suspension clears a reviewer's record, and only stops them from reviewin
     }
 
     expect titles.sorted() == ["A", "W"]
-    expect scenes.refusal(eve.post("/reviews", "")) == "403 suspended"
-      and town.eves_passes() == "[]"
+    expect refusal(eve.post("/reviews", "")) == "403 suspended" and town.eves_passes() == "[]"
 
     expect eve.get("/questions/{a}/revisions").status() == 200
-    expect scenes.adds(eve, a, "rust") == 204
-    expect flags(eve, a, :open) == 204
-    expect scenes.upvotes(eve, town.x) == 204
+    expect adds(eve, a, "rust").status() == 204
+    expect flags(eve, a, :open).status() == 204
+    expect upvotes(eve, town.x).status() == 204
     expect scenes.record(question_at(a).text_at("author")) == "1"
   })
 }
@@ -253,7 +252,7 @@ test "a split vote isn't used as a check after the dissenting vote has lapsed" w
     (ann, bo, judges) = (sign_up("ann"), reviewer("bo", 10), panel(3))
     (id, original) = (asks(ann, title: "Settled"), asks(ann))
     answer = answers_it(ann, original)
-    expect flags(bo, id, copy_of(original)) == 204
+    expect flags(bo, id, copy_of(original)).status() == 204
     settles([bo], copy_of(original))
 
     // The original has no answer for just long enough to lose Bo's vote.
@@ -291,7 +290,7 @@ test "a held check neither counts nor is marked once its question has a new case
     id = settled(sign_up("ann"), panel(3), [:open, :open, :open])
     add_real_case()
     expect title_dealt(eve) == "Settled"
-    expect flags(moderator, id, :unclear) == 204
+    expect flags(moderator, id, :unclear).status() == 204
 
     rows = stored_rows("cases")
     settles([eve], :unclear)
@@ -306,7 +305,7 @@ test "a held check isn't marked against a later verdict on its question" with sc
     id = settled(sign_up("ann"), judges, [:open, :open, :open])
     add_real_case()
     expect title_dealt(eve) == "Settled"
-    expect flags(moderator, id, :unclear) == 204
+    expect flags(moderator, id, :unclear).status() == 204
     for _ in 0..2 { settles(judges, :unclear) }
     expect status_of(id) == :unclear
 
@@ -317,27 +316,27 @@ test "a held check isn't marked against a later verdict on its question" with sc
 
 test "a case isn't a check if only its last voter was shown its second reason" with scenarios {
   with_town(100, town => {
-    expect flags(town.moderator, town.a, :unclear) == 204
+    expect flags(town.moderator, town.a, :unclear).status() == 204
     settles([town.bo, town.cy], :open)
     review = dealt(town.di)
-    expect flags(town.bo, town.a, copy_of(town.b)) == 204
-    expect dealt(town.di) == review and votes(town.di, review, :open) == 204
+    expect flags(town.bo, town.a, copy_of(town.b)).status() == 204
+    expect dealt(town.di) == review and votes(town.di, review, :open).status() == 204
     expect cases_of(town.a).int_at("items.size") == 1
 
-    expect flags(town.moderator, town.w, :unclear) == 204
+    expect flags(town.moderator, town.w, :unclear).status() == 204
     expect title_dealt(town.eve) == "W"
   })
 }
 
 test "a case is a check if each voter was shown both its reasons" with scenarios {
   with_town(100, town => {
-    expect flags(town.moderator, town.a, :unclear) == 204
+    expect flags(town.moderator, town.a, :unclear).status() == 204
     if each(false, true) { _ = dealt(town.di) }  // Then she's shown the second by asking again.
-    expect flags(town.bo, town.a, copy_of(town.b)) == 204
-    settles([town.bo, town.cy, town.di], :open)
+    expect flags(town.bo, town.a, copy_of(town.b)).status() == 204
+    settles(town.judges(), :open)
     expect cases_of(town.a).int_at("items.size") == 1
 
-    expect flags(town.moderator, town.w, :unclear) == 204
+    expect flags(town.moderator, town.w, :unclear).status() == 204
     hidden = town.eve.post("/reviews", "")
     expect hidden.text_at("title") == "A"
     expect hidden.json_at("reasons") == json.encode([Verdict.unclear, copy_of(town.b)])
@@ -348,19 +347,19 @@ test "a case is a check if each voter was shown both its reasons" with scenarios
 
 test "a case isn't a check if a vote for its reason was refused" with scenarios {
   with_town(100, town => {
-    judges = [town.bo, town.cy, town.di]
-    expect flags(town.moderator, town.a, copy_of(town.b)) == 204
+    judges = town.judges()
+    expect flags(town.moderator, town.a, copy_of(town.b)).status() == 204
     expect town.ann.delete(town.x).status() == 204
     is_answered_early = each(false, true)
     for judge in judges[..if is_answered_early { 1 } else { 3 }] {
-      reply = judge.post("{dealt(judge)}/vote", json.encode(copy_of(town.b)))
-      expect scenes.refusal(reply) == "409 bad_original"
+      reply = votes(judge, dealt(judge), copy_of(town.b))
+      expect refusal(reply) == "409 bad_original"
     }
 
     if is_answered_early { _ = answers_it(town.ann, town.b) }
     settles(judges, :open)
     if not is_answered_early { _ = answers_it(town.ann, town.b) }
-    expect flags(town.moderator, town.w, :unclear) == 204
+    expect flags(town.moderator, town.w, :unclear).status() == 204
     expect title_dealt(town.eve) == "W"
   })
 }
@@ -368,14 +367,14 @@ test "a case isn't a check if a vote for its reason was refused" with scenarios 
 test "a case isn't a check if its original was a duplicate of its question for a while"
     with scenarios {
   with_town(100, town => {
-    judges = [town.bo, town.cy, town.di]
+    judges = town.judges()
     _ = answers_it(town.ann, town.a)
-    expect flags(town.moderator, town.a, copy_of(town.b)) == 204
+    expect flags(town.moderator, town.a, copy_of(town.b)).status() == 204
     for judge in judges { expect judge.delete(dealt(judge)).status() == 204 }
 
-    expect flags(town.moderator, town.b, copy_of(town.a)) == 204
+    expect flags(town.moderator, town.b, copy_of(town.a)).status() == 204
     settles(judges, copy_of(town.a))
-    expect flags(town.bo, town.b, :open) == 204
+    expect flags(town.bo, town.b, :open).status() == 204
     latecomer = reviewer("flo")
     settles([latecomer], :open)     // This is on A.
     settles([latecomer], :unclear)  // The split keeps B's case out of the pool.
@@ -383,7 +382,7 @@ test "a case isn't a check if its original was a duplicate of its question for a
 
     settles(panel(2), :open)
     expect status_of(town.b) == :open and cases_of(town.a).text_at("items.0.stage") == "settled"
-    expect flags(town.moderator, town.w, :unclear) == 204
+    expect flags(town.moderator, town.w, :unclear).status() == 204
     expect title_dealt(town.eve) == "W"
   })
 }
@@ -391,24 +390,24 @@ test "a case isn't a check if its original was a duplicate of its question for a
 test "a case isn't a check if its original was answered, or asked, only after it opened"
     with scenarios {
   with_town(100, town => {
-    expect flags(town.moderator, town.a, :unclear) == 204
+    expect flags(town.moderator, town.a, :unclear).status() == 204
     original = if each(false, true) { town.w } else { asks(town.ann) }
     _ = answers_it(town.ann, original)
-    expect flags(town.bo, town.a, copy_of(original)) == 204
-    scenes.restart()
-    settles([town.bo, town.cy, town.di], :open)
-    expect flags(town.moderator, town.w, :unclear) == 204
+    expect flags(town.bo, town.a, copy_of(original)).status() == 204
+    restart()
+    settles(town.judges(), :open)
+    expect flags(town.moderator, town.w, :unclear).status() == 204
     expect title_dealt(town.eve) == "W"
   })
 }
 
 test "a case is a check if its original had some answer throughout" with scenarios {
   with_town(100, town => {
-    expect flags(town.moderator, town.a, copy_of(town.b)) == 204
+    expect flags(town.moderator, town.a, copy_of(town.b)).status() == 204
     _ = answers_it(town.bo, town.b)
     expect town.ann.delete(town.x).status() == 204
-    settles([town.bo, town.cy, town.di], :open)
-    expect flags(town.moderator, town.w, :unclear) == 204
+    settles(town.judges(), :open)
+    expect flags(town.moderator, town.w, :unclear).status() == 204
     expect title_dealt(town.eve) == "A"
   })
 }
@@ -417,13 +416,13 @@ test "a case is a check if its original had some answer throughout" with scenari
 test "a check is still marked if its original loses its last answer after it's settled"
     with scenarios {
   with_town(100, town => {
-    expect flags(town.moderator, town.a, copy_of(town.b)) == 204
+    expect flags(town.moderator, town.a, copy_of(town.b)).status() == 204
     settles(town.judges(), :open)
     expect town.ann.delete(town.x).status() == 204
-    expect flags(town.moderator, town.w, :unclear) == 204
+    expect flags(town.moderator, town.w, :unclear).status() == 204
 
     expect title_dealt(town.eve) == "A"
-    expect votes(town.eve, dealt(town.eve), copy_of(town.b)) == 409
+    expect votes(town.eve, dealt(town.eve), copy_of(town.b)).status() == 409
     settles([town.eve], :unclear)
     expect town.eves_passes() == "[false]"
   })
@@ -442,12 +441,12 @@ test "by default, about one deal in five is a check" with scenarios {
     (ann, judges) = (reviewer("ann"), [reviewer("bo", 10), reviewer("cy", 10)])
     moderator = log_in("mod")
     for _ in 0..40 {
-      expect flags(moderator, asks(ann, title: "Settled"), :unclear) == 204
+      expect flags(moderator, asks(ann, title: "Settled"), :unclear).status() == 204
       settles(judges, :unclear)
     }
 
     for _ in 0..100 {
-      expect flags(moderator, asks(ann, title: "Pending"), :unclear) == 204
+      expect flags(moderator, asks(ann, title: "Pending"), :unclear).status() == 204
     }
 
     var checks = 0

@@ -5,8 +5,8 @@ import ./fake_store { FakeStore }
 import ./fixtures { Burst, forum }
 import ./questions
 import ./scenes {
-  adds, answers_it, asks, edits, flags, log_in, question_at, question_json, refusal, removes,
-  restart, reviewer, sign_up, time_at, wait_until, with_server,
+  adds, answers_it, asks, edits, flags, log_in, posts_answer, question_at, question_json, refusal,
+  removes, restart, reviewer, sign_up, time_at, wait_until, with_server,
 }
 import ./tags
 
@@ -20,8 +20,8 @@ test "a newcomer makes 10 posts in 24 hours, deleted or not, and may still edit"
     restart()
     wait(23h)
     expect refusal(ann.post("/questions", body)) == "409 too_many_posts"
-    expect refusal(ann.post("/questions/{ids[0]}/answers", `{"body":"a"}`)) == "409 too_many_posts"
-    expect ann.post("/questions/missing/answers", `{"body":"a"}`).status() == 404
+    expect refusal(posts_answer(ann, ids[0])) == "409 too_many_posts"
+    expect posts_answer(ann, "missing").status() == 404
     expect edits(ann, ids[0], "Clearer.").status() == 200
     expect ann.get("/questions").int_at("items.size") == 6
     wait(1h)
@@ -39,15 +39,16 @@ test "a newcomer adds 100 tags in 24 hours, with those that their questions star
     ann = sign_up("ann")
     id = asks(ann)
     for i in 0..99 {
-      expect adds(ann, id, "t{i}") == 204 and removes(ann, id, "t{i}") == 204
+      expect adds(ann, id, "t{i}").status() == 204 and removes(ann, id, "t{i}").status() == 204
     }
 
-    expect adds(ann, id, "more") == 409
+    expect adds(ann, id, "more").status() == 409
     restart()
-    expect refusal(ann.post("/questions/{id}/tags", `{"tag":"more"}`)) == "409 too_many_added_tags"
+    expect refusal(adds(ann, id, "more")) == "409 too_many_added_tags"
     expect refusal(ann.post("/questions", question_json("Why?", ["go"])))
       == "409 too_many_added_tags"
-    expect adds(ann, id, "go") == 204 and ann.get("/questions/{id}").json_at("tags") == `["go"]`
+    expect adds(ann, id, "go").status() == 204
+      and ann.get("/questions/{id}").json_at("tags") == `["go"]`
   })
 }
 
@@ -184,11 +185,11 @@ test "of requests that race for the day's last post or flag, one is accepted" wi
   with_server(() => {
     (bo, moderator) = (reviewer("bo", 1), log_in("mod"))
     ids = List.filled_by(21, _ => asks(moderator))
-    for id in ids[2..] { expect flags(bo, id, :unclear) == 204 }
+    for id in ids[2..] { expect flags(bo, id, :unclear).status() == 204 }
     for _ in 0..8 { _ = asks(bo) }
     statuses = simulate(only: [], () => tasks.map_index(4, i => {
-      if i < 2 { return flags(bo, ids[i], :unclear) }
-      bo.post("/questions/{ids[i]}/answers", `{"body":"a"}`).status()
+      if i < 2 { return flags(bo, ids[i], :unclear).status() }
+      posts_answer(bo, ids[i]).status()
     }))
 
     expect statuses.sorted() == [201, 204, 409, 409]

@@ -11,23 +11,19 @@ test "a flag needs someone else's question, and a reason that could close it" wi
   with_server(() => {
     (ann, bo) = (sign_up("ann"), reviewer("bo", 1))
     (id, other) = (asks(ann), asks(ann))
-    expect flags(ann, id, :unclear) == 403
-    expect flags(bo, "missing", :unclear) == 404
-    expect flags(bo, id, :open) == 409
-    expect flags(bo, id, copy_of(other)) == 409
+    expect flags(ann, id, :unclear).status() == 403
+    expect flags(bo, "missing", :unclear).status() == 404
+    expect flags(bo, id, :open).status() == 409
+    expect flags(bo, id, copy_of(other)).status() == 409
     _ = answers_it(bo, other)
-    expect flags(bo, id, copy_of(other)) == 204
+    expect flags(bo, id, copy_of(other)).status() == 204
   })
-}
-
-fn refusal_of_flag(member: TestClient, id: Str) -> Text {
-  refusal(member.post("/questions/{id}/flags", `{"verdict":"unclear"}`))
 }
 
 test "flagging takes a point of reputation" with scenarios {
   with_server(() => {
     id = asks(log_in("mod"))
-    refused = sign_up("bo").post("/questions/{id}/flags", `{"verdict":"unclear"}`)
+    refused = flags(sign_up("bo"), id, :unclear)
     expect cases_of(id).int_at("items.size") == 0 and refusal(refused) == "403 no_reputation"
   })
 }
@@ -36,17 +32,17 @@ test "flagging stops at 20 in 24 hours, except for a moderator" with scenarios {
   with_server(() => {
     (ann, bo, moderator) = (reviewer("ann"), reviewer("bo", 1), log_in("mod"))
     ids = List.filled_by(21, _ => asks(moderator))
-    for id in ids[..20] { expect flags(bo, id, :unclear) == 204 }
-    expect flags(bo, ids[20], :unclear) == 409
+    for id in ids[..20] { expect flags(bo, id, :unclear).status() == 204 }
+    expect flags(bo, ids[20], :unclear).status() == 409
     restart()
     wait(23h)
-    expect refusal_of_flag(bo, ids[20]) == "409 too_many_flags"
+    expect refusal(flags(bo, ids[20], :unclear)) == "409 too_many_flags"
     expect cases_of(ids[20]).int_at("items.size") == 0
-    expect refusal_of_flag(bo, ids[0]) == "409 already_flagged"
+    expect refusal(flags(bo, ids[0], :unclear)) == "409 already_flagged"
     wait(1h)
-    expect flags(bo, ids[20], :unclear) == 204
+    expect flags(bo, ids[20], :unclear).status() == 204
 
-    for _ in 0..21 { expect flags(moderator, asks(ann), :unclear) == 204 }
+    for _ in 0..21 { expect flags(moderator, asks(ann), :unclear).status() == 204 }
   })
 }
 

@@ -14,7 +14,7 @@ test "whatever fails, an acknowledged vote is kept and a retry doesn't count twi
   with_server(() => {
     judges = [reviewer("bo"), reviewer("eve", 10)]
     id = asks(sign_up("ann"))
-    expect flags(judges[0], id, :unclear) == 204
+    expect flags(judges[0], id, :unclear).status() == 204
     ballots = judges.map(judge => {
       judge.new_request("POST", "{dealt(judge)}/vote", `{"verdict":"unclear"}`)
     })
@@ -37,7 +37,7 @@ fn set_up_customer(name: Str) -> Customer {
   (member, moderator) = (reviewer(name, 10), log_in("mod"))
   (own, flagged) = (asks(member), asks(moderator))
   expect member.put(answers_it(member, own), `{"body":"Or this."}`).status() == 200
-  expect flags(member, flagged, copy_of(own)) == 204
+  expect flags(member, flagged, copy_of(own)).status() == 204
   settles([member], copy_of(own))
   expect edits(member, own, "Clearer.").status() == 200
 
@@ -65,7 +65,7 @@ fn set_up_duplicate(name: Str) -> Customer {
   (duplicate, original) = (asks(moderator), asks(moderator))
   posted = List.filled_by(4, _ => answers_it(judges[0], duplicate))
   _ = answers_it(judges[0], original)
-  expect flags(judges[0], duplicate, copy_of(original)) == 204
+  expect flags(judges[0], duplicate, copy_of(original)).status() == 204
   settles(judges, copy_of(original))
   expect moderator.post("{posted[0]}/move", "").status() == 200
   Customer { people: judges, staff: [moderator] }

@@ -3,8 +3,8 @@ import tasks
 import server/scenarios { Reply, TestClient, anonymous }
 import ./fixtures { copy_of }
 import ./scenes {
-  answers_it, asks, cases_of, edits, flags, log_in, panel, question_at, question_json, record,
-  refusal, restart, settles, sign_up, status_of, upvotes, with_server, with_town,
+  answers_it, answers_to, asks, cases_of, edits, flags, log_in, panel, question_at, question_json,
+  record, refusal, restart, settles, sign_up, status_of, upvotes, with_server, with_town,
 }
 import ./tally { Verdict }
 
@@ -26,7 +26,7 @@ fn with_duplicate(play: fn(Scene)) {
     (moderator, judges, ann, eve) = (log_in("mod"), panel(3), sign_up("ann"), sign_up("eve"))
     (a, b) = (asks(ann, "go"), asks(ann, "rust"))
     (x, y) = (new_answer(eve, a), new_answer(judges[0], b))
-    expect upvotes(moderator, path(a, x)) == 204
+    expect upvotes(moderator, path(a, x)).status() == 204
     scene = Scene { moderator, judges, ann, eve, a, b, x, y }
     scene.close(a, copy_of(b))
     play(scene)
@@ -34,7 +34,7 @@ fn with_duplicate(play: fn(Scene)) {
 }
 
 fn Scene.close(self, question: Str, reason: Verdict) {
-  expect flags(@moderator, question, reason) == 204
+  expect flags(@moderator, question, reason).status() == 204
   settles(@judges, reason)
 }
 
@@ -50,8 +50,6 @@ fn path(question: Str, answer: Str) -> Text { "/questions/{question}/answers/{an
 fn moves(member: TestClient, question: Str, answer: Str) -> Reply {
   member.post("{path(question, answer)}/move", "")
 }
-
-fn answers_to(question: Str) -> Reply { anonymous().get("/questions/{question}/answers") }
 
 // The ids of a question's answers, in the order that they're listed.
 fn listed(question: Str) -> List<Text> {
@@ -86,12 +84,12 @@ test "a moved answer is upvoted and deleted on the original, and not at its old 
   with_duplicate(scene => {
     Scene { moderator, judges, eve, a, b, x, .. } = scene
     expect scene.move_x().status() == 200
-    expect refusal(moderator.post("{path(b, x)}/upvotes", "")) == "409 already_upvoted"
-    expect upvotes(judges[1], path(b, x)) == 204
+    expect refusal(upvotes(moderator, path(b, x))) == "409 already_upvoted"
+    expect upvotes(judges[1], path(b, x)).status() == 204
     expect answers_to(b).int_at("items.0.upvotes") == 2
     expect record(answers_to(b).text_at("items.0.author")) == "2 go=1 rust=1"
 
-    expect upvotes(judges[2], path(a, x)) == 404
+    expect upvotes(judges[2], path(a, x)).status() == 404
     expect scene.move_x().status() == 404
     expect eve.delete(path(a, x)).status() == 404
     expect eve.delete(path(b, x)).status() == 204
@@ -158,7 +156,7 @@ test "a closed original takes no moved answer, but one that's only flagged does"
     expect listed(a) == [x] and listed(b) == [y]
 
     settles(judges, :open)
-    expect flags(judges[0], b, :unclear) == 204
+    expect flags(judges[0], b, :unclear).status() == 204
     expect scene.move_x().status() == 200
   })
 }
@@ -206,8 +204,8 @@ test "two moves and an upvote that race leave one answer, with each upvote that 
   with_duplicate(scene => {
     Scene { judges, a, b, x, y, .. } = scene
     statuses = simulate(only: [], () => tasks.map_index(4, i => match i {
-      0 => upvotes(judges[1], path(a, x))
-      1 => upvotes(judges[1], path(b, x))
+      0 => upvotes(judges[1], path(a, x)).status()
+      1 => upvotes(judges[1], path(b, x)).status()
       else => scene.move_x().status()
     }))
 

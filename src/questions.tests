@@ -66,7 +66,7 @@ test "editing a closed question starts one vote, which decides its new state" wi
     (ann, judges) = (sign_up("ann"), panel(3))
     (id, other) = (asks(ann), asks(ann))
     _ = answers_it(ann, other)
-    expect flags(judges[0], id, :unclear) == 204
+    expect flags(judges[0], id, :unclear).status() == 204
     settles(judges, :unclear)
 
     // Sending the same text again isn't an edit.
@@ -88,7 +88,7 @@ test "editing an open question starts no vote, and escapes none" with scenarios 
     (ann, judges) = (sign_up("ann"), panel(3))
     id = asks(ann)
     expect edits(ann, id, "Clearer.").status() == 200 and cases_of(id).int_at("items.size") == 0
-    expect flags(judges[0], id, :off_topic) == 204
+    expect flags(judges[0], id, :off_topic).status() == 204
     settles(judges[..2], :off_topic)
     expect edits(ann, id, "Clearest.").status() == 200
     settles(judges[2..], :off_topic)

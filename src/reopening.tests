@@ -1,23 +1,21 @@
 // The ways back for a closed question.
-import json
 import tasks
 import server/scenarios { TestClient, day, wait }
 import ./scenes {
   asks, cases_of, dealt, edits, flags, log_in, panel, question_at, refusal, restart, reviewer,
   revisions_voted_on, settles, sign_up, status_of, time_at, votes, wait_until, with_server,
 }
-import ./tally { Verdict }
 
 test "a question that votes on older text helped to close gets a second hearing" with scenarios {
   with_server(() => {
     (ann, judges) = (sign_up("ann"), panel(3))
     (id, bo, cy) = (asks(ann, body: "one"), judges[0], judges[1])
-    expect flags(log_in("mod"), id, :unclear) == 204
+    expect flags(log_in("mod"), id, :unclear).status() == 204
     settles([bo], :unclear)
     review = dealt(cy)
     expect edits(ann, id, "two").status() == 200
     if each(false, true) { restart() }
-    expect votes(cy, review, :unclear) == 204
+    expect votes(cy, review, :unclear).status() == 204
     settles(judges[2..], :unclear)
 
     closed = question_at(id)
@@ -38,12 +36,12 @@ test "a failed vote to reopen is heard again too, at the back of the queue and f
   with_server(() => {
     (ann, moderator, judges) = (sign_up("ann"), log_in("mod"), panel(3))
     id = asks(ann, body: "one")
-    expect flags(moderator, id, :unclear) == 204
+    expect flags(moderator, id, :unclear).status() == 204
     settles(judges, :unclear)
     expect edits(ann, id, "two").status() == 200
     settles(judges[..1], :off_topic)
     expect edits(ann, id, "three").status() == 200
-    expect flags(moderator, asks(ann, body: "waiting"), :unclear) == 204
+    expect flags(moderator, asks(ann, body: "waiting"), :unclear).status() == 204
     settles(judges[1..], :off_topic)
 
     expect judges[0].post("/reviews", "").text_at("body") == "waiting"
@@ -63,7 +61,7 @@ fn is_pending(id: Str) -> Bool { cases_of(id).text_at("items.0.stage") == "pendi
 // Has Ann's question closed, and then turned down on each of the next two days. Returns its id.
 fn uses_both_tries(ann: TestClient, judges: [TestClient]) -> Text {
   id = asks(ann, body: "one")
-  expect flags(log_in("mod"), id, :unclear) == 204
+  expect flags(log_in("mod"), id, :unclear).status() == 204
   settles(judges, :unclear)
   wait(day)
   expect not edits(ann, id, "two").contains("next_reopen_at")
@@ -105,7 +103,7 @@ test "a second hearing uses a try, and replacing an overdue case doesn't need on
   with_server(() => {
     (ann, judges) = (sign_up("ann"), panel(3))
     id = asks(ann)
-    expect flags(log_in("mod"), id, :unclear) == 204
+    expect flags(log_in("mod"), id, :unclear).status() == 204
     for body in ["two", "three"] {
       settles(judges[..1], :unclear)
       expect edits(ann, id, body).status() == 200
@@ -120,29 +118,25 @@ test "a second hearing uses a try, and replacing an overdue case doesn't need on
   })
 }
 
-fn refusal_of_flag(member: TestClient, id: Str, verdict: Verdict) -> Text {
-  refusal(member.post("/questions/{id}/flags", json.encode(verdict)))
-}
-
 test "others may flag a closed question as open, which needs no try" with scenarios {
   with_server(() => {
     (ann, judges, eve) = (sign_up("ann"), panel(3), reviewer("eve"))
     id = uses_both_tries(ann, judges)
     next_try = time_at(question_at(id), "next_reopen_at")
-    expect refusal_of_flag(ann, id, :open) == "403 own_post"
-    expect refusal_of_flag(sign_up("flo"), id, :open) == "403 no_reputation" and not is_pending(id)
+    expect refusal(flags(ann, id, :open)) == "403 own_post"
+    expect refusal(flags(sign_up("flo"), id, :open)) == "403 no_reputation" and not is_pending(id)
 
-    expect flags(eve, id, :open) == 204
+    expect flags(eve, id, :open).status() == 204
     flagged = cases_of(id)
     expect is_pending(id) and flagged.text_at("items.0.purpose") == "reopen"
     expect flagged.json_at("items.0.reasons") == `[{"verdict":"unclear"}]`
     expect time_at(question_at(id), "next_reopen_at") == next_try
-    expect refusal_of_flag(eve, id, :open) == "409 already_flagged"
-    expect flags(judges[0], id, :open) == 204 and cases_of(id).body == flagged.body
-    expect refusal_of_flag(judges[1], id, :off_topic) == "409 already_closed"
+    expect refusal(flags(eve, id, :open)) == "409 already_flagged"
+    expect flags(judges[0], id, :open).status() == 204 and cases_of(id).body == flagged.body
+    expect refusal(flags(judges[1], id, :off_topic)) == "409 already_closed"
 
     settles(judges, :open)
-    expect refusal_of_flag(judges[2], id, :open) == "409 not_closed"
+    expect refusal(flags(judges[2], id, :open)) == "409 not_closed"
     expect not question_at(id).contains("next_reopen_at")
   })
 }
@@ -151,13 +145,13 @@ test "a flag to reopen waits 14 days after one to close, and replaces an overdue
     with scenarios {
   with_server(() => {
     (id, judges) = (asks(sign_up("ann")), panel(3))
-    expect flags(judges[0], id, :unclear) == 204
+    expect flags(judges[0], id, :unclear).status() == 204
     settles(judges, :unclear)
-    expect refusal_of_flag(judges[0], id, :open) == "409 already_flagged"
-    expect flags(judges[1], id, :open) == 204
+    expect refusal(flags(judges[0], id, :open)) == "409 already_flagged"
+    expect flags(judges[1], id, :open).status() == 204
     _ = dealt(judges[2])
     wait(day * 14 + 1s)
-    expect flags(log_in("judge0"), id, :open) == 204
+    expect flags(log_in("judge0"), id, :open).status() == 204
     expect is_pending(id) and cases_of(id).text_at("items.1.stage") == "expired"
     expect not question_at(id).contains("next_reopen_at")
   })
@@ -168,13 +162,13 @@ test "a last vote, an edit and a flag that race leave one vote to reopen" with s
   with_server(() => {
     (ann, bo, cy, di) = (sign_up("ann"), reviewer("bo", 10), reviewer("cy"), reviewer("di", 1))
     id = asks(ann)
-    expect flags(bo, id, :unclear) == 204
+    expect flags(bo, id, :unclear).status() == 204
     settles([bo], :unclear)
     review = dealt(cy)
     statuses = simulate(only: [], () => tasks.map_index(3, i => match i {
-      0 => votes(cy, review, :unclear)
+      0 => votes(cy, review, :unclear).status()
       1 => edits(ann, id, "two").status()
-      else => flags(di, id, :open)
+      else => flags(di, id, :open).status()
     }))
 
     expect statuses[..2] == [204, 200] and statuses[2] is 204 | 409

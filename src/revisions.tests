@@ -21,7 +21,7 @@ test "each changed text is a revision, which its author, reviewers and moderator
     id = asks(ann, body: "one")
     expect question_at(id).int_at("revision") == 1
     for _ in 0..2 { expect edits(ann, id, "two").int_at("revision") == 2 }
-    expect adds(ann, id, "rust") == 204 and edits(ann, id, "three").status() == 200
+    expect adds(ann, id, "rust").status() == 204 and edits(ann, id, "three").status() == 200
     restart()
     expect question_at(id).int_at("revision") == 3
 

@@ -1,4 +1,5 @@
 // Helpers for the tests that run the real server on a simulated network, disk and clock.
+// One that sends a single request returns its reply, unless its comment says otherwise.
 import json
 import server/scenarios { Reply, TestClient, anonymous, as_user, kill, start, wait }
 import ./main
@@ -56,33 +57,35 @@ pub fn edits(author: TestClient, question: Str, body: Str) -> Reply {
   author.put("/questions/{question}", json.object().put("title", "Why?").put("body", body).finish())
 }
 
-pub fn adds(editor: TestClient, id: Str, tag: Str) -> Int {
-  editor.post("/questions/{id}/tags", json.object().put("tag", tag).finish()).status()
+pub fn adds(editor: TestClient, id: Str, tag: Str) -> Reply {
+  editor.post("/questions/{id}/tags", json.object().put("tag", tag).finish())
 }
 
-pub fn removes(editor: TestClient, id: Str, tag: Str) -> Int {
-  editor.delete("/questions/{id}/tags/{tag}").status()
+pub fn removes(editor: TestClient, id: Str, tag: Str) -> Reply {
+  editor.delete("/questions/{id}/tags/{tag}")
+}
+
+pub fn posts_answer(author: TestClient, question: Str, body: Str = "Try this.") -> Reply {
+  author.post("/questions/{question}/answers", json.object().put("body", body).finish())
 }
 
 // Returns the new answer's path.
 pub fn answers_it(author: TestClient, question: Str) -> Text {
-  path = "/questions/{question}/answers"
-  id = author.post(path, `{"body":"Try this."}`).text_at("id")
-  "{path}/{id}"
+  "/questions/{question}/answers/{posts_answer(author, question).text_at("id")}"
 }
 
-pub fn upvotes(voter: TestClient, answer: Str) -> Int {
-  voter.post("{answer}/upvotes", "").status()
-}
+pub fn answers_to(question: Str) -> Reply { anonymous().get("/questions/{question}/answers") }
+
+pub fn upvotes(voter: TestClient, answer: Str) -> Reply { voter.post("{answer}/upvotes", "") }
 
 // Earns a member some points in a topic, and returns their id.
 pub fn earns(member: TestClient, moderator: TestClient, points: Int, tag: Str) -> Text {
   question = asks(moderator, tag)
   for _ in 0..points {
-    expect upvotes(moderator, answers_it(member, question)) == 204
+    expect upvotes(moderator, answers_it(member, question)).status() == 204
   }
 
-  member.get("/questions/{question}/answers").text_at("items.0.author")
+  answers_to(question).text_at("items.0.author")
 }
 
 // A member's reputation, and then their points in each topic, as in "2 go=2 rust=1".
@@ -103,8 +106,8 @@ pub fn reviewer(name: Str, points: Int = 5) -> TestClient {
   member
 }
 
-pub fn flags(member: TestClient, question: Str, reason: Verdict) -> Int {
-  member.post("/questions/{question}/flags", json.encode(reason)).status()
+pub fn flags(member: TestClient, question: Str, reason: Verdict) -> Reply {
+  member.post("/questions/{question}/flags", json.encode(reason))
 }
 
 pub fn question_at(id: Str) -> Reply { anonymous().get("/questions/{id}") }
@@ -127,13 +130,13 @@ pub fn panel(size: Int) -> List<TestClient> { List.filled_by(size, i => reviewer
 // Returns the path of the review that the member is dealt.
 pub fn dealt(member: TestClient) -> Text { "/reviews/{member.post("/reviews", "").text_at("id")}" }
 
-pub fn votes(member: TestClient, review: Str, verdict: Verdict) -> Int {
-  member.post("{review}/vote", json.encode(verdict)).status()
+pub fn votes(member: TestClient, review: Str, verdict: Verdict) -> Reply {
+  member.post("{review}/vote", json.encode(verdict))
 }
 
 // Has each member vote this way on their next case.
 pub fn settles(judges: [TestClient], verdict: Verdict) {
-  for judge in judges { expect votes(judge, dealt(judge), verdict) == 204 }
+  for judge in judges { expect votes(judge, dealt(judge), verdict).status() == 204 }
 }
 
 // Bo, Cy, Di and Eve are reviewers of weight 1. Ann, who is new, has asked A, B and W, each tagged
@@ -167,7 +170,7 @@ pub fn Town.judges(self) -> List<TestClient> { [@bo, @cy, @di] }
 
 // The moderator flags the question, and the judges vote for that reason.
 pub fn Town.close(self, question: Str, reason: Verdict) {
-  expect flags(@moderator, question, reason) == 204
+  expect flags(@moderator, question, reason).status() == 204
   settles(@judges(), reason)
 }
 

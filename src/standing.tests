@@ -1,7 +1,7 @@
 import server/scenarios { anonymous }
 import ./fixtures { forum }
 import ./scenes {
-  answers_it, asks, earns, log_in, record, refusal, restart, reviewer, sign_up, upvotes,
+  answers_it, answers_to, asks, earns, log_in, record, refusal, restart, reviewer, sign_up, upvotes,
   with_server,
 }
 
@@ -27,12 +27,12 @@ test "an upvote is given once, by someone else who has a record" with scenarios 
     (ann, bo, moderator) = (sign_up("ann"), sign_up("bo"), log_in("mod"))
     question = asks(ann)
     (anns, bos) = (answers_it(ann, question), answers_it(bo, question))
-    expect upvotes(bo, anns) == 403
-    expect upvotes(moderator, bos) == 204
-    expect upvotes(bo, bos) == 403
-    expect upvotes(bo, anns) == 204
-    expect upvotes(bo, anns) == 409
-    expect anonymous().get("/questions/{question}/answers").int_at("items.0.upvotes") == 1
+    expect upvotes(bo, anns).status() == 403
+    expect upvotes(moderator, bos).status() == 204
+    expect upvotes(bo, bos).status() == 403
+    expect upvotes(bo, anns).status() == 204
+    expect upvotes(bo, anns).status() == 409
+    expect answers_to(question).int_at("items.0.upvotes") == 1
   })
 }
 
@@ -41,12 +41,15 @@ test "an upvote from someone who isn't yet a reviewer shows, and never earns any
   with_server(() => {
     (mal, pup, moderator) = (reviewer("mal", 1), sign_up("pup"), log_in("mod"))
     question = asks(moderator)
-    for _ in 0..10 { expect upvotes(mal, answers_it(pup, question)) == 204 }
-    listed = anonymous().get("/questions/{question}/answers")
+    for _ in 0..10 {
+      expect upvotes(mal, answers_it(pup, question)).status() == 204
+    }
+
+    listed = answers_to(question)
     for i in 0..10 { expect listed.int_at("items.{i}.upvotes") == 1 }
     pups_id = listed.text_at("items.0.author")
     expect record(pups_id) == "0"
-    expect refusal(pup.post("{answers_it(mal, question)}/upvotes", "")) == "403 no_reputation"
+    expect refusal(upvotes(pup, answers_it(mal, question))) == "403 no_reputation"
 
     expect record(earns(mal, moderator, 4, "go")) == "5 go=5"
     expect record(pups_id) == "0"
@@ -60,17 +63,17 @@ test "one reviewer's upvotes earn a member 2 reputation at most, and 2 points in
     (ann, moderator) = (sign_up("ann"), log_in("mod"))
     (go, rust) = (asks(moderator), asks(moderator, "rust"))
     anns = [go, go, go, rust].map(question => answers_it(ann, question))
-    id = anonymous().get("/questions/{go}/answers").text_at("items.0.author")
-    for answer in anns { expect upvotes(bo, answer) == 204 }
+    id = answers_to(go).text_at("items.0.author")
+    for answer in anns { expect upvotes(bo, answer).status() == 204 }
     expect record(id) == "2 go=2 rust=1"
-    for answer in anns { expect upvotes(cy, answer) == 204 }
+    for answer in anns { expect upvotes(cy, answer).status() == 204 }
     expect record(id) == "4 go=4 rust=2" and ann.post("/reviews", "").status() == 403
 
     restart()
-    expect upvotes(bo, answers_it(ann, go)) == 204 and record(id) == "4 go=4 rust=2"
-    expect upvotes(di, anns[0]) == 204
+    expect upvotes(bo, answers_it(ann, go)).status() == 204 and record(id) == "4 go=4 rust=2"
+    expect upvotes(di, anns[0]).status() == 204
     expect record(id) == "5 go=5 rust=2" and ann.post("/reviews", "").status() == 204
-    for answer in anns[..3] { expect upvotes(moderator, answer) == 204 }
+    for answer in anns[..3] { expect upvotes(moderator, answer).status() == 204 }
     expect record(id) == "8 go=8 rust=2"
   })
 }

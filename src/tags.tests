@@ -3,8 +3,8 @@ import ./fake_store { FakeStore }
 import ./fixtures { force_status, forum }
 import ./flagging
 import ./scenes {
-  adds, answers_it, asks, cases_of, dealt, earns, edits, flags, log_in, refusal, removes, reviewer,
-  settles, sign_up, status_of, upvotes, votes, with_server, with_town, question_at, restart,
+  adds, answers_it, asks, cases_of, dealt, earns, edits, flags, log_in, question_at, refusal,
+  removes, restart, reviewer, settles, sign_up, status_of, upvotes, with_server, with_town,
 }
 
 fn weight(member: TestClient, id: Str) -> Int {
@@ -26,14 +26,14 @@ test "a tag never counts for a member who has added it" with scenarios {
   with_server(() => {
     (ann, eve, flo) = (sign_up("ann"), reviewer("eve", 10), reviewer("flo", 10))
     id = asks(ann, "rust")
-    expect adds(eve, id, "go") == 204
+    expect adds(eve, id, "go").status() == 204
     expect weight(eve, id) == 1 and weight(flo, id) == 2
 
     // Asking for a tag that's already there isn't adding it.
-    expect adds(flo, id, "go") == 204 and weight(flo, id) == 2
+    expect adds(flo, id, "go").status() == 204 and weight(flo, id) == 2
 
     // Nor does it help to have someone else add it again.
-    expect removes(eve, id, "go") == 204 and adds(ann, id, "go") == 204
+    expect removes(eve, id, "go").status() == 204 and adds(ann, id, "go").status() == 204
     expect weight(eve, id) == 1
   })
 }
@@ -42,9 +42,9 @@ test "a member who adds their own topic and then votes has a weight of 1" with s
   with_server(() => {
     (bo, eve, flo) = (reviewer("bo"), reviewer("eve", 10), reviewer("flo", 10))
     id = asks(sign_up("ann"), "rust")
-    expect flags(bo, id, :unclear) == 204
+    expect flags(bo, id, :unclear).status() == 204
     if each(true, false) { _ = dealt(eve) }  // She may already hold the review.
-    expect adds(eve, id, "go") == 204
+    expect adds(eve, id, "go").status() == 204
 
     // With a weight of 2, she and Bo would have closed it.
     settles([eve, bo], :unclear)
@@ -62,8 +62,11 @@ test "an answer earns nothing in a topic that its own author added" with scenari
     (eve, moderator) = (sign_up("eve"), log_in("mod"))
     topics = "/members/{earns(eve, moderator, 5, "go")}/topics"
     (retagged, own) = (asks(moderator), asks(eve, "zig"))
-    expect adds(eve, retagged, "rust") == 204
-    for id in [retagged, own] { expect upvotes(moderator, answers_it(eve, id)) == 204 }
+    expect adds(eve, retagged, "rust").status() == 204
+    for id in [retagged, own] {
+      expect upvotes(moderator, answers_it(eve, id)).status() == 204
+    }
+
     expect eve.get(topics).json_at("items") == `[{"tag":"go","score":6,"has_authority":false}]`
   })
 }
@@ -72,12 +75,12 @@ test "its author or an experienced member keeps a question at one to five tags" 
   with_server(() => {
     (ann, bo) = (sign_up("ann"), reviewer("bo", 4))
     id = asks(ann)
-    expect adds(bo, id, "a") == 403 and removes(bo, id, "go") == 403
-    expect removes(ann, id, "go") == 409 and removes(ann, id, "a") == 404
-    expect removes(ann, id, "NotATag") == 404
-    for tag in ["a", "b", "c", "c#"] { expect adds(ann, id, tag) == 204 }
-    expect adds(ann, id, "e") == 409
-    expect removes(ann, id, "c%23") == 204
+    expect adds(bo, id, "a").status() == 403 and removes(bo, id, "go").status() == 403
+    expect removes(ann, id, "go").status() == 409 and removes(ann, id, "a").status() == 404
+    expect removes(ann, id, "NotATag").status() == 404
+    for tag in ["a", "b", "c", "c#"] { expect adds(ann, id, tag).status() == 204 }
+    expect adds(ann, id, "e").status() == 409
+    expect removes(ann, id, "c%23").status() == 204
   })
 }
 
@@ -85,41 +88,37 @@ test "no tag is removed during a vote, to close or to reopen" with scenarios {
   with_server(() => {
     (ann, bo, cy) = (sign_up("ann"), reviewer("bo", 10), reviewer("cy"))
     id = asks(ann)
-    expect flags(log_in("mod"), id, :unclear) == 204
+    expect flags(log_in("mod"), id, :unclear).status() == 204
     if each(false, true) {
       settles([bo, cy], :unclear)
       expect edits(ann, id, "Clearer.").status() == 200
     }
 
-    go = "/questions/{id}/tags/go"
-    expect refusal(ann.delete(go)) == "409 last_tag"
-    expect adds(ann, id, "rust") == 204
+    expect refusal(removes(ann, id, "go")) == "409 last_tag"
+    expect adds(ann, id, "rust").status() == 204
     for editor in [ann, cy] {
-      reply = editor.delete(go)
+      reply = removes(editor, id, "go")
       expect weight(bo, id) == 2 and refusal(reply) == "409 under_review"
     }
 
-    expect removes(sign_up("di"), id, "go") == 403 and removes(ann, id, "zig") == 404
+    expect removes(sign_up("di"), id, "go").status() == 403
+      and removes(ann, id, "zig").status() == 404
     settles([bo, cy], :open)
-    expect removes(ann, id, "go") == 204 and weight(bo, id) == 1
+    expect removes(ann, id, "go").status() == 204 and weight(bo, id) == 1
   })
-}
-
-fn refusal_of_tag(editor: TestClient, id: Str, tag: Str) -> Text {
-  refusal(editor.post("/questions/{id}/tags", json.object().put("tag", tag).finish()))
 }
 
 test "during a vote its author can add a sixth tag, to bring the experts back" with scenarios {
   with_town(100, town => {
     (a, ann, eve, flo) = (town.a, town.ann, town.eve, reviewer("flo", 10))
-    expect adds(eve, a, "a") == 204 and removes(eve, a, "go") == 204
-    for tag in ["b", "c", "d", "e"] { expect adds(eve, a, tag) == 204 }
-    expect refusal_of_tag(ann, a, "go") == "409 too_many_tags"
+    expect adds(eve, a, "a").status() == 204 and removes(eve, a, "go").status() == 204
+    for tag in ["b", "c", "d", "e"] { expect adds(eve, a, tag).status() == 204 }
+    expect refusal(adds(ann, a, "go")) == "409 too_many_tags"
 
-    expect flags(eve, a, :unclear) == 204 and weight(flo, a) == 1
-    expect refusal_of_tag(town.bo, a, "go") == "409 too_many_tags"
-    expect adds(ann, a, "go") == 204 and weight(flo, a) == 2
-    expect refusal_of_tag(ann, a, "http") == "409 too_many_tags"
+    expect flags(eve, a, :unclear).status() == 204 and weight(flo, a) == 1
+    expect refusal(adds(town.bo, a, "go")) == "409 too_many_tags"
+    expect adds(ann, a, "go").status() == 204 and weight(flo, a) == 2
+    expect refusal(adds(ann, a, "http")) == "409 too_many_tags"
 
     settles([flo, town.bo], :open)
     restart()
@@ -132,16 +131,16 @@ test "a second case gives no seventh tag, and a sixth that's removed can't come 
     with scenarios {
   with_town(0, town => {
     (a, ann) = (town.a, town.ann)
-    for tag in ["a", "b", "c", "d"] { expect adds(ann, a, tag) == 204 }
-    expect flags(town.moderator, a, :unclear) == 204
-    expect adds(ann, a, "e") == 204
+    for tag in ["a", "b", "c", "d"] { expect adds(ann, a, tag).status() == 204 }
+    expect flags(town.moderator, a, :unclear).status() == 204
+    expect adds(ann, a, "e").status() == 204
     settles(town.judges(), :open)
 
-    expect flags(town.bo, a, :unclear) == 204
-    expect refusal_of_tag(ann, a, "f") == "409 too_many_tags"
+    expect flags(town.bo, a, :unclear).status() == 204
+    expect refusal(adds(ann, a, "f")) == "409 too_many_tags"
     settles(town.judges(), :open)
-    expect removes(ann, a, "e") == 204
-    expect refusal_of_tag(ann, a, "e") == "409 too_many_tags"
+    expect removes(ann, a, "e").status() == 204
+    expect refusal(adds(ann, a, "e")) == "409 too_many_tags"
   })
 }
 
