@@ -2,8 +2,9 @@ import server/scenarios { TestClient, anonymous, stored_rows }
 import ./fake_store { FakeStore }
 import ./fixtures { copy_of, first_answer, force_status, forum }
 import ./scenes {
-  answers_it, answers_to, asks, cases_of, edits, flags, log_in, panel, posts_answer, question_at,
-  record, refusal, restart, settles, sign_up, upvotes, with_server, with_town,
+  answers_it, answers_to, asks, cases_of, deletes, edits, flags, log_in, moves, panel, posts_answer,
+  question_at, record, refusal, replaces, restart, settles, sign_up, upvotes, with_server,
+  with_town,
 }
 
 test "an answer is listed until its author deletes it" with scenarios {
@@ -11,11 +12,11 @@ test "an answer is listed until its author deletes it" with scenarios {
     (ann, bo) = (sign_up("ann"), sign_up("bo"))
     id = asks(ann)
     answer = answers_it(bo, id)
-    expect ann.delete(answer).status() == 403
+    expect deletes(ann, answer).status() == 403
     expect answers_to(id).text_at("items.0.body") == "Try this."
     expect anonymous().get("/questions").int_at("items.0.answers") == 1
-    expect bo.delete(answer).status() == 204
-    expect bo.delete(answer).status() == 404
+    expect deletes(bo, answer).status() == 204
+    expect deletes(bo, answer).status() == 404
     expect answers_to(id).int_at("items.size") == 0
   })
 }
@@ -41,7 +42,7 @@ test "a question takes no answer from when it's closed until it's reopened" with
     bos_id = answers_to(id).text_at("items.0.author")
     expect upvotes(moderator, bos).status() == 204
     expect anonymous().get("/members/{bos_id}").int_at("reputation") == 6
-    expect cy.delete(cys).status() == 204
+    expect deletes(cy, cys).status() == 204
 
     expect edits(ann, id, "two").status() == 200
     expect refusal(posts_answer(di, id)) == "409 closed"
@@ -66,10 +67,6 @@ test "a closed question keeps its last answer while duplicates rely on it" {
   expect outcome.code == "last_answer"
 }
 
-fn replaces(member: TestClient, answer: Str, body: Str) -> scenarios.Reply {
-  member.put(answer, json.object().put("body", body).finish())
-}
-
 test "the last answer to a closed original can have its text replaced" with scenarios {
   with_town(0, town => {
     expect upvotes(town.moderator, town.x).status() == 204
@@ -78,7 +75,7 @@ test "the last answer to a closed original can have its text replaced" with scen
     anns_id = question_at(town.b).text_at("author")
 
     reply = replaces(town.ann, town.x, "Removed.")
-    expect reply.status() == 200 and town.x.ends_with("/{reply.text_at("id")}")
+    expect reply.status() == 200 and reply.text_at("id") == town.x.id
     expect reply.text_at("author") == anns_id and reply.text_at("body") == "Removed."
     expect reply.int_at("upvotes") == 1
 
@@ -86,7 +83,7 @@ test "the last answer to a closed original can have its text replaced" with scen
     expect answers_to(town.b).json_at("items") == "[{reply.body}]"
     expect scenes.status_of(town.b) == :off_topic and question_at(town.b).int_at("revision") == 1
     expect cases_of(town.b).int_at("items.size") == 1 and record(anns_id) == "1"
-    expect refusal(town.ann.delete(town.x)) == "409 last_answer"
+    expect refusal(deletes(town.ann, town.x)) == "409 last_answer"
   })
 }
 
@@ -97,7 +94,7 @@ test "only its author replaces an answer's text, as one of 30 edits in a day" wi
       expect refusal(replaces(other, town.x, "Mine.")) == "403 not_author"
     }
 
-    expect replaces(town.ann, town.x.replace(town.b, town.a), "Mine.").status() == 404
+    expect replaces(town.ann, town.x.on(town.a), "Mine.").status() == 404
     expect replaces(town.ann, town.x, " ").status() == 400
     for i in 0..29 { expect edits(town.ann, town.w, "Edit {i}.").status() == 200 }
 
@@ -120,12 +117,12 @@ test "wherever an answer ends up, its author can take its text down, and nothing
   with_town(0, town => {
     (fate, is_original, is_pending) = (each(Fate.all), each(false, true), each(false, true))
     var home = town.a
-    id = posts_answer(town.eve, home, "Use hunter2.").text_at("id")
-    expect upvotes(town.moderator, "/questions/{home}/answers/{id}").status() == 204
+    answer = answers_it(town.eve, home, "Use hunter2.")
+    expect upvotes(town.moderator, answer).status() == 204
     if fate is :closed { town.close(home, :off_topic) }
     if fate is :duplicate | :moved { town.close(home, copy_of(town.b)) }
     if fate is :moved {
-      expect town.moderator.post("/questions/{home}/answers/{id}/move", "").status() == 200
+      expect moves(town.moderator, answer).status() == 200
       home = town.b
     }
 
@@ -136,7 +133,7 @@ test "wherever an answer ends up, its author can take its text down, and nothing
     }
 
     (listed, rest) = (answers_to(home).body, rows_besides_answers())
-    expect replaces(town.eve, "/questions/{home}/answers/{id}", "Removed.").status() == 200
+    expect replaces(town.eve, answer.on(home), "Removed.").status() == 200
     expect answers_to(home).body == listed.replace("Use hunter2.", "Removed.")
     expect rows_besides_answers() == rest
     expect not stored_rows("answers").any(row => row.value.contains("hunter2"))

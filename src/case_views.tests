@@ -2,8 +2,8 @@ import server/scenarios { Reply, TestClient, anonymous, day, wait }
 import server/two_worlds
 import ./fixtures { copy_of }
 import ./scenes {
-  adds, answers_it, asks, cases_of, dealt, flags, log_in, removes, reviewer, settles, sign_up,
-  with_checks,
+  adds, answers_it, asks, cases_of, dealt, flags, log_in, moves, removes, reviewer, settles,
+  sign_up, with_checks,
 }
 
 fn with_every_check(scene: fn()) { with_checks(100, scene) }
@@ -44,7 +44,7 @@ test "no reply shows how a reviewer voted on a check, or on a case that's pendin
     expect removes(cy, ids[1], "go").status() == 409
     expect adds(ann, ids[0], "c").status() == 204
     expect removes(cy, ids[0], "go").status() == 204
-    for member in [ann, cy, di] { expect member.post("{answer}/move", "").status() == 403 }
+    for member in [ann, cy, di] { expect moves(member, answer).status() == 403 }
     wait(day * 14)
     expect flags(bo, ids[3], :unclear).status() == 204
     expect cases_of(ids[3]).text_at("items.1.stage") == "expired"

@@ -1,9 +1,9 @@
 import server/scenarios { Reply, TestClient, day, stored_rows, wait }
 import ./fixtures { copy_of }
 import ./scenes {
-  adds, answers_it, asks, cases_of, dealt, earns, edits, flags, log_in, panel, question_at, refusal,
-  restart, reviewer, settles, sign_up, status_of, upvotes, votes, with_checks, with_settings,
-  with_town,
+  adds, answers_it, asks, cases_of, dealt, deletes, earns, edits, flags, log_in, panel, question_at,
+  refusal, restart, reviewer, settles, sign_up, status_of, upvotes, votes, with_checks,
+  with_settings, with_town,
 }
 
 // Has a panel settle a question with these votes, and returns its id.
@@ -136,7 +136,7 @@ test "a reopening isn't dealt as a check once a vote for its reason would be ref
 
     // Neither of these can happen while a real case waits to reopen the question.
     if each(true, false) {
-      expect ann.delete(answer).status() == 204
+      expect deletes(ann, answer).status() == 204
     } else {
       expect flags(judges[0], original, :unclear).status() == 204
       settles(judges[..1], copy_of(reopened))
@@ -256,7 +256,7 @@ test "a split vote isn't used as a check after the dissenting vote has lapsed" w
     settles([bo], copy_of(original))
 
     // The original has no answer for just long enough to lose Bo's vote.
-    expect ann.delete(answer).status() == 204
+    expect deletes(ann, answer).status() == 204
     settles(judges[..1], :open)
     _ = answers_it(ann, original)
     settles(judges[1..], :open)
@@ -349,7 +349,7 @@ test "a case isn't a check if a vote for its reason was refused" with scenarios 
   with_town(100, town => {
     judges = town.judges()
     expect flags(town.moderator, town.a, copy_of(town.b)).status() == 204
-    expect town.ann.delete(town.x).status() == 204
+    expect deletes(town.ann, town.x).status() == 204
     is_answered_early = each(false, true)
     for judge in judges[..if is_answered_early { 1 } else { 3 }] {
       reply = votes(judge, dealt(judge), copy_of(town.b))
@@ -405,7 +405,7 @@ test "a case is a check if its original had some answer throughout" with scenari
   with_town(100, town => {
     expect flags(town.moderator, town.a, copy_of(town.b)).status() == 204
     _ = answers_it(town.bo, town.b)
-    expect town.ann.delete(town.x).status() == 204
+    expect deletes(town.ann, town.x).status() == 204
     settles(town.judges(), :open)
     expect flags(town.moderator, town.w, :unclear).status() == 204
     expect title_dealt(town.eve) == "A"
@@ -418,7 +418,7 @@ test "a check is still marked if its original loses its last answer after it's s
   with_town(100, town => {
     expect flags(town.moderator, town.a, copy_of(town.b)).status() == 204
     settles(town.judges(), :open)
-    expect town.ann.delete(town.x).status() == 204
+    expect deletes(town.ann, town.x).status() == 204
     expect flags(town.moderator, town.w, :unclear).status() == 204
 
     expect title_dealt(town.eve) == "A"

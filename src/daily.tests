@@ -5,8 +5,8 @@ import ./fake_store { FakeStore }
 import ./fixtures { Burst, forum }
 import ./questions
 import ./scenes {
-  adds, answers_it, asks, edits, flags, log_in, posts_answer, question_at, question_json, refusal,
-  removes, restart, reviewer, sign_up, time_at, wait_until, with_server,
+  adds, answers_it, asks, deletes, edits, flags, log_in, posts_answer, question_at, question_json,
+  refusal, removes, restart, reviewer, sign_up, time_at, wait_until, with_server,
 }
 import ./tags
 
@@ -15,7 +15,7 @@ test "a newcomer makes 10 posts in 24 hours, deleted or not, and may still edit"
     (ann, body) = (sign_up("ann"), question_json("Why?", ["go"]))
     ids = List.filled_by(6, _ => asks(ann))
     posted = List.filled_by(4, i => answers_it(ann, ids[i]))
-    expect ann.delete(posted[0]).status() == 204
+    expect deletes(ann, posted[0]).status() == 204
     expect ann.post("/questions", body).status() == 409
     restart()
     wait(23h)

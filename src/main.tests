@@ -5,8 +5,8 @@ import server/request_search
 import server/scenarios
 import ./fixtures { copy_of }
 import ./scenes {
-  answers_it, asks, cases_of, dealt, edits, flags, log_in, reviewer, settles, sign_up, status_of,
-  with_checks, with_server,
+  answers_it, asks, cases_of, dealt, edits, flags, log_in, moves, replaces, reviewer, settles,
+  sign_up, status_of, with_checks, with_server,
 }
 
 test "whatever fails, an acknowledged vote is kept and a retry doesn't count twice" with scenarios {
@@ -36,7 +36,7 @@ fn with_some_checks(scene: fn()) { with_checks(50, scene) }
 fn set_up_customer(name: Str) -> Customer {
   (member, moderator) = (reviewer(name, 10), log_in("mod"))
   (own, flagged) = (asks(member), asks(moderator))
-  expect member.put(answers_it(member, own), `{"body":"Or this."}`).status() == 200
+  expect replaces(member, answers_it(member, own), "Or this.").status() == 200
   expect flags(member, flagged, copy_of(own)).status() == 204
   settles([member], copy_of(own))
   expect edits(member, own, "Clearer.").status() == 200
@@ -67,7 +67,7 @@ fn set_up_duplicate(name: Str) -> Customer {
   _ = answers_it(judges[0], original)
   expect flags(judges[0], duplicate, copy_of(original)).status() == 204
   settles(judges, copy_of(original))
-  expect moderator.post("{posted[0]}/move", "").status() == 200
+  expect moves(moderator, posted[0]).status() == 200
   Customer { people: judges, staff: [moderator] }
 }
 

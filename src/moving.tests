@@ -1,54 +1,26 @@
 // Moving a duplicate's answer to its original.
 import tasks
-import server/scenarios { Reply, TestClient, anonymous }
+import server/scenarios { TestClient, anonymous }
 import ./fixtures { copy_of }
 import ./scenes {
-  answers_it, answers_to, asks, cases_of, edits, flags, log_in, panel, question_at, question_json,
-  record, refusal, restart, settles, sign_up, status_of, upvotes, with_server, with_town,
+  adds, answers_it, answers_to, asks, cases_of, deletes, edits, flags, moves, Posted, question_at,
+  question_json, record, refusal, removes, replaces, restart, settles, sign_up, status_of, Town,
+  upvotes, with_town,
 }
 import ./tally { Verdict }
 
-// Ann's question A, tagged go, is a duplicate of her B, tagged rust. Eve, who is new, has answered
-// A with X, which the moderator has upvoted. Then the first judge has answered B with Y.
-data Scene {
-  moderator: TestClient,
-  judges: List<TestClient>,
-  ann: TestClient,
-  eve: TestClient,
-  a: Text,
-  b: Text,
-  x: Text,
-  y: Text,
-}
-
-fn with_duplicate(play: fn(Scene)) {
-  with_server(() => {
-    (moderator, judges, ann, eve) = (log_in("mod"), panel(3), sign_up("ann"), sign_up("eve"))
-    (a, b) = (asks(ann, "go"), asks(ann, "rust"))
-    (x, y) = (new_answer(eve, a), new_answer(judges[0], b))
-    expect upvotes(moderator, path(a, x)).status() == 204
-    scene = Scene { moderator, judges, ann, eve, a, b, x, y }
-    scene.close(a, copy_of(b))
-    play(scene)
+// In the town, Ann changes W's tag to rust. Flo, who is new, answers A with Y, which the moderator
+// upvotes, and Bo answers W with Z. Then A is closed as a duplicate of W.
+fn with_duplicate(play: fn(Town, TestClient, Posted, Posted)) {
+  with_town(0, town => {
+    Town { ann, a, w, .. } = town
+    expect adds(ann, w, "rust").status() == 204 and removes(ann, w, "go").status() == 204
+    flo = sign_up("flo")
+    (y, z) = (answers_it(flo, a), answers_it(town.bo, w))
+    expect upvotes(town.moderator, y).status() == 204
+    town.close(a, copy_of(w))
+    play(town, flo, y, z)
   })
-}
-
-fn Scene.close(self, question: Str, reason: Verdict) {
-  expect flags(@moderator, question, reason).status() == 204
-  settles(@judges, reason)
-}
-
-fn Scene.move_x(self) -> Reply { moves(@moderator, @a, @x) }
-
-// Returns the new answer's id.
-fn new_answer(author: TestClient, question: Str) -> Text {
-  answers_it(author, question).trim_prefix(path(question, ""))
-}
-
-fn path(question: Str, answer: Str) -> Text { "/questions/{question}/answers/{answer}" }
-
-fn moves(member: TestClient, question: Str, answer: Str) -> Reply {
-  member.post("{path(question, answer)}/move", "")
 }
 
 // The ids of a question's answers, in the order that they're listed.
@@ -58,123 +30,123 @@ fn listed(question: Str) -> List<Text> {
 }
 
 test "a moved answer is listed on the original as it was, and nothing else changes" with scenarios {
-  with_duplicate(scene => {
-    Scene { a, b, x, y, .. } = scene
+  with_duplicate((town, _, y, z) => {
+    Town { moderator, a, w, .. } = town
     answer = answers_to(a).json_at("items.0")
-    questions = [a, b].map(id => (question_at(id).body, cases_of(id).body))
-    moved = scene.move_x()
-    expect moved.status() == 200 and moved.body == "\{\"question\":\"{b}\"}"
+    questions = [a, w].map(id => (question_at(id).body, cases_of(id).body))
+    moved = moves(moderator, y)
+    expect moved.status() == 200 and moved.body == "\{\"question\":\"{w}\"}"
 
     restart()
-    expect listed(a) == [] and listed(b) == [x, y]
-    expect answers_to(b).json_at("items.0") == answer
-    expect answers_to(b).int_at("items.0.upvotes") == 1
+    expect listed(a) == [] and listed(w) == [y.id, z.id]
+    expect answers_to(w).json_at("items.0") == answer
+    expect answers_to(w).int_at("items.0.upvotes") == 1
     newest_first = anonymous().get("/questions")
-    expect newest_first.int_at("items.0.answers") == 2
-    expect newest_first.int_at("items.1.answers") == 0
-    expect record(answers_to(b).text_at("items.0.author")) == "1 go=1"
-    expect [a, b].map(id => (question_at(id).body, cases_of(id).body)) == questions
-    expect status_of(a) == copy_of(b) and question_at(a).int_at("revision") == 1
+    expect newest_first.text_at("items.0.id") == w and newest_first.int_at("items.0.answers") == 2
+    expect newest_first.text_at("items.2.id") == a and newest_first.int_at("items.2.answers") == 0
+    expect record(answers_to(w).text_at("items.0.author")) == "1 go=1"
+    expect [a, w].map(id => (question_at(id).body, cases_of(id).body)) == questions
+    expect status_of(a) == copy_of(w) and question_at(a).int_at("revision") == 1
     expect cases_of(a).int_at("items.size") == 1
   })
 }
 
 test "a moved answer is upvoted and deleted on the original, and not at its old address"
     with scenarios {
-  with_duplicate(scene => {
-    Scene { moderator, judges, eve, a, b, x, .. } = scene
-    expect scene.move_x().status() == 200
-    expect refusal(upvotes(moderator, path(b, x))) == "409 already_upvoted"
-    expect upvotes(judges[1], path(b, x)).status() == 204
-    expect answers_to(b).int_at("items.0.upvotes") == 2
-    expect record(answers_to(b).text_at("items.0.author")) == "2 go=1 rust=1"
+  with_duplicate((town, flo, y, _) => {
+    Town { moderator, cy, di, w, .. } = town
+    expect moves(moderator, y).status() == 200
+    expect refusal(upvotes(moderator, y.on(w))) == "409 already_upvoted"
+    expect upvotes(cy, y.on(w)).status() == 204
+    expect answers_to(w).int_at("items.0.upvotes") == 2
+    expect record(answers_to(w).text_at("items.0.author")) == "2 go=1 rust=1"
 
-    expect upvotes(judges[2], path(a, x)).status() == 404
-    expect scene.move_x().status() == 404
-    expect eve.delete(path(a, x)).status() == 404
-    expect eve.delete(path(b, x)).status() == 204
+    expect upvotes(di, y).status() == 404
+    expect moves(moderator, y).status() == 404
+    expect deletes(flo, y).status() == 404
+    expect deletes(flo, y.on(w)).status() == 204
   })
 }
 
 test "only a moderator moves an answer, and only from the duplicate that it's on" with scenarios {
-  with_duplicate(scene => {
-    Scene { moderator, judges, ann, eve, a, b, x, y } = scene
-    expect moves(anonymous(), a, x).status() == 401
-    for member in [eve, ann, judges[0]] { expect moves(member, a, x).status() == 403 }
-    for (question, answer) in [(a, y), (b, x), ("missing", x)] {
-      expect moves(moderator, question, answer).status() == 404
+  with_duplicate((town, flo, y, z) => {
+    Town { moderator, ann, bo, a, w, .. } = town
+    expect moves(anonymous(), y).status() == 401
+    for member in [flo, ann, bo] { expect moves(member, y).status() == 403 }
+    for misplaced in [z.on(a), y.on(w), y.on("missing")] {
+      expect moves(moderator, misplaced).status() == 404
     }
 
-    expect refusal(moves(moderator, b, y)) == "409 not_duplicate"
-    scene.close(b, :unclear)
-    expect refusal(moves(moderator, b, y)) == "409 not_duplicate"
-    expect listed(a) == [x] and listed(b) == [y]
+    expect refusal(moves(moderator, z)) == "409 not_duplicate"
+    town.close(w, :unclear)
+    expect refusal(moves(moderator, z)) == "409 not_duplicate"
+    expect listed(a) == [y.id] and listed(w) == [z.id]
   })
 }
 
 test "an answer moves to the end of the chain" with scenarios {
-  with_duplicate(scene => {
-    c = asks(scene.ann)
-    z = new_answer(scene.judges[1], c)
-    scene.close(scene.b, copy_of(c))
-    expect scene.move_x().text_at("question") == c
-    expect listed(c) == [scene.x, z] and listed(scene.b) == [scene.y]
+  with_duplicate((town, _, y, z) => {
+    end = asks(town.ann)
+    cys = answers_it(town.cy, end)
+    town.close(town.w, copy_of(end))
+    expect moves(town.moderator, y).text_at("question") == end
+    expect listed(end) == [y.id, cys.id] and listed(town.w) == [z.id]
   })
 }
 
 test "a move waits for the duplicate's case, and isn't undone by a reopening" with scenarios {
-  with_duplicate(scene => {
-    Scene { judges, ann, a, b, x, y, .. } = scene
+  with_duplicate((town, _, y, z) => {
+    Town { moderator, ann, a, w, .. } = town
     expect edits(ann, a, "two").status() == 200
-    expect refusal(scene.move_x()) == "409 under_review"
-    settles(judges, copy_of(b))
-    expect scene.move_x().status() == 200
+    expect refusal(moves(moderator, y)) == "409 under_review"
+    settles(town.judges(), copy_of(w))
+    expect moves(moderator, y).status() == 200
 
     expect edits(ann, a, "three").status() == 200
-    settles(judges, :open)
-    expect status_of(a) == :open and listed(a) == [] and listed(b) == [x, y]
+    settles(town.judges(), :open)
+    expect status_of(a) == :open and listed(a) == [] and listed(w) == [y.id, z.id]
   })
 }
 
 test "a move doesn't count as its author's post" with scenarios {
-  with_duplicate(scene => {
-    for _ in 0..8 { _ = asks(scene.eve) }
-    expect scene.move_x().status() == 200
+  with_duplicate((town, flo, y, _) => {
+    for _ in 0..8 { _ = asks(flo) }
+    expect moves(town.moderator, y).status() == 200
     question = question_json("Why?", ["go"])
-    expect scene.eve.post("/questions", question).status() == 201
-    expect refusal(scene.eve.post("/questions", question)) == "409 too_many_posts"
+    expect flo.post("/questions", question).status() == 201
+    expect refusal(flo.post("/questions", question)) == "409 too_many_posts"
   })
 }
 
 test "a closed original takes no moved answer, but one that's only flagged does" with scenarios {
-  with_duplicate(scene => {
-    Scene { judges, ann, a, b, x, y, .. } = scene
-    scene.close(b, each(Verdict.unclear, :off_topic))
-    expect refusal(scene.move_x()) == "409 closed"
-    expect edits(ann, b, "two").status() == 200
-    expect refusal(scene.move_x()) == "409 closed"
-    expect listed(a) == [x] and listed(b) == [y]
+  with_duplicate((town, _, y, z) => {
+    Town { moderator, ann, bo, a, w, .. } = town
+    town.close(w, each(Verdict.unclear, :off_topic))
+    expect refusal(moves(moderator, y)) == "409 closed"
+    expect edits(ann, w, "two").status() == 200
+    expect refusal(moves(moderator, y)) == "409 closed"
+    expect listed(a) == [y.id] and listed(w) == [z.id]
 
-    settles(judges, :open)
-    expect flags(judges[0], b, :unclear).status() == 204
-    expect scene.move_x().status() == 200
+    settles(town.judges(), :open)
+    expect flags(bo, w, :unclear).status() == 204
+    expect moves(moderator, y).status() == 200
   })
 }
 
 test "a question in the middle of a chain keeps its last answer, in case it's reopened"
     with scenarios {
-  with_duplicate(scene => {
-    Scene { moderator, judges, ann, a, b, y, .. } = scene
-    c = asks(ann)
-    (z, later) = (new_answer(judges[1], c), new_answer(moderator, b))
-    scene.close(b, copy_of(c))
-    expect moves(moderator, b, later).status() == 200
-    expect refusal(moves(moderator, b, y)) == "409 last_answer"
-    expect listed(c) == [z, later]
+  with_duplicate((town, _, _, z) => {
+    Town { moderator, ann, cy, a, w, .. } = town
+    end = asks(ann)
+    (cys, later) = (answers_it(cy, end), answers_it(moderator, w))
+    town.close(w, copy_of(end))
+    expect moves(moderator, later).status() == 200
+    expect refusal(moves(moderator, z)) == "409 last_answer"
+    expect listed(end) == [cys.id, later.id]
 
-    expect edits(ann, b, "two").status() == 200
-    settles(judges, :open)
-    expect question_at(a).text_at("original") == b and listed(b) == [y]
+    expect edits(ann, w, "two").status() == 200
+    settles(town.judges(), :open)
+    expect question_at(a).text_at("original") == w and listed(w) == [z.id]
   })
 }
 
@@ -182,39 +154,39 @@ test "a move is refused for a pending case, then a closed original, and then a l
     with scenarios {
   with_town(0, town => {
     (a, b) = (town.a, town.b)
-    y = new_answer(town.bo, a)
+    y = answers_it(town.bo, a)
     town.close(town.w, copy_of(a))
     town.close(a, copy_of(b))
     town.close(b, :off_topic)
     expect edits(town.ann, a, "two").status() == 200
-    expect refusal(moves(town.moderator, a, y)) == "409 under_review"
+    expect refusal(moves(town.moderator, y)) == "409 under_review"
 
     settles(town.judges(), copy_of(b))
-    expect refusal(moves(town.moderator, a, y)) == "409 closed"
+    expect refusal(moves(town.moderator, y)) == "409 closed"
 
     expect edits(town.ann, b, "two").status() == 200
     settles(town.judges(), :open)
-    expect refusal(moves(town.moderator, a, y)) == "409 last_answer"
+    expect refusal(moves(town.moderator, y)) == "409 last_answer"
   })
 }
 
 test "two moves and an upvote that race leave one answer, with each upvote that was accepted"
     with scenarios {
   set_time_limit(120s)
-  with_duplicate(scene => {
-    Scene { judges, a, b, x, y, .. } = scene
+  with_duplicate((town, _, y, z) => {
+    Town { moderator, cy, a, w, .. } = town
     statuses = simulate(only: [], () => tasks.map_index(4, i => match i {
-      0 => upvotes(judges[1], path(a, x)).status()
-      1 => upvotes(judges[1], path(b, x)).status()
-      else => scene.move_x().status()
+      0 => upvotes(cy, y).status()
+      1 => upvotes(cy, y.on(w)).status()
+      else => moves(moderator, y).status()
     }))
 
     expect statuses[2..].sorted() == [200, 404]
     expect statuses[..2] is [204, 404] | [204, 409] | [404, 204] | [404, 404]
-    expect listed(a) == [] and listed(b) == [x, y]
+    expect listed(a) == [] and listed(w) == [y.id, z.id]
     count = 1 + statuses.count(status => status == 204)
-    expect answers_to(b).int_at("items.0.upvotes") == count
-    expect record(answers_to(b).text_at("items.0.author")) == match statuses[..2] {
+    expect answers_to(w).int_at("items.0.upvotes") == count
+    expect record(answers_to(w).text_at("items.0.author")) == match statuses[..2] {
       [204, _] => "2 go=2"
       [_, 204] => "2 go=1 rust=1"
       else => "1 go=1"
@@ -225,27 +197,32 @@ test "two moves and an upvote that race leave one answer, with each upvote that 
 test "whatever fails, an answer is on just one question, and an acknowledged move is kept"
     with scenarios {
   set_time_limit(5m)
-  with_duplicate(scene => {
-    Scene { a, b, x, y, .. } = scene
-    reply = simulate(() => scene.move_x())
+  with_duplicate((town, _, y, z) => {
+    Town { moderator, a, w, .. } = town
+    reply = simulate(() => moves(moderator, y))
     is_moved = listed(a) == []
-    expect if is_moved { listed(b) == [x, y] } else { listed(a) == [x] and listed(b) == [y] }
+    expect if is_moved {
+      listed(w) == [y.id, z.id]
+    } else {
+      listed(a) == [y.id] and listed(w) == [z.id]
+    }
+
     if reply.end is :status(200) { expect is_moved }
 
-    expect scene.move_x().status() == if is_moved { 404 } else { 200 }
-    expect listed(b) == [x, y] and answers_to(b).int_at("items.0.upvotes") == 1
+    expect moves(moderator, y).status() == if is_moved { 404 } else { 200 }
+    expect listed(w) == [y.id, z.id] and answers_to(w).int_at("items.0.upvotes") == 1
   })
 }
 
 test "an edit that races with a move is either refused or moved with its answer" with scenarios {
-  with_duplicate(scene => {
+  with_duplicate((town, flo, y, z) => {
     replies = simulate(only: [], () => tasks.map_index(2, i => {
-      if i == 0 { scene.eve.put(path(scene.a, scene.x), `{"body":"New."}`) } else { scene.move_x() }
+      if i == 0 { replaces(flo, y, "New.") } else { moves(town.moderator, y) }
     }))
 
     expect replies[0].status() is 200 | 404 and replies[1].status() == 200
-    expect listed(scene.a).is_empty() and listed(scene.b) == [scene.x, scene.y]
-    expect answers_to(scene.b).text_at("items.0.body")
+    expect listed(town.a).is_empty() and listed(town.w) == [y.id, z.id]
+    expect answers_to(town.w).text_at("items.0.body")
       == if replies[0].status() == 200 { "New." } else { "Try this." }
   })
 }

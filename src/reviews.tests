@@ -2,8 +2,8 @@ import tasks
 import server/scenarios
 import ./fixtures { copy_of }
 import ./scenes {
-  adds, answers_it, asks, cases_of, dealt, edits, flags, log_in, panel, question_at, restart,
-  reviewer, revisions_voted_on, settles, sign_up, status_of, votes, with_server, with_town,
+  adds, answers_it, asks, cases_of, dealt, deletes, edits, flags, log_in, panel, question_at,
+  restart, reviewer, revisions_voted_on, settles, sign_up, status_of, votes, with_server, with_town,
 }
 
 test "three reviewers close a question, and their votes are then shown" with scenarios {
@@ -146,7 +146,7 @@ test "a chain of duplicates leads to its original, which can't be linked back" w
       answer = answers_it(bo, original)
       expect flags(bo, id, copy_of(original)).status() == 204
       settles(judges, copy_of(original))
-      expect bo.delete(answer).status() == 409
+      expect deletes(bo, answer).status() == 409
     }
 
     expect status_of(a) == copy_of(b) and ann.get("/questions/{a}").text_at("original") == c

@@ -1,5 +1,4 @@
 // Helpers for the tests that run the real server on a simulated network, disk and clock.
-// One that sends a single request returns its reply, unless its comment says otherwise.
 import json
 import server/scenarios { Reply, TestClient, anonymous, as_user, kill, start, wait }
 import ./main
@@ -69,14 +68,33 @@ pub fn posts_answer(author: TestClient, question: Str, body: Str = "Try this.") 
   author.post("/questions/{question}/answers", json.object().put("body", body).finish())
 }
 
-// Returns the new answer's path.
-pub fn answers_it(author: TestClient, question: Str) -> Text {
-  "/questions/{question}/answers/{posts_answer(author, question).text_at("id")}"
+// Where an answer is to be found.
+pub data Posted { question: Text, id: Text }
+
+fn Posted.path(self) -> Text { "/questions/{@question}/answers/{@id}" }
+
+// The same answer's address on another question.
+pub fn Posted.on(self, question: Str) -> Posted { Posted { question, id: @id } }
+
+pub fn answers_it(author: TestClient, question: Str, body: Str = "Try this.") -> Posted {
+  Posted { question, id: posts_answer(author, question, body).text_at("id") }
 }
 
 pub fn answers_to(question: Str) -> Reply { anonymous().get("/questions/{question}/answers") }
 
-pub fn upvotes(voter: TestClient, answer: Str) -> Reply { voter.post("{answer}/upvotes", "") }
+pub fn replaces(member: TestClient, answer: Posted, body: Str) -> Reply {
+  member.put(answer.path(), json.object().put("body", body).finish())
+}
+
+pub fn deletes(member: TestClient, answer: Posted) -> Reply { member.delete(answer.path()) }
+
+pub fn moves(member: TestClient, answer: Posted) -> Reply {
+  member.post("{answer.path()}/move", "")
+}
+
+pub fn upvotes(voter: TestClient, answer: Posted) -> Reply {
+  voter.post("{answer.path()}/upvotes", "")
+}
 
 // Earns a member some points in a topic, and returns their id.
 pub fn earns(member: TestClient, moderator: TestClient, points: Int, tag: Str) -> Text {
@@ -152,7 +170,7 @@ pub data Town {
   a: Text,
   b: Text,
   w: Text,
-  x: Text,  // The answer's path.
+  x: Posted,
 }
 
 pub fn with_town(check_percent: Int, play: fn(Town)) {
