@@ -1,9 +1,10 @@
-// Who may do what. Every test of a caller's standing or identity is here.
+// Who may do what. Every test of a caller's standing or identity is here. Each `ensure_`
+// function refuses the request unless its test passes.
 import error
 import server/http { SignedIn }
 import server/saved_state { Tx }
 import ./audit
-import ./state { max_tags, Question, State, Tag }
+import ./state { usual_tag_limit, Question, State, Tag }
 
 pub const moderator_role = 1
 const experienced_reputation = 5
@@ -49,24 +50,28 @@ pub fn voting_power(state: State, member: Str, id: Str) -> Int {
   if topics.any(tag => has_authority(state, member, tag)) { 2 } else { 1 }
 }
 
-pub fn check_may_retag(state: State, member: Str, question: Question) {
-  if member != question.author { check_experienced(state, member) }
+pub fn ensure_may_retag(state: State, member: Str, question: Question) {
+  if member != question.author { ensure_experienced(state, member) }
 }
 
 // How many tags this member may bring a question up to. No tag can be removed during a vote, so its
 // author then has a place that nobody else can fill.
 pub fn tag_limit(state: State, member: Str, id: Str, question: Question) -> Int {
-  if member == question.author and state.is_under_review(id) { max_tags + 1 } else { max_tags }
-}
-
-pub fn check_may_see_revisions(state: State, caller: SignedIn<Text>, question: Question) {
-  if caller.id != question.author and caller.role < moderator_role {
-    check_experienced(state, caller.id)
+  if member == question.author and state.is_under_review(id) {
+    usual_tag_limit + 1
+  } else {
+    usual_tag_limit
   }
 }
 
-pub fn check_may_review(state: State, tx: Tx) {
-  check_experienced(state, tx.user_id)
+pub fn ensure_may_see_revisions(state: State, caller: SignedIn<Text>, question: Question) {
+  if caller.id != question.author and caller.role < moderator_role {
+    ensure_experienced(state, caller.id)
+  }
+}
+
+pub fn ensure_may_review(state: State, tx: Tx) {
+  ensure_experienced(state, tx.user_id)
   if state.reviewer(tx.user_id).suspended_until is some(end) and tx.now < end {
     fail error.forbidden(
       "you missed too many checks, and may review again at {end}",
@@ -75,7 +80,7 @@ pub fn check_may_review(state: State, tx: Tx) {
   }
 }
 
-fn check_experienced(state: State, member: Str) {
+fn ensure_experienced(state: State, member: Str) {
   if not is_experienced(state, member) {
     fail error.forbidden("you need more reputation", code: "not_experienced")
   }
@@ -83,19 +88,19 @@ fn check_experienced(state: State, member: Str) {
 
 // Upvoting and flagging need this. Every record traces back to a moderator's upvote, so new
 // accounts can't promote each other, or fill the queue.
-pub fn check_has_reputation(state: State, tx: Tx) {
+pub fn ensure_has_reputation(state: State, tx: Tx) {
   if not is_moderator(tx) and state.reputation(tx.user_id) < 1 {
     fail error.forbidden("you need a point of reputation first", code: "no_reputation")
   }
 }
 
-pub fn check_author(member: Str, author: Str) {
+pub fn ensure_author(member: Str, author: Str) {
   if member != author {
     fail error.forbidden("only its author may do that", code: "not_author")
   }
 }
 
-pub fn check_not_author(member: Str, author: Str) {
+pub fn ensure_not_author(member: Str, author: Str) {
   if member == author {
     fail error.forbidden("that post is your own", code: "own_post")
   }

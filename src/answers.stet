@@ -31,17 +31,17 @@ pub fn add(edit state: State, edit tx: Tx, question_id: Str, body: Body) -> Text
   if not state.is_answered(question_id) { pool.note_fit(edit state, question_id) }
   id = tx.new_id()
   state.answers.insert((question_id, id), Answer { author: tx.user_id, body })
-  daily.count(edit state, tx, posts: 1)
+  daily.count_or_refuse(edit state, tx, posts: 1)
   id
 }
 
 // Replaces an answer's text, whatever its question's status. The old text isn't kept.
 pub fn revise(edit state: State, tx: Tx, question_id: Str, id: Str, body: Body) -> Answer {
   answer = error.found(state.answers.get((question_id, id)))
-  access.check_author(tx.user_id, answer.author)
+  access.ensure_author(tx.user_id, answer.author)
   revised = Answer { ..answer, body }
   state.answers.put((question_id, id), revised)
-  daily.count(edit state, tx, edits: 1)
+  daily.count_or_refuse(edit state, tx, edits: 1)
   revised
 }
 
@@ -50,8 +50,8 @@ pub fn remove(edit state: State, member: Str, question_id: Str, id: Str) {
   claim if duplicates.are_sound(old state) { duplicates.are_sound(state) }
 
   answer = error.found(state.answers.get((question_id, id)))
-  access.check_author(member, answer.author)
-  check_can_spare_answer(state, question_id)
+  access.ensure_author(member, answer.author)
+  ensure_can_spare_answer(state, question_id)
   state.answers.remove((question_id, id))
 }
 
@@ -94,14 +94,14 @@ pub fn move(edit state: State, question_id: Str, id: Str) -> Text {
     fail error.conflict("the original is closed", code: "closed")
   }
 
-  check_can_spare_answer(state, question_id)
+  ensure_can_spare_answer(state, question_id)
   state.answers.remove((question_id, id))
   state.answers.insert((original, id), answer)
   original
 }
 
 // Even a question in the middle of a chain keeps one, since reopening it would end the chain there.
-fn check_can_spare_answer(state: State, question_id: Str) {
+fn ensure_can_spare_answer(state: State, question_id: Str) {
   if state.has_duplicates(question_id) and state.answers.count_under(question_id) == 1 {
     fail error.conflict("duplicates rely on that answer", code: "last_answer")
   }

@@ -2,7 +2,7 @@
 // that `State.rules` calls to enforce that subject's rules, and their conditions follow.
 //
 // These are written from README.md and NOTES.md, and call none of the code that they check, so that
-// one slip can't change both. They only take `access.is_moderator` on trust.
+// one slip can't change both. They share only State's lookups and `access.is_moderator` with it.
 //
 // `guard_rule` tests a rule at each change. `keeps_rule` does too, and its `proved require` shows
 // that no route can break it. Only the tests that break a rule on purpose have `tx.skips_proof`.

@@ -7,22 +7,29 @@ import ./quotas
 import ./state { Activity, State }
 
 const period = 24h
-const max_flags = 20
-const max_posts = 10
-const max_added_tags = 100
-const max_edits = 30
+const flags_per_day = 20
+const posts_per_day = 10
+const added_tags_per_day = 100
+const edits_per_day = 30
 
 // A flag's row is only replaced after 14 days, so each recent one is still there.
-pub fn check_flags(state: State, tx: Tx) {
+pub fn ensure_flags_within_limit(state: State, tx: Tx) {
   if access.is_moderator(tx) { return }
   own = state.flags.all_by(it => it.member_and_time).under(tx.user_id)
-  if own.after((tx.user_id, tx.now - period)).count() > max_flags {
+  if own.after((tx.user_id, tx.now - period)).count() > flags_per_day {
     fail error.conflict("you've raised too many flags in 24 hours", code: "too_many_flags")
   }
 }
 
 // Counts the posts and edits that the caller has just made, and the tags that they've just added.
-pub fn count(edit state: State, tx: Tx, posts: Size = 0, tags: Size = 0, edits: Size = 0) {
+// If that takes them over a limit, it refuses the request.
+pub fn count_or_refuse(
+  edit state: State,
+  tx: Tx,
+  posts: Size = 0,
+  tags: Size = 0,
+  edits: Size = 0,
+) {
   // A change that's over a quota is about to get that refusal.
   if access.is_trusted(state, tx) or quotas.are_exceeded(state, tx.user_id) { return }
 
@@ -33,15 +40,15 @@ pub fn count(edit state: State, tx: Tx, posts: Size = 0, tags: Size = 0, edits: 
     edits: recent_with(earlier.edits, edits, tx.now),
   }
 
-  if recent.posts.size > max_posts {
+  if recent.posts.size > posts_per_day {
     fail error.conflict("you've made too many posts in 24 hours", code: "too_many_posts")
   }
 
-  if recent.tags.size > max_added_tags {
+  if recent.tags.size > added_tags_per_day {
     fail error.conflict("you've added too many tags in 24 hours", code: "too_many_added_tags")
   }
 
-  if recent.edits.size > max_edits {
+  if recent.edits.size > edits_per_day {
     fail error.conflict("you've sent too many edits in 24 hours", code: "too_many_edits")
   }
 

@@ -19,7 +19,7 @@ pub fn add_routes(edit router: http.Router<Text>) {
 // Puts a reason to close or reopen the question before the reviewers.
 pub fn flag(edit state: State, edit tx: Tx, id: Str, verdict: Verdict) {
   question = error.found(state.questions.get(id))
-  access.check_not_author(tx.user_id, question.author)
+  access.ensure_not_author(tx.user_id, question.author)
   match (question.status is :open, verdict is :open) {
     (false, false) => fail error.conflict("the question is already closed", code: "already_closed")
     (true, true) => fail error.conflict("the question isn't closed", code: "not_closed")
@@ -40,8 +40,8 @@ pub fn flag(edit state: State, edit tx: Tx, id: Str, verdict: Verdict) {
   cases.open_join_or_replace(edit state, edit tx, id, question, reason)
 
   // These come last, because every other refusal wins over them.
-  access.check_has_reputation(state, tx)
-  daily.check_flags(state, tx)
+  access.ensure_has_reputation(state, tx)
+  daily.ensure_flags_within_limit(state, tx)
 }
 
 fn post_flag(caller: SignedIn<Text>, request: Request, id: Str, verdict: Verdict) -> Response {

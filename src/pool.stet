@@ -11,7 +11,7 @@ import ./state { Case, Check, State }
 import ./tally { Verdict }
 
 const lot_count = 1 << 48
-const max_tries = 200  // This keeps a deal quick for a reviewer who has seen most of the pool.
+const max_candidates = 200  // This keeps a deal quick for a reviewer who has seen most of the pool.
 
 // Step 1. Called when a case has just been settled.
 pub fn offer(edit state: State, id: Str, case: Case, verdict: Verdict) {
@@ -79,11 +79,11 @@ pub fn expected_verdict(state: State, case: Str) -> Verdict? {
 // Step 4. Draws a case to deal to this member as a check.
 pub fn draw(state: State, member: Str) -> Text? {
   start = Random.below(lot_count)
-  var candidates = state.checks.all_by(it => it.lot).from(start).limit(max_tries).values()
+  var candidates = state.checks.all_by(it => it.lot).from(start).limit(max_candidates).values()
   candidates += state.checks
     .all_by(it => it.lot)
     .before(start)
-    .limit(max_tries - candidates.size)
+    .limit(max_candidates - candidates.size)
     .values()
   drawn = try candidates.first_where(candidate => {
     is_new_to(state, member, candidate.case) and is_still_fair(state, candidate)

@@ -10,7 +10,7 @@ import ./duplicates
 import ./paging { Page, Paging }
 import ./pool
 import ./reopening
-import ./state { Body, database, max_tags, Question, State, Tag, Title }
+import ./state { Body, database, usual_tag_limit, Question, State, Tag, Title }
 import ./tally { Verdict }
 
 pub fn add_routes(edit router: http.Router<Text>) {
@@ -20,7 +20,7 @@ pub fn add_routes(edit router: http.Router<Text>) {
   router.write("PUT /questions/:id", put_question)
 }
 
-type Tags = List<Tag> where 1 <= it.size <= max_tags
+type Tags = List<Tag> where 1 <= it.size <= usual_tag_limit
 pub data NewQuestion is Json { title: Title, body: Body, tags: Tags }
 
 // Returns the new question's id.
@@ -37,7 +37,7 @@ pub fn ask(edit state: State, edit tx: Tx, new: NewQuestion) -> Text {
     asked_at: tx.now,
   })
 
-  daily.count(edit state, tx, posts: 1, tags: tags.size)
+  daily.count_or_refuse(edit state, tx, posts: 1, tags: tags.size)
   id
 }
 
@@ -45,7 +45,7 @@ pub data NewText is Json { title: Title, body: Body }
 
 pub fn revise(edit state: State, edit tx: Tx, id: Str, new: NewText) {
   question = error.found(state.questions.get(id))
-  access.check_author(tx.user_id, question.author)
+  access.ensure_author(tx.user_id, question.author)
   revised = Question { ..question, title: new.title, body: new.body }
   if revised != question {
     state.past_revisions.insert((id, question.revision), question.current_revision())
@@ -56,7 +56,7 @@ pub fn revise(edit state: State, edit tx: Tx, id: Str, new: NewText) {
   }
 
   // Even an edit that changes nothing takes room, since its reply may be stored.
-  daily.count(edit state, tx, edits: 1)
+  daily.count_or_refuse(edit state, tx, edits: 1)
 }
 
 data QuestionView is Json {

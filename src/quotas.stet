@@ -2,8 +2,8 @@
 import server/saved_state { Tx }
 import ./state { State }
 
-const max_posts = 10_000
-const max_added_tags = 100_000
+const post_quota = 10_000  // Questions and answers each have this quota.
+const added_tag_quota = 100_000
 
 // `State.rules` calls this. Each rule has a message, so a change that breaks it gets 409.
 pub fn enforce(after: State, edit tx: Tx) {
@@ -34,13 +34,13 @@ pub fn are_exceeded(state: State, member: Str) -> Bool {
 }
 
 fn questions_fit(state: State, member: Str) -> Bool {
-  state.questions.count_by(it => it.author, member) <= max_posts
+  state.questions.count_by(it => it.author, member) <= post_quota
 }
 
 fn answers_fit(state: State, member: Str) -> Bool {
-  state.answers.count_by(it => it.author, member) <= max_posts
+  state.answers.count_by(it => it.author, member) <= post_quota
 }
 
 fn added_tags_fit(state: State, member: Str) -> Bool {
-  state.added_tags.count_under(member) <= max_added_tags
+  state.added_tags.count_under(member) <= added_tag_quota
 }

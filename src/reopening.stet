@@ -3,7 +3,7 @@ import server/saved_state { Tx }
 import ./cases
 import ./state { Question, State }
 
-const max_tries = 2
+const tries_per_period = 2
 const try_period = 24h * 30
 
 // Called when an author has changed their question's text. If it's closed, that asks for a vote to
@@ -28,7 +28,7 @@ pub fn hear_newer_text(edit state: State, edit tx: Tx, id: Str) {
 fn use_try(edit state: State, edit tx: Tx, id: Str) {
   question = state.question(id)
   recent = recent_tries(question, tx.now)
-  if recent.size >= max_tries { return }
+  if recent.size >= tries_per_period { return }
   state.questions.put(id, Question { ..question, tries: recent + [tx.now] })
   cases.open(edit state, edit tx, id, question, [question.status])
 }
@@ -40,6 +40,6 @@ fn recent_tries(question: Question, now: Moment) -> List<Moment> {
 // When a closed question that has no try left will have one again.
 pub fn next_reopen_at(question: Question, now: Moment) -> Moment? {
   recent = recent_tries(question, now)
-  if question.status is :open or recent.size < max_tries { return none }
+  if question.status is :open or recent.size < tries_per_period { return none }
   recent.min().map(oldest => oldest + try_period)
 }

@@ -33,7 +33,7 @@ pub fn deal(edit state: State, edit tx: Tx, rate: CheckRate) -> Review? {
     state.reviewers.row(tx.user_id)?.held == some(review) and audit.is_current(state, review)
   }
 
-  access.check_may_review(state, tx)
+  access.ensure_may_review(state, tx)
   var reviewer = state.reviewer(tx.user_id)
   if reviewer.held is some(held) {
     review = as_shown_now(state, held)

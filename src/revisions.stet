@@ -21,7 +21,7 @@ fn list_revisions(
 ) -> Page<RevisionView> {
   database.read(request, state => {
     question = error.found(state.questions.get(id))
-    access.check_may_see_revisions(state, caller, question)
+    access.ensure_may_see_revisions(state, caller, question)
 
     // The current revision is only stored in its question. Copying a table doesn't copy its rows.
     var revisions = copy state.past_revisions

@@ -20,10 +20,10 @@ pub fn add_routes(edit router: http.Router<Text>) {
 // Points go to the topics that the question has now, and stay there. So retagging a question can't
 // move an old answer's points into another topic.
 pub fn upvote(edit state: State, tx: Tx, question_id: Str, answer_id: Str) {
-  access.check_has_reputation(state, tx)
+  access.ensure_has_reputation(state, tx)
   question = error.found(state.questions.get(question_id))
   author = error.found(state.answers.get((question_id, answer_id))).author
-  access.check_not_author(tx.user_id, author)
+  access.ensure_not_author(tx.user_id, author)
   if state.upvotes.has((answer_id, tx.user_id)) {
     fail error.conflict("you've already upvoted that answer", code: "already_upvoted")
   }

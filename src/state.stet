@@ -6,7 +6,8 @@ import ./duplicates
 import ./quotas
 import ./tally { Verdict, Vote }
 
-pub const max_tags = 5
+// During a vote, a question's author may add one more, which stays (`access.tag_limit`).
+pub const usual_tag_limit = 5
 
 pub type Title = Text
   where not it.is_blank() and it.size <= 300, "must be 1 to 300 bytes, and not blank"

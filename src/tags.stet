@@ -21,7 +21,7 @@ pub fn add(edit state: State, tx: Tx, id: Str, tag: Tag) {
   }
 
   var question = error.found(state.questions.get(id))
-  access.check_may_retag(state, tx.user_id, question)
+  access.ensure_may_retag(state, tx.user_id, question)
   if question.tags.has(tag) { return }
   if question.tags.size >= access.tag_limit(state, tx.user_id, id, question) {
     fail error.conflict("the question has no room for another tag", code: "too_many_tags")
@@ -30,12 +30,12 @@ pub fn add(edit state: State, tx: Tx, id: Str, tag: Tag) {
   question.tags.push(tag)
   state.questions.put(id, question)
   state.added_tags.put((tx.user_id, id, tag), tx.now)
-  daily.count(edit state, tx, tags: 1)
+  daily.count_or_refuse(edit state, tx, tags: 1)
 }
 
 pub fn remove(edit state: State, member: Str, id: Str, tag: Tag) {
   var question = error.found(state.questions.get(id))
-  access.check_may_retag(state, member, question)
+  access.ensure_may_retag(state, member, question)
   if not question.tags.has(tag) { fail error.not_found() }
   if question.tags.size == 1 {
     fail error.conflict("a question needs a tag", code: "last_tag")
