@@ -1,60 +1,141 @@
 # Question Closing Review
 
-An HTTP service where a programming forum's members vote to close or reopen questions.
+This is an HTTP service for a programming forum. It stores questions and answers, and lets the forum's experienced members decide by vote which questions to close or reopen.
 
-- **Standing.** An upvote on a member's answer, from a moderator or a reviewer, earns them a point of reputation and a point in each of the question's tags. One reviewer can only ever give them 2 reputation, and separately 2 points in each tag. Every upvote shows on its answer, whatever it earns. With 5 reputation a member is a *reviewer*, who may review and retag. A suspension only stops them from reviewing. With 10 points in one of a question's tags, their vote on it weighs 2 instead of 1. A tag that they added themselves gives them neither points nor weight there.
-- **Cases.** A flag opens a case to close a question. Reviewers are dealt cases oldest first, and the first side to reach a weight of 3 wins. A closed question takes no new answers.
-- **Unseen reasons.** A later flag adds its reason to the pending case. If that's settled as open, and has reasons that no counted voter was shown, a fresh case with just those opens at once, at the back of the queue. It counts toward nobody's limits or tries. A case that expires passes such reasons to the one that replaces it.
-- **Revisions.** Each edit that changes a question's title or body makes its next `revision`. A vote is on the one that its reviewer was last shown, when dealt the review or on asking for it again. A closed question's `closed_revision` is the oldest that a counted vote against it was on, in its latest settled case.
-- **Reopening.** A vote to reopen starts when the author edits a closed question, or when someone else flags it as open. One also starts at once, as a *second hearing*, when a case leaves a question closed and `closed_revision` isn't its current revision. Its review has `closed_text`, the `title` and `body` of what was the closed revision when the case opened.
-- **Two tries.** Edits and second hearings together start two votes to reopen a question in any 30 days. Past that an edit is still saved, and a closed question shows `next_reopen_at`, from when one may again. Nothing starts by itself then. A flag needs no try and uses none. Nor does joining a pending case, or replacing one whose 14 days are up.
-- **Split votes.** All votes to close are one side, and its heaviest reason is used. A tie goes to duplicate, then unclear, then off topic. Among originals, the heaviest wins, and then the oldest.
-- **Duplicates.** A new link goes to the end of the named question's chain, which has to be another question with an answer. A question that a duplicate links to keeps its last answer, which can't be deleted or moved.
-- **Moving answers.** A moderator can move a duplicate's answer to the `original` at the end of its chain, if that's open and the duplicate has no pending case. The answer keeps its id, author, body and upvotes, and is listed by when it was first posted. Its points stay in the tags where they were earned, and later upvotes earn the original's. A move counts toward no daily limit, and reopening the duplicate doesn't undo it.
-- **Hidden checks.** About one deal in five is a case that was already settled unanimously, by voters who had each been shown all of its reasons, when dealt the review or on asking for it again. A case is left out if, at any time while it was pending, an original among its reasons had no answer or was itself a duplicate, even before a flag named it. That covers each case in which a vote for one of its reasons would have been refused, and also those in which it would have followed the original's link. Taking the wrong side on two of their last five checks suspends a reviewer for a week. Checks catch careless reviewers, and not those who look a question up, since questions and their settled cases are public.
-- **Daily limits.** In any 24 hours, anyone but a moderator may raise 20 flags, including those that join a pending case. The next gets 409 `too_many_flags`. A member who is neither a reviewer nor a moderator may make 10 posts, counting questions and answers, deleted or not (409 `too_many_posts`). They may add 100 tags, including those that their questions start with (409 `too_many_added_tags`). Edits aren't posts, but they may only send 30, of questions and answers together, even of unchanged text (409 `too_many_edits`).
+Members earn reputation when their answers are upvoted, and those who have enough become *reviewers*. A member who thinks that a question is unclear, off topic or a duplicate of another can *flag* it. That opens a *case*, which is one round of voting. The service hands the case to reviewers until enough of them agree, and a vote counts double if the reviewer has a record in the question's topic.
+
+A closed question takes no new answers, but its author can edit it to ask for a vote to reopen. A duplicate points to an answered question, called its *original*. To see whether reviewers are paying attention, the service sometimes hands them a case that's already settled. That's a *hidden check*.
 
 ## Running it
 
-    stet build
-    MODERATOR_NAME=mod MODERATOR_PASSWORD='a long password' tmp/main
+Build the server and start it. It listens on 127.0.0.1:8080, and keeps its data in the folder data/.
 
-The moderator's upvotes make the first three reviewers, so a forum needs one. The other settings are `HOST` (127.0.0.1), `PORT` (8080), `HOSTS` (the names that it answers to), `DATA` (its folder, data/) and `CHECK_PERCENT` (20). All the data is kept in memory, and writes get 507 once three quarters of `STET_MEMORY` (the machine's memory) is in use. The daily limits only hold back one new account: many accounts together, or a reviewer, can still fill a server, and every revision is kept.
+```sh
+stet build
+MODERATOR_NAME=mod MODERATOR_PASSWORD='a long password' tmp/main
+```
 
-While it runs, this has three members earn their standing and close a question on a split vote:
+Those two settings make the moderator's account. A new forum needs one, because the moderator's upvotes make its first reviewers.
+
+Then run this in another terminal, to close a question on the new forum. It needs curl 7.82 or later.
 
 ```sh
 post() { curl -s "127.0.0.1:8080$2" -H "Authorization: Bearer $1" --json "$3"; }
 field() { grep -o "\"$1\":\"[^\"]*" | cut -d'"' -f4; }
 enter() { curl -s "127.0.0.1:8080$1" -d "name=$2&password=a+long+password" | field token; }
 
+# Ann asks a question, and the moderator flags it as unclear.
 mod=$(enter /login mod)
 ann=$(enter /join ann)
 q=$(post $ann /questions '{"title":"Help","body":"It fails.","tags":["go"]}' | field id)
 post $mod /questions/$q/flags '{"verdict":"unclear"}'
 
 for vote in bo:unclear cy:off_topic di:unclear; do
+  # Five upvoted answers make this member a reviewer.
   member=$(enter /join ${vote%:*})
   for _ in 1 2 3 4 5; do
     a=$(post $member /questions/$q/answers '{"body":"Try this."}' | field id)
     post $mod /questions/$q/answers/$a/upvotes
   done
+
+  # They ask for a case to review, and vote on it.
   review=$(post $member /reviews | field id)
   post $member /reviews/$review/vote "{\"verdict\":\"${vote#*:}\"}"
 done
 
-curl -s 127.0.0.1:8080/questions/$q    # … "status":{"verdict":"unclear"},"closed_revision":1}
+curl -s 127.0.0.1:8080/questions/$q
 ```
+
+All three voted to close the question, and two of them called it unclear. So it's closed as unclear, and the last line prints this, with ids of its own:
+
+```json
+{"id":"…","author":"…","title":"Help","body":"It fails.","revision":1,"tags":["go"],"status":{"verdict":"unclear"},"closed_revision":1}
+```
+
+The server also reads these settings from its environment.
+
+| Setting | What it sets | Default |
+|-|-|-|
+| `HOST`, `PORT` | Where it listens | 127.0.0.1 and 8080 |
+| `HOSTS` | The names that it answers to | |
+| `DATA` | The folder for its data | data/ |
+| `CHECK_PERCENT` | How many reviews in a hundred are hidden checks | 20 |
+| `STET_MEMORY` | How much memory it may use | The machine's |
+
+## What's proved, and what's only tested
+
+A proof covers every input, while a test only covers those that it tries. `stet prove` checks the proofs, and `stet test --scripts` runs the tests. The proofs take the store library on trust, and say nothing of a request that panics.
+
+These are the main things that are proved of every route:
+- Starting from an empty forum, duplicate links never form a loop, and always end at a question that has an answer.
+- Adding a tag to a question never gives that member's own vote more weight.
+- A vote on a hidden check never changes a question or a case.
+- Only the votes on a case close or reopen a question. It takes at least two, and nobody votes on their own question.
+
+Those proofs limit what can be stored. For the most part, it's only tested that a good request is accepted and that replies show what's stored. It's also only tested who may call each route, which cases are handed out, when a reviewer is suspended, and what survives a crash. [The proofs in detail](#the-proofs-in-detail) says just where each proof stops.
+
+## Known limits
+
+- All the data is kept in memory, and writes get 507 once three quarters of `STET_MEMORY` is in use. The daily limits only hold back one new account. Many accounts together, or a reviewer, can still fill a server, since every version of a question is kept.
+- Hidden checks catch careless reviewers, and not those who look a question up, since questions and their settled cases are public.
+- A hidden check can be unfair if an original loses its last answer after a case to close is settled. A vote for that original on the check is then refused, and the vote that's cast instead is still marked.
+
+## Rules
+
+These are for reference. NOTES.md has the rules that must always hold, and the smaller ones.
+
+### Standing
+An upvote on a member's answer, from a moderator or a reviewer, earns them a point of reputation and a point in each of the question's tags. One reviewer can only ever give them 2 reputation, and separately 2 points in each tag. Every upvote shows on its answer, whatever it earns.
+
+With 5 reputation a member is a reviewer, who may review and retag. Their vote has a *weight* of 1, or of 2 if they have 10 points in one of the question's tags. A tag that they added themselves gives them neither points nor weight there.
+
+### Cases
+A flag opens a case to close a question, and gives a *reason*: unclear, off topic or duplicate. The case is *pending* until it ends, and a later flag adds its reason to it. Reviewers are handed, or *dealt*, cases oldest first. A case is *settled* for the first side to reach a weight of 3. A closed question takes no new answers.
+
+A case that's still pending 14 days after it was first dealt *expires* at the next flag, or edit of a closed question, and a fresh case replaces it.
+
+### Split votes
+All votes to close are one side, and its heaviest reason is used. A tie goes to duplicate, then unclear, then off topic. Among originals, the heaviest wins, and then the oldest.
+
+### Unseen reasons
+If a case is settled as open, and has reasons that no counted voter was shown, a fresh case with just those opens at once, at the back of the queue. It counts toward nobody's limits or tries. A case that expires passes such reasons to the one that replaces it.
+
+### Revisions
+Each edit that changes a question's title or body makes its next `revision`. A vote is on the one that its reviewer was last shown, when dealt the review or on asking for it again. A closed question's `closed_revision` is the oldest that a counted vote against it was on, in its latest settled case.
+
+### Reopening
+A vote to reopen starts when the author edits a closed question, or when someone else flags it as open. One also starts at once, as a *second hearing*, when a case leaves a question closed and `closed_revision` isn't its current revision. Its review has `closed_text`, the `title` and `body` of what was the closed revision when the case opened.
+
+A question has two *tries* in any 30 days, and each vote to reopen that an edit or a second hearing starts uses one. Past that an edit is still saved, and a closed question shows `next_reopen_at`, from when one may start a vote again. Nothing starts by itself then. A flag needs no try and uses none. Nor does joining a pending case, or replacing one whose 14 days are up.
+
+### Duplicates
+A duplicate links to its original, which may later become a duplicate too, so links form a *chain*. A new link goes to the end of the named question's chain, which has to be another question with an answer. A question that a duplicate links to keeps its last answer, which can't be deleted or moved.
+
+### Moving answers
+A moderator can move a duplicate's answer to the `original` at the end of its chain, if that's open and the duplicate has no pending case. The answer keeps its id, author, body and upvotes, and is listed by when it was first posted. Its points stay in the tags where they were earned, and later upvotes earn the original's. A move counts toward no daily limit, and reopening the duplicate doesn't undo it.
+
+### Hidden checks
+About one deal in five is a check. It's drawn from a *pool* of cases that were settled unanimously, by voters who had each been shown all of the case's reasons, when dealt the review or on asking for it again.
+
+A case is left out if, at any time while it was pending, an original among its reasons had no answer or was itself a duplicate, even before a flag named it. That covers each case in which a vote for one of its reasons would have been refused, and also those in which it would have followed the original's link.
+
+A vote on a check is *marked* as a pass if it takes the side that won, and otherwise as a miss. Two misses in their last five checks suspend a reviewer for a week, which only stops them from reviewing.
+
+### Daily limits
+In any 24 hours, anyone but a moderator may raise 20 flags, including those that join a pending case. The next gets 409 `too_many_flags`. A member who is neither a reviewer nor a moderator has three more limits:
+- They may make 10 posts, counting questions and answers, deleted or not (409 `too_many_posts`).
+- They may add 100 tags, including those that their questions start with (409 `too_many_added_tags`).
+- They may send 30 edits, of questions and answers together, even of unchanged text (409 `too_many_edits`). Edits aren't posts.
 
 ## Routes
 
-Flags, votes and a question's `status` are all *verdicts*: `{"verdict":"open"}`, `{"verdict":"unclear"}`, `{"verdict":"off_topic"}` or `{"verdict":"duplicate","of":"QUESTION_ID"}`. A list takes `?limit=` (up to 200) and `?from=`, and returns `items` and the `next` value for `from`.
+A member sends their token as `Authorization: Bearer TOKEN`. Flags, votes and a question's `status` are all *verdicts*: `{"verdict":"open"}`, `{"verdict":"unclear"}`, `{"verdict":"off_topic"}` or `{"verdict":"duplicate","of":"QUESTION_ID"}`. A list takes `?limit=` (up to 200) and `?from=`, and returns `items` and the `next` value for `from`.
 
 | Route | Who | What it does |
 |-|-|-|
 | `POST /join`, `POST /login` | anyone | Takes `name` and `password`, and returns an `id` and a bearer `token` |
 | `POST /logout` | member | Ends the session |
-| `GET /questions` | anyone | Lists questions, newest first |
+| `GET /questions` | anyone | Lists each question's `id`, `title`, `tags`, `status` and number of `answers`, newest first |
 | `POST /questions` | member | Takes `title`, `body` and one to five `tags` |
 | `GET /questions/:id` | anyone | Shows a question and its `revision`. A closed one has `closed_revision` and may have `next_reopen_at`, and a duplicate has the `original` at the end of its chain |
 | `PUT /questions/:id` | author | Takes `title` and `body`, and may start a vote to reopen |
@@ -75,9 +156,7 @@ Flags, votes and a question's `status` are all *verdicts*: `{"verdict":"open"}`,
 | `GET /members/:id/checks` | moderator | Shows a reviewer's latest checks and suspension |
 | `GET /healthz` | anyone | Says that the server is up |
 
-## What's proved, and what's tested
-
-The proofs take the store library on trust, and say nothing of a request that panics.
+## The proofs in detail
 
 These rules are proved for every route, including any that's added later. They limit what a request can store. That a good request is accepted, and that replies show what's stored, is only tested, apart from what the second list says. Who counts as a moderator is only tested too.
 - **Chains.** Starting from an empty forum, duplicate links never loop, or lead to a question without an answer.
@@ -105,5 +184,3 @@ These are proved of the functions behind today's routes. The code that passes re
 The quotas on questions, answers and added tags aren't proved. They're checked on every change, which isn't saved if it's over one. Most of the rules in the first list are checked that way too, as well as being proved.
 
 The rest is only tested. That includes who may call each route, the other rules on flags, the daily limits on posts, tags and edits, the limit of five or six tags, that an answer's old text is gone, which cases are dealt and which serve as checks, the share of checks, suspensions, that an edit or a flag starts a vote to reopen, `closed_text`, `next_reopen_at`, and what survives a crash. Generated histories of flags, edits, answers, moves, upvotes, tags, deals, skips and votes are compared with a plain model of the forum, in src/model.tests. Those in src/fairness.tests judge checks and fresh cases by the replies that voters were really sent.
-
-NOTES.md has the open questions and the smaller rules.
