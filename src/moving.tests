@@ -1,6 +1,6 @@
 // Moving a duplicate's answer to its original.
 import tasks
-import server/scenarios { TestClient, anonymous }
+import server/scenarios { Reply, TestClient, anonymous }
 import ./fixtures { copy_of }
 import ./scenes {
   adds, answers_it, answers_to, asks, cases_of, deletes, edits, flags, moves, Posted, question_at,
@@ -170,16 +170,27 @@ test "a move is refused for a pending case, then a closed original, and then a l
   })
 }
 
+// Races these requests, and returns their statuses. A scene this long is only run in a few orders,
+// so they're started both from the first and from the last.
+fn race(count: Size, send: concurrent fn(Int) -> Reply) -> List<Int> {
+  is_reversed = each(false, true)
+  statuses = simulate(only: [], () => tasks.map_index(count, i => {
+    send(if is_reversed { count - 1 - i } else { i }).status()
+  }))
+
+  if is_reversed { statuses.reversed() } else { statuses }
+}
+
 test "two moves and an upvote that race leave one answer, with each upvote that was accepted"
     with scenarios {
   set_time_limit(120s)
   with_duplicate((town, _, y, z) => {
     Town { moderator, cy, a, w, .. } = town
-    statuses = simulate(only: [], () => tasks.map_index(4, i => match i {
-      0 => upvotes(cy, y).status()
-      1 => upvotes(cy, y.on(w)).status()
-      else => moves(moderator, y).status()
-    }))
+    statuses = race(4, i => match i {
+      0 => upvotes(cy, y)
+      1 => upvotes(cy, y.on(w))
+      else => moves(moderator, y)
+    })
 
     expect statuses[2..].sorted() == [200, 404]
     expect statuses[..2] is [204, 404] | [204, 409] | [404, 204] | [404, 404]
@@ -216,13 +227,11 @@ test "whatever fails, an answer is on just one question, and an acknowledged mov
 
 test "an edit that races with a move is either refused or moved with its answer" with scenarios {
   with_duplicate((town, flo, y, z) => {
-    replies = simulate(only: [], () => tasks.map_index(2, i => {
-      if i == 0 { replaces(flo, y, "New.") } else { moves(town.moderator, y) }
-    }))
-
-    expect replies[0].status() is 200 | 404 and replies[1].status() == 200
+    statuses =
+      race(2, i => if i == 0 { replaces(flo, y, "New.") } else { moves(town.moderator, y) })
+    expect statuses[0] is 200 | 404 and statuses[1] == 200
     expect listed(town.a).is_empty() and listed(town.w) == [y.id, z.id]
     expect answers_to(town.w).text_at("items.0.body")
-      == if replies[0].status() == 200 { "New." } else { "Try this." }
+      == if statuses[0] == 200 { "New." } else { "Try this." }
   })
 }
